@@ -1,0 +1,64 @@
+// The passengers, their habits and their belongings.
+
+// What a passenger does on being nudged. "The next" is the neighbor on the far side from the nudge.
+pub table Habit | verb: Str | rule: Str {
+  scoot         | "scoots"  | "Scoots over, which nudges the next along."
+  hoist         | "hoists"  | "Lifts what's on the lap overhead. Whatever was up there tips onto the next along."
+  offer         | "offers"  | "Hands what's on the lap to the next along."
+  trade         | "swaps"   | "Swaps laps with the next along."
+  duck          | "ducks"   | "Ducks, so that the nudger's topmost parcel sails over to the next along."
+  twirl         | "twirls"  | "Changes seats with the next along, and nudges the one beyond."
+  relieve       | "takes"   | "Insists on holding what's on the nudger's lap."
+  post          | "posts"   | "Sends what's on the lap onward, all the way to the end of the bench."
+  bow           | "bows"    | "Bows, which sends the nudge back the way it came."
+  steady        | "stays"   | "Holds perfectly still. The nudge stops here."
+}
+
+// The baby and her mother share a seat, so they count as one passenger.
+pub table Person | called: Str           | role: Str    | their: Str | habit: Habit {
+  judge          | "Madan Célestin"      | "judge"      | "her"      | :bow
+  baker          | "Bòs Anténor"         | "baker"      | "his"      | :steady
+  baby           | "Ti Lou, with Manman" | "baby"       | "her"      | :offer
+  trombonist     | "Maestro Wilner"      | "trombonist" | "his"      | :hoist
+  nurse          | "Mis Nadège"          | "nurse"      | "her"      | :scoot
+  grocer         | "Madan Roseline"      | "grocer"     | "her"      | :trade
+  student        | "Fabiola"             | "student"    | "her"      | :duck
+  postman        | "Mesye Lucien"        | "postman"    | "his"      | :post
+  granny         | "Grann Yvette"        | "granny"     | "her"      | :relieve
+  dancer         | "Jean-Robert"         | "dancer"     | "his"      | :twirl
+  tailor         | "Bòs Duval"           | "tailor"     | "his"      | :bow
+  engineer       | "Enjenyè Mirlande"    | "engineer"   | "her"      | :hoist
+  captain        | "Kapitèn Ovide"       | "captain"    | "his"      | :duck
+  florist        | "Manmzèl Anaïse"      | "florist"    | "her"      | :trade
+}
+
+pub type Perch = lap | overhead
+
+// These go from the heaviest to the lightest, which is the order that they're piled in.
+pub table Parcel | noun: Str        | owner: Person | perch: Perch | kilos: u8 {
+  sewing_machine | "sewing machine" | :tailor       | :lap         | 16
+  goat           | "goat"           | :granny       | :lap         | 14
+  plantains      | "plantains"      | :grocer       | :overhead    | 12
+  cake           | "wedding cake"   | :baker        | :lap         | 10
+  drum           | "drum"           | :dancer       | :lap         | 9
+  fish           | "snapper"        | :captain      | :lap         | 8
+  trombone       | "trombone case"  | :trombonist   | :lap         | 7
+  books          | "law books"      | :judge        | :lap         | 6
+  package        | "package"        | :postman      | :lap         | 5
+  fan            | "electric fan"   | :engineer     | :lap         | 5
+  bag            | "medical bag"    | :nurse        | :lap         | 4
+  radio          | "radio"          | :dancer       | :overhead    | 3
+  hen            | "hen"            | :grocer       | :lap         | 3
+  pineapple      | "pineapple"      | :florist      | :overhead    | 2
+  globe          | "globe"          | :student      | :lap         | 2
+  bouquet        | "bouquet"        | :florist      | :lap         | 2
+  coffee_pot     | "coffee pot"     | :granny       | :overhead    | 1
+  hard_hat       | "hard hat"       | :engineer     | :overhead    | 1
+  mango          | "mango"          | :baby         | :lap         | 1
+  sunday_hat     | "Sunday hat"     | :judge        | :overhead    | 1
+  straw_hat      | "straw hat"      | :trombonist   | :overhead    | 1
+}
+
+pub fn Person.belongings(self) -> List<Parcel> { Parcel.all.filter(parcel => parcel.owner == self) }
+
+pub fn Parcel.is_hat(self) -> Bool { self is :hard_hat | :sunday_hat | :straw_hat }
