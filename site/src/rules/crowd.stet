@@ -55,6 +55,10 @@ pub fn Crowd.pile(self, holder: Person, perch: Perch) -> List<Parcel> {
   Parcel.all.filter(parcel => @spot(parcel) == Spot { holder, perch })
 }
 
+pub fn Crowd.seat_of(self, rider: Person) -> Int {
+  @bench.find(rider) else panic("only a rider has a seat")
+}
+
 pub fn Crowd.neighbor(self, person: Person, way: Way) -> Person? {
   claim if result is some(other) { @bench.has(other) }
 

@@ -1,0 +1,101 @@
+// The chain reaction: a nudge travels along the bench, and each rider answers it with a habit.
+import ./cast { Person }
+import ./crowd { Crowd, Way }
+import ./script { Deed, Script }
+
+data Nudge { rider: Person, way: Way }
+
+// A newcomer nudges the neighbor on the cab's side, and then the one on the tailgate's. Nobody
+// answers more than one nudge in each direction, which is why two people who bow can't go on
+// bowing at each other for ever.
+pub fn ripple(edit script: Script, newcomer: Person) {
+  claim terminates
+
+  var unanswered = script.crowd.bench.flat_map(rider => Way.all.map(way => Nudge { rider, way }))
+  for way in Way.all {
+    var next = nudge_from(script, newcomer, way)
+    loop {
+      decreases unanswered.size
+
+      nudge = next else break
+      place = unanswered.find(nudge) else break
+      next = answer(edit script, unanswered.remove(place))
+    }
+  }
+}
+
+fn nudge_from(script: Script, nudger: Person, way: Way) -> Nudge? {
+  Nudge { rider: try script.crowd.neighbor(nudger, way), way }
+}
+
+// Plays out one rider's habit, and returns the nudge that it gives somebody else.
+fn answer(edit script: Script, nudge: Nudge) -> Nudge? {
+  Nudge { rider, way } = nudge
+  nudger = script.crowd.neighbor(rider, way.reversed()) else panic("a nudge comes from a neighbor")
+  deed: Deed = match (rider.habit, script.crowd.neighbor(rider, way)) {
+    (:steady, _) => :holds_still
+    (:bow, _) => :bows(nudger)
+    (:relieve, _) => relieve(edit script.crowd, rider, nudger)
+    (_, none) => :breathes_in
+    (:scoot, some(next)) => :scoots(next)
+    (:hoist, some(next)) => hoist(edit script.crowd, rider, next)
+    (:offer | :post, some(next)) => hand_over(edit script.crowd, rider, next)
+    (:trade, some(next)) => trade(edit script.crowd, rider, next)
+    (:duck, some(next)) => duck(edit script.crowd, nudger, next)
+    (:twirl, some(next)) => twirl(edit script.crowd, rider, next)
+  }
+
+  script.note(rider, deed)
+  if deed is :posts(parcels, next) {
+    end = if way == :inward { 0 } else { script.crowd.bench.size - 1 }
+    script.relay(parcels, next, script.crowd.bench[end])
+  }
+
+  match rider.habit {
+    :steady => none
+    :bow => nudge_from(script, rider, way.reversed())
+    else => nudge_from(script, rider, way)
+  }
+}
+
+fn hoist(edit crowd: Crowd, rider: Person, next: Person) -> Deed {
+  (raised, tipped) = (crowd.pile(rider, :lap), crowd.pile(rider, :overhead))
+  if raised.is_empty() and tipped.is_empty() { return :shrugs(next) }
+  crowd.hand(tipped, next, :overhead)
+  crowd.hand(raised, rider, :overhead)
+  :hoists(raised, tipped, next)
+}
+
+fn hand_over(edit crowd: Crowd, rider: Person, next: Person) -> Deed {
+  parcels = crowd.pile(rider, :lap)
+  if parcels.is_empty() { return :shrugs(next) }
+  crowd.hand(parcels, next, :lap)
+  if rider.habit == :post { :posts(parcels, next) } else { :offers(parcels, next) }
+}
+
+fn trade(edit crowd: Crowd, rider: Person, next: Person) -> Deed {
+  (given, taken) = (crowd.pile(rider, :lap), crowd.pile(next, :lap))
+  if given.is_empty() and taken.is_empty() { return :shrugs(next) }
+  crowd.hand(given, next, :lap)
+  crowd.hand(taken, rider, :lap)
+  :trades(given, taken, next)
+}
+
+fn duck(edit crowd: Crowd, nudger: Person, next: Person) -> Deed {
+  load = crowd.pile(nudger, :lap) + crowd.pile(nudger, :overhead)
+  topmost = load.last() else return :shrugs(next)
+  crowd.hand([topmost], next, :overhead)
+  :ducks(topmost, next)
+}
+
+fn twirl(edit crowd: Crowd, rider: Person, next: Person) -> Deed {
+  crowd.change_seats(crowd.seat_of(rider), crowd.seat_of(next))
+  :twirls(next)
+}
+
+fn relieve(edit crowd: Crowd, rider: Person, nudger: Person) -> Deed {
+  parcels = crowd.pile(nudger, :lap)
+  if parcels.is_empty() { return :shrugs(nudger) }
+  crowd.hand(parcels, rider, :lap)
+  :relieves(parcels, nudger)
+}

@@ -1,0 +1,42 @@
+// A move is worked out all at once, and written down as beats for the page to play one at a time.
+import ./cast { Parcel, Perch, Person }
+import ./crowd { Crowd, Way }
+
+pub type Deed =
+  | boards
+  | scoots(toward: Person)
+  | hoists(raised: List<Parcel>, tipped: List<Parcel>, onto: Person)
+  | offers(parcels: List<Parcel>, to: Person)
+  | trades(given: List<Parcel>, taken: List<Parcel>, partner: Person)
+  | ducks(parcel: Parcel, to: Person)
+  | twirls(partner: Person)
+  | relieves(parcels: List<Parcel>, from: Person)
+  | posts(parcels: List<Parcel>, to: Person)
+  | bows(to: Person)
+  | holds_still
+  // The habit needed a parcel, and there was none.
+  | shrugs(toward: Person)
+  // The habit needed a neighbor, and this is the end of the bench.
+  | breathes_in
+  | passes(parcels: List<Parcel>, to: Person)
+
+// Who did what, and how things stood afterward.
+pub data Beat { who: Person, deed: Deed, crowd: Crowd }
+
+pub data Script { crowd: Crowd, beats: List<Beat> = [] }
+
+pub fn Script.note(edit self, who: Person, deed: Deed) {
+  @beats.push(Beat { who, deed, crowd: @crowd })
+}
+
+// Passes parcels from lap to lap, with a beat for each pair of hands.
+pub fn Script.relay(edit self, parcels: [Parcel], from: Person, to: Person) {
+  (start, end) = (@crowd.seat_of(from), @crowd.seat_of(to))
+  way = if end < start { Way.inward } else { Way.outward }
+  for hop in 0..(end - start).abs() {
+    seat = start + hop * way.step
+    (giver, taker) = (@crowd.bench[seat], @crowd.bench[seat + way.step])
+    @crowd.hand(parcels, taker, :lap)
+    @note(giver, :passes(parcels, taker))
+  }
+}
