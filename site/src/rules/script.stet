@@ -19,6 +19,7 @@ pub type Deed =
   // The habit needed a neighbor, and this is the end of the bench.
   | breathes_in
   | passes(parcels: List<Parcel>, to: Person)
+  | stows(parcel: Parcel, perch: Perch)
 
 // Who did what, and how things stood afterward.
 pub data Beat { who: Person, deed: Deed, crowd: Crowd }
