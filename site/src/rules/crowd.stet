@@ -47,6 +47,8 @@ pub fn Crowd.spot(self, parcel: Parcel) -> Spot { spot_in(@moved, parcel) }
 pub fn Crowd.holder(self, parcel: Parcel) -> Person { @spot(parcel).holder }
 
 pub fn Crowd.held_by(self, person: Person) -> List<Parcel> {
+  claim every parcel: Parcel { result.has(parcel) == (@holder(parcel) == person) }
+
   Parcel.all.filter(parcel => @holder(parcel) == person)
 }
 

@@ -20,6 +20,9 @@ pub type Deed =
   | breathes_in
   | passes(parcels: List<Parcel>, to: Person)
   | stows(parcel: Parcel, perch: Perch)
+  | entrusts(parcels: List<Parcel>, to: Person)
+  | squeezes_past(other: Person)
+  | steps_down
 
 // Who did what, and how things stood afterward.
 pub data Beat { who: Person, deed: Deed, crowd: Crowd }
@@ -38,6 +41,6 @@ pub fn Script.relay(edit self, parcels: [Parcel], from: Person, to: Person) {
     seat = start + hop * way.step
     (giver, taker) = (@crowd.bench[seat], @crowd.bench[seat + way.step])
     @crowd.hand(parcels, taker, :lap)
-    @note(giver, :passes(parcels, taker))
+    @note(giver, :passes(copy parcels, taker))
   }
 }

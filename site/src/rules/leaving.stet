@@ -1,0 +1,89 @@
+// Getting off, which takes everybody's help too.
+import ./cast { Parcel, Person }
+import ./script { Script }
+import ./settling { settle }
+
+// There's no room to carry anything along the bench. So the rider who's furthest in leaves it all
+// with a neighbor, squeezes out past the others, and waits for their belongings to follow.
+pub fn let_out_furthest(edit script: Script) {
+  require not script.crowd.bench.is_empty()
+  claim terminates
+  claim script.crowd.arrived == old script.crowd.arrived + [old script.crowd.bench[0]]
+
+  leaver = script.crowd.bench[0]
+  armful = script.crowd.held_by(leaver)
+  if script.crowd.bench.get(1) is some(neighbor) and not armful.is_empty() {
+    script.crowd.hand(armful, neighbor, :lap)
+    script.note(leaver, :entrusts(armful, neighbor))
+  }
+
+  for seat in 1..script.crowd.bench.size {
+    script.crowd.change_seats(seat - 1, seat)
+    script.note(leaver, :squeezes_past(script.crowd.bench[seat - 1]))
+  }
+
+  see_off(edit script, leaver)
+}
+
+// At the end of the line, whoever is nearest the tailgate goes first.
+pub fn let_out_everybody(edit script: Script) {
+  claim terminates
+  claim script.crowd.bench.is_empty()
+
+  while script.crowd.bench.last() is some(leaver) { see_off(edit script, leaver) }
+}
+
+fn see_off(edit script: Script, leaver: Person) {
+  proved require script.crowd.bench.last() == leaver
+  claim script.crowd.bench + [leaver] == old script.crowd.bench
+  claim script.crowd.arrived == old script.crowd.arrived + [leaver]
+
+  send_belongings_after(edit script, leaver)
+  hand_back_the_rest(edit script, leaver)
+  script.crowd.alight(leaver)
+  script.note(leaver, :steps_down)
+  settle(edit script)
+}
+
+// Each rider in turn, from the cab outward, passes on whatever they have of the leaver's.
+fn send_belongings_after(edit script: Script, leaver: Person) {
+  proved require script.crowd.bench.last() == leaver
+  claim script.crowd.bench == old script.crowd.bench
+  claim script.crowd.arrived == old script.crowd.arrived
+  claim every parcel: Parcel {
+    if parcel.owner == leaver { script.crowd.holder(parcel) == leaver }
+  }
+
+  bench = script.crowd.bench
+  for seat in 1..bench.size {
+    invariant script.crowd.bench == bench and script.crowd.arrived == old script.crowd.arrived
+    invariant every parcel: Parcel {
+      if parcel.owner == leaver { bench[seat - 1..].has(script.crowd.holder(parcel)) }
+    }
+
+    (giver, taker) = (bench[seat - 1], bench[seat])
+    parcels = script.crowd.held_by(giver).filter(parcel => parcel.owner == leaver)
+    if parcels.is_empty() { continue }
+    script.crowd.hand(parcels, taker, :lap)
+    script.note(giver, :passes(parcels, taker))
+  }
+}
+
+fn hand_back_the_rest(edit script: Script, leaver: Person) {
+  proved require script.crowd.bench.last() == leaver
+  claim script.crowd.bench == old script.crowd.bench
+  claim script.crowd.arrived == old script.crowd.arrived
+  claim every parcel: Parcel {
+    (script.crowd.holder(parcel) == leaver)
+      == (parcel.owner == leaver and old script.crowd.holder(parcel) == leaver)
+  }
+
+  borrowed = script.crowd.held_by(leaver).filter(parcel => parcel.owner != leaver)
+  if borrowed.is_empty() { return }
+
+  // Their owners are still aboard, so there is a neighbor.
+  neighbor = script.crowd.bench[script.crowd.bench.size - 2]
+  prove neighbor != leaver
+  script.crowd.hand(borrowed, neighbor, :lap)
+  script.note(leaver, :entrusts(borrowed, neighbor))
+}

@@ -1,0 +1,40 @@
+import ./cast { Perch }
+import ./helpers { seated }
+
+test "the judge squeezes out past everybody, and her things follow through all their hands" {
+  var script = Script { crowd: seated([:judge, :baker, :baby]) }
+  let_out_furthest(edit script)
+  expect script.beats.map(beat => (beat.who, beat.deed)) == [
+    (:judge, :entrusts([:books, :sunday_hat], :baker)),
+    (:judge, :squeezes_past(:baker)),
+    (:judge, :squeezes_past(:baby)),
+    (:baker, :passes([:books, :sunday_hat], :baby)),
+    (:baby, :passes([:books, :sunday_hat], :judge)),
+    (:judge, :steps_down),
+  ]
+  expect script.crowd.bench == [:baker, :baby]
+}
+
+test "the nurse gives the mango back before she goes" {
+  var script = Script { crowd: seated([:baby, :nurse]) }
+  script.crowd.hand([:mango], :nurse, :overhead)
+  let_out_everybody(edit script)
+  expect script.beats.map(beat => (beat.who, beat.deed))
+    == [(:nurse, :entrusts([:mango], :baby)), (:nurse, :steps_down), (:baby, :steps_down)]
+}
+
+test "a lone rider just steps down" {
+  var script = Script { crowd: seated([:nurse]) }
+  let_out_furthest(edit script)
+  expect script.beats.map(beat => beat.deed) == [:steps_down]
+}
+
+test "however things are muddled, all leave with their own" (heaps: List<(Parcel, Person, Perch)>) {
+  var script = Script { crowd: seated(heaps.flat_map(heap => [heap.0.owner, heap.1])) }
+  for (parcel, holder, perch) in heaps { script.crowd.hand([parcel], holder, perch) }
+  riders = script.crowd.bench
+  let_out_everybody(edit script)
+  departures = script.beats.filter(beat => beat.deed == :steps_down)
+  expect departures.map(beat => beat.who) == riders.reversed()
+  expect departures.all(beat => beat.crowd.held_by(beat.who) == beat.who.belongings())
+}
