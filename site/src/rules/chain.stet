@@ -2,13 +2,21 @@
 import ./cast { Person }
 import ./crowd { Crowd, Way }
 import ./script { Deed, Script }
+import ./settling { settle }
 
 data Nudge { rider: Person, way: Way }
+
+pub fn welcome(edit script: Script, newcomer: Person, seat: Int) {
+  script.crowd.board(newcomer, seat)
+  script.note(newcomer, :boards)
+  ripple(edit script, newcomer)
+  settle(edit script)
+}
 
 // A newcomer nudges the neighbor on the cab's side, and then the one on the tailgate's. Nobody
 // answers more than one nudge in each direction, which is why two people who bow can't go on
 // bowing at each other for ever.
-pub fn ripple(edit script: Script, newcomer: Person) {
+fn ripple(edit script: Script, newcomer: Person) {
   claim terminates
 
   var unanswered = script.crowd.bench.flat_map(rider => Way.all.map(way => Nudge { rider, way }))

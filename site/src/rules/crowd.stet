@@ -69,7 +69,7 @@ pub fn Crowd.neighbor(self, person: Person, way: Way) -> Person? {
 }
 
 pub fn Crowd.board(edit self, person: Person, seat: Int) {
-  require @waiting.has(person) and 0 <= seat <= @bench.size
+  require 0 <= seat <= @bench.size
   claim @bench == old @bench[..seat] + [person] + old @bench[seat..]
   claim @arrived == old @arrived
   claim every parcel: Parcel { @spot(parcel) == old @spot(parcel) }

@@ -1,5 +1,8 @@
+import random
 import ./cast { Person }
 import ./crowd { Crowd }
+import ./ride { Move, Ride }
+import ./script { Beat }
 
 // These people on the bench, from the cab outward. Anyone who's named again is skipped.
 pub fn seated(people: [Person]) -> Crowd {
@@ -9,4 +12,24 @@ pub fn seated(people: [Person]) -> Crowd {
   }
 
   crowd
+}
+
+pub data Turn { before: Ride, move: Move, beats: List<Beat>, after: Ride }
+
+// A whole ride, with its cast and its choices drawn from the seed.
+pub fn random_turns(seed: Int) -> List<Turn> {
+  var ride = Ride.shuffled(seed), rng = random.stream(seed, 1), turns = List<Turn>()
+  while ride.phase != :finished {
+    move: Move = match rng.choice(ride.queue()) {
+      some(person) => :board(person, rng.between(0, ride.crowd.bench.size))
+      none => if ride.phase == :ready { :drive } else { :let_out }
+    }
+
+    before = ride
+    beats = ride.play(move)
+    if beats.is_empty() { panic("the ride is stuck") }
+    turns.push(Turn { before, move, beats, after: ride })
+  }
+
+  turns
 }

@@ -1,6 +1,7 @@
 // A move is worked out all at once, and written down as beats for the page to play one at a time.
 import ./cast { Parcel, Perch, Person }
 import ./crowd { Crowd, Way }
+import ./route { Stop }
 
 pub type Deed =
   | boards
@@ -23,6 +24,8 @@ pub type Deed =
   | entrusts(parcels: List<Parcel>, to: Person)
   | squeezes_past(other: Person)
   | steps_down
+  | calls_to_drive(to: Stop)
+  | taps
 
 // Who did what, and how things stood afterward.
 pub data Beat { who: Person, deed: Deed, crowd: Crowd }
@@ -43,4 +46,9 @@ pub fn Script.relay(edit self, parcels: [Parcel], from: Person, to: Person) {
     @crowd.hand(parcels, taker, :lap)
     @note(giver, :passes(copy parcels, taker))
   }
+}
+
+// Each favor earns a "mèsi", a thank-you.
+pub fn Beat.is_favor(self) -> Bool {
+  @deed is not (:boards | :shrugs(_) | :steps_down | :calls_to_drive(_) | :taps)
 }

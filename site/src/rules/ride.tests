@@ -1,0 +1,60 @@
+import ./cast { Parcel }
+import ./helpers { random_turns }
+
+test "the tap-tap pulls up full, with one more waiting" {
+  ride = Ride.first()
+  expect ride.crowd.bench == [:judge, :baker, :baby, :trombonist, :nurse]
+  expect ride.queue() == [:grocer]
+}
+
+test "a move that's out of turn does nothing" {
+  var ride = Ride.first()
+  moves: List<Move> = [:drive, :let_out, :board(:student, 0), :board(:nurse, 0), :board(:grocer, 6)]
+  for move in moves { expect ride.play(move).is_empty() }
+}
+
+test "the opening chain earns five thanks" {
+  var ride = Ride.first()
+  _ = ride.play(:board(:grocer, 5))
+  expect ride.thanks == 5 and ride.phase == :ready
+}
+
+test "every ride fills up to ten, and delivers everybody" {
+  turns = random_turns(each(0..20))
+  boarded = turns.filter(turn => turn.after.phase == :ready)
+  expect boarded.map(turn => turn.after.crowd.bench.size) == [6, 7, 8, 9, 10]
+  expect turns.last()?.after.crowd.arrived.size == Person.all.size
+}
+
+test "it's the one furthest in who taps, and then gets out" {
+  turns = random_turns(each(0..10))
+  for at, turn in turns {
+    if turn.after.phase != :tapped { continue }
+    furthest = turn.before.crowd.bench[0]
+    expect turn.beats.filter(beat => beat.deed == :taps).map(beat => beat.who) == [furthest]
+    expect turns[at + 1].after.crowd.arrived.last() == furthest
+  }
+}
+
+test "every move ends at rest, with no two parcels on one perch" {
+  for turn in random_turns(each(0..60)) {
+    expect Set.of(Parcel.all.map(parcel => turn.after.crowd.spot(parcel))).size == Parcel.all.size
+    expect turn.beats.last()?.crowd == turn.after.crowd
+  }
+}
+
+test "in one beat, a parcel goes no further than a neighbor, or over someone who ducks" {
+  for turn in random_turns(each(0..30)) {
+    var before = turn.before.crowd
+    for beat in turn.beats {
+      for parcel in Parcel.all {
+        (giver, taker) = (before.holder(parcel), beat.crowd.holder(parcel))
+        if giver == taker { continue }
+        distance = (before.seat_of(giver) - before.seat_of(taker)).abs()
+        expect distance == if beat.deed is :ducks(_, _) { 2 } else { 1 }
+      }
+
+      before = beat.crowd
+    }
+  }
+}
