@@ -1,11 +1,12 @@
 // One trip down the coast: who waits where, whose turn it is, and what each move sets off.
-import random
+import random { Rng }
 import ./cast { Person }
 import ./chain { welcome }
 import ./crowd { Crowd }
 import ./leaving { let_out_everybody, let_out_furthest }
 import ./route { Stop, official_seats }
 import ./script { Beat, Script }
+import ./wishes { Wish, choose_wish }
 
 pub type Phase = boarding | ready | tapped | terminus | finished
 pub type Move = board(person: Person, seat: Int) | drive | let_out
@@ -15,6 +16,9 @@ pub type Ride {
   pub readonly stop: Stop = :jacmel,
   pub readonly phase: Phase = :boarding,
   pub readonly thanks: Int = 0,
+  pub readonly wish: Wish? = none,
+  pub readonly wishes_granted: Int = 0,
+  rng: Rng,
   // The order in which the cast turns up.
   line: List<Person>,
 }
@@ -22,18 +26,29 @@ pub type Ride {
   claim if @phase == :finished { @crowd.bench.is_empty() }
 
 // The first ride has its cast in the written order, which opens with a chain that's easy to follow.
-pub fn Ride.first() -> Ride { Ride.starting_with(Person.all) }
+pub fn Ride.first() -> Ride {
+  var ride = Ride.starting_with(Person.all, random.new(0))
+  ride.wish = Wish { wisher: :baby, parcel: :straw_hat, newcomer: :grocer, seat: official_seats }
+  ride
+}
 
 pub fn Ride.shuffled(seed: Int) -> Ride {
   var line: List<Person> = Person.all, rng = random.new(seed)
   rng.shuffle(edit line)
-  Ride.starting_with(line)
+  Ride.starting_with(line, rng)
 }
 
-fn Ride.starting_with(line: [Person]) -> Ride {
+fn Ride.starting_with(line: [Person], take rng: Rng) -> Ride {
   var crowd = Crowd()
   for seat in 0..official_seats { crowd.board(line[seat], seat) }
-  Ride { crowd, line }
+  var ride = Ride { crowd, rng, line }
+  ride.make_wish()
+  ride
+}
+
+fn Ride.make_wish(edit self) {
+  queue = @queue()
+  @wish = choose_wish(@crowd, queue, edit @rng)
 }
 
 // Everyone whose stop this is, whether or not they've boarded yet.
@@ -71,6 +86,11 @@ pub fn Ride.play(edit self, move: Move) -> List<Beat> {
     :let_out => let_out_everybody(edit script)
   }
 
+  if @wish is some(wish) and wish.is_granted(script.crowd) {
+    script.note(wish.wisher, :delights(wish.parcel))
+    @wishes_granted += 1
+  }
+
   @phase = match move {
     :board(_, _) => if @queue().size > 1 { :boarding } else { :ready }
     :drive => if @stop.next() is none { :terminus } else { :tapped }
@@ -79,6 +99,7 @@ pub fn Ride.play(edit self, move: Move) -> List<Beat> {
 
   @crowd = script.crowd
   @thanks += script.beats.count(beat => beat.is_favor())
+  @make_wish()
   script.beats
 }
 

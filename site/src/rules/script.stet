@@ -26,6 +26,7 @@ pub type Deed =
   | steps_down
   | calls_to_drive(to: Stop)
   | taps
+  | delights(parcel: Parcel)
 
 // Who did what, and how things stood afterward.
 pub data Beat { who: Person, deed: Deed, crowd: Crowd }
@@ -50,5 +51,5 @@ pub fn Script.relay(edit self, parcels: [Parcel], from: Person, to: Person) {
 
 // Each favor earns a "mèsi", a thank-you.
 pub fn Beat.is_favor(self) -> Bool {
-  @deed is not (:boards | :shrugs(_) | :steps_down | :calls_to_drive(_) | :taps)
+  @deed is not (:boards | :shrugs(_) | :steps_down | :calls_to_drive(_) | :taps | :delights(_))
 }
