@@ -1,0 +1,86 @@
+// What the narrator says of each beat, and what the passengers say in Kreyòl.
+import ./cast { Parcel, Person }
+import ./script { Deed }
+
+pub fn sentence(who: Person, deed: Deed) -> Text { "The {who.role} {predicate(who, deed)}." }
+
+fn predicate(who: Person, deed: Deed) -> Text {
+  match deed {
+    :boards => "squeezes in with {things(who, who.belongings())}"
+    :scoots(next) => "scoots over, right up to the {next.role}"
+    :hoists(raised, [], _) => "raises {things(who, raised)}"
+    :hoists([], tipped, next) => "stretches, which tips {things(who, tipped)} onto the {next.role}"
+    :hoists(raised, tipped, next) =>
+      "raises {things(who, raised)}, which tips {things(who, tipped)} onto the {next.role}"
+    :offers(parcels, next) => "hands {things(who, parcels)} to the {next.role}"
+    :trades(given, [], next) => "swaps {things(who, given)} for the {next.role}'s empty lap"
+    :trades([], taken, next) => "swaps laps with the {next.role}, and gets {things(who, taken)}"
+    :trades(given, taken, next) =>
+      "swaps laps with the {next.role}: {things(who, given)} for {things(who, taken)}"
+    :ducks(parcel, next) => "ducks, and over to the {next.role} {sails(who, parcel)}"
+    :twirls(next) => "twirls into the {next.role}'s seat, and offers {who.their} own"
+    :relieves(parcels, nudger) => "relieves the {nudger.role} of {things(who, parcels)}"
+    :posts(parcels, _) => "posts {things(who, parcels)} to the end of the bench"
+    :bows(nudger) => "bows, which nudges the {nudger.role} right back"
+    :holds_still => "holds perfectly still"
+    :shrugs(other) => "finds nothing to move, and nods to the {other.role}"
+    :breathes_in => "has run out of bench, and breathes in"
+    :passes(parcels, next) => "passes {things(who, parcels)} to the {next.role}"
+    :stows(parcel, :lap) => "finds room for {things(who, [parcel])} on {who.their} lap"
+    :stows(parcel, :overhead) => "finds room for {things(who, [parcel])} overhead"
+    :entrusts(parcels, next) => "leaves {things(who, parcels)} with the {next.role}"
+    :squeezes_past(other) => "squeezes past the {other.role}"
+    :steps_down => "steps down with {things(who, who.belongings())}"
+    :calls_to_drive(stop) => "calls to the driver, and off they go to {stop.title}"
+    :taps => "taps for a stop, and is, naturally, the one furthest in"
+    :delights(parcel) => "gets {who.their} wish: a turn with the {parcel.noun}"
+  }
+}
+
+// For example, "her law books, the hen and the mango".
+fn things(who: Person, parcels: [Parcel]) -> Text {
+  listed(
+    parcels.map(parcel => "{if parcel.owner == who { who.their } else { "the" }} {parcel.noun}")
+  )
+}
+
+fn sails(who: Person, parcel: Parcel) -> Text {
+  "{if parcel is :plantains | :books { "sail" } else { "sails" }} {things(who, [parcel])}"
+}
+
+pub fn listed(items: [Text]) -> Text {
+  if items.size < 2 { return items.join("") }
+  "{items[..items.size - 1].join(", ")} and {items[items.size - 1]}"
+}
+
+pub table Phrase | kreyol: Str     | english: Str {
+  hello          | "Bonjou!"       | "Good morning"
+  pardon         | "Padon!"        | "Pardon me"
+  careful        | "Atansyon!"     | "Look out"
+  here           | "Men li!"       | "Here it is"
+  allow_me       | "Kite m ede w!" | "Let me help you"
+  after_you      | "Apre ou!"      | "After you"
+  gently         | "Dousman…"      | "Gently"
+  room           | "Gen plas!"     | "There's room"
+  go             | "Ann ale!"      | "Let's go"
+  stop           | "Mèsi, chofè!"  | "Thank you, driver, which means stop"
+  thanks         | "Mèsi anpil!"   | "Thanks a lot"
+  goodbye        | "Orevwa!"       | "Goodbye"
+}
+
+pub fn phrase(deed: Deed) -> Phrase {
+  match deed {
+    :boards | :shrugs(_) => :hello
+    :scoots(_) | :squeezes_past(_) => :pardon
+    :hoists(_, _, _) | :ducks(_, _) => :careful
+    :offers(_, _) | :posts(_, _) | :passes(_, _) | :entrusts(_, _) => :here
+    :trades(_, _, _) | :relieves(_, _) => :allow_me
+    :twirls(_) | :bows(_) => :after_you
+    :holds_still => :gently
+    :breathes_in | :stows(_, _) => :room
+    :calls_to_drive(_) => :go
+    :taps => :stop
+    :delights(_) => :thanks
+    :steps_down => :goodbye
+  }
+}

@@ -1,0 +1,25 @@
+expect listed([]) == "" and listed(["a"]) == "a" and listed(["a", "b", "c"]) == "a, b and c"
+
+test "a rider's own things are his or hers, and other people's aren't" {
+  expect sentence(:judge, :entrusts([:books, :hen], :baker))
+    == "The judge leaves her law books and the hen with the baker."
+  expect sentence(:trombonist, :hoists([:trombone], [:straw_hat], :baby))
+    == "The trombonist raises his trombone case, which tips his straw hat onto the baby."
+}
+
+test "an empty lap or a bare head leaves no hole in the sentence" {
+  expect sentence(:engineer, :hoists([:goat], [], :baby)) == "The engineer raises the goat."
+  expect sentence(:engineer, :hoists([], [:goat], :judge))
+    == "The engineer stretches, which tips the goat onto the judge."
+  expect sentence(:grocer, :trades([:hen], [], :nurse))
+    == "The grocer swaps her hen for the nurse's empty lap."
+  expect sentence(:grocer, :trades([], [:bag], :nurse))
+    == "The grocer swaps laps with the nurse, and gets the medical bag."
+}
+
+test "the verb agrees with the parcel" {
+  expect sentence(:student, :ducks(:plantains, :baker))
+    == "The student ducks, and over to the baker sail the plantains."
+  expect sentence(:student, :ducks(:hen, :baker))
+    == "The student ducks, and over to the baker sails the hen."
+}
