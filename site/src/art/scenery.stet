@@ -1,0 +1,51 @@
+// The coast road. It's printed pale, so that it stays behind the tap-tap.
+
+const width = 1360.0
+
+// `distance` counts stops from the start. Nearer things go by faster, and the palms go by a whole
+// number of times, so that none ever stands where people wait.
+pub view Scenery(distance: F64) {
+  <rect y="-200" width={width} height="820" fill="#fff1c4"/>
+  <circle cx="120" cy="96" r="58" fill="#ffdd70"/>
+  <Passing laps={distance * 0.2}>
+    <path
+      d="M150 130 q4 -26 32 -22 q14 -26 44 -8 q30 -4 32 30 Z M1130 250 q6 -26 34 -20 q20 -30 50 -6 q34 -4 36 26 Z"
+      fill="var(--paper)"
+    />
+    <path
+      d="M0 340 Q90 200 220 300 T480 270 T780 320 T1080 320 Q1180 270 1260 350 Q1320 400 1360 340 V620 H0 Z"
+      fill="#e2edb8"
+    />
+  </Passing>
+  <rect y="470" width={width} height="140" fill="#cdeedb"/>
+  <Passing laps={distance * 0.5}>
+    <path
+      d="M20 505 {"q12 -10 24 0 t24 0 m70 44 q12 -10 24 0 t24 0 m60 -44 ".repeat(6)}"
+      fill="none"
+      stroke="var(--paper)"
+      stroke-width="4"
+    />
+  </Passing>
+  <rect y="596" width={width} height="500" fill="#f3dfae"/>
+  <Passing laps={distance * 2.0}>
+    <Palm x={70}/>
+    <Palm x={700}/>
+    <path d="M30 648 {"h70 m100 0 ".repeat(8)}" stroke="var(--paper)" stroke-width="5"/>
+  </Passing>
+}
+
+// Draws its children twice, side by side, so that they can slide past without end.
+view Passing(laps: F64, children: view()) {
+  for lap in [-1, 0] {
+    <g transform="translate({(laps.floor_mod(1.0) + F64(lap)) * width} 0)">children()</g>
+  }
+}
+
+view Palm(x: Int) {
+  <g transform="translate({x} 210)" fill="#a9d68f">
+    <path d="M-5 0 Q20 200 0 390 H22 Q36 200 5 0 Z" fill="#e3c583"/>
+    for degrees in [-190, -150, -110, -65, -25, 20] {
+      <path transform="rotate({degrees})" d="M0 0 Q44 -30 88 8 Q44 2 0 0"/>
+    }
+  </g>
+}
