@@ -29,3 +29,25 @@ body {
   background: var(--paper);
   color: var(--night);
 }
+
+/* An ink comes in four strengths. A drawing names only the strength, and its group picks the ink. */
+.pink-ink { --deep: var(--pink-deep); --solid: var(--pink); --tint: var(--pink-tint); --pale: var(--pink-pale) }
+.blue-ink { --deep: var(--blue-deep); --solid: var(--blue); --tint: var(--blue-tint); --pale: var(--blue-pale) }
+.no-ink { --deep: white; --solid: white; --tint: white; --pale: white }
+
+.pink-ink, .blue-ink, .no-ink {
+  fill: none;
+  stroke: var(--deep);
+  stroke-width: 2;
+  stroke-linecap: round;
+  stroke-linejoin: round;
+}
+
+.deep { fill: var(--deep) }
+.solid { fill: var(--solid) }
+.tint { fill: var(--tint) }
+.pale { fill: var(--pale) }
+.blank { fill: white }
+.glint { stroke: white }
+.beads { stroke: white; stroke-width: 5; stroke-dasharray: 0 7 }
+.overprint { mix-blend-mode: multiply }
