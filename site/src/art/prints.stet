@@ -1,0 +1,31 @@
+// The two inks, which multiply into purple where they overlap.
+import ../rules/cast { Parcel, Person }
+import ../stage/pose { Placement, Pose }
+import ./cargo { Cargo }
+import ./figure { Figure }
+
+pub data PlacedParcel { key parcel: Parcel, holder: Person, placement: Placement }
+
+// The pink is left blank under a passenger's own armful, as a printer would leave it. So a parcel
+// is pure blue in its own place, and purple where it juts over a neighbor or slips out of register.
+pub view PinkPrint(person: Person, pose: Pose, parcels: [PlacedParcel], is_seated: Bool) {
+  <g class="pink-ink" class.overprint={is_seated}>
+    <g data-person={person.name} transform={pose.transform()}>
+      <Figure person={person} pose={pose} is_seated={is_seated}/>
+    </g>
+    for placed in parcels {
+      if placed.holder != person { continue }
+      <g class="no-ink" transform={placed.placement.transform()}><Cargo parcel={placed.parcel}/></g>
+    }
+  </g>
+}
+
+pub view BluePrint(parcels: [PlacedParcel]) {
+  <g class="blue-ink overprint">
+    for placed in parcels {
+      <g data-parcel={placed.parcel.name} transform={placed.placement.transform()}>
+        <Cargo parcel={placed.parcel}/>
+      </g>
+    }
+  </g>
+}

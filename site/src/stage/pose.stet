@@ -1,0 +1,84 @@
+// How a passenger stands or sits. Poses add and scale, so one can be blended into the next.
+import ../rules/cast { Parcel, Perch, Person }
+import ../rules/crowd { Crowd }
+
+pub data Point { x: F64 = 0.0, y: F64 = 0.0 }
+pub Point is vector
+
+pub fn point(x: F64, y: F64) -> Point { Point { x, y } }
+
+// The point turned clockwise about the origin.
+pub fn Point.turned(self, degrees: F64) -> Point {
+  (sin, cos) = (degrees.to_radians().sin(), degrees.to_radians().cos())
+  point(@x * cos - @y * sin, @x * sin + @y * cos)
+}
+
+pub data Pose {
+  // The middle of the lap, in the scene. The hands are measured from there.
+  lap: Point = Point {},
+  scale: F64 = 0.0,
+  // In degrees, toward the tailgate.
+  lean: F64 = 0.0,
+  // How far the head and shoulders have dropped.
+  crouch: F64 = 0.0,
+  // From -1, toward the cab, to 1.
+  gaze: F64 = 0.0,
+  left_hand: Point = Point {},
+  right_hand: Point = Point {},
+}
+
+pub Pose is vector
+
+// Where a parcel is drawn.
+pub data Placement { base: Point, scale: F64, tilt: F64 }
+pub Placement is vector
+
+fn transform(at: Point, degrees: F64, scale: F64) -> Text {
+  "translate({at.x.to_fixed(1)} {at.y.to_fixed(1)}) rotate({degrees.to_fixed(2)}) scale({scale.to_fixed(3)})"
+}
+
+pub fn Pose.transform(self) -> Text { transform(@lap, @lean, @scale) }
+pub fn Placement.transform(self) -> Text { transform(@base, @tilt, @scale) }
+
+// A hat stays on by itself. Anything else overhead takes one hand, or both if the lap is empty.
+pub fn holding(crowd: Crowd, person: Person, lap: Point, scale: F64 = 1.0) -> Pose {
+  is_balancing = crowd.pile(person, :overhead).any(parcel => not parcel.is_hat())
+  uses_both = is_balancing and crowd.pile(person, :lap).is_empty()
+  Pose {
+    lap,
+    scale,
+    left_hand: if is_balancing { point(-34.0, -188.0) } else { point(-44.0, -16.0) },
+    right_hand: if uses_both { point(34.0, -188.0) } else { point(44.0, -16.0) },
+  }
+}
+
+// Where a parcel is, given the pose of whoever holds it. A pile leans more the higher it gets.
+pub fn placement(crowd: Crowd, parcel: Parcel, pose: Pose) -> Placement {
+  spot = crowd.spot(parcel)
+  level = F64(crowd.pile(spot.holder, spot.perch).find(parcel) else panic("it's in its own pile"))
+  rest = resting_place(parcel, spot.holder, spot.perch)
+  drop = if spot.perch == :overhead { pose.crouch } else { 0.0 }
+  offset = rest.base + point(0.0, drop) + point(18.0, -30.0) * level
+  Placement {
+    base: pose.lap + offset.turned(pose.lean) * pose.scale,
+    scale: rest.scale * pose.scale,
+    tilt: rest.tilt + pose.lean + 12.0 * level,
+  }
+}
+
+// The baby wears any hat herself, and leaves heavier things to her mother.
+fn resting_place(parcel: Parcel, holder: Person, perch: Perch) -> Placement {
+  if perch == :lap {
+    return Placement { base: point(0.0, -4.0), scale: 1.0, tilt: 0.0 }
+  }
+
+  if not parcel.is_hat() {
+    return Placement { base: point(0.0, -181.0), scale: 1.0, tilt: -3.0 }
+  }
+
+  if holder == :baby {
+    return Placement { base: point(31.0, -109.0), scale: 0.72, tilt: 14.0 }
+  }
+
+  Placement { base: point(0.0, -162.0), scale: 1.0, tilt: -4.0 }
+}
