@@ -1,14 +1,13 @@
-import ./art/scenery { Scenery }
-import ./art/tap_tap { Bodywork, Cabin, Wheels }
+import ./rules/ride { Ride }
+import ./stage/picture { Picture, Setting }
+import ./ui/scene { Scene }
 
 view Page() {
+  live first = Ride.first()
+  live shown = Picture(Setting { frame: :wide, crowd: @first.crowd, roadside: @first.queue() })
+
   <main class="light">
     <h1>"Room for One More"</h1>
-    <svg viewBox="0 0 1360 660" role="img" aria-label="A painted tap-tap">
-      <Scenery distance={0.0}/>
-      <Cabin/>
-      <Bodywork/>
-      <Wheels degrees={0.0}/>
-    </svg>
+    <Scene shown={@shown} frame={:wide}/>
   </main>
 }

@@ -1,10 +1,9 @@
 // The two inks, which multiply into purple where they overlap.
-import ../rules/cast { Parcel, Person }
-import ../stage/pose { Placement, Pose }
+import ../rules/cast { Person }
+import ../stage/picture { PlacedParcel }
+import ../stage/pose { Pose }
 import ./cargo { Cargo }
 import ./figure { Figure }
-
-pub data PlacedParcel { key parcel: Parcel, holder: Person, placement: Placement }
 
 // The pink is left blank under a passenger's own armful, as a printer would leave it. So a parcel
 // is pure blue in its own place, and purple where it juts over a neighbor or slips out of register.

@@ -1,0 +1,30 @@
+// Reads the drawing back, by where its shapes are.
+import test_tabs { BrowserTab, css }
+import ./rules/cast { Parcel, Person }
+import ./stage/pose { Point, point }
+
+// The element's transform begins "translate(X Y)".
+pub fn position(tab: BrowserTab, selector: Str) -> Point {
+  transform = tab.attribute(css(selector), "transform") else panic("it has no transform")
+  (numbers, _) = transform["translate(".size..].cut(')')
+  [x, y] = numbers.words().list().filter_map(word => word.to_float()) else panic("not a position")
+  point(x, y)
+}
+
+pub fn person_at(tab: BrowserTab, person: Person) -> Point {
+  position(tab, "#scene [data-person={person.name}]")
+}
+
+// Who's drawn inside the tap-tap, from the cab outward.
+pub fn drawn_bench(tab: BrowserTab) -> List<Person> {
+  inside = Person.all.filter(person => tab.count(css("#inside [data-person={person.name}]")) == 1)
+  inside.sorted_by(person => person_at(tab, person).x)
+}
+
+// Whose lap or head a parcel is drawn on, as in "baby's head".
+pub fn drawn_on(tab: BrowserTab, parcel: Parcel) -> Text {
+  at = position(tab, "#inside [data-parcel={parcel.name}]")
+  nearest = drawn_bench(tab).min_by(person => (person_at(tab, person).x - at.x).abs())
+    else panic("the bench is empty")
+  "{nearest.name}'s {if person_at(tab, nearest).y - at.y > 90.0 { "head" } else { "lap" }}"
+}

@@ -1,0 +1,59 @@
+// Where the seats, the gaps and the roadside are, in the scene's units.
+import ./pose { Point, point }
+
+// The part of the scene that shows. A phone leaves out the cab, and has people wait in front.
+pub table Frame | left: F64 | width: F64 | height: F64 {
+  wide          | 0.0       | 1360.0     | 660.0
+  tall          | 245.0     | 830.0      | 960.0
+}
+
+pub const bench_left = 284.0
+pub const bench_right = 1026.0
+pub const ceiling = 136.0
+pub const lap_level = 408.0
+
+// Riders share the bench evenly, except that those at the ends can't sink into the walls.
+pub fn seat_x(seat: Int, riders: Int) -> F64 {
+  length = bench_right - bench_left
+  margin = max(length / F64(riders) / 2.0, 50.0)
+  bench_left + margin + (length - 2.0 * margin) * F64(seat) / F64(max(riders - 1, 1))
+}
+
+// Gap n is just before seat n, so there's one more gap than there are riders.
+pub fn gap_x(gap: Int, riders: Int) -> F64 {
+  if gap == 0 { return bench_left + 8.0 }
+  if gap == riders { return bench_right - 8.0 }
+  (seat_x(gap - 1, riders) + seat_x(gap, riders)) / 2.0
+}
+
+// The nearest gap, if the point is anywhere over the back of the tap-tap.
+pub fn gap_at(at: Point, riders: Int) -> Int? {
+  if not (bench_left - 50.0 < at.x < bench_right + 60.0 and 60.0 < at.y < 560.0) { return none }
+  List.filled_by(riders + 1, gap => Int(gap)).min_by(gap => (gap_x(gap, riders) - at.x).abs())
+}
+
+pub fn Frame.roadside(self, place: Int) -> Point {
+  match self {
+    :wide => point(1158.0 + 128.0 * F64(place), 510.0)
+    :tall => point(540.0 + 200.0 * F64(place), 830.0)
+  }
+}
+
+pub fn Frame.offstage(self) -> Point { point(@left + @width + 130.0, @roadside(0).y) }
+
+// The body sinks, and tips back about the front axle.
+const front_axle = point(142.0, 560.0)
+
+pub fn tilt(sag: F64) -> F64 { 1.7 * sag }
+
+pub fn sunk(at: Point, sag: F64) -> Point {
+  front_axle + (at - front_axle).turned(tilt(sag)) + point(0.0, 10.0 * sag)
+}
+
+pub fn body_transform(sag: F64) -> Text {
+  origin = sunk(Point {}, sag)
+  "translate({origin.x.to_fixed(2)} {origin.y.to_fixed(2)}) rotate({tilt(sag).to_fixed(3)})"
+}
+
+// How far the blue ink prints from where it belongs on the pink.
+pub fn slip(sag: F64) -> Point { point(11.0, -8.0) * sag }

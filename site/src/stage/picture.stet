@@ -1,0 +1,60 @@
+// One frame of the scene: where to draw everybody and everything.
+import ../rules/cast { Parcel, Person }
+import ../rules/crowd { Crowd }
+import ../rules/springs
+import ./floor_plan { Frame, lap_level, seat_x, sunk, tilt }
+import ./pose { Placement, Pose, holding, placement, point }
+
+// Riders are drawn a little large, so that five fill the bench.
+const seated_scale = 1.08
+
+// What there is to show.
+pub data Setting {
+  frame: Frame,
+  crowd: Crowd,
+  // Each keeps their place at the roadside when another boards.
+  roadside: List<Person> = [],
+}
+
+pub data PlacedPerson { key person: Person, pose: Pose, is_seated: Bool }
+pub data PlacedParcel { key parcel: Parcel, holder: Person, placement: Placement }
+
+// The lists have the whole cast and the whole cargo, in the order of their tables.
+pub data Picture { people: List<PlacedPerson>, parcels: List<PlacedParcel>, sag: F64 }
+
+pub fn Picture.new(setting: Setting) -> Picture {
+  sag = springs.sag(setting.crowd.bench)
+  people = Person.all.map(person => PlacedPerson {
+    person,
+    pose: pose_of(person, setting, sag),
+    is_seated: setting.crowd.bench.has(person),
+  })
+
+  parcels = Parcel.all.map(parcel => {
+    place(parcel, setting.crowd, people[Int(setting.crowd.holder(parcel))].pose)
+  })
+
+  Picture { people, parcels, sag }
+}
+
+pub fn place(parcel: Parcel, crowd: Crowd, holder: Pose) -> PlacedParcel {
+  PlacedParcel { parcel, holder: crowd.holder(parcel), placement: placement(crowd, parcel, holder) }
+}
+
+pub fn Picture.pose(self, person: Person) -> Pose { @people[Int(person)].pose }
+
+fn pose_of(person: Person, setting: Setting, sag: F64) -> Pose {
+  if setting.crowd.bench.find(person) is some(seat) { return seated_pose(seat, setting, sag) }
+  lap = match setting.roadside.find(person) {
+    some(index) => setting.frame.roadside(index)
+    none => setting.frame.offstage()
+  }
+
+  holding(setting.crowd, person, lap)
+}
+
+fn seated_pose(seat: Int, setting: Setting, sag: F64) -> Pose {
+  bench = setting.crowd.bench
+  lap = sunk(point(seat_x(seat, bench.size), lap_level), sag)
+  holding(setting.crowd, bench[seat], lap, seated_scale) + Pose { lean: tilt(sag) }
+}

@@ -1,0 +1,19 @@
+svg {
+  display: block;
+  width: 100%;
+  isolation: isolate;
+}
+
+.name-plate {
+  fill: var(--night);
+  text-anchor: middle;
+}
+
+.name-plate rect {
+  fill: var(--paper);
+  stroke: var(--night);
+  stroke-width: 1.5;
+}
+
+.role { font: italic 15px var(--font-story) }
+.habit { font: 700 17px var(--font-story) }

@@ -1,0 +1,53 @@
+// The scene, from the back to the front.
+import ../art/prints { BluePrint, PinkPrint }
+import ../art/scenery { Scenery }
+import ../art/tap_tap { Bodywork, Cabin, Wheels }
+import ../stage/floor_plan { Frame, body_transform, slip, tilt }
+import ../stage/picture { Picture, PlacedPerson }
+
+pub view Scene(shown: Picture, frame: Frame) {
+  <svg
+    id="scene"
+    viewBox="{frame.left} 0 {frame.width} {frame.height}"
+    role="img"
+    aria-label="A painted tap-tap, with its passengers in pink and their belongings in blue"
+  >
+    <Scenery distance={0.0}/>
+    <g transform={body_transform(shown.sag)}><Cabin/></g>
+    <g id="inside"><Inks shown={shown} is_seated={true}/></g>
+    <g id="bodywork" transform={body_transform(shown.sag)}><Bodywork/></g>
+    <Wheels degrees={0.0}/>
+    <g id="outside"><Inks shown={shown} is_seated={false}/></g>
+    for placed in shown.people { <NamePlate placed={placed} sag={shown.sag}/> }
+  </svg>
+}
+
+// Those on the bench print behind the bodywork, and everybody else in front of it.
+view Inks(shown: Picture, is_seated: Bool) {
+  live parcels =
+    shown.parcels.filter(placed => shown.people[Int(placed.holder)].is_seated == is_seated)
+  live offset = slip(shown.sag)
+
+  for placed in shown.people {
+    if placed.is_seated != is_seated { continue }
+    <PinkPrint person={placed.person} pose={placed.pose} parcels={@parcels} is_seated={is_seated}/>
+  }
+  <g class="blue-plate" transform="translate({@offset.x.to_fixed(1)} {@offset.y.to_fixed(1)})">
+    <BluePrint parcels={@parcels}/>
+  </g>
+}
+
+// Who this is and what their habit is, on the rail below them or at their feet.
+view NamePlate(placed: PlacedPerson, sag: F64) {
+  live lap = placed.pose.lap
+  live drop = if placed.is_seated { 6.0 } else { 108.0 * placed.pose.scale }
+  live degrees = if placed.is_seated { tilt(sag) } else { 0.0 }
+
+  <g class="name-plate" transform="translate({@lap.x} {@lap.y + @drop}) rotate({@degrees})">
+    <rect x="-35" width="70" height="38" rx="7"/>
+    <text class="role" y="15" textLength={if placed.person.role.size > 8 { 62 }}>
+      {placed.person.role}
+    </text>
+    <text class="habit" y="32">{placed.person.habit.verb}</text>
+  </g>
+}
