@@ -37,7 +37,7 @@ pub fn Picture.new(setting: Setting) -> Picture {
   Picture { people, parcels, sag }
 }
 
-pub fn place(parcel: Parcel, crowd: Crowd, holder: Pose) -> PlacedParcel {
+fn place(parcel: Parcel, crowd: Crowd, holder: Pose) -> PlacedParcel {
   PlacedParcel { parcel, holder: crowd.holder(parcel), placement: placement(crowd, parcel, holder) }
 }
 

@@ -1,0 +1,68 @@
+// The frames between two pictures. `progress` runs from 0 to 1.
+import math { pi }
+import ../rules/cast { Person }
+import ../rules/crowd { Crowd }
+import ../rules/script { Beat }
+import ./gestures { acting, partner, reacting }
+import ./picture { Picture }
+import ./pose { Pose, placement }
+
+fn eased(progress: F64) -> F64 { progress * progress * (3.0 - 2.0 * progress) }
+
+// This rises from 0 to 1, and comes back.
+fn swell(progress: F64) -> F64 { 4.0 * eased(progress) * (1.0 - eased(progress)) }
+
+// People slide, and a parcel that changes hands goes in an arc.
+pub fn between(from: Picture, to: Picture, progress: F64) -> Picture {
+  remaining = 1.0 - eased(progress)
+  var frame = to
+  frame.sag += (from.sag - to.sag) * remaining
+  for at, start in from.people {
+    edit placed = frame.people[at]
+    placed.pose += (start.pose - placed.pose) * remaining
+    if not start.is_seated and progress < 0.85 { placed.is_seated = false }
+  }
+
+  for at, start in from.parcels {
+    edit placed = frame.parcels[at]
+    journey = start.placement - placed.placement
+    placed.placement += journey * remaining
+    if start.holder == placed.holder { continue }
+
+    // Two parcels that cross take different arcs, so that both can be seen.
+    placed.placement.base.y -= (if journey.base.x > 0.0 { 52.0 } else { 30.0 }) * swell(progress)
+    placed.placement.tilt -= 18.0 * journey.base.x.sign() * swell(progress)
+    if progress < 0.5 { placed.holder = start.holder }
+  }
+
+  frame
+}
+
+pub fn act_out(edit frame: Picture, beat: Beat, progress: F64) {
+  actor = frame.pose(beat.who)
+  var side = 1.0
+  if partner(beat.deed) is some(other) {
+    side = F64(beat.crowd.seat_of(other) - beat.crowd.seat_of(beat.who)).sign()
+    start = frame.pose(other)
+    reaction = reacting(start, beat.deed, -side) - start
+    repose(edit frame, beat.crowd, other, start + reaction * swell(progress))
+  }
+
+  // The tap-tap is named for the two knocks.
+  effort = if beat.deed == :taps { (2.0 * pi * progress).sin().abs() } else { swell(progress) }
+  repose(
+    edit frame,
+    beat.crowd,
+    beat.who,
+    actor + (acting(actor, beat.deed, side) - actor) * effort,
+  )
+}
+
+// Changes someone's pose, and takes along whatever they hold.
+pub fn repose(edit frame: Picture, crowd: Crowd, person: Person, to: Pose) {
+  from = replace(edit frame.people[Int(person)].pose, to)
+  for parcel in crowd.held_by(person) {
+    frame.parcels[Int(parcel)].placement += placement(crowd, parcel, to)
+      - placement(crowd, parcel, from)
+  }
+}
