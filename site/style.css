@@ -25,9 +25,17 @@
   --blue-pale: #bfe1ff;
 }
 
-body {
+html, body, main {
   background: var(--paper);
   color: var(--night);
+}
+
+/* The page is as wide as lets the scene and its narrator fit the window's height. */
+main {
+  width: min(100%, max(900px, (100svh - 160px) * 2.06 + 2rem));
+  margin: 0 auto;
+  padding: 0 clamp(0.4rem, 1.5vw, 1rem) 3rem;
+  outline: none;
 }
 
 /* An ink comes in four strengths. A drawing names only the strength, and its group picks the ink. */

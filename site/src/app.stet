@@ -1,13 +1,12 @@
-import ./rules/ride { Ride }
-import ./stage/picture { Picture, Setting }
-import ./ui/scene { Scene }
+import ./state/hand
+import ./ui/narrator { Narrator, PaceChooser }
+import ./ui/stage { Stage }
 
 view Page() {
-  live first = Ride.first()
-  live shown = Picture(Setting { frame: :wide, crowd: @first.crowd, roadside: @first.queue() })
-
-  <main class="light">
+  <main class="light" on.keydown.escape={hand.put_back()}>
     <h1>"Room for One More"</h1>
-    <Scene shown={@shown} frame={:wide}/>
+    <Stage/>
+    <Narrator/>
+    <PaceChooser/>
   </main>
 }

@@ -1,13 +1,74 @@
-import test_tabs { css, open_tab }
-import ./reading { drawn_bench, drawn_on }
+import test_tabs { css, wait }
+import ./reading { drawn_bench, drawn_on, narration, open_page, person_at, seat_the_grocer, watch }
 
 with test_tabs
 
 test "the tap-tap is built for five, and already has them" {
-  tab = open_tab("/")
+  tab = open_page()
   expect tab.is_visible("5 PLAS")
   expect drawn_bench(tab) == [:judge, :baker, :baby, :trombonist, :nurse]
   expect drawn_on(tab, :straw_hat) == "trombonist's head" and drawn_on(tab, :cake) == "baker's lap"
   expect tab.texts(css(".name-plate .habit"))[..5]
     == ["bows", "stays", "offers", "hoists", "scoots"]
+}
+
+test "one more sets off a chain, which is told in order and drawn as it's told" {
+  tab = open_page()
+  seat_the_grocer(tab)
+  expect watch(tab) == [
+    "The grocer squeezes in with her plantains and her hen.",
+    "The nurse scoots over, right up to the trombonist.",
+    "The trombonist raises his trombone case, which tips his straw hat onto the baby.",
+    "The baby hands her mango to the baker.",
+    "The baker holds perfectly still.",
+    "The baker finds room for the mango overhead.",
+    "The baby gets her wish: a turn with the straw hat.",
+  ]
+  expect drawn_bench(tab) == [:judge, :baker, :baby, :trombonist, :nurse, :grocer]
+  expect drawn_on(tab, :trombone) == "trombonist's head"
+  expect drawn_on(tab, :straw_hat) == "baby's head"
+  expect drawn_on(tab, :mango) == "baker's head" and drawn_on(tab, :hen) == "grocer's lap"
+}
+
+test "a gap's name says where the newcomer will sit" {
+  tab = open_page()
+  tab.click("Pick up the grocer")
+  tab.click("Seat between the judge and the baker")
+  _ = watch(tab)
+  expect drawn_bench(tab)[..3] == [:judge, :grocer, :baker]
+}
+
+test "Escape puts a newcomer back, and so does a second click" {
+  tab = open_page()
+  tab.click("Pick up the grocer")
+  expect tab.count(css(".gap")) == 6
+  tab.press("escape")
+  expect tab.count(css(".gap")) == 0
+  tab.click("Pick up the grocer")
+  tab.click("Pick up the grocer")
+  expect tab.count(css(".gap")) == 0
+}
+
+test "Pause holds everybody in the middle of a scoot" {
+  tab = open_page()
+  seat_the_grocer(tab)
+  wait(3s)
+  tab.click("Pause")
+  wait(1s)
+  held_at = person_at(tab, :nurse)
+  wait(20s)
+  expect narration(tab).starts_with("The nurse scoots") and person_at(tab, :nurse) == held_at
+  expect tab.is_visible("Padon!")
+  tab.click("Go on")
+  expect watch(tab).size == 6
+}
+
+test "after three seconds, each pace has got to a different beat" {
+  (pace, speaker) =
+    each(("Gentle", "The grocer"), ("Steady", "The nurse"), ("Brisk", "The trombonist"))
+  tab = open_page()
+  tab.click(pace)
+  seat_the_grocer(tab)
+  wait(3s)
+  expect narration(tab).starts_with(speaker)
 }

@@ -1,5 +1,5 @@
-// Reads the drawing back, by where its shapes are.
-import test_tabs { BrowserTab, css }
+// What the page tests share. They read the drawing back by where its shapes are.
+import test_tabs { BrowserTab, css, open_tab, wait }
 import ./rules/cast { Parcel, Person }
 import ./stage/pose { Point, point }
 
@@ -27,4 +27,31 @@ pub fn drawn_on(tab: BrowserTab, parcel: Parcel) -> Text {
   nearest = drawn_bench(tab).min_by(person => (person_at(tab, person).x - at.x).abs())
     else panic("the bench is empty")
   "{nearest.name}'s {if person_at(tab, nearest).y - at.y > 90.0 { "head" } else { "lap" }}"
+}
+
+pub fn narration(tab: BrowserTab) -> Text { tab.texts(css(".narrator p")).join("") }
+
+// Waits for the move to play out, and returns what the narrator said of it.
+pub fn watch(tab: BrowserTab) -> List<Text> {
+  var lines = List<Text>()
+  while tab.is_visible("Pause") {
+    if lines.last() != narration(tab) { lines.push(narration(tab)) }
+    wait(400ms)
+  }
+
+  wait(1s)
+  lines
+}
+
+// Few frames make a long ride quick to test.
+pub fn open_page() -> BrowserTab {
+  tab = open_tab("/")
+  tab.set_frame_rate(8)
+  wait(1s)
+  tab
+}
+
+pub fn seat_the_grocer(tab: BrowserTab) {
+  tab.click("Pick up the grocer")
+  tab.click("Seat by the tailgate")
 }

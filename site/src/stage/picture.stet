@@ -14,6 +14,10 @@ pub data Setting {
   crowd: Crowd,
   // Each keeps their place at the roadside when another boards.
   roadside: List<Person> = [],
+  // Everybody on the bench looks this person's way.
+  watched: Person? = none,
+  // The riders on either side lean away from this gap, to show that there's room.
+  open_gap: Int? = none,
 }
 
 pub data PlacedPerson { key person: Person, pose: Pose, is_seated: Bool }
@@ -56,5 +60,21 @@ fn pose_of(person: Person, setting: Setting, sag: F64) -> Pose {
 fn seated_pose(seat: Int, setting: Setting, sag: F64) -> Pose {
   bench = setting.crowd.bench
   lap = sunk(point(seat_x(seat, bench.size), lap_level), sag)
-  holding(setting.crowd, bench[seat], lap, seated_scale) + Pose { lean: tilt(sag) }
+  holding(setting.crowd, bench[seat], lap, seated_scale)
+    + Pose { lean: tilt(sag), gaze: gaze(seat, setting) }
+    + making_room(seat, setting.open_gap)
+}
+
+fn gaze(seat: Int, setting: Setting) -> F64 {
+  watched = setting.watched else return 0.0
+  watched_seat = setting.crowd.bench.find(watched) else return 1.0
+  F64((watched_seat - seat).clamp(-1, 1))
+}
+
+fn making_room(seat: Int, open_gap: Int?) -> Pose {
+  gap = open_gap else return Pose {}
+
+  // This is 1 or -1 beside the gap, and fades along the bench.
+  push = 1.0 / F64(2 * (seat - gap) + 1)
+  Pose { lap: point(12.0 * push, 0.0), lean: 8.0 * push, gaze: -push.sign() }
 }

@@ -40,7 +40,7 @@ view Inks(shown: Picture, is_seated: Bool) {
 // Who this is and what their habit is, on the rail below them or at their feet.
 view NamePlate(placed: PlacedPerson, sag: F64) {
   live lap = placed.pose.lap
-  live drop = if placed.is_seated { 6.0 } else { 108.0 * placed.pose.scale }
+  live drop = if placed.is_seated { 6.0 } else { 16.0 }
   live degrees = if placed.is_seated { tilt(sag) } else { 0.0 }
 
   <g class="name-plate" transform="translate({@lap.x} {@lap.y + @drop}) rotate({@degrees})">

@@ -1,0 +1,80 @@
+.stage {
+  /* One of the scene's units. */
+  --unit: calc(100cqw / var(--frame-width));
+
+  container-type: inline-size;
+  position: relative;
+  overflow: clip;
+  border-radius: 16px 16px 0 0;
+  user-select: none;
+}
+
+.pin { position: absolute }
+.pin > * { position: absolute; translate: -50% 0 }
+
+button {
+  min-height: 0;
+  padding: 0;
+  border: 0;
+  background: none;
+  box-shadow: none;
+}
+
+.newcomer {
+  top: calc(-230 * var(--unit));
+  width: calc(124 * var(--unit));
+  height: calc(360 * var(--unit));
+  cursor: grab;
+}
+
+.newcomer[aria-pressed="true"] { outline: 3px dashed var(--leaf) }
+
+.gap {
+  width: calc(66 * var(--unit));
+  height: calc(290 * var(--unit));
+}
+
+.gap::before {
+  content: "▼";
+  position: absolute;
+  top: calc(-14 * var(--unit));
+  display: grid;
+  place-items: center;
+  width: calc(42 * var(--unit));
+  aspect-ratio: 1;
+  border: 2px solid var(--night);
+  border-radius: 50%;
+  background: white;
+  color: var(--night);
+  font-size: calc(19 * var(--unit));
+  line-height: 1;
+  transition: scale 0.15s;
+}
+
+.gap.open::before { background: var(--sun); scale: 1.3 }
+
+.speech {
+  bottom: 0;
+  margin: 0;
+  padding: 0.2em 0.7em;
+  border: 2px solid var(--pink-deep);
+  border-radius: 1em;
+  background: white;
+  color: var(--pink-deep);
+  font: italic 700 max(13px, 23 * var(--unit)) / 1.3 var(--font-story);
+  white-space: nowrap;
+}
+
+.speech::after {
+  content: "";
+  position: absolute;
+  top: 100%;
+  left: 50%;
+  width: 0.6em;
+  height: 0.6em;
+  border: inherit;
+  border-width: 0 2px 2px 0;
+  background: white;
+  translate: -50% -42%;
+  rotate: 45deg;
+}

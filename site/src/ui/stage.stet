@@ -1,0 +1,73 @@
+// The scene, with the buttons and speech that lie over it.
+import ../rules/cast { Person }
+import ../rules/words { phrase }
+import ../stage/floor_plan { ceiling, gap_x }
+import ../stage/pose { Point, point }
+import ../state/camera
+import ../state/game
+import ../state/hand
+import ./scene { Scene }
+
+pub view Stage() {
+  <div class="stage" style.--frame-width={camera.frame.width}>
+    <Scene shown={camera.shown} frame={camera.frame}/>
+    for person in game.queue { <Newcomer person={person}/> }
+    if hand.chosen is not none {
+      for gap in 0..=game.crowd.bench.size { <Gap gap={gap}/> }
+    }
+    <Speech/>
+  </div>
+}
+
+// Puts its children at a point in the scene.
+view Pinned(at: Point, children: view()) {
+  <div
+    class="pin"
+    style.left="{(at.x - camera.frame.left) / camera.frame.width * 100.0}%"
+    style.top="{at.y / camera.frame.height * 100.0}%"
+  >
+    children()
+  </div>
+}
+
+view Newcomer(person: Person) {
+  <Pinned at={camera.shown.pose(person).lap}>
+    <button
+      class="newcomer"
+      aria-label="Pick up the {person.role}"
+      aria-pressed={hand.chosen == person}
+      on.click={hand.toggle(person)}
+    ></button>
+  </Pinned>
+}
+
+view Gap(gap: Int) {
+  <Pinned at={point(gap_x(gap, game.crowd.bench.size), ceiling)}>
+    <button
+      class="gap"
+      class.open={hand.gap == gap}
+      aria-label="Seat {gap_name(game.crowd.bench, gap)}"
+      on.pointerenter={hand.hold_over(gap)}
+      on.pointerleave={hand.hold_over(none)}
+      on.focus={hand.hold_over(gap)}
+      on.click={hand.seat_at(gap)}
+    ></button>
+  </Pinned>
+}
+
+fn gap_name(bench: [Person], gap: Int) -> Text {
+  match (bench.get(gap - 1), bench.get(gap)) {
+    (some(inner), some(outer)) => "between the {inner.role} and the {outer.role}"
+    (none, _) => "furthest in"
+    (_, none) => "by the tailgate"
+  }
+}
+
+view Speech() {
+  beat = game.beat else return
+  lap = camera.shown.pose(beat.who).lap
+
+  <Pinned at={point(lap.x, lap.y - 282.0)}>
+    <p class="speech" lang="ht">{phrase(beat.deed).kreyol}</p>
+  </Pinned>
+}
