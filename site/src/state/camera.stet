@@ -1,8 +1,9 @@
 // The picture on the screen, which follows the game and the player's hand.
 import ../rules/cast { Person }
 import ../stage/floor_plan { Frame }
-import ../stage/motion { act_out, between }
+import ../stage/motion { act_out, between, repose }
 import ../stage/picture { Picture, Setting }
+import ../stage/pose { Pose }
 import ./game
 import ./hand
 
@@ -10,6 +11,8 @@ const glide_ms = 450.0
 
 pub var frame = fitting_frame()
 pub var shown = Picture(Setting { frame: fitting_frame(), crowd: game.ride.crowd })
+
+live is_dragging = hand.carried_to is not none
 
 live setting = Setting {
   frame: @frame,
@@ -34,7 +37,7 @@ task follow_window {
 
 // Each change starts from whatever is on the screen, so one that's interrupted doesn't jump.
 task animate {
-  restart on @setting, game.beat
+  restart on @setting, game.beat, @is_dragging
 
   (from, to) = (@shown, Picture(@setting))
   start = await Window.next_frame()
@@ -43,9 +46,16 @@ task animate {
     progress = min(if game.is_playing { beat_progress() } else { (now - start) / glide_ms }, 1.0)
     var next = between(from, to, progress)
     if game.beat is some(beat) { act_out(edit next, beat, progress) }
+    follow_pointer(edit next)
     @shown = next
-    if progress == 1.0 { return }
+    if progress == 1.0 and not @is_dragging { return }
   }
+}
+
+fn follow_pointer(edit next: Picture) {
+  (some(person), some(lap)) = (hand.chosen, hand.carried_to) else return
+  carried = Pose { ..next.pose(person), lap }
+  repose(edit next, game.crowd, person, carried)
 }
 
 // The movement ends before the beat does, which leaves a moment to see where things landed.

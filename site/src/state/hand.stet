@@ -1,22 +1,79 @@
-// The passenger whom the player has picked up.
+// The passenger whom the player has picked up, by a drag or by a click.
+import page
 import ../rules/cast { Person }
+import ../stage/floor_plan { Frame, gap_at }
+import ../stage/pose { Point, point }
 import ./game
 
+// A press that moves fewer pixels than this is a click.
+const drag_threshold = 6.0
+
+data Press { pointer: Int, person: Person, on_screen: Point, lap: Point }
+
 pub var chosen: Person? = none
+
+// Where their lap is in the scene, while they're being dragged.
+pub var carried_to: Point? = none
 
 // The gap that they're being held over.
 pub var gap: Int? = none
 
-pub fn toggle(person: Person) {
-  @chosen = if @chosen == person { none } else { person }
-  @gap = none
+var press: Press? = none
+
+// A browser ends a drag with a click, which mustn't pick the passenger up again.
+var has_dragged = false
+
+pub fn toggle(person: Person, event: PointerEvent) {
+  is_by_keyboard = event.click_count == 0
+  if replace(edit @has_dragged, false) and not is_by_keyboard { return }
+  was_chosen = @chosen == person
+  put_back()
+  if not was_chosen { @chosen = person }
+}
+
+pub fn grab(person: Person, lap: Point, event: PointerEvent) {
+  if event.button != 0 or @press is not none { return }
+  @press = Press {
+    pointer: event.id,
+    person,
+    on_screen: point(event.client_x, event.client_y),
+    lap,
+  }
+
+  @has_dragged = false
+}
+
+pub fn drag(event: PointerEvent, frame: Frame) {
+  start = @press else return
+  moved = point(event.client_x, event.client_y) - start.on_screen
+  if event.id != start.pointer { return }
+  if @carried_to is none and moved.x.hypot(moved.y) < drag_threshold { return }
+  scene = page.rect("#scene") else return
+  lap = start.lap + moved * (frame.width / scene.width)
+  @has_dragged = true
+  @chosen = start.person
+  @carried_to = lap
+  @gap = gap_at(lap - point(0.0, 70.0), game.crowd.bench.size)
+}
+
+pub fn release(event: PointerEvent) {
+  if @press?.pointer != event.id { return }
+  @press = none
+  if @carried_to is none { return }
+  if @gap is some(place) { seat_at(place) } else { put_back() }
+}
+
+pub fn cancel(event: PointerEvent) {
+  if @press?.pointer == event.id { put_back() }
 }
 
 pub fn hold_over(place: Int?) { @gap = place }
 
 pub fn put_back() {
   @chosen = none
+  @carried_to = none
   @gap = none
+  @press = none
 }
 
 pub fn seat_at(place: Int) {

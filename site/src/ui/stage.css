@@ -25,6 +25,7 @@ button {
   width: calc(124 * var(--unit));
   height: calc(360 * var(--unit));
   cursor: grab;
+  touch-action: none;
 }
 
 .newcomer[aria-pressed="true"] { outline: 3px dashed var(--leaf) }

@@ -36,7 +36,11 @@ view Newcomer(person: Person) {
       class="newcomer"
       aria-label="Pick up the {person.role}"
       aria-pressed={hand.chosen == person}
-      on.click={hand.toggle(person)}
+      on.click={hand.toggle(person, event)}
+      on.pointerdown={hand.grab(person, camera.shown.pose(person).lap, event)}
+      on.pointermove={hand.drag(event, camera.frame)}
+      on.pointerup={hand.release(event)}
+      on.pointercancel={hand.cancel(event)}
     ></button>
   </Pinned>
 }

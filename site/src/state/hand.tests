@@ -1,0 +1,66 @@
+import test_tabs { BrowserTab, css, open_blank_tab, wait }
+import ../reading { drawn_bench, open_page, person_at, watch }
+
+with test_tabs
+
+// The place is in the scene's units.
+fn move_to(tab: BrowserTab, x: F64, y: F64) {
+  tab.point_at(css("#scene"), x, y)
+  wait(1s)
+}
+
+fn carry_the_grocer_to(x: F64, y: F64) -> BrowserTab {
+  tab = open_page()
+  tab.hover("Pick up the grocer")
+  tab.pointer_down()
+  move_to(tab, x, y)
+  tab
+}
+
+fn is_grocer_waiting(tab: BrowserTab) -> Bool {
+  wait(1s)
+  person_at(tab, :grocer) == point(1158.0, 510.0) and tab.count(css(".gap")) == 0
+}
+
+test "a newcomer follows the pointer, is made room for, and sits where she's dropped" {
+  tab = carry_the_grocer_to(590.0, 300.0)
+  expect person_at(tab, :grocer).x.is_near(590.0, 2.0)
+  expect person_at(tab, :baby).x > 665.0
+  tab.pointer_up()
+  _ = watch(tab)
+  expect drawn_bench(tab) == [:judge, :baker, :grocer, :baby, :trombonist, :nurse]
+}
+
+test "dropped anywhere else, she goes back to the roadside" {
+  tab = carry_the_grocer_to(100.0, 100.0)
+  tab.pointer_up()
+  expect is_grocer_waiting(tab)
+  tab.click("Pick up the grocer")
+  expect tab.count(css(".gap")) == 6
+}
+
+test "Escape ends a drag, and letting go afterward does nothing" {
+  tab = carry_the_grocer_to(590.0, 300.0)
+  tab.press("escape")
+  move_to(tab, 600.0, 300.0)
+  tab.pointer_up()
+  expect is_grocer_waiting(tab)
+}
+
+test "on a phone, a touch that's canceled seats nobody, and the next one works" {
+  tab = open_blank_tab()
+  tab.add_touch_screen()
+  tab.resize(390, 800)
+  tab.visit("/")
+  for is_canceled in [true, false] {
+    wait(3s)
+    expect drawn_bench(tab).size == 5
+    tab.finger_down("Pick up the grocer", 28.0, 80.0)
+    tab.finger_move(css("#scene"), 300.0, 300.0)
+    if is_canceled { tab.cancel_touch() } else { tab.finger_up() }
+  }
+
+  wait(3s)
+  expect drawn_bench(tab).first() == Person.grocer
+  expect not tab.overflows_horizontally(css("html"))
+}
