@@ -1,5 +1,8 @@
 import test_tabs { css, wait }
-import ./reading { drawn_bench, drawn_on, narration, open_page, person_at, seat_the_grocer, watch }
+import ./rules/cast { Parcel }
+import ./reading {
+  drawn_bench, drawn_on, narration, open_page, person_at, play_on, position, seat_the_grocer, watch,
+}
 
 with test_tabs
 
@@ -71,4 +74,58 @@ test "after three seconds, each pace has got to a different beat" {
   seat_the_grocer(tab)
   wait(3s)
   expect narration(tab).starts_with(speaker)
+}
+
+test "the judge, who is furthest in, taps, and her things follow her through every pair of hands" {
+  tab = open_page()
+  play_on(tab)
+  tab.click("Drive on")
+  expect watch(tab) == [
+    "The grocer calls to the driver, and off they go to Cyvadier.",
+    "The judge taps for a stop, and is, naturally, the one furthest in.",
+  ]
+  expect narration(tab) == "This is the judge's stop. There are only 5 laps in the way."
+  tab.click(css(".tapper"))
+  lines = watch(tab)
+  expect lines.count(line => line.contains("squeezes past")) == 5
+  expect lines.count(line => line.contains("passes the law books and the Sunday hat")) == 5
+  expect lines.last() == "The judge steps down with her law books and her Sunday hat."
+  expect drawn_bench(tab) == [:baker, :baby, :trombonist, :nurse, :grocer]
+  expect tab.count(css("#inside [data-parcel]")) == 7
+  expect tab.is_visible("Pick up the student") and tab.is_visible("Pick up the postman")
+}
+
+test "nobody can be picked up while a chain is playing" {
+  tab = open_page()
+  for _ in 0..3 { play_on(tab) }
+  tab.click("Pick up the postman")
+  tab.click("Seat furthest in")
+  expect not tab.is_visible("Pick up the student")
+  _ = watch(tab)
+  expect tab.is_visible("Pick up the student")
+}
+
+test "over a whole ride, the springs and inks follow the load, and all end up with their own" {
+  set_time_limit(120s)
+  tab = open_page()
+  tab.set_frame_rate(4)
+  tab.click("Brisk")
+  while not tab.is_visible("Ride again") {
+    riders = drawn_bench(tab).size
+    (sag, slip) = (position(tab, "#bodywork").y, position(tab, "#inside .blue-plate").x)
+    play_on(tab)
+    change = F64(drawn_bench(tab).size - riders).sign()
+    expect (position(tab, "#bodywork").y - sag).sign() == change
+    expect (position(tab, "#inside .blue-plate").x - slip).sign() == change
+  }
+
+  wait(2s)
+  for parcel in Parcel.all {
+    at = position(tab, "#outside [data-parcel={parcel.name}]")
+    expect at.x == person_at(tab, parcel.owner).x and 0.0 < at.x < 1360.0
+  }
+
+  tab.click("Ride again")
+  wait(3s)
+  expect drawn_bench(tab).size == 5 and tab.count(css(".newcomer")) == 1
 }

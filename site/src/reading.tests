@@ -34,7 +34,7 @@ pub fn narration(tab: BrowserTab) -> Text { tab.texts(css(".narrator p")).join("
 // Waits for the move to play out, and returns what the narrator said of it.
 pub fn watch(tab: BrowserTab) -> List<Text> {
   var lines = List<Text>()
-  while tab.is_visible("Pause") {
+  while tab.is_enabled("Pause") {
     if lines.last() != narration(tab) { lines.push(narration(tab)) }
     wait(400ms)
   }
@@ -47,11 +47,23 @@ pub fn watch(tab: BrowserTab) -> List<Text> {
 pub fn open_page() -> BrowserTab {
   tab = open_tab("/")
   tab.set_frame_rate(8)
-  wait(1s)
+  wait(2s)
   tab
 }
 
 pub fn seat_the_grocer(tab: BrowserTab) {
   tab.click("Pick up the grocer")
   tab.click("Seat by the tailgate")
+}
+
+// Makes whichever move comes next, with any newcomer going by the tailgate, and watches it.
+pub fn play_on(tab: BrowserTab) {
+  if Person.all.first_where(person => tab.is_visible("Pick up the {person.role}")) is some(person) {
+    tab.click("Pick up the {person.role}")
+    tab.click("Seat by the tailgate")
+  } else {
+    tab.click(css(".narrator .next"))
+  }
+
+  _ = watch(tab)
 }

@@ -39,6 +39,13 @@ pub fn Frame.roadside(self, place: Int) -> Point {
   }
 }
 
+pub fn Frame.lineup(self, place: Int) -> Point {
+  match self {
+    :wide => point(76.0 + 93.0 * F64(place), 514.0 + 24.0 * F64(place % 2))
+    :tall => point(@left + 73.0 + 114.0 * F64(place % 7), 520.0 + 325.0 * F64(place / 7))
+  }
+}
+
 pub fn Frame.offstage(self) -> Point { point(@left + @width + 130.0, @roadside(0).y) }
 
 // The body sinks, and tips back about the front axle.

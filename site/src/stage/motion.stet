@@ -17,6 +17,14 @@ pub fn between(from: Picture, to: Picture, progress: F64) -> Picture {
   remaining = 1.0 - eased(progress)
   var frame = to
   frame.sag += (from.sag - to.sag) * remaining
+  frame.distance += (from.distance - to.distance) * remaining
+  frame.shift += (from.shift - to.shift) * remaining
+
+  // The road is bumpy.
+  if from.distance != to.distance {
+    frame.shift.y += 4.0 * (36.0 * progress).sin() * swell(progress)
+  }
+
   for at, start in from.people {
     edit placed = frame.people[at]
     placed.pose += (start.pose - placed.pose) * remaining

@@ -1,9 +1,10 @@
 // One frame of the scene: where to draw everybody and everything.
 import ../rules/cast { Parcel, Person }
 import ../rules/crowd { Crowd }
+import ../rules/route { Stop }
 import ../rules/springs
 import ./floor_plan { Frame, lap_level, seat_x, sunk, tilt }
-import ./pose { Placement, Pose, holding, placement, point }
+import ./pose { Placement, Point, Pose, holding, placement, point }
 
 // Riders are drawn a little large, so that five fill the bench.
 const seated_scale = 1.08
@@ -12,19 +13,30 @@ const seated_scale = 1.08
 pub data Setting {
   frame: Frame,
   crowd: Crowd,
+  stop: Stop = :jacmel,
   // Each keeps their place at the roadside when another boards.
   roadside: List<Person> = [],
   // Everybody on the bench looks this person's way.
   watched: Person? = none,
   // The riders on either side lean away from this gap, to show that there's room.
   open_gap: Int? = none,
+  // At the end, the tap-tap pulls away and everybody lines up.
+  is_curtain_call: Bool = false,
 }
 
 pub data PlacedPerson { key person: Person, pose: Pose, is_seated: Bool }
 pub data PlacedParcel { key parcel: Parcel, holder: Person, placement: Placement }
 
 // The lists have the whole cast and the whole cargo, in the order of their tables.
-pub data Picture { people: List<PlacedPerson>, parcels: List<PlacedParcel>, sag: F64 }
+pub data Picture {
+  people: List<PlacedPerson>,
+  parcels: List<PlacedParcel>,
+  sag: F64,
+  // How many stops the scenery has gone by.
+  distance: F64,
+  // How far the tap-tap, with all that's in it, is from where it parks.
+  shift: Point,
+}
 
 pub fn Picture.new(setting: Setting) -> Picture {
   sag = springs.sag(setting.crowd.bench)
@@ -38,7 +50,8 @@ pub fn Picture.new(setting: Setting) -> Picture {
     place(parcel, setting.crowd, people[Int(setting.crowd.holder(parcel))].pose)
   })
 
-  Picture { people, parcels, sag }
+  shift = point(if setting.is_curtain_call { -1150.0 } else { 0.0 }, 0.0)
+  Picture { people, parcels, sag, distance: F64(Int(setting.stop)), shift }
 }
 
 fn place(parcel: Parcel, crowd: Crowd, holder: Pose) -> PlacedParcel {
@@ -49,6 +62,10 @@ pub fn Picture.pose(self, person: Person) -> Pose { @people[Int(person)].pose }
 
 fn pose_of(person: Person, setting: Setting, sag: F64) -> Pose {
   if setting.crowd.bench.find(person) is some(seat) { return seated_pose(seat, setting, sag) }
+  if setting.is_curtain_call {
+    return holding(setting.crowd, person, setting.frame.lineup(Int(person)), 0.82)
+  }
+
   lap = match setting.roadside.find(person) {
     some(index) => setting.frame.roadside(index)
     none => setting.frame.offstage()

@@ -7,22 +7,32 @@ import ../stage/pose { Pose }
 import ./game
 import ./hand
 
-const glide_ms = 450.0
-
 pub var frame = fitting_frame()
-pub var shown = Picture(Setting { frame: fitting_frame(), crowd: game.ride.crowd })
+
+// The page opens with the tap-tap still pulling up.
+pub var shown = Picture {
+  ..Picture(Setting { frame: fitting_frame(), crowd: game.ride.crowd }),
+  distance: -0.12,
+}
 
 live is_dragging = hand.carried_to is not none
 
 live setting = Setting {
   frame: @frame,
   crowd: game.crowd,
+  stop: game.ride.stop,
   roadside: roadside(),
   watched: game.beat?.who,
   open_gap: hand.gap,
+  is_curtain_call: game.phase == :finished,
 }
 
-fn roadside() -> List<Person> { game.ride.newcomers() }
+// Newcomers keep clear until the one who's getting off has gone.
+fn roadside() -> List<Person> {
+  if game.beat is some(beat) and beat.deed == :steps_down { return [beat.who] }
+  is_boarding = game.phase == :boarding or game.last_move is some(:board(_, _))
+  if is_boarding { game.ride.newcomers() } else { [] }
+}
 
 fn fitting_frame() -> Frame {
   if Window.matches_media("(max-width: 820px) and (orientation: portrait)") { :tall } else { :wide }
@@ -40,12 +50,18 @@ task animate {
   restart on @setting, game.beat, @is_dragging
 
   (from, to) = (@shown, Picture(@setting))
+  glide_ms = if from.distance == to.distance and from.shift == to.shift { 400.0 } else { 1500.0 }
+  is_calm = Window.matches_media("(prefers-reduced-motion: reduce)")
   start = await Window.next_frame()
   loop {
     now = await Window.next_frame()
     progress = min(if game.is_playing { beat_progress() } else { (now - start) / glide_ms }, 1.0)
     var next = between(from, to, progress)
     if game.beat is some(beat) { act_out(edit next, beat, progress) }
+    if is_calm {
+      next = Picture { ..next, distance: to.distance, shift: to.shift }
+    }
+
     follow_pointer(edit next)
     @shown = next
     if progress == 1.0 and not @is_dragging { return }

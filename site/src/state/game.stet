@@ -1,6 +1,6 @@
 // The ride, and how much of its latest move has been shown.
 import ../rules/playback { Pace, Playback }
-import ../rules/ride { Move, Ride }
+import ../rules/ride { Move, Phase, Ride }
 
 // This is already past the move that's being played back.
 pub var ride = Ride.first()
@@ -16,6 +16,8 @@ pub live beat = @playback.current()
 pub live crowd = @beat?.crowd else @ride.crowd
 pub live thanks = @ride.thanks - @playback.to_come().count(beat => beat.is_favor())
 
+// This is none until the latest move has played out.
+pub live phase: Phase? = if @is_playing { none } else { @ride.phase }
 pub live queue = if @is_playing { [] } else { @ride.queue() }
 
 pub fn can_play(move: Move) -> Bool { not @is_playing and @ride.allows(move) }
@@ -24,6 +26,17 @@ pub fn play(move: Move) {
   if not can_play(move) { return }
   @last_move = move
   @playback = Playback(@ride.play(move), @pace)
+}
+
+pub fn start_another_ride() {
+  @ride = Ride.shuffled(Random.below(1_000_000_000))
+  stop_playback()
+}
+
+fn stop_playback() {
+  @playback = Playback([], @pace)
+  @last_move = none
+  @is_paused = false
 }
 
 pub fn set_pace(chosen: Pace) { @pace = chosen }

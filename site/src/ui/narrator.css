@@ -3,7 +3,7 @@
   align-items: center;
   gap: 0.5rem 0.75rem;
   min-height: 4.25rem;
-  padding: 0.5rem 1rem 0.5rem 1.5rem;
+  padding: 0.5rem 0.9rem;
   border-radius: 0 0 16px 16px;
   background: var(--night);
 }
@@ -23,7 +23,17 @@
   outline-color: white;
 }
 
+.narrator .icon { width: 2.6rem; margin-right: auto; border-radius: 50% }
+
+.narrator .next {
+  padding-inline: 1.4rem;
+  border-color: var(--sun);
+  background: var(--sun);
+  color: var(--night);
+  font: 700 1.05rem var(--font-heading);
+}
+
 @media (max-width: 820px) {
   .narrator { flex-wrap: wrap; justify-content: end; align-content: start; min-height: 8.2rem; padding: 0.6rem 0.9rem }
-  .narrator p { flex-basis: 100%; min-height: 3.6em; font-size: 1.08rem }
+  .narrator p { order: -1; flex-basis: 100%; min-height: 3.6em; font-size: 1.08rem }
 }

@@ -7,26 +7,46 @@ import ../state/hand
 
 pub view Narrator() {
   <div class="narrator">
+    <button
+      class="icon"
+      aria-label={if game.is_paused { "Go on" } else { "Pause" }}
+      disabled={not game.is_playing}
+      on.click={game.toggle_pause()}
+    >
+      <Icon name={if game.is_paused { icons.play } else { icons.pause }}/>
+    </button>
     <p role="status">{line()}</p>
-    if game.is_playing {
-      <button on.click={game.toggle_pause()}>
-        if game.is_paused {
-          <Icon name={icons.play}/>"Go on"
-        } else {
-          <Icon name={icons.pause}/>"Pause"
-        }
-      </button>
-    }
+    <NextStep/>
   </div>
 }
 
 fn line() -> Text {
   if game.beat is some(beat) { return sentence(beat.who, beat.deed) }
   if hand.chosen is some(person) {
-    return "Choose a gap for the {person.role}. Both neighbors will get a nudge."
+    return "Choose a gap for the {person.role}. Each neighbor will get a nudge."
   }
 
-  "It's full. Drag one more aboard anyway."
+  match game.ride.phase {
+    :boarding if game.ride.stop == :jacmel => "It's full. Drag one more aboard anyway."
+    :boarding if game.queue.size == 1 => "There's always room for one more."
+    :boarding => "Two are waiting at {game.ride.stop.title}. Drag either one aboard."
+    :ready => "Everything has settled, and everybody is perfectly comfortable."
+    :tapped => "This is the {game.crowd.bench[0].role}'s stop. There are only {game.crowd.bench.size - 1} laps in the way."
+    :terminus => "Marigot, and the end of the line. Now, whose is whose?"
+    :finished => "Everybody got there, and so did everything."
+  }
+}
+
+view NextStep() {
+  phase = game.phase else return
+
+  match phase {
+    :boarding => {}
+    :ready => <button class="next" on.click={game.play(:drive)}>"Drive on"</button>
+    :tapped => <button class="next" on.click={game.play(:let_out)}>"Make way"</button>
+    :terminus => <button class="next" on.click={game.play(:let_out)}>"Everybody out"</button>
+    :finished => <button class="next" on.click={game.start_another_ride()}>"Ride again"</button>
+  }
 }
 
 pub view PaceChooser() {

@@ -12,13 +12,24 @@ pub view Scene(shown: Picture, frame: Frame) {
     role="img"
     aria-label="A painted tap-tap, with its passengers in pink and their belongings in blue"
   >
-    <Scenery distance={0.0}/>
-    <g transform={body_transform(shown.sag)}><Cabin/></g>
-    <g id="inside"><Inks shown={shown} is_seated={true}/></g>
-    <g id="bodywork" transform={body_transform(shown.sag)}><Bodywork/></g>
-    <Wheels degrees={0.0}/>
+    <Scenery distance={shown.distance}/>
+    <g transform="translate({shown.shift.x} {shown.shift.y})">
+      <g transform={body_transform(shown.sag)}><Cabin/></g>
+      <g id="inside"><Inks shown={shown} is_seated={true}/></g>
+      <g id="bodywork" transform={body_transform(shown.sag)}><Bodywork/></g>
+      for placed in shown.people {
+        if placed.is_seated {
+          <NamePlate placed={placed} drop={6.0} degrees={tilt(shown.sag)}/>
+        }
+      }
+    </g>
+    <g transform="translate({shown.shift.x} 0)">
+      <Wheels degrees={shown.shift.x - 1440.0 * shown.distance}/>
+    </g>
     <g id="outside"><Inks shown={shown} is_seated={false}/></g>
-    for placed in shown.people { <NamePlate placed={placed} sag={shown.sag}/> }
+    for placed in shown.people {
+      if not placed.is_seated { <NamePlate placed={placed} drop={16.0} degrees={0.0}/> }
+    }
   </svg>
 }
 
@@ -37,13 +48,11 @@ view Inks(shown: Picture, is_seated: Bool) {
   </g>
 }
 
-// Who this is and what their habit is, on the rail below them or at their feet.
-view NamePlate(placed: PlacedPerson, sag: F64) {
+// Who this is and what their habit is, just below their lap.
+view NamePlate(placed: PlacedPerson, drop: F64, degrees: F64) {
   live lap = placed.pose.lap
-  live drop = if placed.is_seated { 6.0 } else { 16.0 }
-  live degrees = if placed.is_seated { tilt(sag) } else { 0.0 }
 
-  <g class="name-plate" transform="translate({@lap.x} {@lap.y + @drop}) rotate({@degrees})">
+  <g class="name-plate" transform="translate({@lap.x} {@lap.y + drop}) rotate({degrees})">
     <rect x="-35" width="70" height="38" rx="7"/>
     <text class="role" y="15" textLength={if placed.person.role.size > 8 { 62 }}>
       {placed.person.role}

@@ -30,6 +30,16 @@ button {
 
 .newcomer[aria-pressed="true"] { outline: 3px dashed var(--leaf) }
 
+.tapper {
+  top: calc(-262 * var(--unit));
+  left: calc(-60 * var(--unit));
+  width: calc(260 * var(--unit));
+  height: calc(300 * var(--unit));
+  color: var(--pink-deep);
+  font: italic 700 calc(28 * var(--unit)) / 1 var(--font-story);
+  cursor: pointer;
+}
+
 .gap {
   width: calc(66 * var(--unit));
   height: calc(290 * var(--unit));

@@ -1,6 +1,6 @@
 // The scene, with the buttons and speech that lie over it.
 import ../rules/cast { Person }
-import ../rules/words { phrase }
+import ../rules/words { Phrase, phrase }
 import ../stage/floor_plan { ceiling, gap_x }
 import ../stage/pose { Point, point }
 import ../state/camera
@@ -15,7 +15,8 @@ pub view Stage() {
     if hand.chosen is not none {
       for gap in 0..=game.crowd.bench.size { <Gap gap={gap}/> }
     }
-    <Speech/>
+    if game.phase == :tapped { <Tapper person={game.crowd.bench[0]}/> }
+    if game.beat is some(beat) { <Speech speaker={beat.who} words={phrase(beat.deed)}/> }
   </div>
 }
 
@@ -67,11 +68,16 @@ fn gap_name(bench: [Person], gap: Int) -> Text {
   }
 }
 
-view Speech() {
-  beat = game.beat else return
-  lap = camera.shown.pose(beat.who).lap
+// The narrator has a button for this too, which is the one for keyboards.
+view Tapper(person: Person) {
+  <Pinned at={camera.shown.pose(person).lap}>
+    <div class="tapper" on.pointerdown={game.play(:let_out)}>"tap tap!"</div>
+  </Pinned>
+  <Speech speaker={person} words={:stop}/>
+}
 
-  <Pinned at={point(lap.x, lap.y - 282.0)}>
-    <p class="speech" lang="ht">{phrase(beat.deed).kreyol}</p>
+view Speech(speaker: Person, words: Phrase) {
+  <Pinned at={camera.shown.pose(speaker).lap - point(0.0, 282.0)}>
+    <p class="speech" lang="ht">{words.kreyol}</p>
   </Pinned>
 }
