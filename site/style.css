@@ -9,6 +9,7 @@
 
   /* The tap-tap's paints. Pink and blue are kept for people and belongings. */
   --paper: #fffaee;
+  --sky: #fff1c4;
   --sun: #ffc91f;
   --flame: #ee4f1f;
   --leaf: #0a9160;

@@ -1,12 +1,15 @@
+import widgets/tooltips { Tooltips }
 import ./state/hand
+import ./ui/masthead { Masthead }
 import ./ui/narrator { Narrator, PaceChooser }
 import ./ui/stage { Stage }
 
 view Page() {
   <main class="light" on.keydown.escape={hand.put_back()}>
-    <h1>"Room for One More"</h1>
+    <Masthead/>
     <Stage/>
     <Narrator/>
     <PaceChooser/>
+    <Tooltips/>
   </main>
 }

@@ -1,7 +1,8 @@
 import test_tabs { css, wait }
 import ./rules/cast { Parcel }
 import ./reading {
-  drawn_bench, drawn_on, narration, open_page, person_at, play_on, position, seat_the_grocer, watch,
+  drawn_bench, drawn_on, narration, open_page, person_at, play_on, position, seat_the_grocer,
+  tallies, watch,
 }
 
 with test_tabs
@@ -125,7 +126,11 @@ test "over a whole ride, the springs and inks follow the load, and all end up wi
     expect at.x == person_at(tab, parcel.owner).x and 0.0 < at.x < 1360.0
   }
 
+  expect tab.is_visible("14 passengers and 21 belongings shared a bench for five.")
+  (thanks, wishes) = (tab.texts(css(".tallies b"))[1], tab.texts(css(".tallies b"))[2])
+  expect tab.is_visible("You granted {wishes} of 9 wishes, and they said mèsi {thanks} times.")
   tab.click("Ride again")
   wait(3s)
+  expect tallies(tab) == ["5 in 5 seats", "0 mèsi", "0 wishes"] and tab.is_disabled("Undo")
   expect drawn_bench(tab).size == 5 and tab.count(css(".newcomer")) == 1
 }

@@ -31,6 +31,8 @@ pub fn drawn_on(tab: BrowserTab, parcel: Parcel) -> Text {
 
 pub fn narration(tab: BrowserTab) -> Text { tab.texts(css(".narrator p")).join("") }
 
+pub fn tallies(tab: BrowserTab) -> List<Text> { tab.texts(css(".tallies li")) }
+
 // Waits for the move to play out, and returns what the narrator said of it.
 pub fn watch(tab: BrowserTab) -> List<Text> {
   var lines = List<Text>()

@@ -5,7 +5,7 @@ const width = 1360.0
 // `distance` counts stops from the start. Nearer things go by faster, and the palms go by a whole
 // number of times, so that none ever stands where people wait.
 pub view Scenery(distance: F64) {
-  <rect y="-200" width={width} height="820" fill="#fff1c4"/>
+  <rect width={width} height="620" fill="var(--sky)"/>
   <circle cx="120" cy="96" r="58" fill="#ffdd70"/>
   <Passing laps={distance * 0.2}>
     <path

@@ -17,6 +17,7 @@ pub type Ride {
   pub readonly phase: Phase = :boarding,
   pub readonly thanks: Int = 0,
   pub readonly wish: Wish? = none,
+  pub readonly wishes_made: Int = 0,
   pub readonly wishes_granted: Int = 0,
   rng: Rng,
   // The order in which the cast turns up.
@@ -49,6 +50,7 @@ fn Ride.starting_with(line: [Person], take rng: Rng) -> Ride {
 fn Ride.make_wish(edit self) {
   queue = @queue()
   @wish = choose_wish(@crowd, queue, edit @rng)
+  if @wish is not none { @wishes_made += 1 }
 }
 
 // Everyone whose stop this is, whether or not they've boarded yet.

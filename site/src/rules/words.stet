@@ -53,6 +53,14 @@ pub fn listed(items: [Text]) -> Text {
   "{items[..items.size - 1].join(", ")} and {items[items.size - 1]}"
 }
 
+pub fn gap_name(bench: [Person], gap: Int) -> Text {
+  match (bench.get(gap - 1), bench.get(gap)) {
+    (some(inner), some(outer)) => "between the {inner.role} and the {outer.role}"
+    (none, _) => "furthest in"
+    (_, none) => "by the tailgate"
+  }
+}
+
 pub table Phrase | kreyol: Str     | english: Str {
   hello          | "Bonjou!"       | "Good morning"
   pardon         | "Padon!"        | "Pardon me"

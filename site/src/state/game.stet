@@ -1,6 +1,8 @@
 // The ride, and how much of its latest move has been shown.
+import extra/undo { History }
 import ../rules/playback { Pace, Playback }
 import ../rules/ride { Move, Phase, Ride }
+import ../rules/wishes { Wish }
 
 // This is already past the move that's being played back.
 pub var ride = Ride.first()
@@ -9,26 +11,46 @@ pub var playback = Playback([], :steady)
 pub var pace = Pace.steady
 pub var is_paused = false
 
+// The wish that the latest move had a chance to grant.
+var last_wish: Wish? = none
+var history = History<Ride>.new()
+
 pub live is_playing = @playback.is_playing()
+pub live can_undo = @history.can_undo()
 pub live beat = @playback.current()
 
 // These follow the playback, so that they don't give away how a chain will end.
 pub live crowd = @beat?.crowd else @ride.crowd
 pub live thanks = @ride.thanks - @playback.to_come().count(beat => beat.is_favor())
+pub live wish = if @is_playing { @last_wish } else { @ride.wish }
+
+pub live wishes_granted =
+  @ride.wishes_granted - @playback.to_come().count(beat => beat.deed is :delights(_))
 
 // This is none until the latest move has played out.
 pub live phase: Phase? = if @is_playing { none } else { @ride.phase }
 pub live queue = if @is_playing { [] } else { @ride.queue() }
 
-pub fn can_play(move: Move) -> Bool { not @is_playing and @ride.allows(move) }
+pub fn missed_wish() -> Wish? {
+  tried = try @last_wish
+  if tried.is_granted(@ride.crowd) { none } else { tried }
+}
 
 pub fn play(move: Move) {
-  if not can_play(move) { return }
+  if @is_playing or not @ride.allows(move) { return }
+  @history.record(@ride)
+  @last_wish = @ride.wish
   @last_move = move
   @playback = Playback(@ride.play(move), @pace)
 }
 
+// This also works in the middle of a chain.
+pub fn take_back() {
+  if @history.undo(edit @ride) { stop_playback() }
+}
+
 pub fn start_another_ride() {
+  @history.clear()
   @ride = Ride.shuffled(Random.below(1_000_000_000))
   stop_playback()
 }
@@ -36,6 +58,7 @@ pub fn start_another_ride() {
 fn stop_playback() {
   @playback = Playback([], @pace)
   @last_move = none
+  @last_wish = none
   @is_paused = false
 }
 

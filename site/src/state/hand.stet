@@ -1,6 +1,7 @@
 // The passenger whom the player has picked up, by a drag or by a click.
 import page
 import ../rules/cast { Person }
+import ../rules/wishes { Wish }
 import ../stage/floor_plan { Frame, gap_at }
 import ../stage/pose { Point, point }
 import ./game
@@ -17,6 +18,7 @@ pub var carried_to: Point? = none
 
 // The gap that they're being held over.
 pub var gap: Int? = none
+pub var hinted_gap: Int? = none
 
 var press: Press? = none
 
@@ -51,6 +53,7 @@ pub fn drag(event: PointerEvent, frame: Frame) {
   scene = page.rect("#scene") else return
   lap = start.lap + moved * (frame.width / scene.width)
   @has_dragged = true
+  if @chosen != start.person { @hinted_gap = none }
   @chosen = start.person
   @carried_to = lap
   @gap = gap_at(lap - point(0.0, 70.0), game.crowd.bench.size)
@@ -69,10 +72,19 @@ pub fn cancel(event: PointerEvent) {
 
 pub fn hold_over(place: Int?) { @gap = place }
 
+// Picks up the right person and shows the right gap, but leaves the move to the player.
+pub fn suggest(wish: Wish) {
+  put_back()
+  @chosen = wish.newcomer
+  @gap = wish.seat
+  @hinted_gap = wish.seat
+}
+
 pub fn put_back() {
   @chosen = none
   @carried_to = none
   @gap = none
+  @hinted_gap = none
   @press = none
 }
 

@@ -1,7 +1,7 @@
 // The strip under the scene, which says what's happening or what to do next.
 import icons { Icon }
 import ../rules/playback { Pace }
-import ../rules/words { sentence }
+import ../rules/words { gap_name, sentence }
 import ../state/game
 import ../state/hand
 
@@ -16,16 +16,33 @@ pub view Narrator() {
       <Icon name={if game.is_paused { icons.play } else { icons.pause }}/>
     </button>
     <p role="status">{line()}</p>
+    <button disabled={not game.can_undo} on.click={take_back()}>
+      <Icon name={icons.undo_2}/>"Undo"
+    </button>
     <NextStep/>
   </div>
+}
+
+fn take_back() {
+  hand.put_back()
+  game.take_back()
 }
 
 fn line() -> Text {
   if game.beat is some(beat) { return sentence(beat.who, beat.deed) }
   if hand.chosen is some(person) {
+    if hand.hinted_gap is some(gap) {
+      return "The driver would put the {person.role} {gap_name(game.crowd.bench, gap)}."
+    }
+
     return "Choose a gap for the {person.role}. Each neighbor will get a nudge."
   }
 
+  wish = game.missed_wish() else return prompt()
+  "The {game.crowd.holder(wish.parcel).role} has the {wish.parcel.noun}, but the {wish.wisher.role} is gracious about it. Undo, or carry on."
+}
+
+fn prompt() -> Text {
   match game.ride.phase {
     :boarding if game.ride.stop == :jacmel => "It's full. Drag one more aboard anyway."
     :boarding if game.queue.size == 1 => "There's always room for one more."

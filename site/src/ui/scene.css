@@ -17,3 +17,6 @@ svg {
 
 .role { font: italic 15px var(--font-story) }
 .habit { font: 700 17px var(--font-story) }
+
+.wisher rect { fill: var(--sun) }
+.star { fill: var(--sun); stroke: var(--night); stroke-width: 2.5; stroke-linejoin: round }

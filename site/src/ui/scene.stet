@@ -2,10 +2,12 @@
 import ../art/prints { BluePrint, PinkPrint }
 import ../art/scenery { Scenery }
 import ../art/tap_tap { Bodywork, Cabin, Wheels }
+import ../rules/wishes { Wish }
 import ../stage/floor_plan { Frame, body_transform, slip, tilt }
 import ../stage/picture { Picture, PlacedPerson }
+import ../stage/pose { Point, point }
 
-pub view Scene(shown: Picture, frame: Frame) {
+pub view Scene(shown: Picture, frame: Frame, wish: Wish?) {
   <svg
     id="scene"
     viewBox="{frame.left} 0 {frame.width} {frame.height}"
@@ -18,9 +20,10 @@ pub view Scene(shown: Picture, frame: Frame) {
       <g id="inside"><Inks shown={shown} is_seated={true}/></g>
       <g id="bodywork" transform={body_transform(shown.sag)}><Bodywork/></g>
       for placed in shown.people {
-        if placed.is_seated {
+        if not placed.is_seated { continue }
+        <g class.wisher={wish?.wisher == placed.person}>
           <NamePlate placed={placed} drop={6.0} degrees={tilt(shown.sag)}/>
-        }
+        </g>
       }
     </g>
     <g transform="translate({shown.shift.x} 0)">
@@ -29,6 +32,9 @@ pub view Scene(shown: Picture, frame: Frame) {
     <g id="outside"><Inks shown={shown} is_seated={false}/></g>
     for placed in shown.people {
       if not placed.is_seated { <NamePlate placed={placed} drop={16.0} degrees={0.0}/> }
+    }
+    if wish is some(wanted) {
+      <Star at={shown.parcels[Int(wanted.parcel)].placement.base + point(-22.0, -34.0)}/>
     }
   </svg>
 }
@@ -59,4 +65,13 @@ view NamePlate(placed: PlacedPerson, drop: F64, degrees: F64) {
     </text>
     <text class="habit" y="32">{placed.person.habit.verb}</text>
   </g>
+}
+
+// A wish marks its parcel and its wisher.
+view Star(at: Point) {
+  <path
+    class="star"
+    transform="translate({at.x} {at.y})"
+    d="M0 -17 L5 -6 L17 -5 L8 3 L11 15 L0 9 L-11 15 L-8 3 L-17 -5 L-5 -6 Z"
+  />
 }

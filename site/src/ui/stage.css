@@ -1,11 +1,16 @@
 .stage {
-  /* One of the scene's units. */
-  --unit: calc(100cqw / var(--frame-width));
-
   container-type: inline-size;
   position: relative;
   overflow: clip;
   border-radius: 16px 16px 0 0;
+  background: var(--sky);
+}
+
+.boards {
+  /* One of the scene's units. */
+  --unit: calc(100cqw / var(--frame-width));
+
+  position: relative;
   user-select: none;
 }
 
@@ -62,6 +67,7 @@ button {
   transition: scale 0.15s;
 }
 
+.gap.hinted::before { content: "★"; background: var(--sun) }
 .gap.open::before { background: var(--sun); scale: 1.3 }
 
 .speech {

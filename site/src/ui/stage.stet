@@ -1,16 +1,21 @@
 // The scene, with the buttons and speech that lie over it.
 import ../rules/cast { Person }
-import ../rules/words { Phrase, phrase }
+import ../rules/words { Phrase, gap_name, phrase }
 import ../stage/floor_plan { ceiling, gap_x }
 import ../stage/pose { Point, point }
 import ../state/camera
 import ../state/game
 import ../state/hand
 import ./scene { Scene }
+import ./signs { Signs }
 
 pub view Stage() {
-  <div class="stage" style.--frame-width={camera.frame.width}>
-    <Scene shown={camera.shown} frame={camera.frame}/>
+  <div class="stage"><Signs/><Boards/></div>
+}
+
+view Boards() {
+  <div class="boards" style.--frame-width={camera.frame.width}>
+    <Scene shown={camera.shown} frame={camera.frame} wish={game.wish}/>
     for person in game.queue { <Newcomer person={person}/> }
     if hand.chosen is not none {
       for gap in 0..=game.crowd.bench.size { <Gap gap={gap}/> }
@@ -51,6 +56,7 @@ view Gap(gap: Int) {
     <button
       class="gap"
       class.open={hand.gap == gap}
+      class.hinted={hand.hinted_gap == gap}
       aria-label="Seat {gap_name(game.crowd.bench, gap)}"
       on.pointerenter={hand.hold_over(gap)}
       on.pointerleave={hand.hold_over(none)}
@@ -58,14 +64,6 @@ view Gap(gap: Int) {
       on.click={hand.seat_at(gap)}
     ></button>
   </Pinned>
-}
-
-fn gap_name(bench: [Person], gap: Int) -> Text {
-  match (bench.get(gap - 1), bench.get(gap)) {
-    (some(inner), some(outer)) => "between the {inner.role} and the {outer.role}"
-    (none, _) => "furthest in"
-    (_, none) => "by the tailgate"
-  }
 }
 
 // The narrator has a button for this too, which is the one for keyboards.

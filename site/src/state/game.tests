@@ -1,0 +1,58 @@
+import test_tabs { css, wait }
+import ../reading {
+  drawn_bench, drawn_on, narration, open_page, play_on, seat_the_grocer, tallies, watch,
+}
+
+with test_tabs
+
+test "the tallies keep step with the chain, and the route with the tap-tap" {
+  tab = open_page()
+  expect tab.texts(css(".wish p")) == ["The baby would love a turn with the straw hat."]
+  expect tab.texts(css(".wisher .role")) == ["baby"]
+  seat_the_grocer(tab)
+  wait(3s)
+  expect tallies(tab) == ["6 in 5 seats", "1 mèsi", "0 wishes"]
+  _ = watch(tab)
+  expect tallies(tab) == ["6 in 5 seats", "5 mèsi", "1 wish"]
+  expect narration(tab).starts_with("Everything has settled") and tab.count(css(".wish")) == 0
+  expect tab.texts(css(".route [aria-current]")) == ["Jacmel"]
+  play_on(tab)
+  expect tab.texts(css(".route [aria-current]")) == ["Cyvadier"]
+}
+
+test "a missed wish can be undone, and granted by following the hint" {
+  tab = open_page()
+  tab.click("Pick up the grocer")
+  tab.click("Seat furthest in")
+  _ = watch(tab)
+  expect narration(tab).starts_with("The trombonist has the straw hat, but the baby is gracious")
+  tab.click("Undo")
+  tab.click("Hint")
+  expect narration(tab) == "The driver would put the grocer by the tailgate."
+  tab.click(css(".gap.hinted"))
+  expect tab.is_disabled("Hint")
+  _ = watch(tab)
+  expect tallies(tab) == ["6 in 5 seats", "5 mèsi", "1 wish"]
+}
+
+test "Undo in the middle of a paused chain puts everything back, ready to play again" {
+  tab = open_page()
+  seat_the_grocer(tab)
+  wait(6s)
+  tab.click("Pause")
+  tab.click("Undo")
+  wait(1s)
+  expect drawn_bench(tab).size == 5 and drawn_on(tab, :straw_hat) == "trombonist's head"
+  expect tallies(tab) == ["5 in 5 seats", "0 mèsi", "0 wishes"] and tab.is_disabled("Undo")
+  seat_the_grocer(tab)
+  expect watch(tab).size == 7
+}
+
+test "Undo lets go of a newcomer whose stop hasn't come any more" {
+  tab = open_page()
+  tab.click("Brisk")
+  for _ in 0..3 { play_on(tab) }
+  tab.click("Pick up the student")
+  tab.click("Undo")
+  expect tab.count(css(".gap")) == 0 and tab.is_visible("Make way")
+}

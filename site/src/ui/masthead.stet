@@ -1,0 +1,27 @@
+// The title, the route and the tallies.
+import ../rules/route { Stop, official_seats }
+import ../state/camera
+import ../state/game
+
+pub view Masthead() {
+  <header>
+    <h1 style.--sag={camera.shown.sag.round_to(2)}>
+      "Room for One More"
+      <span aria-hidden="true">"Room for One More"</span>
+    </h1>
+    <ol class="route" aria-label="The route">
+      for stop in Stop.all {
+        <li aria-current={if stop == game.ride.stop { "location" }}>
+          {stop.title}
+        </li>
+      }
+    </ol>
+    <ul class="tallies">
+      <li><b>"{game.crowd.bench.size}"</b> " in {official_seats} seats"</li>
+      <li data-tip="One thank-you for each favor"><b>"{game.thanks}"</b> " mèsi"</li>
+      <li data-tip="Wishes granted">
+        <b>"{game.wishes_granted}"</b> if game.wishes_granted == 1 { " wish" } else { " wishes" }
+      </li>
+    </ul>
+  </header>
+}
