@@ -16,14 +16,14 @@
   --lime: #9ed23f;
   --night: #17382f;
 
-  --pink-deep: #8f0c4c;
-  --pink: #f0468f;
-  --pink-tint: #ff8dbf;
-  --pink-pale: #ffcfe3;
-  --blue-deep: #0c4596;
-  --blue: #2386e6;
-  --blue-tint: #6db8f7;
-  --blue-pale: #bfe1ff;
+  --pink-deep: #96105f;
+  --pink: #f94fae;
+  --pink-tint: #ff8fd0;
+  --pink-pale: #ffbfe4;
+  --blue-deep: #1948b8;
+  --blue: #549afc;
+  --blue-tint: #8fc3ff;
+  --blue-pale: #c6e2ff;
 }
 
 html, body, main {

@@ -134,3 +134,9 @@ test "over a whole ride, the springs and inks follow the load, and all end up wi
   expect tallies(tab) == ["5 in 5 seats", "0 mèsi", "0 wishes"] and tab.is_disabled("Undo")
   expect drawn_bench(tab).size == 5 and tab.count(css(".newcomer")) == 1
 }
+
+test "every passenger is on the pink plate, and every belonging on the blue" {
+  tab = open_page()
+  expect tab.count(css("#scene .pink-ink > [data-person]")) == 6
+  expect tab.count(css("#scene .blue-ink.overprint > [data-parcel]")) == 9
+}

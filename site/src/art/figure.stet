@@ -6,22 +6,22 @@ import ./outfits { Legs, Outfit, cloth }
 
 pub view Figure(person: Person, pose: Pose, is_seated: Bool) {
   if not is_seated { <Legs person={person}/> }
-  <g transform="scale(1 {1.0 - pose.crouch / 150.0})">
+  <g transform="scale({1.0 - 0.16 * pose.squeeze} {1.0 - pose.crouch / 150.0})">
     <path class="solid" d="M-11 -124 V-100 H11 V-124 Z"/>
     <Outfit person={person}/>
   </g>
-  <Arm person={person} side={-1.0} hand={pose.left_hand} crouch={pose.crouch}/>
-  <Arm person={person} side={1.0} hand={pose.right_hand} crouch={pose.crouch}/>
+  <Arm person={person} side={-1.0} hand={pose.left_hand} pose={pose}/>
+  <Arm person={person} side={1.0} hand={pose.right_hand} pose={pose}/>
   <g transform="translate(0 {pose.crouch - 146.0})"><Head person={person} gaze={pose.gaze}/></g>
   if person == :baby {
-    <g transform="translate(27 -98)"><Baby gaze={pose.gaze}/></g>
+    <g transform="translate(30 -94)"><Baby gaze={pose.gaze}/></g>
   }
 }
 
 // An arm is a curve that bulges at the elbow, drawn over a wider one that makes its outline.
-view Arm(person: Person, side: F64, hand: Point, crouch: F64) {
-  live shoulder = point(side * 38.0, crouch * 0.6 - 91.0)
-  live elbow = (@shoulder + hand) / 2.0 + point(side * 28.0, 12.0)
+view Arm(person: Person, side: F64, hand: Point, pose: Pose) {
+  live shoulder = point(side * (38.0 - 7.0 * pose.squeeze), pose.crouch * 0.6 - 91.0)
+  live elbow = (@shoulder + hand) / 2.0 + point(side * (28.0 - 20.0 * pose.squeeze), 12.0)
   live curve = "M{@shoulder.x} {@shoulder.y} Q{@elbow.x} {@elbow.y} {hand.x} {hand.y}"
 
   <path d={@curve} stroke-width="20"/>

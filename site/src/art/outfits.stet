@@ -3,7 +3,7 @@ import ../rules/cast { Person }
 
 pub table cloth(person: Person) -> Literal {
   :nurse or :baker or :captain => "white"
-  :judge or :trombonist or :tailor or :baby or :engineer => "var(--tint)"
+  :judge or :trombonist or :tailor or :baby or :engineer or :grocer or :florist => "var(--tint)"
   else                         => "var(--pale)"
 }
 

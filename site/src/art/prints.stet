@@ -7,14 +7,21 @@ import ./figure { Figure }
 
 // The pink is left blank under a passenger's own armful, as a printer would leave it. So a parcel
 // is pure blue in its own place, and purple where it juts over a neighbor or slips out of register.
+// The tighter the squeeze, the more of the pink shows through.
 pub view PinkPrint(person: Person, pose: Pose, parcels: [PlacedParcel], is_seated: Bool) {
-  <g class="pink-ink" class.overprint={is_seated}>
+  <g class="pink-ink">
     <g data-person={person.name} transform={pose.transform()}>
       <Figure person={person} pose={pose} is_seated={is_seated}/>
     </g>
     for placed in parcels {
       if placed.holder != person { continue }
-      <g class="no-ink" transform={placed.placement.transform()}><Cargo parcel={placed.parcel}/></g>
+      <g
+        class="no-ink"
+        opacity={(1.0 - 0.7 * pose.squeeze).round_to(2)}
+        transform={placed.placement.transform()}
+      >
+        <Cargo parcel={placed.parcel}/>
+      </g>
     }
   </g>
 }

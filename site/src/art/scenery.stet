@@ -13,7 +13,7 @@ pub view Scenery(distance: F64) {
       fill="var(--paper)"
     />
     <path
-      d="M0 340 Q90 200 220 300 T480 270 T780 320 T1080 320 Q1180 270 1260 350 Q1320 400 1360 340 V620 H0 Z"
+      d="M0 350 C70 350 90 260 170 260 S300 340 380 340 S500 230 600 230 S760 370 850 370 S1020 280 1110 280 S1280 350 1360 350 V620 H0 Z"
       fill="#e2edb8"
     />
   </Passing>
@@ -25,6 +25,8 @@ pub view Scenery(distance: F64) {
       stroke="var(--paper)"
       stroke-width="4"
     />
+    <Sailboat x={1270}/>
+    <Sailboat x={520}/>
   </Passing>
   <rect y="596" width={width} height="500" fill="#f3dfae"/>
   <Passing laps={distance * 2.0}>
@@ -39,6 +41,13 @@ view Passing(laps: F64, children: view()) {
   for lap in [-1, 0] {
     <g transform="translate({(laps.floor_mod(1.0) + F64(lap)) * width} 0)">children()</g>
   }
+}
+
+view Sailboat(x: Int) {
+  <g transform="translate({x} 488)">
+    <path d="M2 -4 V-78 Q34 -44 40 -4 Z M-4 -4 V-60 L-30 -4 Z" fill="var(--paper)"/>
+    <path d="M-36 0 H44 L32 14 H-24 Z" fill="#f5b57e"/>
+  </g>
 }
 
 view Palm(x: Int) {

@@ -3,7 +3,7 @@ import ./motifs { Diamonds, Hibiscus, Scallops, Sunburst }
 
 // This is drawn behind the riders. It's bare paper, so that the two inks print true.
 pub view Cabin() {
-  <rect x="275" y="130" width="760" height="290" fill="var(--paper)"/>
+  <rect x="275" y="130" width="760" height="290" fill="white"/>
 }
 
 pub view Bodywork() {

@@ -34,7 +34,7 @@ pub fn gap_at(at: Point, riders: Int) -> Int? {
 
 pub fn Frame.roadside(self, place: Int) -> Point {
   match self {
-    :wide => point(1158.0 + 128.0 * F64(place), 510.0)
+    :wide => point(1158.0 + 124.0 * F64(place), 510.0)
     :tall => point(540.0 + 200.0 * F64(place), 830.0)
   }
 }
@@ -45,6 +45,8 @@ pub fn Frame.lineup(self, place: Int) -> Point {
     :tall => point(@left + 73.0 + 114.0 * F64(place % 7), 520.0 + 325.0 * F64(place / 7))
   }
 }
+
+pub fn Frame.shows(self, lap: Point) -> Bool { lap.x < @offstage().x }
 
 pub fn Frame.offstage(self) -> Point { point(@left + @width + 130.0, @roadside(0).y) }
 
@@ -63,4 +65,4 @@ pub fn body_transform(sag: F64) -> Text {
 }
 
 // How far the blue ink prints from where it belongs on the pink.
-pub fn slip(sag: F64) -> Point { point(11.0, -8.0) * sag }
+pub fn slip(sag: F64) -> Point { point(12.0, 6.0) * sag }

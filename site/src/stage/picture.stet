@@ -1,7 +1,7 @@
 // One frame of the scene: where to draw everybody and everything.
 import ../rules/cast { Parcel, Person }
 import ../rules/crowd { Crowd }
-import ../rules/route { Stop }
+import ../rules/route { Stop, official_seats }
 import ../rules/springs
 import ./floor_plan { Frame, lap_level, seat_x, sunk, tilt }
 import ./pose { Placement, Point, Pose, holding, placement, point }
@@ -24,7 +24,7 @@ pub data Setting {
   is_curtain_call: Bool = false,
 }
 
-pub data PlacedPerson { key person: Person, pose: Pose, is_seated: Bool }
+pub data PlacedPerson { key person: Person, pose: Pose, is_seated: Bool, is_watched: Bool }
 pub data PlacedParcel { key parcel: Parcel, holder: Person, placement: Placement }
 
 // The lists have the whole cast and the whole cargo, in the order of their tables.
@@ -44,6 +44,7 @@ pub fn Picture.new(setting: Setting) -> Picture {
     person,
     pose: pose_of(person, setting, sag),
     is_seated: setting.crowd.bench.has(person),
+    is_watched: setting.watched == person,
   })
 
   parcels = Parcel.all.map(parcel => {
@@ -77,8 +78,12 @@ fn pose_of(person: Person, setting: Setting, sag: F64) -> Pose {
 fn seated_pose(seat: Int, setting: Setting, sag: F64) -> Pose {
   bench = setting.crowd.bench
   lap = sunk(point(seat_x(seat, bench.size), lap_level), sag)
-  holding(setting.crowd, bench[seat], lap, seated_scale)
-    + Pose { lean: tilt(sag), gaze: gaze(seat, setting) }
+  squeeze = F64(max(bench.size - official_seats, 0)) / F64(official_seats)
+
+  // In a crush, every other rider sits up and the rest hunch down, so that all the faces show.
+  crouch = squeeze * if seat % 2 == 0 { -15.0 } else { 13.0 }
+  holding(setting.crowd, bench[seat], lap, seated_scale - 0.1 * squeeze)
+    + Pose { lean: tilt(sag), crouch, squeeze, gaze: gaze(seat, setting) }
     + making_room(seat, setting.open_gap)
 }
 

@@ -21,6 +21,8 @@ pub data Pose {
   lean: F64 = 0.0,
   // How far the head and shoulders have dropped.
   crouch: F64 = 0.0,
+  // From 0, at ease, to 1, with shoulders and elbows pulled right in.
+  squeeze: F64 = 0.0,
   // From -1, toward the cab, to 1.
   gaze: F64 = 0.0,
   left_hand: Point = Point {},
@@ -47,8 +49,8 @@ pub fn holding(crowd: Crowd, person: Person, lap: Point, scale: F64 = 1.0) -> Po
   Pose {
     lap,
     scale,
-    left_hand: if is_balancing { point(-34.0, -188.0) } else { point(-44.0, -16.0) },
-    right_hand: if uses_both { point(34.0, -188.0) } else { point(44.0, -16.0) },
+    left_hand: if uses_both { point(-34.0, -188.0) } else { point(-44.0, -16.0) },
+    right_hand: if is_balancing { point(34.0, -188.0) } else { point(44.0, -16.0) },
   }
 }
 
@@ -69,7 +71,7 @@ pub fn placement(crowd: Crowd, parcel: Parcel, pose: Pose) -> Placement {
 // The baby wears any hat herself, and leaves heavier things to her mother.
 fn resting_place(parcel: Parcel, holder: Person, perch: Perch) -> Placement {
   if perch == :lap {
-    return Placement { base: point(0.0, -4.0), scale: 1.0, tilt: 0.0 }
+    return Placement { base: point(0.0, -8.0), scale: 1.0, tilt: 0.0 }
   }
 
   if not parcel.is_hat() {
@@ -77,7 +79,7 @@ fn resting_place(parcel: Parcel, holder: Person, perch: Perch) -> Placement {
   }
 
   if holder == :baby {
-    return Placement { base: point(31.0, -109.0), scale: 0.72, tilt: 14.0 }
+    return Placement { base: point(34.0, -105.0), scale: 0.64, tilt: 14.0 }
   }
 
   Placement { base: point(0.0, -162.0), scale: 1.0, tilt: -4.0 }

@@ -21,7 +21,7 @@ h1 span {
   inset: 0;
   color: var(--blue-tint);
   mix-blend-mode: multiply;
-  translate: calc(var(--sag) * 0.11em) calc(var(--sag) * -0.08em);
+  translate: calc(var(--sag) * 0.08em) calc(var(--sag) * 0.04em);
 }
 
 .route, .tallies { display: flex; margin: 0; padding: 0; list-style: none; text-align: center }

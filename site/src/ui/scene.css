@@ -20,3 +20,5 @@ svg {
 
 .wisher rect { fill: var(--sun) }
 .star { fill: var(--sun); stroke: var(--night); stroke-width: 2.5; stroke-linejoin: round }
+.acting rect { fill: var(--pink-deep) }
+.acting text { fill: white }

@@ -17,11 +17,11 @@ pub view Scene(shown: Picture, frame: Frame, wish: Wish?) {
     <Scenery distance={shown.distance}/>
     <g transform="translate({shown.shift.x} {shown.shift.y})">
       <g transform={body_transform(shown.sag)}><Cabin/></g>
-      <g id="inside"><Inks shown={shown} is_seated={true}/></g>
+      <g id="inside"><Inks shown={shown} frame={frame} is_seated={true}/></g>
       <g id="bodywork" transform={body_transform(shown.sag)}><Bodywork/></g>
       for placed in shown.people {
         if not placed.is_seated { continue }
-        <g class.wisher={wish?.wisher == placed.person}>
+        <g class.wisher={wish?.wisher == placed.person} class.acting={placed.is_watched}>
           <NamePlate placed={placed} drop={6.0} degrees={tilt(shown.sag)}/>
         </g>
       }
@@ -29,9 +29,14 @@ pub view Scene(shown: Picture, frame: Frame, wish: Wish?) {
     <g transform="translate({shown.shift.x} 0)">
       <Wheels degrees={shown.shift.x - 1440.0 * shown.distance}/>
     </g>
-    <g id="outside"><Inks shown={shown} is_seated={false}/></g>
+    <g id="outside"><Inks shown={shown} frame={frame} is_seated={false}/></g>
     for placed in shown.people {
-      if not placed.is_seated { <NamePlate placed={placed} drop={16.0} degrees={0.0}/> }
+      if placed.is_seated or not frame.shows(placed.pose.lap) { continue }
+
+      // Habits stop mattering once the tap-tap has pulled away.
+      if shown.shift.x == 0.0 {
+        <NamePlate placed={placed} drop={16.0} degrees={0.0}/>
+      }
     }
     if wish is some(wanted) {
       <Star at={shown.parcels[Int(wanted.parcel)].placement.base + point(-22.0, -34.0)}/>
@@ -40,13 +45,15 @@ pub view Scene(shown: Picture, frame: Frame, wish: Wish?) {
 }
 
 // Those on the bench print behind the bodywork, and everybody else in front of it.
-view Inks(shown: Picture, is_seated: Bool) {
-  live parcels =
-    shown.parcels.filter(placed => shown.people[Int(placed.holder)].is_seated == is_seated)
+view Inks(shown: Picture, frame: Frame, is_seated: Bool) {
+  // Each rider overlaps the one before, and whoever is doing something comes to the front.
+  live people = shown.people
+    .filter(placed => placed.is_seated == is_seated and frame.shows(placed.pose.lap))
+    .sorted_by(placed => (placed.is_watched, placed.pose.lap.x))
+  live parcels = shown.parcels.filter(held => @people.any(placed => placed.person == held.holder))
   live offset = slip(shown.sag)
 
-  for placed in shown.people {
-    if placed.is_seated != is_seated { continue }
+  for placed in @people {
     <PinkPrint person={placed.person} pose={placed.pose} parcels={@parcels} is_seated={is_seated}/>
   }
   <g class="blue-plate" transform="translate({@offset.x.to_fixed(1)} {@offset.y.to_fixed(1)})">
@@ -67,7 +74,7 @@ view NamePlate(placed: PlacedPerson, drop: F64, degrees: F64) {
   </g>
 }
 
-// A wish marks its parcel and its wisher.
+// A wish marks the parcel that it's about.
 view Star(at: Point) {
   <path
     class="star"

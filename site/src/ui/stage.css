@@ -26,9 +26,9 @@ button {
 }
 
 .newcomer {
-  top: calc(-230 * var(--unit));
+  top: calc(-264 * var(--unit));
   width: calc(124 * var(--unit));
-  height: calc(360 * var(--unit));
+  height: calc(394 * var(--unit));
   cursor: grab;
   touch-action: none;
 }
@@ -53,7 +53,7 @@ button {
 .gap::before {
   content: "▼";
   position: absolute;
-  top: calc(-14 * var(--unit));
+  top: calc(-36 * var(--unit));
   display: grid;
   place-items: center;
   width: calc(42 * var(--unit));

@@ -1,7 +1,7 @@
 // The scene, with the buttons and speech that lie over it.
 import ../rules/cast { Person }
 import ../rules/words { Phrase, gap_name, phrase }
-import ../stage/floor_plan { ceiling, gap_x }
+import ../stage/floor_plan { ceiling, gap_x, sunk }
 import ../stage/pose { Point, point }
 import ../state/camera
 import ../state/game
@@ -52,7 +52,7 @@ view Newcomer(person: Person) {
 }
 
 view Gap(gap: Int) {
-  <Pinned at={point(gap_x(gap, game.crowd.bench.size), ceiling)}>
+  <Pinned at={sunk(point(gap_x(gap, game.crowd.bench.size), ceiling), camera.shown.sag)}>
     <button
       class="gap"
       class.open={hand.gap == gap}
