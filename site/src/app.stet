@@ -1,5 +1,6 @@
 import widgets/tooltips { Tooltips }
 import ./state/hand
+import ./ui/manifest { Manifest }
 import ./ui/masthead { Masthead }
 import ./ui/narrator { Narrator, PaceChooser }
 import ./ui/stage { Stage }
@@ -10,6 +11,7 @@ view Page() {
     <Stage/>
     <Narrator/>
     <PaceChooser/>
+    <Manifest/>
     <Tooltips/>
   </main>
 }

@@ -2,6 +2,15 @@
 // cargo.stet.
 import ../rules/cast { Person }
 
+// The face that goes with a passenger's name, which for the baby isn't her mother's.
+pub view Face(person: Person) {
+  if person == :baby {
+    <g transform="translate(0 -17) scale(1.15)"><Baby gaze={0.0}/></g>
+  } else {
+    <Head person={person} gaze={0.0}/>
+  }
+}
+
 pub view Head(person: Person, gaze: F64) {
   <HairBehind person={person}/>
   <path class="solid" d="M-25 -4 a6 7 0 1 0 0 13 M25 -4 a6 7 0 1 1 0 13"/>

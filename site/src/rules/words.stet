@@ -1,5 +1,6 @@
 // What the narrator says of each beat, and what the passengers say in Kreyòl.
 import ./cast { Parcel, Person }
+import ./crowd { Crowd }
 import ./script { Deed }
 
 pub fn sentence(who: Person, deed: Deed) -> Text { "The {who.role} {predicate(who, deed)}." }
@@ -48,9 +49,23 @@ fn sails(who: Person, parcel: Parcel) -> Text {
   "{if parcel is :plantains | :books { "sail" } else { "sails" }} {things(who, [parcel])}"
 }
 
-pub fn listed(items: [Text]) -> Text {
+fn listed(items: [Text]) -> Text {
   if items.size < 2 { return items.join("") }
   "{items[..items.size - 1].join(", ")} and {items[items.size - 1]}"
+}
+
+// What someone holds, and who has the rest of their belongings.
+pub fn whereabouts(crowd: Crowd, person: Person) -> Text {
+  held = crowd.held_by(person)
+  var text = if held.is_empty() { "Hands free." } else { "Has {things(person, held)}." }
+  for parcel in person.belongings() {
+    holder = crowd.holder(parcel)
+    if holder != person {
+      text.add(" The {holder.role} has {things(person, [parcel])}.")
+    }
+  }
+
+  text
 }
 
 pub fn gap_name(bench: [Person], gap: Int) -> Text {
@@ -63,6 +78,7 @@ pub fn gap_name(bench: [Person], gap: Int) -> Text {
 
 pub table Phrase | kreyol: Str     | english: Str {
   hello          | "Bonjou!"       | "Good morning"
+  any_room       | "Gen plas?"     | "Is there room?"
   pardon         | "Padon!"        | "Pardon me"
   careful        | "Atansyon!"     | "Look out"
   here           | "Men li!"       | "Here it is"

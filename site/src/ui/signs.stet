@@ -1,6 +1,6 @@
 // The signs that hang in the sky: the current wish, and the result of the ride.
 import ../art/cargo { Cargo }
-import ../art/heads { Baby, Head }
+import ../art/heads { Face }
 import ../rules/wishes { Wish }
 import ../state/game
 import ../state/hand
@@ -18,11 +18,7 @@ view WishSign(wish: Wish) {
       <g class="blue-ink" transform="translate(0 -4)"><Cargo parcel={wish.parcel}/></g>
       <path class="arrow" d="M52 -66 Q76 -92 100 -68 m-1 -12 l1 12 l-12 -1"/>
       <g class="pink-ink" transform="translate(138 -46)">
-        if wish.wisher == :baby {
-          <g transform="translate(0 -14)"><Baby gaze={-1.0}/></g>
-        } else {
-          <Head person={wish.wisher} gaze={-1.0}/>
-        }
+        <Face person={wish.wisher}/>
       </g>
     </svg>
     <p aria-live="polite">

@@ -25,6 +25,13 @@ button {
   box-shadow: none;
 }
 
+.rider {
+  top: calc(-280 * var(--unit));
+  width: calc(70 * var(--unit));
+  height: calc(326 * var(--unit));
+  cursor: help;
+}
+
 .newcomer {
   top: calc(-264 * var(--unit));
   width: calc(124 * var(--unit));
@@ -80,6 +87,7 @@ button {
   color: var(--pink-deep);
   font: italic 700 max(13px, 23 * var(--unit)) / 1.3 var(--font-story);
   white-space: nowrap;
+  pointer-events: none;
 }
 
 .speech::after {

@@ -16,9 +16,15 @@ pub view Stage() {
 view Boards() {
   <div class="boards" style.--frame-width={camera.frame.width}>
     <Scene shown={camera.shown} frame={camera.frame} wish={game.wish}/>
+    if game.phase == :boarding {
+      for person in game.crowd.bench { <Rider person={person}/> }
+    }
     for person in game.queue { <Newcomer person={person}/> }
     if hand.chosen is not none {
       for gap in 0..=game.crowd.bench.size { <Gap gap={gap}/> }
+    }
+    if hand.chosen is none and game.queue.first() is some(person) {
+      <Speech speaker={person} words={:any_room}/>
     }
     if game.phase == :tapped { <Tapper person={game.crowd.bench[0]}/> }
     if game.beat is some(beat) { <Speech speaker={beat.who} words={phrase(beat.deed)}/> }
@@ -34,6 +40,13 @@ view Pinned(at: Point, children: view()) {
   >
     children()
   </div>
+}
+
+// Resting the pointer on a rider explains their habit.
+view Rider(person: Person) {
+  <Pinned at={camera.shown.pose(person).lap}>
+    <div class="rider" data-tip={person.habit.rule}></div>
+  </Pinned>
 }
 
 view Newcomer(person: Person) {
@@ -75,7 +88,7 @@ view Tapper(person: Person) {
 }
 
 view Speech(speaker: Person, words: Phrase) {
-  <Pinned at={camera.shown.pose(speaker).lap - point(0.0, 282.0)}>
+  <Pinned at={camera.shown.pose(speaker).lap - point(0.0, 272.0)}>
     <p class="speech" lang="ht">{words.kreyol}</p>
   </Pinned>
 }

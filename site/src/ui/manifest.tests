@@ -1,0 +1,44 @@
+import test_tabs { css, role, wait }
+import ../reading { open_page, play_on, seat_the_grocer, watch }
+
+with test_tabs
+
+test "after the opening chain, each card says who has what" {
+  tab = open_page()
+  expect tab.texts(css("#waiting h3")) == ["The grocer"]
+  play_on(tab)
+  expect tab.count(css("#waiting")) == 0
+  expect tab.texts(css("#aboard .load")) == [
+    "Has her law books and her Sunday hat.",
+    "Has his wedding cake and the mango.",
+    "Has the straw hat. The baker has her mango.",
+    "Has his trombone case. The baby has his straw hat.",
+    "Has her medical bag.",
+    "Has her plantains and her hen.",
+  ]
+}
+
+test "whoever gets off is listed as arrived, with their own things" {
+  tab = open_page()
+  tab.click("Brisk")
+  for _ in 0..3 { play_on(tab) }
+  expect tab.texts(css("#arrived h3")) == ["The judge"]
+  expect tab.texts(css("#arrived .load")) == ["Has her law books and her Sunday hat."]
+  expect tab.texts(css("#waiting :is(h2, h3)"))
+    == ["Waiting at Cyvadier", "The student", "The postman"]
+}
+
+test "the story keeps what the narrator has said, and doesn't run ahead" {
+  tab = open_page()
+  seat_the_grocer(tab)
+  expect tab.count(css(".story li")) == 1
+  lines = watch(tab)
+  expect tab.texts(css(".story li")) == lines
+}
+
+test "resting the pointer on the second rider explains the baker's habit" {
+  tab = open_page()
+  tab.hover(css(".pin:nth-of-type(2) .rider"))
+  wait(1s)
+  expect tab.texts(role(:tooltip)) == ["Holds perfectly still. The nudge stops here."]
+}
