@@ -1,6 +1,5 @@
 // The strip under the scene, which says what's happening or what to do next.
 import icons { Icon }
-import ../rules/playback { Pace }
 import ../rules/words { gap_name, sentence }
 import ../state/game
 import ../state/hand
@@ -64,12 +63,4 @@ view NextStep() {
     :terminus => <button class="next" on.click={game.play(:let_out)}>"Everybody out"</button>
     :finished => <button class="next" on.click={game.start_another_ride()}>"Ride again"</button>
   }
-}
-
-pub view PaceChooser() {
-  <div class="segmented" role="group" aria-label="Pace">
-    for pace in Pace.all {
-      <button aria-pressed={game.pace == pace} on.click={game.set_pace(pace)}>{pace.title}</button>
-    }
-  </div>
 }
