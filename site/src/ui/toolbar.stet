@@ -1,10 +1,15 @@
 // The settings under the narrator.
 import icons { Icon }
+import widgets/dialog
 import ../rules/playback { Pace }
 import ../state/game
+import ../state/hand
 import ../state/sound
+import ./help { Help }
 
 pub view Toolbar() {
+  var shows_help = false
+
   <div class="row toolbar">
     <div class="segmented" role="group" aria-label="Pace">
       for pace in Pace.all {
@@ -16,5 +21,24 @@ pub view Toolbar() {
     <button class="ghost" aria-pressed={sound.is_on} on.click={sound.toggle()}>
       <Icon name={if sound.is_on { icons.volume_2 } else { icons.volume_x }}/>"Sound"
     </button>
+    <button class="ghost end" on.click={@shows_help = true}>
+      <Icon name={icons.info}/>"How it works"
+    </button>
+    <button class="ghost" on.click={start_over()}><Icon name={icons.shuffle}/>"New ride"</button>
   </div>
+  if @shows_help { <Help on.close={@shows_help = false}/> }
+  <dialog.ConfirmDialog/>
+}
+
+action start_over() {
+  skip if running
+
+  is_under_way = game.can_undo and game.phase != :finished
+  if is_under_way
+      and not await dialog.confirm("Leave this ride for a new one?", accept: "Start over") {
+    return
+  }
+
+  hand.put_back()
+  game.start_another_ride()
 }

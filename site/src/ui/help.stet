@@ -1,0 +1,37 @@
+import widgets/dialog { Dialog }
+import ../rules/words { Phrase }
+
+pub view Help(on.close) {
+  <Dialog class="help" aria-label="How it works" on.close={on.close()}>
+    <h2 tabindex="-1" autofocus>"How it works"</h2>
+    <p>"A tap-tap is one of Haiti's shared taxis. You tap on its side when you want to get off."</p>
+    <ol>
+      <li>"Drag a newcomer into any gap on the bench. Or click them, and then a gap."</li>
+      <li>"They nudge the neighbor on the cab's side, and then the one on the tailgate's."</li>
+      <li>
+        "Whoever is nudged answers with their habit, and nudges the next along. Nobody answers twice in the same direction, so it always comes to rest."
+      </li>
+      <li>
+        "A lap holds one parcel, and so does a head. Where there are more, the lighter ones travel to the nearest room."
+      </li>
+      <li>
+        "A wish is granted if the wisher has the parcel once everything has settled. There's always a way."
+      </li>
+    </ol>
+    <h3>"A little Kreyòl"</h3>
+    <ul>
+      <Meaning kreyol="Toujou gen plas" english="There's always room"/>
+      <Meaning kreyol="Men anpil, chay pa lou" english="With many hands, the load isn't heavy"/>
+      <Meaning kreyol="Mèsi Bondye" english="Thank God"/>
+      for phrase in Phrase.all {
+        <Meaning kreyol={phrase.kreyol} english={phrase.english}/>
+      }
+      <Meaning kreyol="Nou rive!" english="We've arrived"/>
+    </ul>
+    <footer><button class="primary" on.click={on.close()}>"Back to the ride"</button></footer>
+  </Dialog>
+}
+
+view Meaning(kreyol: Str, english: Str) {
+  <li><i lang="ht">{kreyol}</i> " {english}"</li>
+}
