@@ -56,3 +56,13 @@ test "Undo lets go of a newcomer whose stop hasn't come any more" {
   tab.click("Undo")
   expect tab.count(css(".gap")) == 0 and tab.is_visible("Make way")
 }
+
+test "Undo doesn't slide under the pointer, where a double click on Drive on would hit it" {
+  set_time_limit(120s)
+  tab = open_page()
+  tab.click("Brisk")
+  play_on(tab)
+  clicked = tab.bounding_box("Drive on")
+  tab.click("Drive on")
+  expect not tab.bounding_box("Undo").overlaps(clicked)
+}

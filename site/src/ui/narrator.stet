@@ -15,10 +15,10 @@ pub view Narrator() {
       <Icon name={if game.is_paused { icons.play } else { icons.pause }}/>
     </button>
     <p role="status">{line()}</p>
+    <NextStep/>
     <button disabled={not game.can_undo} on.click={take_back()}>
       <Icon name={icons.undo_2}/>"Undo"
     </button>
-    <NextStep/>
   </div>
 }
 
