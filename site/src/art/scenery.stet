@@ -33,6 +33,7 @@ pub view Scenery(distance: F64) {
     <Palm x={70}/>
     <Palm x={700}/>
     <path d="M30 648 {"h70 m100 0 ".repeat(8)}" stroke="var(--paper)" stroke-width="5"/>
+    <Verge/>
   </Passing>
 }
 
@@ -41,6 +42,21 @@ view Passing(laps: F64, children: view()) {
   for lap in [-1, 0] {
     <g transform="translate({(laps.floor_mod(1.0) + F64(lap)) * width} 0)">children()</g>
   }
+}
+
+// The near side of the road, which shows only on a phone.
+view Verge() {
+  <path d="M0 790 {"q85 -26 170 0 ".repeat(8)} h1 V960 H0 Z" fill="#e2edb8"/>
+  <path
+    d="M0 940 {"a34 34 0 0 1 50 -26 a44 44 0 0 1 76 4 a30 30 0 0 1 44 22 ".repeat(8)} h1 V960 H0 Z"
+    fill="#bfe0a0"
+  />
+  <path
+    d="M40 934 {"h0 m48 -22 h0 m50 30 h0 m72 -8 ".repeat(8)}"
+    stroke="#f5b57e"
+    stroke-width="14"
+    stroke-linecap="round"
+  />
 }
 
 view Sailboat(x: Int) {

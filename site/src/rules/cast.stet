@@ -1,35 +1,36 @@
 // The passengers, their habits and their belongings.
 
-// What a passenger does on being nudged. "The next" is the neighbor on the far side from the nudge.
+// What a passenger does on being nudged. The rule reads on from the verb, and "the next along" is
+// the neighbor on the far side from the nudge.
 pub table Habit | verb: Str | rule: Str {
-  scoot         | "scoots"  | "Scoots over, which nudges the next along."
-  hoist         | "hoists"  | "Lifts what's on the lap overhead. Whatever was up there tips onto the next along."
-  offer         | "offers"  | "Hands what's on the lap to the next along."
-  trade         | "swaps"   | "Swaps laps with the next along."
-  duck          | "ducks"   | "Ducks, so that the nudger's topmost parcel sails over to the next along."
-  twirl         | "twirls"  | "Changes seats with the next along, and nudges the one beyond."
-  relieve       | "takes"   | "Insists on holding what's on the nudger's lap."
-  post          | "posts"   | "Sends what's on the lap onward, all the way to the end of the bench."
-  bow           | "bows"    | "Bows, which sends the nudge back the way it came."
-  steady        | "stays"   | "Holds perfectly still. The nudge stops here."
+  scoot         | "scoots"  | "over, which nudges the next along."
+  hoist         | "hoists"  | "what's on the lap overhead. Whatever was up there tips onto the next along."
+  offer         | "offers"  | "what's on the lap to the next along."
+  trade         | "swaps"   | "laps with the next along."
+  duck          | "ducks"   | "low, so that the nudger's topmost parcel sails over to the next along."
+  twirl         | "twirls"  | "into the next seat along, and nudges the one beyond."
+  relieve       | "takes"   | "what's on the nudger's lap, and won't hear a word about it."
+  post          | "posts"   | "what's on the lap all the way to the end of the bench."
+  bow           | "bows"    | "politely, which sends the nudge back the way it came."
+  steady        | "stays"   | "perfectly still, so the nudge stops here."
 }
 
 // The baby and her mother share a seat, so they count as one passenger.
-pub table Person | called: Str           | role: Str    | their: Str | habit: Habit {
-  judge          | "Madan Célestin"      | "judge"      | "her"      | :bow
-  baker          | "Bòs Anténor"         | "baker"      | "his"      | :steady
-  baby           | "Ti Lou, with Manman" | "baby"       | "her"      | :offer
-  trombonist     | "Maestro Wilner"      | "trombonist" | "his"      | :hoist
-  nurse          | "Mis Nadège"          | "nurse"      | "her"      | :scoot
-  grocer         | "Madan Roseline"      | "grocer"     | "her"      | :trade
-  student        | "Fabiola"             | "student"    | "her"      | :duck
-  postman        | "Mesye Lucien"        | "postman"    | "his"      | :post
-  granny         | "Grann Yvette"        | "granny"     | "her"      | :relieve
-  dancer         | "Jean-Robert"         | "dancer"     | "his"      | :twirl
-  tailor         | "Bòs Duval"           | "tailor"     | "his"      | :bow
-  engineer       | "Enjenyè Mirlande"    | "engineer"   | "her"      | :hoist
-  captain        | "Kapitèn Ovide"       | "captain"    | "his"      | :duck
-  florist        | "Manmzèl Anaïse"      | "florist"    | "her"      | :trade
+pub table Person | called: Str        | role: Str    | their: Str | habit: Habit {
+  judge          | "Madan Célestin"   | "judge"      | "her"      | :bow
+  baker          | "Bòs Anténor"      | "baker"      | "his"      | :steady
+  baby           | "Ti Lou ak Manman" | "baby"       | "her"      | :offer
+  trombonist     | "Maestro Wilner"   | "trombonist" | "his"      | :hoist
+  nurse          | "Mis Nadège"       | "nurse"      | "her"      | :scoot
+  grocer         | "Madan Roseline"   | "grocer"     | "her"      | :trade
+  student        | "Fabiola"          | "student"    | "her"      | :duck
+  postman        | "Mesye Lucien"     | "postman"    | "his"      | :post
+  granny         | "Grann Yvette"     | "granny"     | "her"      | :relieve
+  dancer         | "Jean-Robert"      | "dancer"     | "his"      | :twirl
+  tailor         | "Bòs Duval"        | "tailor"     | "his"      | :bow
+  engineer       | "Enjenyè Mirlande" | "engineer"   | "her"      | :hoist
+  captain        | "Kapitèn Ovide"    | "captain"    | "his"      | :duck
+  florist        | "Manmzèl Anaïse"   | "florist"    | "her"      | :trade
 }
 
 pub type Perch = lap | overhead

@@ -61,7 +61,7 @@ pub fn whereabouts(crowd: Crowd, person: Person) -> Text {
   for parcel in person.belongings() {
     holder = crowd.holder(parcel)
     if holder != person {
-      text.add(" The {holder.role} has {things(person, [parcel])}.")
+      text.add(" Will want the {parcel.noun} back from the {holder.role}.")
     }
   }
 

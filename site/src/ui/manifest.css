@@ -1,7 +1,7 @@
 .manifest { display: grid; grid-template-columns: 1fr 19rem; gap: 0 2rem; align-items: start }
 
 h2 { margin: 1.2rem 0 0.6rem; font: 700 1.05rem var(--font-heading) }
-h3 { margin: 0; font: 700 1.1rem / 1.2 var(--font-story) }
+h3 { margin: 0; font: 700 1rem / 1.2 var(--font-story) }
 p { margin: 0 }
 
 ul {
@@ -14,7 +14,7 @@ ul {
 
 .passenger {
   display: grid;
-  grid-template: auto 1fr auto / 2.7rem 1fr;
+  grid-template: auto 1fr auto / 2.5rem 1fr;
   gap: 0.4rem;
   margin: 0;
   padding: 0.6rem;
@@ -27,7 +27,7 @@ ul {
 
 .passenger > div { align-self: center }
 .acting { border-color: var(--pink) }
-.called { color: var(--pink-deep); font: italic 0.85rem / 1.2 var(--font-story) }
+.called { color: var(--pink-deep); font: italic 0.82rem / 1.2 var(--font-story) }
 .rule, .load { grid-column: 1 / -1 }
 .rule b { padding: 0 0.4em; border-radius: 5px; background: var(--sky); font-family: var(--font-story) }
 .load { padding-top: 0.4rem; border-top: 1px dashed var(--blue-tint); color: var(--blue-deep) }

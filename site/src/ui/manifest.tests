@@ -11,8 +11,8 @@ test "after the opening chain, each card says who has what" {
   expect tab.texts(css("#aboard .load")) == [
     "Has her law books and her Sunday hat.",
     "Has his wedding cake and the mango.",
-    "Has the straw hat. The baker has her mango.",
-    "Has his trombone case. The baby has his straw hat.",
+    "Has the straw hat. Will want the mango back from the baker.",
+    "Has his trombone case. Will want the straw hat back from the baby.",
     "Has her medical bag.",
     "Has her plantains and her hen.",
   ]
@@ -40,5 +40,5 @@ test "resting the pointer on the second rider explains the baker's habit" {
   tab = open_page()
   tab.hover(css(".pin:nth-of-type(2) .rider"))
   wait(1s)
-  expect tab.texts(role(:tooltip)) == ["Holds perfectly still. The nudge stops here."]
+  expect tab.texts(role(:tooltip)) == ["The baker stays perfectly still, so the nudge stops here."]
 }

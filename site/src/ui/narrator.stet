@@ -46,11 +46,19 @@ fn prompt() -> Text {
     :boarding if game.ride.stop == :jacmel => "It's full. Drag one more aboard anyway."
     :boarding if game.queue.size == 1 => "There's always room for one more."
     :boarding => "Two are waiting at {game.ride.stop.title}. Drag either one aboard."
-    :ready => "Everything has settled, and everybody is perfectly comfortable."
+    :ready => "Everything has settled. {comfort(game.crowd.bench.size)}"
     :tapped => "This is the {game.crowd.bench[0].role}'s stop. There are only {game.crowd.bench.size - 1} laps in the way."
     :terminus => "Marigot, and the end of the line. Now, whose is whose?"
     :finished => "Everybody got there, and so did everything."
   }
+}
+
+table comfort(riders: Int) -> Str {
+  7    => "It's agreed that this is rather cozy."
+  8    => "Several elbows have been introduced."
+  9    => "They've arranged to breathe in turns."
+  10   => "The springs would like a word."
+  else => "Everybody is perfectly comfortable."
 }
 
 view NextStep() {

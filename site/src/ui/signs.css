@@ -9,7 +9,7 @@
   text-align: center;
 }
 
-.sign p { margin: 0 }
+.sign p { margin: 0; text-wrap: balance }
 
 .wish {
   top: 2.2%;
@@ -20,10 +20,10 @@
   line-height: 1.2;
 }
 
-.wish svg { display: block; width: 72%; margin: 0 auto 0.2em }
+.wish svg { display: block; width: 68%; margin: 0 0 0.3em }
 .wish b { color: #c2186b }
 .wish i { color: #1565c0; font-style: normal; font-weight: 700 }
-.wish button { margin-top: 0.4em; font-family: var(--font-sans) }
+.wish button { position: absolute; top: 0.9em; right: 0.5em; font-family: var(--font-sans) }
 .arrow { fill: none; stroke: var(--night); stroke-width: 3.5; stroke-linecap: round }
 
 .result {
@@ -44,5 +44,5 @@
   .wish { position: static; display: flex; align-items: center; gap: 0.5rem; width: auto; height: 100%; font-size: 0.85rem }
   .wish svg { flex: none; width: 6rem; margin: 0 }
   .wish p { flex: 1; text-align: left }
-  .wish button { margin: 0 }
+  .wish button { position: static }
 }

@@ -45,7 +45,7 @@ view Pinned(at: Point, children: view()) {
 // Resting the pointer on a rider explains their habit.
 view Rider(person: Person) {
   <Pinned at={camera.shown.pose(person).lap}>
-    <div class="rider" data-tip={person.habit.rule}></div>
+    <div class="rider" data-tip="The {person.role} {person.habit.verb} {person.habit.rule}"></div>
   </Pinned>
 }
 
@@ -88,7 +88,9 @@ view Tapper(person: Person) {
 }
 
 view Speech(speaker: Person, words: Phrase) {
-  <Pinned at={camera.shown.pose(speaker).lap - point(0.0, 272.0)}>
+  live lap = camera.shown.pose(speaker).lap
+
+  <Pinned at={point(max(@lap.x, camera.frame.left + 115.0), @lap.y - 272.0)}>
     <p class="speech" lang="ht">{words.kreyol}</p>
   </Pinned>
 }
