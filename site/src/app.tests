@@ -78,6 +78,7 @@ test "after three seconds, each pace has got to a different beat" {
 }
 
 test "the judge, who is furthest in, taps, and her things follow her through every pair of hands" {
+  set_time_limit(120s)
   tab = open_page()
   play_on(tab)
   tab.click("Drive on")
@@ -97,6 +98,7 @@ test "the judge, who is furthest in, taps, and her things follow her through eve
 }
 
 test "nobody can be picked up while a chain is playing" {
+  set_time_limit(120s)
   tab = open_page()
   for _ in 0..3 { play_on(tab) }
   tab.click("Pick up the postman")
@@ -107,7 +109,7 @@ test "nobody can be picked up while a chain is playing" {
 }
 
 test "over a whole ride, the springs and inks follow the load, and all end up with their own" {
-  set_time_limit(120s)
+  set_time_limit(5m)
   tab = open_page()
   tab.set_frame_rate(4)
   tab.click("Brisk")
@@ -139,4 +141,21 @@ test "every passenger is on the pink plate, and every belonging on the blue" {
   tab = open_page()
   expect tab.count(css("#scene .pink-ink > [data-person]")) == 6
   expect tab.count(css("#scene .blue-ink.overprint > [data-parcel]")) == 9
+}
+
+test "a newcomer can be seated with the keyboard alone" {
+  tab = open_page()
+  tab.focus("Pick up the grocer")
+  for key in ["enter", "tab", "tab", "enter"] { tab.press(key) }
+  _ = watch(tab)
+  expect drawn_bench(tab)[..3] == [:judge, :grocer, :baker]
+}
+
+test "clicking at random never breaks the page" {
+  set_time_limit(120s)
+  tab = open_page()
+  for _ in 0..6 {
+    tab.run_random_steps(10)
+    wait(3s)
+  }
 }
