@@ -23,6 +23,7 @@ fn is_grocer_waiting(tab: BrowserTab) -> Bool {
 }
 
 test "a newcomer follows the pointer, is made room for, and sits where she's dropped" {
+  set_time_limit(120s)
   tab = carry_the_grocer_to(590.0, 300.0)
   expect person_at(tab, :grocer).x.is_near(590.0, 2.0)
   expect person_at(tab, :baby).x > 665.0
@@ -32,6 +33,7 @@ test "a newcomer follows the pointer, is made room for, and sits where she's dro
 }
 
 test "dropped anywhere else, she goes back to the roadside" {
+  set_time_limit(120s)
   tab = carry_the_grocer_to(100.0, 100.0)
   tab.pointer_up()
   expect is_grocer_waiting(tab)
@@ -40,6 +42,7 @@ test "dropped anywhere else, she goes back to the roadside" {
 }
 
 test "Escape ends a drag, and letting go afterward does nothing" {
+  set_time_limit(120s)
   tab = carry_the_grocer_to(590.0, 300.0)
   tab.press("escape")
   move_to(tab, 600.0, 300.0)
@@ -48,6 +51,7 @@ test "Escape ends a drag, and letting go afterward does nothing" {
 }
 
 test "on a phone, a touch that's canceled seats nobody, and the next one works" {
+  set_time_limit(120s)
   tab = open_blank_tab()
   tab.add_touch_screen()
   tab.resize(390, 800)

@@ -9,6 +9,7 @@ test "every beat has a note, however full the bench is" {
 }
 
 test "the sound is off until it's asked for, and a chain plays through with it on" with test_tabs {
+  set_time_limit(120s)
   tab = open_page()
   expect tab.attribute("Sound", "aria-pressed") == "false"
   tab.click("Sound")

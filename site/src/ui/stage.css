@@ -41,6 +41,7 @@ button {
 }
 
 .newcomer[aria-pressed="true"] { outline: 3px dashed var(--leaf) }
+.newcomer.carried { outline: none; cursor: grabbing }
 
 .tapper {
   top: calc(-262 * var(--unit));

@@ -53,6 +53,7 @@ view Newcomer(person: Person) {
   <Pinned at={camera.shown.pose(person).lap}>
     <button
       class="newcomer"
+      class.carried={hand.carried_to is not none}
       aria-label="Pick up the {person.role}"
       aria-pressed={hand.chosen == person}
       on.click={hand.toggle(person, event)}
@@ -89,8 +90,9 @@ view Tapper(person: Person) {
 
 view Speech(speaker: Person, words: Phrase) {
   live lap = camera.shown.pose(speaker).lap
+  live height = if game.crowd.pile(speaker, :overhead).is_empty() { 226.0 } else { 272.0 }
 
-  <Pinned at={point(max(@lap.x, camera.frame.left + 115.0), @lap.y - 272.0)}>
+  <Pinned at={point(max(@lap.x, camera.frame.left + 115.0), @lap.y - @height)}>
     <p class="speech" lang="ht">{words.kreyol}</p>
   </Pinned>
 }
