@@ -159,3 +159,16 @@ test "clicking at random never breaks the page" {
     wait(3s)
   }
 }
+
+test "the judge is seen at the roadside with her things, before the newcomers step up" {
+  set_time_limit(120s)
+  tab = open_page()
+  tab.click("Brisk")
+  for _ in 0..2 { play_on(tab) }
+  tab.click("Make way")
+  while not narration(tab).contains("steps down") { wait(250ms) }
+  wait(1s)
+  expect person_at(tab, :judge).x.is_near(1158.0, 10.0)
+  expect tab.count(css("#outside [data-person]")) == 1
+  expect tab.count(css("#outside [data-parcel]")) == 2
+}

@@ -1,6 +1,6 @@
 import test_tabs { css, wait }
 import ../reading {
-  drawn_bench, drawn_on, narration, open_page, play_on, seat_the_grocer, tallies, watch,
+  drawn_bench, drawn_on, narration, open_page, play_on, position, seat_the_grocer, tallies, watch,
 }
 
 with test_tabs
@@ -9,6 +9,8 @@ test "the tallies keep step with the chain, and the route with the tap-tap" {
   tab = open_page()
   expect tab.texts(css(".wish p")) == ["The baby would love a turn with the straw hat."]
   expect tab.texts(css(".wisher .role")) == ["baby"]
+  star_offset = position(tab, ".star") - position(tab, "#inside [data-parcel=straw_hat]")
+  expect star_offset.x.hypot(star_offset.y) < 50.0
   seat_the_grocer(tab)
   wait(3s)
   expect tallies(tab) == ["6 in 5 seats", "1 mèsi", "0 wishes"]

@@ -6,6 +6,7 @@ with test_tabs
 test "after the opening chain, each card says who has what" {
   tab = open_page()
   expect tab.texts(css("#waiting h3")) == ["The grocer"]
+  expect tab.texts(css("#waiting .rule")) == ["swaps laps with the next along."]
   play_on(tab)
   expect tab.count(css("#waiting")) == 0
   expect tab.texts(css("#aboard .load")) == [
