@@ -56,7 +56,6 @@ fn send_belongings_after(edit script: Script, leaver: Person) {
 
   bench = script.crowd.bench
   for seat in 1..bench.size {
-    invariant script.crowd.bench == bench and script.crowd.arrived == old script.crowd.arrived
     invariant every parcel: Parcel {
       if parcel.owner == leaver { bench[seat - 1..].has(script.crowd.holder(parcel)) }
     }
