@@ -1,6 +1,7 @@
 // What the page tests share. They read the drawing back by where its shapes are.
 import test_tabs { BrowserTab, css, open_tab, wait }
 import ./rules/cast { Parcel, Person }
+import ./rules/crowd { Spot }
 import ./stage/pose { Point, point }
 
 // The element's transform begins "translate(X Y)".
@@ -23,10 +24,17 @@ pub fn drawn_bench(tab: BrowserTab) -> List<Person> {
 
 // Whose lap or head a parcel is drawn on, as in "baby's head".
 pub fn drawn_on(tab: BrowserTab, parcel: Parcel) -> Text {
-  at = position(tab, "#inside [data-parcel={parcel.name}]")
-  nearest = drawn_bench(tab).min_by(person => (person_at(tab, person).x - at.x).abs())
-    else panic("the bench is empty")
-  "{nearest.name}'s {if person_at(tab, nearest).y - at.y > 90.0 { "head" } else { "lap" }}"
+  spot = drawn_spots(tab, [parcel])[0]
+  "{spot.holder.name}'s {if spot.perch == :overhead { "head" } else { "lap" }}"
+}
+
+pub fn drawn_spots(tab: BrowserTab, parcels: [Parcel]) -> List<Spot> {
+  laps = drawn_bench(tab).map(rider => (rider, person_at(tab, rider)))
+  parcels.map(parcel => {
+    at = position(tab, "#inside [data-parcel={parcel.name}]")
+    (holder, lap) = laps.min_by(seat => (seat.1.x - at.x).abs()) else panic("the bench is empty")
+    Spot { holder, perch: if lap.y - at.y > 90.0 { :overhead } else { :lap } }
+  })
 }
 
 pub fn narration(tab: BrowserTab) -> Text { tab.texts(css(".narrator p")).join("") }

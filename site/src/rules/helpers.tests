@@ -17,8 +17,10 @@ pub fn seated(people: [Person]) -> Crowd {
 pub data Turn { before: Ride, move: Move, beats: List<Beat>, after: Ride }
 
 // A whole ride, with its cast and its choices drawn from the seed.
-pub fn random_turns(seed: Int) -> List<Turn> {
-  var ride = Ride.shuffled(seed), rng = random.stream(seed, 1), turns = List<Turn>()
+pub fn random_turns(seed: Int) -> List<Turn> { turns_from(Ride.shuffled(seed), seed) }
+
+pub fn turns_from(start: Ride, seed: Int) -> List<Turn> {
+  var ride = start, rng = random.stream(seed, 1), turns = List<Turn>()
   while ride.phase != :finished {
     move: Move = match rng.choice(ride.queue()) {
       some(person) => :board(person, rng.between(0, ride.crowd.bench.size))
