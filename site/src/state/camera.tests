@@ -1,0 +1,44 @@
+import test_tabs { BrowserTab, wait }
+import ../reading { narration, open_page, play_on, position, seat_the_grocer }
+
+with test_tabs
+
+// How far something moves along the bench in each frame of a beat.
+fn steps_during(tab: BrowserTab, words: Str, selector: Str, frame_rate: Int) -> List<F64> {
+  tab.set_frame_rate(frame_rate)
+  while not narration(tab).starts_with(words) { wait(1s / frame_rate) }
+  var places = List<F64>()
+  while narration(tab).starts_with(words) {
+    places.push(position(tab, selector).x)
+    wait(1s / frame_rate)
+  }
+
+  List.filled_by(places.size - 1, at => (places[at + 1] - places[at]).abs())
+}
+
+// It gets to the next seat in small steps, over most of the beat, and then rests there.
+fn expect_easy_to_follow(steps: [F64]) {
+  journey = steps.sum()
+  expect journey > 100.0 and steps.all(step => step < journey / 10.0)
+  expect steps.count(step => step > 0.0) * 3 >= steps.size * 2
+  expect steps[steps.size * 5 / 6..].all(step => step == 0.0)
+}
+
+test "at every pace, the mango is seen crossing to the baker" {
+  set_time_limit(120s)
+  tab = open_page()
+  tab.click(each("Gentle", "Steady", "Brisk"))
+  seat_the_grocer(tab)
+  expect_easy_to_follow(steps_during(tab, "The baby hands", "#inside [data-parcel=mango]", 25))
+}
+
+test "even in the shortest beats, the judge and her books are seen crossing each lap" {
+  set_time_limit(120s)
+  tab = open_page()
+  tab.click("Brisk")
+  for _ in 0..2 { play_on(tab) }
+  tab.click("Make way")
+  (judge, books) = ("#inside [data-person=judge]", "#inside [data-parcel=books]")
+  expect_easy_to_follow(steps_during(tab, "The judge squeezes past the baby", judge, 50))
+  expect_easy_to_follow(steps_during(tab, "The trombonist passes", books, 50))
+}
