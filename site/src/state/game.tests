@@ -1,4 +1,4 @@
-import test_tabs { css, wait }
+import test_tabs { BrowserTab, css, wait }
 import ../reading {
   drawn_bench, drawn_on, narration, open_page, play_on, position, seat_the_grocer, tallies, watch,
 }
@@ -67,4 +67,43 @@ test "Undo doesn't slide under the pointer, where a double click on Drive on wou
   clicked = tab.bounding_box("Drive on")
   tab.click("Drive on")
   expect not tab.bounding_box("Undo").overlaps(clicked)
+}
+
+// How long the opening beat stays on the screen, if it's interrupted half a second in.
+fn opening_beat_time(interrupt: fn(BrowserTab)) -> Duration {
+  tab = open_page()
+  seat_the_grocer(tab)
+  var watched = 500ms
+  wait(watched)
+  interrupt(tab)
+  while narration(tab).starts_with("The grocer squeezes in") {
+    wait(25ms)
+    watched += 25ms
+  }
+
+  expect narration(tab).starts_with("The nurse scoots")
+  tab.close()
+  watched
+}
+
+test "a minute in another tab takes at most a quarter of a second from the beat that's showing" {
+  whole = opening_beat_time(_ => {})
+  interrupted = opening_beat_time(tab => {
+    tab.hide()
+    wait(1m)
+    tab.show()
+  })
+
+  expect whole > 2s and whole - 250ms <= interrupted <= whole
+}
+
+test "a minute's pause takes nothing from it" {
+  whole = opening_beat_time(_ => {})
+  interrupted = opening_beat_time(tab => {
+    tab.click("Pause")
+    wait(1m)
+    tab.click("Go on")
+  })
+
+  expect whole <= interrupted <= whole + 250ms
 }
