@@ -77,3 +77,24 @@ pub fn play_on(tab: BrowserTab) {
 
   _ = watch(tab)
 }
+
+// For test/inks.mjs: takes a screenshot after some moves, and says where things are in it.
+pub fn photograph(name: Str, moves: Int) -> Text {
+  tab = open_page()
+  tab.set_frame_rate(4)
+  tab.click("Brisk")
+
+  // A small window is quicker to paint on the way.
+  tab.resize(900, 200)
+  for _ in 0..moves { play_on(tab) }
+  tab.resize(1280, 800)
+  wait(1s)
+  tab.screenshot(name)
+  "people: {boxes(tab, "[data-person]")}; parcels: {boxes(tab, "[data-parcel]")}"
+}
+
+fn boxes(tab: BrowserTab, selector: Str) -> Text {
+  tab.bounding_boxes(css("#scene {selector}"))
+    .map(box => [box.x, box.y, box.width, box.height].map(pixels => pixels.to_fixed(0)).join(" "))
+    .join(", ")
+}

@@ -1,0 +1,67 @@
+#!/usr/bin/env node
+// Checks the inks as Chromium paints them. A page test can't read an SVG's colors, so this has
+// `stet eval` take screenshots, and counts their pixels.
+import assert from "node:assert/strict";
+import { execFileSync } from "node:child_process";
+import { rmSync } from "node:fs";
+import { readPng } from "./support/png.mjs";
+
+// These come from what the words mean, and not from the style sheet.
+const hues = { blue: [200, 230], purple: [240, 290], pink: [310, 345] };
+
+function inkOf([red, green, blue]) {
+  if (Math.max(red, green, blue) - Math.min(red, green, blue) < 40) return undefined;
+  const radians = Math.atan2(Math.sqrt(3) * (green - blue), 2 * red - green - blue);
+  const hue = ((radians * 180) / Math.PI + 360) % 360;
+  return Object.keys(hues).find((ink) => hues[ink][0] <= hue && hue <= hues[ink][1]);
+}
+
+// What percent of a box each ink covers. Any edge between pink and blue is smoothed into purple,
+// so a pixel counts only if its neighbors have the same ink.
+function coverage(pixel, [left, top, width, height]) {
+  const percent = { pink: 0, blue: 0, purple: 0 };
+  for (let y = top; y < top + height; y++) {
+    for (let x = left; x < left + width; x++) {
+      const ink = inkOf(pixel(x, y));
+      const neighbors = [pixel(x - 1, y), pixel(x + 1, y), pixel(x, y - 1), pixel(x, y + 1)];
+      if (ink && neighbors.every((color) => inkOf(color) === ink)) {
+        percent[ink] += 100 / (width * height);
+      }
+    }
+  }
+  return percent;
+}
+
+// Makes some moves of the first ride, and measures the inks on each person and parcel in the scene.
+function inksAfter(moves) {
+  const name = `inks-after-${moves}`;
+  const path = `tmp/screenshots/${name}.png`;
+  rmSync(path, { force: true });
+  const printed = execFileSync(
+    "stet",
+    ["eval", "site/src/reading.tests", "--for", "5m", `photograph("${name}", ${moves})`],
+    { encoding: "utf8" },
+  );
+
+  const [, ...lists] = printed.match(/"people: (.*); parcels: (.*)"/) ?? assert.fail(printed);
+  const pixel = readPng(path);
+  const [people, parcels] = lists.map((boxes) =>
+    boxes.split(", ").map((box) => coverage(pixel, box.split(" ").map(Number))),
+  );
+  return { people, parcels };
+}
+
+// At first, five sit at ease and one waits. Five moves later, seven are squeezed together.
+const [atEase, tight] = [inksAfter(0), inksAfter(5)];
+assert.deepEqual([atEase.people.length, atEase.parcels.length], [6, 9]);
+assert.deepEqual([tight.people.length, tight.parcels.length], [7, 9]);
+
+// A box also takes in what's around a shape, such as the parcel on a lap.
+for (const { people, parcels } of [atEase, tight]) {
+  for (const { pink } of people) assert(pink > 10, `a passenger is only ${pink}% pink`);
+  for (const { blue } of parcels) assert(blue > 15, `a parcel is only ${blue}% blue`);
+}
+
+const purple = ({ parcels }) => parcels.reduce((sum, inks) => sum + inks.purple, 0) / parcels.length;
+assert(purple(atEase) < 0.5, `with room to spare, parcels are ${purple(atEase)}% purple`);
+assert(purple(tight) > 2, `in a squeeze, parcels are only ${purple(tight)}% purple`);
