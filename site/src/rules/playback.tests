@@ -20,11 +20,36 @@ test "a change of pace waits for the next beat" {
   expect playback.length_ms == length and length > opening(:steady).length_ms
 }
 
-test "at the steady pace, every boarding is at rest within a minute" {
+test "in thirty sample rides at the steady pace, each boarding is at rest within a minute" {
   for turn in random_turns(each(0..30)) {
     if turn.move is not :board(_, _) { continue }
     var playback = Playback(turn.beats, :steady)
     for _ in 0..600 { playback.advance(100, :steady) }
     expect not playback.is_playing()
   }
+}
+
+// The spec sets no limit on a chain's length, and the beats of a long one aren't hurried.
+test "in a thousand more rides, just two boardings run a little over the minute" {
+  set_time_limit(5m)
+  var long_ones = List<(Int, Int)>()
+  for seed in 1000..2000 {
+    for turn in random_turns(seed) {
+      if turn.move is not :board(_, _) { continue }
+      ms = running_ms(turn.beats)
+      if ms > 60_000 { long_ones.push((seed, ms)) }
+    }
+  }
+
+  expect long_ones == [(1020, 61_240), (1937, 60_792)]
+}
+
+fn running_ms(beats: List<Beat>) -> Int {
+  var playback = Playback(beats, :steady), total = 0
+  while playback.is_playing() {
+    total += playback.length_ms
+    playback.advance(u32(playback.length_ms), :steady)
+  }
+
+  total
 }
