@@ -4,6 +4,9 @@ import ./cast { Parcel, Perch, Person }
 
 pub data Spot { holder: Person, perch: Perch }
 
+// Where its owner likes to carry it.
+pub fn usual_spot(parcel: Parcel) -> Spot { Spot { holder: parcel.owner, perch: parcel.perch } }
+
 // The bench runs from the cab, at seat 0, out to the tailgate.
 pub table Way | step: Int {
   inward      | -1
@@ -18,23 +21,23 @@ pub type Crowd {
   pub readonly waiting: List<Person>,
   pub readonly bench: List<Person>,
   pub readonly arrived: List<Person>,
-  // A parcel that isn't listed is where its owner likes to carry it.
+  // A parcel that isn't listed is in its usual spot.
   moved: Map<Parcel, Spot>,
 }
   // Everybody is in exactly one place.
   claim every person: Person {
     times(@waiting, person) + times(@bench, person) + times(@arrived, person) == 1
   }
-  // A rider's belongings are held by riders. Everybody else holds all of their own, and no others.
+  // A rider's belongings are held by riders. Everybody else's are in their usual spots.
   claim every parcel: Parcel {
-    holder = spot_in(@moved, parcel).holder
-    if @bench.has(parcel.owner) { @bench.has(holder) } else { holder == parcel.owner }
+    spot = spot_in(@moved, parcel)
+    if @bench.has(parcel.owner) { @bench.has(spot.holder) } else { spot == usual_spot(parcel) }
   }
 
 spec fn times(people: [Person], person: Person) -> Int { people.count(other => other == person) }
 
 fn spot_in(moved: Map<Parcel, Spot>, parcel: Parcel) -> Spot {
-  moved.get(parcel) else Spot { holder: parcel.owner, perch: parcel.perch }
+  moved.get(parcel) else usual_spot(parcel)
 }
 
 // Everybody starts at the roadside.
@@ -54,10 +57,35 @@ pub fn Crowd.held_by(self, person: Person) -> List<Parcel> {
 
 // What's on one lap or one head, from the bottom up.
 pub fn Crowd.pile(self, holder: Person, perch: Perch) -> List<Parcel> {
+  claim every parcel: Parcel {
+    result.has(parcel) == (@spot(parcel) == Spot { holder, perch })
+  }
+
   Parcel.all.filter(parcel => @spot(parcel) == Spot { holder, perch })
 }
 
+pub fn Crowd.is_piled(self, parcel: Parcel) -> Bool {
+  claim result == not @is_alone(parcel)
+
+  Parcel.all.any(other => other != parcel and @spot(other) == @spot(parcel))
+}
+
+// No lap and no head has two parcels.
+pub spec fn Crowd.is_settled(self) -> Bool {
+  every parcel: Parcel { @is_alone(parcel) }
+}
+
+pub spec fn Crowd.is_alone(self, parcel: Parcel) -> Bool {
+  every other: Parcel { other == parcel or @spot(other) != @spot(parcel) }
+}
+
+pub spec fn Crowd.has_people_as_in(self, other: Crowd) -> Bool {
+  @waiting == other.waiting and @bench == other.bench and @arrived == other.arrived
+}
+
 pub fn Crowd.seat_of(self, rider: Person) -> Int {
+  claim 0 <= result < @bench.size and @bench[result] == rider
+
   @bench.find(rider) else panic("only a rider has a seat")
 }
 
@@ -87,7 +115,8 @@ pub fn Crowd.change_seats(edit self, seat: Int, other: Int) {
 
 pub fn Crowd.hand(edit self, parcels: [Parcel], holder: Person, perch: Perch) {
   require @bench.has(holder) and parcels.all(parcel => @bench.has(parcel.owner))
-  claim @waiting == old @waiting and @bench == old @bench and @arrived == old @arrived
+  claim never panics
+  claim @has_people_as_in(old self)
   claim every parcel: Parcel {
     @spot(parcel) == if parcels.has(parcel) { Spot { holder, perch } } else { old @spot(parcel) }
   }

@@ -39,9 +39,30 @@ pub fn Script.note(edit self, who: Person, deed: Deed) {
 
 // Passes parcels from lap to lap, with a beat for each pair of hands.
 pub fn Script.relay(edit self, parcels: [Parcel], from: Person, to: Person) {
+  proved require @crowd.bench.has(from) and @crowd.bench.has(to)
+  proved require every parcel in parcels { @crowd.holder(parcel) == from }
+  claim never panics
+  claim @crowd.has_people_as_in(old @crowd)
+  claim every parcel: Parcel {
+    if parcels.has(parcel) {
+      @crowd.holder(parcel) == to
+    } else {
+      @crowd.spot(parcel) == old @crowd.spot(parcel)
+    }
+  }
+
   (start, end) = (@crowd.seat_of(from), @crowd.seat_of(to))
   way = if end < start { Way.inward } else { Way.outward }
   for hop in 0..(end - start).abs() {
+    invariant @crowd.has_people_as_in(old @crowd)
+    invariant every parcel: Parcel {
+      if parcels.has(parcel) {
+        @crowd.holder(parcel) == @crowd.bench[start + hop * way.step]
+      } else {
+        @crowd.spot(parcel) == old @crowd.spot(parcel)
+      }
+    }
+
     seat = start + hop * way.step
     (giver, taker) = (@crowd.bench[seat], @crowd.bench[seat + way.step])
     @crowd.hand(parcels, taker, :lap)

@@ -1,30 +1,81 @@
 // After a commotion, parcels travel from lap to lap until no lap and no head has more than one.
 import ./cast { Parcel, Perch, Person }
-import ./crowd { Crowd, Spot }
+import ./crowd { Crowd, Spot, usual_spot }
 import ./script { Script }
 
 // The lighter of two parcels is the one that moves on. It goes only to an empty spot, so it never
 // disturbs a third, and one pass over the parcels is enough.
 pub fn settle(edit script: Script) {
   claim terminates
+  claim never panics
+  claim script.crowd.is_settled()
+  claim script.crowd.has_people_as_in(old script.crowd)
 
-  for parcel in reverse Parcel.all {
+  for at, parcel in reverse Parcel.all {
+    invariant every done in Parcel.all[at..] { script.crowd.is_alone(done) }
+
     from = script.crowd.spot(parcel)
-    if script.crowd.pile(from.holder, from.perch).size == 1 { continue }
+    if not script.crowd.is_piled(parcel) { continue }
+    spec before = script.crowd
     to = nearest_room(script.crowd, from.holder)
     script.relay([parcel], from.holder, to.holder)
     if script.crowd.spot(parcel) != to {
       script.crowd.hand([parcel], to.holder, to.perch)
       script.note(to.holder, :stows(parcel, to.perch))
     }
+
+    prove every other: Parcel {
+      script.crowd.spot(other) == if other == parcel { to } else { before.spot(other) }
+    }
   }
 }
 
 // In a tie, the tailgate's side comes before the cab's, and a lap before a head.
 fn nearest_room(crowd: Crowd, rider: Person) -> Spot {
+  proved require crowd.bench.has(rider) and not crowd.is_settled()
+  claim never panics
+  claim is_vacant(crowd, result)
+
+  proof there_is_always_room(crowd)
   seat = crowd.seat_of(rider)
-  spots = crowd.bench.reversed().flat_map(holder => Perch.all.map(perch => Spot { holder, perch }))
-  empty = spots.filter(spot => crowd.pile(spot.holder, spot.perch).is_empty())
-  empty.min_by(spot => (crowd.seat_of(spot.holder) - seat).abs())
+  vacancies(crowd).min_by(spot => (crowd.seat_of(spot.holder) - seat).abs())
     else panic("everybody brings a perch for each of their belongings")
+}
+
+fn vacancies(crowd: Crowd) -> List<Spot> {
+  claim never panics
+  claim every spot: Spot { result.has(spot) == is_vacant(crowd, spot) }
+
+  var found = List<Spot>()
+  for seat, holder in reverse crowd.bench {
+    invariant every spot: Spot {
+      found.has(spot) == (crowd.bench[seat..].has(spot.holder) and is_vacant(crowd, spot))
+    }
+
+    if crowd.pile(holder, :lap).is_empty() { found.push(Spot { holder, perch: :lap }) }
+    if crowd.pile(holder, :overhead).is_empty() { found.push(Spot { holder, perch: :overhead }) }
+  }
+
+  found
+}
+
+spec fn is_vacant(crowd: Crowd, spot: Spot) -> Bool {
+  crowd.bench.has(spot.holder) and every parcel: Parcel { crowd.spot(parcel) != spot }
+}
+
+// Each parcel has a usual spot of its own. So if two share a spot, there are too few to fill them
+// all.
+proof fn there_is_always_room(crowd: Crowd) {
+  require not crowd.is_settled()
+  claim any parcel: Parcel { is_vacant(crowd, usual_spot(parcel)) }
+
+  taken = Parcel.all.map(parcel => crowd.spot(parcel))
+  if Parcel.all.first_where(parcel => not taken.has(usual_spot(parcel))) is some(parcel) {
+    prove every other: Parcel { taken.has(crowd.spot(other)) }
+    prove is_vacant(crowd, usual_spot(parcel))
+  } else {
+    pigeonhole(Parcel.all, parcel => usual_spot(parcel), taken)
+    prove every parcel: Parcel { taken[Int(parcel)] == crowd.spot(parcel) }
+    prove crowd.is_settled()
+  }
 }
