@@ -7,6 +7,16 @@ import ./settling { settle }
 data Nudge { rider: Person, way: Way }
 
 pub fn welcome(edit script: Script, newcomer: Person, seat: Int) {
+  require script.crowd.waiting.has(newcomer) and 0 <= seat <= script.crowd.bench.size
+  claim never panics
+  claim script.crowd.is_settled()
+  claim script.crowd.bench.size == old script.crowd.bench.size + 1
+  claim script.crowd.arrived == old script.crowd.arrived
+  claim every person: Person {
+    script.crowd.waiting.has(person)
+      == (person != newcomer and old script.crowd.waiting.has(person))
+  }
+
   script.crowd.board(newcomer, seat)
   script.note(newcomer, :boards)
   ripple(edit script, newcomer)
@@ -18,12 +28,15 @@ pub fn welcome(edit script: Script, newcomer: Person, seat: Int) {
 // bowing at each other for ever.
 fn ripple(edit script: Script, newcomer: Person) {
   claim terminates
+  claim never panics
+  claim script.crowd.has_riders_as_in(old script.crowd)
 
   var unanswered = script.crowd.bench.flat_map(rider => Way.all.map(way => Nudge { rider, way }))
   for way in Way.all {
     var next = nudge_from(script, newcomer, way)
     loop {
       decreases unanswered.size
+      invariant comes_from_a_neighbor(script.crowd, next)
 
       nudge = next else break
       place = unanswered.find(nudge) else break
@@ -32,12 +45,24 @@ fn ripple(edit script: Script, newcomer: Person) {
   }
 }
 
+spec fn comes_from_a_neighbor(crowd: Crowd, nudge: Nudge?) -> Bool {
+  Nudge { rider, way } = nudge else return true
+  crowd.neighbor(rider, way.reversed()) is not none
+}
+
 fn nudge_from(script: Script, nudger: Person, way: Way) -> Nudge? {
+  claim comes_from_a_neighbor(script.crowd, result)
+
   Nudge { rider: try script.crowd.neighbor(nudger, way), way }
 }
 
 // Plays out one rider's habit, and returns the nudge that it gives somebody else.
 fn answer(edit script: Script, nudge: Nudge) -> Nudge? {
+  proved require comes_from_a_neighbor(script.crowd, nudge)
+  claim never panics
+  claim comes_from_a_neighbor(script.crowd, result)
+  claim script.crowd.has_riders_as_in(old script.crowd)
+
   Nudge { rider, way } = nudge
   nudger = script.crowd.neighbor(rider, way.reversed()) else panic("a nudge comes from a neighbor")
   deed: Deed = match (rider.habit, script.crowd.neighbor(rider, way)) {
@@ -67,6 +92,10 @@ fn answer(edit script: Script, nudge: Nudge) -> Nudge? {
 }
 
 fn hoist(edit crowd: Crowd, rider: Person, next: Person) -> Deed {
+  proved require crowd.bench.has(rider) and crowd.bench.has(next)
+  claim never panics
+  claim crowd.has_people_as_in(old crowd)
+
   (raised, tipped) = (crowd.pile(rider, :lap), crowd.pile(rider, :overhead))
   if raised.is_empty() and tipped.is_empty() { return :shrugs(next) }
   crowd.hand(tipped, next, :overhead)
@@ -75,6 +104,13 @@ fn hoist(edit crowd: Crowd, rider: Person, next: Person) -> Deed {
 }
 
 fn hand_over(edit crowd: Crowd, rider: Person, next: Person) -> Deed {
+  proved require crowd.bench.has(rider) and crowd.bench.has(next)
+  claim never panics
+  claim crowd.has_people_as_in(old crowd)
+  claim if result is :posts(parcels, to) {
+    to == next and every parcel in parcels { crowd.holder(parcel) == next }
+  }
+
   parcels = crowd.pile(rider, :lap)
   if parcels.is_empty() { return :shrugs(next) }
   crowd.hand(parcels, next, :lap)
@@ -82,6 +118,10 @@ fn hand_over(edit crowd: Crowd, rider: Person, next: Person) -> Deed {
 }
 
 fn trade(edit crowd: Crowd, rider: Person, next: Person) -> Deed {
+  proved require crowd.bench.has(rider) and crowd.bench.has(next)
+  claim never panics
+  claim crowd.has_people_as_in(old crowd)
+
   (given, taken) = (crowd.pile(rider, :lap), crowd.pile(next, :lap))
   if given.is_empty() and taken.is_empty() { return :shrugs(next) }
   crowd.hand(given, next, :lap)
@@ -90,6 +130,10 @@ fn trade(edit crowd: Crowd, rider: Person, next: Person) -> Deed {
 }
 
 fn duck(edit crowd: Crowd, nudger: Person, next: Person) -> Deed {
+  proved require crowd.bench.has(nudger) and crowd.bench.has(next)
+  claim never panics
+  claim crowd.has_people_as_in(old crowd)
+
   load = crowd.pile(nudger, :lap) + crowd.pile(nudger, :overhead)
   topmost = load.last() else return :shrugs(next)
   crowd.hand([topmost], next, :overhead)
@@ -102,6 +146,10 @@ fn twirl(edit crowd: Crowd, rider: Person, next: Person) -> Deed {
 }
 
 fn relieve(edit crowd: Crowd, rider: Person, nudger: Person) -> Deed {
+  proved require crowd.bench.has(rider) and crowd.bench.has(nudger)
+  claim never panics
+  claim crowd.has_people_as_in(old crowd)
+
   parcels = crowd.pile(nudger, :lap)
   if parcels.is_empty() { return :shrugs(nudger) }
   crowd.hand(parcels, rider, :lap)

@@ -83,6 +83,11 @@ pub spec fn Crowd.has_people_as_in(self, other: Crowd) -> Bool {
   @waiting == other.waiting and @bench == other.bench and @arrived == other.arrived
 }
 
+// The same, except that the riders may have changed seats.
+pub spec fn Crowd.has_riders_as_in(self, other: Crowd) -> Bool {
+  @waiting == other.waiting and @arrived == other.arrived and @bench.size == other.bench.size
+}
+
 pub fn Crowd.seat_of(self, rider: Person) -> Int {
   claim 0 <= result < @bench.size and @bench[result] == rider
 
@@ -91,6 +96,9 @@ pub fn Crowd.seat_of(self, rider: Person) -> Int {
 
 pub fn Crowd.neighbor(self, person: Person, way: Way) -> Person? {
   claim if result is some(other) { @bench.has(other) }
+  claim if result is some(other) {
+    @bench.find(person) is some(seat) and @bench.find(other) == seat + way.step
+  }
 
   seat = try @bench.find(person)
   @bench.get(seat + way.step)
@@ -100,6 +108,10 @@ pub fn Crowd.board(edit self, person: Person, seat: Int) {
   require 0 <= seat <= @bench.size
   claim @bench == old @bench[..seat] + [person] + old @bench[seat..]
   claim @arrived == old @arrived
+  claim every other: Person {
+    @waiting.has(other) == (other != person and old @waiting.has(other))
+  }
+
   claim every parcel: Parcel { @spot(parcel) == old @spot(parcel) }
 
   place = @waiting.find(person) else panic("only someone who's waiting can board")
@@ -109,6 +121,7 @@ pub fn Crowd.board(edit self, person: Person, seat: Int) {
 // Each of the two keeps hold of whatever they have.
 pub fn Crowd.change_seats(edit self, seat: Int, other: Int) {
   require 0 <= seat < @bench.size and 0 <= other < @bench.size
+  claim @has_riders_as_in(old self)
 
   @bench.swap(seat, other)
 }

@@ -8,7 +8,11 @@ import ./settling { settle }
 pub fn let_out_furthest(edit script: Script) {
   require not script.crowd.bench.is_empty()
   claim terminates
+  claim never panics
+  claim script.crowd.is_settled()
   claim script.crowd.arrived == old script.crowd.arrived + [old script.crowd.bench[0]]
+  claim script.crowd.bench == old script.crowd.bench[1..]
+  claim script.crowd.waiting == old script.crowd.waiting
 
   leaver = script.crowd.bench[0]
   armful = script.crowd.held_by(leaver)
@@ -17,7 +21,10 @@ pub fn let_out_furthest(edit script: Script) {
     script.note(leaver, :entrusts(armful, neighbor))
   }
 
+  spec riders = script.crowd.bench
   for seat in 1..script.crowd.bench.size {
+    invariant script.crowd.bench == riders[1..seat] + [leaver] + riders[seat..]
+
     script.crowd.change_seats(seat - 1, seat)
     script.note(leaver, :squeezes_past(script.crowd.bench[seat - 1]))
   }
@@ -28,13 +35,19 @@ pub fn let_out_furthest(edit script: Script) {
 // At the end of the line, whoever is nearest the tailgate goes first.
 pub fn let_out_everybody(edit script: Script) {
   claim terminates
+  claim never panics
   claim script.crowd.bench.is_empty()
+  claim script.crowd.is_settled()
+  claim script.crowd.waiting == old script.crowd.waiting
 
   while script.crowd.bench.last() is some(leaver) { see_off(edit script, leaver) }
 }
 
 fn see_off(edit script: Script, leaver: Person) {
   proved require script.crowd.bench.last() == leaver
+  claim never panics
+  claim script.crowd.is_settled()
+  claim script.crowd.waiting == old script.crowd.waiting
   claim script.crowd.bench + [leaver] == old script.crowd.bench
   claim script.crowd.arrived == old script.crowd.arrived + [leaver]
 
@@ -48,8 +61,8 @@ fn see_off(edit script: Script, leaver: Person) {
 // Each rider in turn, from the cab outward, passes on whatever they have of the leaver's.
 fn send_belongings_after(edit script: Script, leaver: Person) {
   proved require script.crowd.bench.last() == leaver
-  claim script.crowd.bench == old script.crowd.bench
-  claim script.crowd.arrived == old script.crowd.arrived
+  claim never panics
+  claim script.crowd.has_people_as_in(old script.crowd)
   claim every parcel: Parcel {
     if parcel.owner == leaver { script.crowd.holder(parcel) == leaver }
   }
@@ -70,8 +83,8 @@ fn send_belongings_after(edit script: Script, leaver: Person) {
 
 fn hand_back_the_rest(edit script: Script, leaver: Person) {
   proved require script.crowd.bench.last() == leaver
-  claim script.crowd.bench == old script.crowd.bench
-  claim script.crowd.arrived == old script.crowd.arrived
+  claim never panics
+  claim script.crowd.has_people_as_in(old script.crowd)
   claim every parcel: Parcel {
     (script.crowd.holder(parcel) == leaver)
       == (parcel.owner == leaver and old script.crowd.holder(parcel) == leaver)
