@@ -11,6 +11,10 @@ pub fn welcome(edit script: Script, newcomer: Person, seat: Int) {
   claim never panics
   claim script.crowd.is_settled()
   claim script.crowd.bench.size == old script.crowd.bench.size + 1
+  claim every person: Person {
+    script.crowd.bench.has(person) == (person == newcomer or old script.crowd.bench.has(person))
+  }
+
   claim script.crowd.arrived == old script.crowd.arrived
   claim every person: Person {
     script.crowd.waiting.has(person)

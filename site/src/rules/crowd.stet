@@ -85,7 +85,10 @@ pub spec fn Crowd.has_people_as_in(self, other: Crowd) -> Bool {
 
 // The same, except that the riders may have changed seats.
 pub spec fn Crowd.has_riders_as_in(self, other: Crowd) -> Bool {
-  @waiting == other.waiting and @arrived == other.arrived and @bench.size == other.bench.size
+  @waiting == other.waiting
+    and @arrived == other.arrived
+    and @bench.size == other.bench.size
+    and every person: Person { @bench.has(person) == other.bench.has(person) }
 }
 
 pub fn Crowd.seat_of(self, rider: Person) -> Int {

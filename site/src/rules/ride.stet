@@ -23,25 +23,84 @@ pub type Ride {
   // The order in which the cast turns up.
   line: List<Person>,
 }
-  // A ride never ends with somebody still on the bench.
+  // A ride never ends with somebody still on the bench, or at the roadside.
   claim if @phase == :finished { @crowd.bench.is_empty() }
+  claim if @phase == :finished {
+    every person: Person { @crowd.arrived.has(person) }
+  }
+  // Between moves, everything is at rest.
+  claim @crowd.is_settled()
+  // The whole cast turns up, once each.
+  claim is_whole_cast(@line)
+  // Nobody is left behind at a stop, or boards before theirs.
+  claim every place, person in @line {
+    if place < first_at(@stop) {
+      not @crowd.waiting.has(person)
+    } else if place >= first_at(@stop) + @stop.newcomers {
+      @crowd.waiting.has(person)
+    }
+  }
+  claim (@phase is :terminus | :finished) == (@stop == :marigot)
+  // The tap-tap leaves each stop with one more than it brought, once nobody there is waiting.
+  claim {
+    (brought, left) = (official_seats + Int(@stop), left_at(@stop, @line, @crowd))
+    match @phase {
+      :tapped | :terminus =>
+        @stop != :jacmel and left == @stop.newcomers and @crowd.bench.size == brought
+      :boarding => left > 0 and @crowd.bench.size + left == brought + 1
+      :ready => left == 0 and @crowd.bench.size == brought + 1
+      :finished => true
+    }
+  }
+
+spec fn is_whole_cast(line: [Person]) -> Bool {
+  line.size == Person.all.size
+    and line.all_distinct(person => person)
+    and every person: Person { line.has(person) }
+}
+
+// The place in the line of a stop's first newcomer.
+fn first_at(stop: Stop) -> Int {
+  claim never panics
+  claim if stop == :marigot { result == Person.all.size }
+
+  official_seats + Stop.all[..Int(stop)].sum(earlier => earlier.newcomers)
+}
+
+// How many of a stop's newcomers have yet to board.
+spec fn left_at(stop: Stop, line: [Person], crowd: Crowd) -> Int {
+  line[first_at(stop)..first_at(stop) + stop.newcomers].count(person => crowd.waiting.has(person))
+}
 
 // The first ride has its cast in the written order, which opens with a chain that's easy to follow.
 pub fn Ride.first() -> Ride {
+  claim never panics except [tally]
+
   var ride = Ride.starting_with(Person.all, random.new(0))
   ride.wish = Wish { wisher: :baby, parcel: :straw_hat, newcomer: :grocer, seat: official_seats }
   ride
 }
 
 pub fn Ride.shuffled(seed: Int) -> Ride {
+  claim never panics except [tally]
+
   var line: List<Person> = Person.all, rng = random.new(seed)
   rng.shuffle(edit line)
+  proof permutation_distinct(line, Person.all, person => person)
   Ride.starting_with(line, rng)
 }
 
 fn Ride.starting_with(line: [Person], take rng: Rng) -> Ride {
+  proved require is_whole_cast(line)
+  claim never panics except [tally]
+
   var crowd = Crowd()
-  for seat in 0..official_seats { crowd.board(line[seat], seat) }
+  for seat in 0..official_seats {
+    invariant every place, person in line { crowd.waiting.has(person) == (place >= seat) }
+
+    crowd.board(line[seat], seat)
+  }
+
   var ride = Ride { crowd, rng, line }
   ride.make_wish()
   ride
@@ -50,12 +109,12 @@ fn Ride.starting_with(line: [Person], take rng: Rng) -> Ride {
 fn Ride.make_wish(edit self) {
   queue = @queue()
   @wish = choose_wish(@crowd, queue, edit @rng)
-  if @wish is not none { @wishes_made += 1 }
+  if @wish is not none { tally(edit @wishes_made, 1) }
 }
 
 // Everyone whose stop this is, whether or not they've boarded yet.
 pub fn Ride.newcomers(self) -> List<Person> {
-  start = official_seats + Stop.all[..Int(@stop)].sum(stop => stop.newcomers)
+  start = first_at(@stop)
   @line[start..start + @stop.newcomers]
 }
 
@@ -66,6 +125,8 @@ pub fn Ride.queue(self) -> List<Person> {
 }
 
 pub fn Ride.allows(self, move: Move) -> Bool {
+  claim never panics
+
   match move {
     :board(person, seat) => @queue().has(person) and 0 <= seat <= @crowd.bench.size
     :drive => @phase == :ready
@@ -73,42 +134,73 @@ pub fn Ride.allows(self, move: Move) -> Bool {
   }
 }
 
+// Until it's finished, a ride always allows some move.
+pub proof fn is_never_stuck(ride: Ride) {
+  require ride.phase != :finished
+  claim ride.allows(:drive)
+    or ride.allows(:let_out)
+    or any person in ride.queue() { ride.allows(:board(person, 0)) }
+}
+
 // Makes a move, and returns its beats. A move that's out of turn has none.
 pub fn Ride.play(edit self, move: Move) -> List<Beat> {
   // Every chain reaction comes to an end.
   claim terminates
+  claim never panics except [tally]
   claim if not old @allows(move) { identical(self, old self) and result.is_empty() }
 
   if not @allows(move) { return [] }
-  var script = Script { crowd: @crowd }
-  match move {
-    :board(person, seat) => welcome(edit script, person, seat)
-    :drive => @stop = drive_on(edit script, @stop)
-    :let_out if @phase == :tapped => let_out_furthest(edit script)
-    :let_out => let_out_everybody(edit script)
+  var script = match move {
+    :board(person, seat) => @board(person, seat)
+    :drive => @drive_on()
+    :let_out => @let_out()
   }
 
-  if @wish is some(wish) and wish.is_granted(script.crowd) {
+  if @wish is some(wish) and wish.is_granted(@crowd) {
     script.note(wish.wisher, :delights(wish.parcel))
-    @wishes_granted += 1
+    tally(edit @wishes_granted, 1)
   }
 
-  @phase = match move {
-    :board(_, _) => if @queue().size > 1 { :boarding } else { :ready }
-    :drive => if @stop.next() is none { :terminus } else { :tapped }
-    :let_out => if @phase == :tapped { :boarding } else { :finished }
-  }
-
-  @crowd = script.crowd
-  @thanks += script.beats.count(beat => beat.is_favor())
+  tally(edit @thanks, script.beats.count(beat => beat.is_favor()))
   @make_wish()
   script.beats
 }
 
-// Somebody taps at every stop but the last, and it's always the one who's furthest in.
-fn drive_on(edit script: Script, from: Stop) -> Stop {
-  to = from.next() else panic("nobody boards at the terminus, so nobody drives on from it")
-  script.note(script.crowd.bench[script.crowd.bench.size - 1], :calls_to_drive(to))
-  if to.next() is not none { script.note(script.crowd.bench[0], :taps) }
-  to
+fn Ride.board(edit self, person: Person, seat: Int) -> Script {
+  proved require @allows(:board(person, seat))
+  claim never panics
+
+  var script = Script { crowd: @crowd }
+  welcome(edit script, person, seat)
+  prove left_at(@stop, @line, script.crowd) == left_at(@stop, @line, @crowd) - 1 by { cases @stop }
+  @phase = if @queue().size > 1 { :boarding } else { :ready }
+  @crowd = script.crowd
+  script
 }
+
+// Somebody taps at every stop but the last, and it's always the one who's furthest in.
+fn Ride.drive_on(edit self) -> Script {
+  proved require @phase == :ready
+  claim never panics
+
+  @stop = @stop.next() else panic("nobody boards at the terminus, so nobody drives on from it")
+  @phase = if @stop.next() is none { :terminus } else { :tapped }
+  var script = Script { crowd: @crowd }
+  script.note(@crowd.bench[@crowd.bench.size - 1], :calls_to_drive(@stop))
+  if @phase == :tapped { script.note(@crowd.bench[0], :taps) }
+  script
+}
+
+fn Ride.let_out(edit self) -> Script {
+  proved require @phase is :tapped | :terminus
+  claim never panics
+
+  var script = Script { crowd: @crowd }
+  if @phase == :tapped { let_out_furthest(edit script) } else { let_out_everybody(edit script) }
+  @phase = if @phase == :tapped { :boarding } else { :finished }
+  @crowd = script.crowd
+  script
+}
+
+// A ride earns a few hundred thanks. That these counts stay within an Int isn't proved.
+fn tally(edit total: Int, more: Int) { total += more }

@@ -11,12 +11,27 @@ pub data Wish { wisher: Person, parcel: Parcel, newcomer: Person, seat: Int }
 
 pub fn Wish.is_granted(self, crowd: Crowd) -> Bool { crowd.holder(@parcel) == @wisher }
 
+// It's a rider's wish, it hasn't come true yet, and its hint names a gap that exists.
+pub spec fn Wish.is_open(self, crowd: Crowd) -> Bool {
+  crowd.bench.has(@wisher) and crowd.holder(@parcel) != @wisher and 0 <= @seat <= crowd.bench.size
+}
+
 // Wishes are found by trying every move, so each can be granted. A parcel that's a few seats away
 // makes a better puzzle than one that's next door.
 pub fn choose_wish(crowd: Crowd, queue: [Person], edit rng: Rng) -> Wish? {
+  proved require every newcomer in queue { crowd.waiting.has(newcomer) }
+  claim never panics
+  claim if result is some(wish) { queue.has(wish.newcomer) and wish.is_open(crowd) }
+
   var wishes = List<Wish>()
   for newcomer in queue {
-    for seat in 0..=crowd.bench.size { wishes.append(granted_by(crowd, newcomer, seat)) }
+    invariant every wish in wishes { queue.has(wish.newcomer) and wish.is_open(crowd) }
+
+    for seat in 0..crowd.bench.size + 1 {
+      invariant every wish in wishes { queue.has(wish.newcomer) and wish.is_open(crowd) }
+
+      wishes.append(granted_by(crowd, newcomer, seat))
+    }
   }
 
   rng.shuffle(edit wishes)
@@ -24,12 +39,24 @@ pub fn choose_wish(crowd: Crowd, queue: [Person], edit rng: Rng) -> Wish? {
 }
 
 fn granted_by(crowd: Crowd, newcomer: Person, seat: Int) -> List<Wish> {
+  proved require crowd.waiting.has(newcomer) and 0 <= seat <= crowd.bench.size
+  claim never panics
+  claim every wish in result { wish.newcomer == newcomer and wish.is_open(crowd) }
+
   var script = Script { crowd }
   welcome(edit script, newcomer, seat)
-  Parcel.all
-    .map(parcel => Wish { wisher: script.crowd.holder(parcel), parcel, newcomer, seat })
-    .filter(wish => wish.wisher != newcomer and wish.wisher != wish.parcel.owner)
-    .filter(wish => not wish.is_granted(crowd))
+  var wishes = List<Wish>()
+  for parcel in Parcel.all {
+    invariant every wish in wishes { wish.newcomer == newcomer and wish.is_open(crowd) }
+
+    wisher = script.crowd.holder(parcel)
+    if wisher == newcomer or wisher == parcel.owner or wisher == crowd.holder(parcel) { continue }
+    prove script.crowd.bench.has(wisher)
+    prove crowd.bench.has(wisher)
+    wishes.push(Wish { wisher, parcel, newcomer, seat })
+  }
+
+  wishes
 }
 
 // A parcel that's still at the roadside counts as next door.
