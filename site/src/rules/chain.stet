@@ -1,7 +1,7 @@
 // The chain reaction: a nudge travels along the bench, and each rider answers it with a habit.
 import ./cast { Person }
 import ./crowd { Crowd, Way }
-import ./script { Deed, Script }
+import ./script { Deed, Script, ends_at }
 import ./settling { settle }
 
 data Nudge { rider: Person, way: Way }
@@ -10,6 +10,8 @@ pub fn welcome(edit script: Script, newcomer: Person, seat: Int) {
   require script.crowd.waiting.has(newcomer) and 0 <= seat <= script.crowd.bench.size
   claim never panics
   claim script.crowd.is_settled()
+  claim ends_at(script.beats, script.crowd)
+  claim script.beats.get(old script.beats.size) is some(first) and first.seats(newcomer, seat)
   claim script.crowd.bench.size == old script.crowd.bench.size + 1
   claim every person: Person {
     script.crowd.bench.has(person) == (person == newcomer or old script.crowd.bench.has(person))
@@ -33,13 +35,17 @@ pub fn welcome(edit script: Script, newcomer: Person, seat: Int) {
 fn ripple(edit script: Script, newcomer: Person) {
   claim terminates
   claim never panics
+  claim script.continues(old script)
   claim script.crowd.has_riders_as_in(old script.crowd)
 
   var unanswered = script.crowd.bench.flat_map(rider => Way.all.map(way => Nudge { rider, way }))
   for way in Way.all {
+    invariant script.continues(old script)
+
     var next = nudge_from(script, newcomer, way)
     loop {
       decreases unanswered.size
+      invariant script.continues(old script)
       invariant comes_from_a_neighbor(script.crowd, next)
 
       nudge = next else break
@@ -64,6 +70,7 @@ fn nudge_from(script: Script, nudger: Person, way: Way) -> Nudge? {
 fn answer(edit script: Script, nudge: Nudge) -> Nudge? {
   proved require comes_from_a_neighbor(script.crowd, nudge)
   claim never panics
+  claim script.continues(old script)
   claim comes_from_a_neighbor(script.crowd, result)
   claim script.crowd.has_riders_as_in(old script.crowd)
 

@@ -1,6 +1,6 @@
 // Getting off, which takes everybody's help too.
 import ./cast { Parcel, Person }
-import ./script { Script }
+import ./script { Script, ends_at }
 import ./settling { settle }
 
 // There's no room to carry anything along the bench. So the rider who's furthest in leaves it all
@@ -12,6 +12,8 @@ pub fn let_out_furthest(edit script: Script) {
   claim script.crowd.is_settled()
   claim script.crowd.arrived == old script.crowd.arrived + [old script.crowd.bench[0]]
   claim script.crowd.bench == old script.crowd.bench[1..]
+  claim ends_at(script.beats, script.crowd)
+  claim any beat in script.beats { beat.sees_off(old script.crowd.bench[0]) }
   claim script.crowd.waiting == old script.crowd.waiting
 
   leaver = script.crowd.bench[0]
@@ -37,6 +39,7 @@ pub fn let_out_everybody(edit script: Script) {
   claim terminates
   claim never panics
   claim script.crowd.bench.is_empty()
+  claim old script.crowd.bench.is_empty() or ends_at(script.beats, script.crowd)
   claim script.crowd.is_settled()
   claim script.crowd.waiting == old script.crowd.waiting
 
@@ -50,6 +53,8 @@ fn see_off(edit script: Script, leaver: Person) {
   claim script.crowd.waiting == old script.crowd.waiting
   claim script.crowd.bench + [leaver] == old script.crowd.bench
   claim script.crowd.arrived == old script.crowd.arrived + [leaver]
+  claim ends_at(script.beats, script.crowd)
+  claim any beat in script.beats { beat.sees_off(leaver) }
 
   send_belongings_after(edit script, leaver)
   hand_back_the_rest(edit script, leaver)

@@ -5,7 +5,7 @@ import ./chain { welcome }
 import ./crowd { Crowd }
 import ./leaving { let_out_everybody, let_out_furthest }
 import ./route { Stop, official_seats }
-import ./script { Beat, Script }
+import ./script { Beat, Script, ends_at }
 import ./wishes { Wish, choose_wish }
 
 pub type Phase = boarding | ready | tapped | terminus | finished
@@ -30,6 +30,7 @@ pub type Ride {
   }
   // Between moves, everything is at rest.
   claim @crowd.is_settled()
+  claim @wish is none or @phase == :boarding
   // The whole cast turns up, once each.
   claim is_whole_cast(@line)
   // Nobody is left behind at a stop, or boards before theirs.
@@ -93,6 +94,7 @@ pub fn Ride.shuffled(seed: Int) -> Ride {
 fn Ride.starting_with(line: [Person], take rng: Rng) -> Ride {
   proved require is_whole_cast(line)
   claim never panics except [tally]
+  claim result.phase == :boarding
 
   var crowd = Crowd()
   for seat in 0..official_seats {
@@ -107,6 +109,8 @@ fn Ride.starting_with(line: [Person], take rng: Rng) -> Ride {
 }
 
 fn Ride.make_wish(edit self) {
+  claim identical(@crowd, old @crowd) and @stop == old @stop and @phase == old @phase
+
   queue = @queue()
   @wish = choose_wish(@crowd, queue, edit @rng)
   if @wish is not none { tally(edit @wishes_made, 1) }
@@ -149,14 +153,19 @@ pub fn Ride.play(edit self, move: Move) -> List<Beat> {
   claim never panics except [tally]
   claim if not old @allows(move) { identical(self, old self) and result.is_empty() }
 
+  // Any other move is made, and its beats end just where the ride now stands.
+  claim if old @allows(move) { has_made(move, old self, self, result) }
+  claim if old @allows(move) { ends_at(result, @crowd) }
+
   if not @allows(move) { return [] }
+  wished = @wish.take()
   var script = match move {
     :board(person, seat) => @board(person, seat)
     :drive => @drive_on()
     :let_out => @let_out()
   }
 
-  if @wish is some(wish) and wish.is_granted(@crowd) {
+  if wished is some(wish) and wish.is_granted(@crowd) {
     script.note(wish.wisher, :delights(wish.parcel))
     tally(edit @wishes_granted, 1)
   }
@@ -166,9 +175,49 @@ pub fn Ride.play(edit self, move: Move) -> List<Beat> {
   script.beats
 }
 
+spec fn has_made(move: Move, before: Ride, after: Ride, beats: [Beat]) -> Bool {
+  match move {
+    :board(person, seat) => after.crowd.bench.has(person)
+      and after.crowd.arrived == before.crowd.arrived
+      and beats.first() is some(first)
+      and first.seats(person, seat)
+    :drive => after.stop == before.stop.next()
+      and identical(after.crowd, before.crowd)
+      and if after.stop != :marigot {
+        after.phase == :tapped and only_tapper_is(beats, before.crowd.bench[0])
+      }
+    :let_out if before.phase == :tapped => after.crowd.bench == before.crowd.bench[1..]
+      and after.crowd.arrived == before.crowd.arrived + [before.crowd.bench[0]]
+      and any beat in beats { beat.sees_off(before.crowd.bench[0]) }
+    :let_out => after.phase == :finished
+  }
+}
+
+spec fn only_tapper_is(beats: [Beat], rider: Person) -> Bool {
+  (any beat in beats { beat.deed == :taps })
+    and every beat in beats { beat.deed != :taps or beat.who == rider }
+}
+
+// This is here only for its claim. Once a rider has tapped, whatever move is tried next is either
+// refused, or lets out that rider and nobody else.
+pub fn whoever_taps_gets_out(take ride: Ride, next: Move) -> ProofOnly<Bool> {
+  claim result
+
+  spec arrived = ride.crowd.arrived
+  drive = ride.play(:drive)
+  exit = ride.play(next)
+  proof_only(
+    every beat in drive {
+      if beat.deed == :taps and not exit.is_empty() { ride.crowd.arrived == arrived + [beat.who] }
+    }
+  )
+}
+
 fn Ride.board(edit self, person: Person, seat: Int) -> Script {
-  proved require @allows(:board(person, seat))
+  proved require @allows(:board(person, seat)) and @wish is none
   claim never panics
+  claim identical(result.crowd, @crowd) and ends_at(result.beats, @crowd)
+  claim has_made(:board(person, seat), old self, self, result.beats)
 
   var script = Script { crowd: @crowd }
   welcome(edit script, person, seat)
@@ -182,6 +231,8 @@ fn Ride.board(edit self, person: Person, seat: Int) -> Script {
 fn Ride.drive_on(edit self) -> Script {
   proved require @phase == :ready
   claim never panics
+  claim identical(result.crowd, @crowd) and ends_at(result.beats, @crowd)
+  claim has_made(:drive, old self, self, result.beats)
 
   @stop = @stop.next() else panic("nobody boards at the terminus, so nobody drives on from it")
   @phase = if @stop.next() is none { :terminus } else { :tapped }
@@ -194,6 +245,8 @@ fn Ride.drive_on(edit self) -> Script {
 fn Ride.let_out(edit self) -> Script {
   proved require @phase is :tapped | :terminus
   claim never panics
+  claim identical(result.crowd, @crowd) and ends_at(result.beats, @crowd)
+  claim has_made(:let_out, old self, self, result.beats)
 
   var script = Script { crowd: @crowd }
   if @phase == :tapped { let_out_furthest(edit script) } else { let_out_everybody(edit script) }

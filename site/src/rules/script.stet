@@ -31,7 +31,27 @@ pub type Deed =
 // Who did what, and how things stood afterward.
 pub data Beat { who: Person, deed: Deed, crowd: Crowd }
 
+pub spec fn Beat.seats(self, newcomer: Person, seat: Int) -> Bool {
+  @who == newcomer and @deed == :boards and @crowd.bench.get(seat) == newcomer
+}
+
+pub spec fn Beat.sees_off(self, leaver: Person) -> Bool {
+  @who == leaver and @deed == :steps_down and @crowd.arrived.last() == leaver
+}
+
 pub data Script { crowd: Crowd, beats: List<Beat> = [] }
+
+// The last beat shows how things stand.
+pub spec fn ends_at(beats: [Beat], crowd: Crowd) -> Bool {
+  beats.last() is some(beat) and identical(beat.crowd, crowd)
+}
+
+// It has kept the earlier beats, and hasn't let the crowd get ahead of them.
+pub spec fn Script.continues(self, earlier: Script) -> Bool {
+  @beats.size >= earlier.beats.size
+    and (every at, beat in earlier.beats { identical(@beats[at], beat) })
+    and (ends_at(@beats, @crowd) or not ends_at(earlier.beats, earlier.crowd))
+}
 
 pub fn Script.note(edit self, who: Person, deed: Deed) {
   @beats.push(Beat { who, deed, crowd: @crowd })
@@ -42,6 +62,7 @@ pub fn Script.relay(edit self, parcels: [Parcel], from: Person, to: Person) {
   proved require @crowd.bench.has(from) and @crowd.bench.has(to)
   proved require every parcel in parcels { @crowd.holder(parcel) == from }
   claim never panics
+  claim @continues(old self)
   claim @crowd.has_people_as_in(old @crowd)
   claim every parcel: Parcel {
     if parcels.has(parcel) {
@@ -54,6 +75,7 @@ pub fn Script.relay(edit self, parcels: [Parcel], from: Person, to: Person) {
   (start, end) = (@crowd.seat_of(from), @crowd.seat_of(to))
   way = if end < start { Way.inward } else { Way.outward }
   for hop in 0..(end - start).abs() {
+    invariant @continues(old self)
     invariant @crowd.has_people_as_in(old @crowd)
     invariant every parcel: Parcel {
       if parcels.has(parcel) {
