@@ -8,6 +8,9 @@ pub table Pace | title: Str | percent: Int {
   brisk        | "Brisk"    | 60
 }
 
+// Even a sentence that named every parcel would be shorter. It puts a limit on a beat's length.
+const longest_sentence = 400
+
 pub type Playback {
   pub readonly beats: List<Beat>,
   // How many beats are over.
@@ -17,9 +20,13 @@ pub type Playback {
   pub readonly length_ms: Int,
 }
   claim @played <= @beats.size
-  claim if @played < @beats.size { @length_ms >= 500 }
+  claim if @played < @beats.size {
+    500 <= @length_ms <= 16_000 and 0 <= @elapsed_ms < @length_ms
+  }
 
 pub fn Playback.new(take beats: List<Beat>, pace: Pace) -> Playback {
+  claim never panics
+  claim identical(result.beats, old beats)
   claim result.played == 0 and result.elapsed_ms == 0
 
   Playback { length_ms: length_at(beats, 0, pace), beats }
@@ -27,7 +34,11 @@ pub fn Playback.new(take beats: List<Beat>, pace: Pace) -> Playback {
 
 pub fn Playback.is_playing(self) -> Bool { @played < @beats.size }
 
-pub fn Playback.current(self) -> Beat? { @beats.get(@played) }
+pub fn Playback.current(self) -> Beat? {
+  claim if @is_playing() { identical(result, some(@beats[@played])) } else { result is none }
+
+  @beats.get(@played)
+}
 
 // The beats that have begun, including the one that's showing.
 pub fn Playback.begun(self) -> [Beat] { @beats[..min(@played + 1, @beats.size)] }
@@ -35,17 +46,8 @@ pub fn Playback.begun(self) -> [Beat] { @beats[..min(@played + 1, @beats.size)] 
 pub fn Playback.to_come(self) -> [Beat] { @beats[@begun().size..] }
 
 pub fn Playback.advance(edit self, ms: u32, pace: Pace) {
-  // However late a frame is, no beat is skipped, and none has less than half a second.
-  claim if @played != old @played {
-    @played == old @played + 1 and old @elapsed_ms + ms >= 500 and @elapsed_ms == 0
-  }
-
-  // Nor does one stall: its time runs, and it's over when that's used up.
-  claim if old @is_playing() and @played == old @played {
-    @elapsed_ms == old @elapsed_ms + ms
-      and @elapsed_ms < @length_ms
-      and @length_ms == old @length_ms
-  }
+  claim never panics
+  claim @is_advanced_from(old self, ms)
 
   if not @is_playing() { return }
   @elapsed_ms += ms
@@ -55,13 +57,29 @@ pub fn Playback.advance(edit self, ms: u32, pace: Pace) {
   @length_ms = length_at(@beats, @played, pace)
 }
 
+pub spec fn Playback.is_advanced_from(self, before: Playback, ms: u32) -> Bool {
+  if not identical(@beats, before.beats) { return false }
+  if @played != before.played {
+    // However late a frame is, no beat is skipped, and none has less than half a second.
+    @played == before.played + 1
+      and before.elapsed_ms + ms >= max(before.length_ms, 500)
+      and @elapsed_ms == 0
+  } else {
+    // Nor does one stall: its time runs, and it's over when that's used up.
+    not before.is_playing()
+      or (@elapsed_ms == before.elapsed_ms + ms
+        and @elapsed_ms < @length_ms
+        and @length_ms == before.length_ms)
+  }
+}
+
 // A beat lasts long enough to read, unless it's one of a run that all say much the same.
 fn length_at(beats: [Beat], index: Size, pace: Pace) -> Int {
   beat = beats.get(index) else return 0
   steady_ms = match beat.deed {
     :passes(_, _) | :squeezes_past(_) => 850
     :calls_to_drive(_) => 3600
-    else => 850 + 24 * sentence(beat.who, beat.deed).size
+    else => 850 + 24 * min(sentence(beat.who, beat.deed).size, longest_sentence)
   }
 
   steady_ms * pace.percent / 100

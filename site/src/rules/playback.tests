@@ -1,3 +1,4 @@
+import ./cast { Parcel }
 import ./helpers { random_turns }
 import ./ride { Ride }
 
@@ -5,6 +6,8 @@ fn opening(pace: Pace) -> Playback {
   var ride = Ride.first()
   Playback(ride.play(:board(:grocer, 5)), pace)
 }
+
+expect sentence(:trombonist, :trades(Parcel.all, [], :engineer)).size < longest_sentence
 
 test "a frame that's an hour late moves on by one beat" {
   var playback = opening(:brisk)

@@ -256,4 +256,4 @@ fn Ride.let_out(edit self) -> Script {
 }
 
 // A ride earns a few hundred thanks. That these counts stay within an Int isn't proved.
-fn tally(edit total: Int, more: Int) { total += more }
+pub fn tally(edit total: Int, more: Int) { total += more }

@@ -1,13 +1,12 @@
 // The ride, and how much of its latest move has been shown.
 import extra/undo { History }
-import ../rules/playback { Pace, Playback }
+import ../rules/playback { Pace }
 import ../rules/ride { Move, Phase, Ride }
+import ../rules/showing { Showing }
 import ../rules/wishes { Wish }
 
-// This is already past the move that's being played back.
-pub var ride = Ride.first()
+var showing = Showing(Ride.first())
 pub var last_move: Move? = none
-pub var playback = Playback([], :steady)
 pub var pace = Pace.steady
 pub var is_paused = false
 
@@ -15,12 +14,14 @@ pub var is_paused = false
 var last_wish: Wish? = none
 var history = History<Ride>.new()
 
+pub live ride = @showing.ride
+pub live playback = @showing.playback
 pub live is_playing = @playback.is_playing()
 pub live can_undo = @history.can_undo()
 pub live beat = @playback.current()
 
 // These follow the playback, so that they don't give away how a chain will end.
-pub live crowd = @beat?.crowd else @ride.crowd
+pub live crowd = @showing.crowd()
 pub live thanks = @ride.thanks - @playback.to_come().count(beat => beat.is_favor())
 pub live wish = if @is_playing { @last_wish } else { @ride.wish }
 
@@ -37,26 +38,26 @@ pub fn missed_wish() -> Wish? {
 }
 
 pub fn play(move: Move) {
-  if @is_playing or not @ride.allows(move) { return }
+  if not @showing.allows(move) { return }
   @history.record(@ride)
   @last_wish = @ride.wish
   @last_move = move
-  @playback = Playback(@ride.play(move), @pace)
+  @showing.play(move, @pace)
 }
 
 // This also works in the middle of a chain.
 pub fn take_back() {
-  if @history.undo(edit @ride) { stop_playback() }
+  var earlier = @ride
+  if @history.undo(edit earlier) { show_at_rest(earlier) }
 }
 
 pub fn start_another_ride() {
   @history.clear()
-  @ride = Ride.shuffled(Random.below(1_000_000_000))
-  stop_playback()
+  show_at_rest(Ride.shuffled(Random.below(1_000_000_000)))
 }
 
-fn stop_playback() {
-  @playback = Playback([], @pace)
+fn show_at_rest(take resting: Ride) {
+  @showing = Showing(resting)
   @last_move = none
   @last_wish = none
   @is_paused = false
@@ -74,7 +75,7 @@ task keep_time {
     now = await Window.next_frame()
 
     // A hidden tab gets no frames, so a long gap counts as a short one.
-    @playback.advance(u32((now.floor() - last_frame.floor()).to_int_clamped(0, 250)), @pace)
+    @showing.advance(u32((now.floor() - last_frame.floor()).to_int_clamped(0, 250)), @pace)
     last_frame = now
   }
 }
