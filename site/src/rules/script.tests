@@ -1,0 +1,71 @@
+import ./helpers { random_turns }
+
+// What someone would believe who only heard the deeds, and never saw the crowd.
+data Listener { bench: List<Person>, spots: Map<Parcel, (Person, Perch)> }
+
+fn Listener.seat(self, rider: Person) -> Int { @bench.find(rider) else panic("not aboard") }
+
+fn Listener.give(edit self, parcels: [Parcel], from: Person, to: Person, perch: Perch) {
+  for parcel in parcels {
+    expect @spots.get(parcel)?.0 == from
+    @spots[parcel] = (to, perch)
+  }
+}
+
+fn Listener.hear(edit self, who: Person, deed: Deed) {
+  seat = @seat(who)
+  match deed {
+    :offers(parcels, to) | :posts(parcels, to) | :passes(parcels, to) | :entrusts(parcels, to) =>
+      @give(parcels, who, to, :lap)
+    :relieves(parcels, from) => @give(parcels, from, who, :lap)
+    :stows(parcel, perch) => @give([parcel], who, who, perch)
+    :ducks(parcel, to) => @give([parcel], @bench[2 * seat - @seat(to)], to, :overhead)
+    :hoists(raised, tipped, onto) => {
+      @give(raised, who, who, :overhead)
+      @give(tipped, who, onto, :overhead)
+    }
+    :trades(given, taken, partner) => {
+      @give(given, who, partner, :lap)
+      @give(taken, partner, who, :lap)
+    }
+    :twirls(other) | :squeezes_past(other) => {
+      other_seat = @seat(other)
+      expect (seat - other_seat).abs() == 1
+      @bench.swap(seat, other_seat)
+    }
+    :steps_down => {
+      for parcel in who.belongings() { @give([parcel], who, who, parcel.perch) }
+      expect @bench.pop() == who
+    }
+    :scoots(other) | :bows(other) | :shrugs(other) => expect (seat - @seat(other)).abs() == 1
+    :taps => expect seat == 0
+    :delights(parcel) => expect @spots.get(parcel)?.0 == who
+    :boards | :holds_still | :breathes_in | :calls_to_drive(_) => {}
+  }
+}
+
+test "each beat does just what its deed says, so nothing moves untold" (seed: Int) {
+  turns = random_turns(seed)
+  var listener = Listener {
+    bench: turns[0].before.crowd.bench,
+    spots: Map.of(Parcel.all, parcel => (parcel, (parcel.owner, parcel.perch))),
+  }
+
+  for turn in turns {
+    if turn.move is :board(person, seat) { listener.bench.insert(seat, person) }
+    for beat in turn.beats {
+      listener.hear(beat.who, beat.deed)
+      expect listener.bench == beat.crowd.bench
+      for parcel, believed in listener.spots {
+        expect believed == (beat.crowd.holder(parcel), beat.crowd.spot(parcel).perch)
+      }
+    }
+  }
+}
+
+// The camera and the sound start on a change of beat, so they would miss a repeat.
+test "no beat is the same as the one before it" (seed: Int) {
+  for turn in random_turns(seed) {
+    for at in 1..turn.beats.size { expect turn.beats[at] != turn.beats[at - 1] }
+  }
+}
