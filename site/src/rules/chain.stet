@@ -6,27 +6,28 @@ import ./settling { settle }
 
 data Nudge { rider: Person, way: Way }
 
-pub fn welcome(edit script: Script, newcomer: Person, seat: Int) {
-  require script.crowd.waiting.has(newcomer) and 0 <= seat <= script.crowd.bench.size
+pub fn welcomed(crowd: Crowd, newcomer: Person, seat: Int) -> Script {
+  require crowd.waiting.has(newcomer) and 0 <= seat <= crowd.bench.size
   claim never panics
-  claim script.crowd.is_settled()
-  claim ends_at(script.beats, script.crowd)
-  claim script.beats.get(old script.beats.size) is some(first) and first.seats(newcomer, seat)
-  claim script.crowd.bench.size == old script.crowd.bench.size + 1
+  claim result.crowd.is_settled()
+  claim ends_at(result.beats, result.crowd)
+  claim result.beats.first() is some(first) and first.seats(newcomer, seat)
+  claim result.crowd.bench.size == crowd.bench.size + 1
   claim every person: Person {
-    script.crowd.bench.has(person) == (person == newcomer or old script.crowd.bench.has(person))
+    result.crowd.bench.has(person) == (person == newcomer or crowd.bench.has(person))
   }
 
-  claim script.crowd.arrived == old script.crowd.arrived
+  claim result.crowd.arrived == crowd.arrived
   claim every person: Person {
-    script.crowd.waiting.has(person)
-      == (person != newcomer and old script.crowd.waiting.has(person))
+    result.crowd.waiting.has(person) == (person != newcomer and crowd.waiting.has(person))
   }
 
+  var script = Script { crowd }
   script.crowd.board(newcomer, seat)
   script.note(newcomer, :boards)
   ripple(edit script, newcomer)
   settle(edit script)
+  script
 }
 
 // A newcomer nudges the neighbor on the cab's side, and then the one on the tailgate's. Nobody

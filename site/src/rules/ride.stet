@@ -1,7 +1,7 @@
 // One trip down the coast: who waits where, whose turn it is, and what each move sets off.
 import random { Rng }
 import ./cast { Person }
-import ./chain { welcome }
+import ./chain { welcomed }
 import ./crowd { Crowd }
 import ./leaving { let_out_everybody, let_out_furthest }
 import ./route { Stop, official_seats }
@@ -84,6 +84,7 @@ pub fn Ride.first() -> Ride {
 
 pub fn Ride.shuffled(seed: Int) -> Ride {
   claim never panics except [tally]
+  claim result.has_fair_wish()
 
   var line: List<Person> = Person.all, rng = random.new(seed)
   rng.shuffle(edit line)
@@ -94,7 +95,7 @@ pub fn Ride.shuffled(seed: Int) -> Ride {
 fn Ride.starting_with(line: [Person], take rng: Rng) -> Ride {
   proved require is_whole_cast(line)
   claim never panics except [tally]
-  claim result.phase == :boarding
+  claim result.phase == :boarding and result.has_fair_wish()
 
   var crowd = Crowd()
   for seat in 0..official_seats {
@@ -108,8 +109,14 @@ fn Ride.starting_with(line: [Person], take rng: Rng) -> Ride {
   ride
 }
 
+pub spec fn Ride.has_fair_wish(self) -> Bool {
+  wish = @wish else return true
+  @queue().has(wish.newcomer) and wish.is_open(@crowd)
+}
+
 fn Ride.make_wish(edit self) {
   claim identical(@crowd, old @crowd) and @stop == old @stop and @phase == old @phase
+  claim @has_fair_wish() and @wishes_granted == old @wishes_granted
 
   queue = @queue()
   @wish = choose_wish(@crowd, queue, edit @rng)
@@ -156,6 +163,14 @@ pub fn Ride.play(edit self, move: Move) -> List<Beat> {
   // Any other move is made, and its beats end just where the ride now stands.
   claim if old @allows(move) { has_made(move, old self, self, result) }
   claim if old @allows(move) { ends_at(result, @crowd) }
+
+  // Any new wish can be granted, by the move that its hint names.
+  claim if old @allows(move) { @has_fair_wish() }
+  claim if old @has_fair_wish()
+      and old @wish is some(wish)
+      and move == :board(wish.newcomer, wish.seat) {
+    @crowd.holder(wish.parcel) == wish.wisher and @wishes_granted == old @wishes_granted + 1
+  }
 
   if not @allows(move) { return [] }
   wished = @wish.take()
@@ -217,10 +232,10 @@ fn Ride.board(edit self, person: Person, seat: Int) -> Script {
   proved require @allows(:board(person, seat)) and @wish is none
   claim never panics
   claim identical(result.crowd, @crowd) and ends_at(result.beats, @crowd)
+  claim identical(result, welcomed(old @crowd, person, seat))
   claim has_made(:board(person, seat), old self, self, result.beats)
 
-  var script = Script { crowd: @crowd }
-  welcome(edit script, person, seat)
+  script = welcomed(@crowd, person, seat)
   prove left_at(@stop, @line, script.crowd) == left_at(@stop, @line, @crowd) - 1 by { cases @stop }
   @phase = if @queue().size > 1 { :boarding } else { :ready }
   @crowd = script.crowd

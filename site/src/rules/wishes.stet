@@ -2,18 +2,23 @@
 // puzzle that makes the habits worth learning.
 import random { Rng }
 import ./cast { Parcel, Person }
-import ./chain { welcome }
+import ./chain { welcomed }
 import ./crowd { Crowd }
-import ./script { Script }
 
 // A wish carries one way to grant it, for the hint: put `newcomer` in `seat`.
 pub data Wish { wisher: Person, parcel: Parcel, newcomer: Person, seat: Int }
 
 pub fn Wish.is_granted(self, crowd: Crowd) -> Bool { crowd.holder(@parcel) == @wisher }
 
-// It's a rider's wish, it hasn't come true yet, and its hint names a gap that exists.
+// It's a rider's wish, it hasn't come true yet, and following its hint would make it.
 pub spec fn Wish.is_open(self, crowd: Crowd) -> Bool {
-  crowd.bench.has(@wisher) and crowd.holder(@parcel) != @wisher and 0 <= @seat <= crowd.bench.size
+  crowd.bench.has(@wisher)
+    and crowd.holder(@parcel) != @wisher
+    and 0 <= @seat <= crowd.bench.size
+    and crowd.waiting.has(@newcomer)
+    and if welcomed(crowd, @newcomer, @seat) returns after {
+      after.crowd.holder(@parcel) == @wisher
+    }
 }
 
 // Wishes are found by trying every move, so each can be granted. A parcel that's a few seats away
@@ -43,8 +48,7 @@ fn granted_by(crowd: Crowd, newcomer: Person, seat: Int) -> List<Wish> {
   claim never panics
   claim every wish in result { wish.newcomer == newcomer and wish.is_open(crowd) }
 
-  var script = Script { crowd }
-  welcome(edit script, newcomer, seat)
+  script = welcomed(crowd, newcomer, seat)
   var wishes = List<Wish>()
   for parcel in Parcel.all {
     invariant every wish in wishes { wish.newcomer == newcomer and wish.is_open(crowd) }

@@ -25,3 +25,10 @@ test "nobody wishes unless someone can board" {
     if turn.after.phase != :boarding { expect turn.after.wish is none }
   }
 }
+
+// The claims about wishes would hold if nobody ever made one.
+test "in thirty sample rides, somebody wishes before every boarding" {
+  for turn in random_turns(each(0..30)) {
+    if turn.move is :board(_, _) { expect turn.before.wish is not none }
+  }
+}
