@@ -41,12 +41,11 @@ fn ripple(edit script: Script, newcomer: Person) {
 
   var unanswered = script.crowd.bench.flat_map(rider => Way.all.map(way => Nudge { rider, way }))
   for way in Way.all {
-    invariant script.continues(old script)
-
     var next = nudge_from(script, newcomer, way)
     loop {
       decreases unanswered.size
-      invariant script.continues(old script)
+
+      // This is why `answer` always finds the nudger.
       invariant comes_from_a_neighbor(script.crowd, next)
 
       nudge = next else break

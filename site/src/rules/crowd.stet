@@ -137,7 +137,15 @@ pub fn Crowd.hand(edit self, parcels: [Parcel], holder: Person, perch: Perch) {
     @spot(parcel) == if parcels.has(parcel) { Spot { holder, perch } } else { old @spot(parcel) }
   }
 
-  for parcel in parcels { @moved[parcel] = Spot { holder, perch } }
+  for at, handed in parcels {
+    // Without this, the proof takes a long search.
+    invariant every parcel: Parcel {
+      spot_in(@moved, parcel)
+        == if parcels[..at].has(parcel) { Spot { holder, perch } } else { old @spot(parcel) }
+    }
+
+    @moved[handed] = Spot { holder, perch }
+  }
 }
 
 // The rider by the tailgate steps down. Nothing changes hands here, so the caller has to prove that

@@ -13,7 +13,6 @@ pub fn settle(edit script: Script) {
   claim script.crowd.has_people_as_in(old script.crowd)
 
   for at, parcel in reverse Parcel.all {
-    invariant script.continues(old script)
     invariant every done in Parcel.all[at..] { script.crowd.is_alone(done) }
 
     from = script.crowd.spot(parcel)

@@ -32,11 +32,7 @@ pub fn choose_wish(crowd: Crowd, queue: [Person], edit rng: Rng) -> Wish? {
   for newcomer in queue {
     invariant every wish in wishes { queue.has(wish.newcomer) and wish.is_open(crowd) }
 
-    for seat in 0..crowd.bench.size + 1 {
-      invariant every wish in wishes { queue.has(wish.newcomer) and wish.is_open(crowd) }
-
-      wishes.append(granted_by(crowd, newcomer, seat))
-    }
+    for seat in 0..=crowd.bench.size { wishes.append(granted_by(crowd, newcomer, seat)) }
   }
 
   rng.shuffle(edit wishes)
@@ -51,12 +47,9 @@ fn granted_by(crowd: Crowd, newcomer: Person, seat: Int) -> List<Wish> {
   script = welcomed(crowd, newcomer, seat)
   var wishes = List<Wish>()
   for parcel in Parcel.all {
-    invariant every wish in wishes { wish.newcomer == newcomer and wish.is_open(crowd) }
-
     wisher = script.crowd.holder(parcel)
     if wisher == newcomer or wisher == parcel.owner or wisher == crowd.holder(parcel) { continue }
     prove script.crowd.bench.has(wisher)
-    prove crowd.bench.has(wisher)
     wishes.push(Wish { wisher, parcel, newcomer, seat })
   }
 
