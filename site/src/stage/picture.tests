@@ -1,5 +1,7 @@
+import ../rules/helpers { random_turns }
 import ../rules/ride { Move, Ride }
 import ./floor_plan { ceiling }
+import ./motion { act_out, between }
 
 // How much of a parcel can show under the roof, which is painted in front of it.
 fn headroom(picture: Picture, parcel: Parcel) -> F64 {
@@ -15,4 +17,24 @@ test "the mango can be seen on top of the trombone case and the package" {
   crowd = beats[2].crowd
   expect crowd.pile(:baby, :overhead) == [:trombone, :package, :mango]
   expect headroom(Picture(Setting { frame: :wide, crowd }), :mango) > 40.0
+}
+
+test "all through every beat, each parcel on the bench shows under the roof" {
+  for turn in random_turns(each(0..20)) {
+    var from = Picture(Setting { frame: :wide, crowd: turn.before.crowd })
+    for beat in turn.beats {
+      to = Picture(Setting { frame: :wide, crowd: beat.crowd })
+      for progress in [0.25, 0.5, 0.75, 1.0] {
+        var picture = between(from, to, progress)
+        act_out(edit picture, beat, progress)
+        for held in picture.parcels {
+          if picture.people[Int(held.holder)].is_seated {
+            expect headroom(picture, held.parcel) > 40.0
+          }
+        }
+      }
+
+      from = to
+    }
+  }
 }
