@@ -64,6 +64,8 @@ pub fn act_out(edit frame: Picture, beat: Beat, progress: F64) {
     beat.who,
     actor + (acting(actor, beat.deed, side) - actor) * effort,
   )
+
+  frame.keep_under_roof()
 }
 
 // Changes someone's pose, and takes along whatever they hold.

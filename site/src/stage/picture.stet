@@ -3,11 +3,14 @@ import ../rules/cast { Parcel, Person }
 import ../rules/crowd { Crowd }
 import ../rules/route { Stop, official_seats }
 import ../rules/springs
-import ./floor_plan { Frame, lap_level, seat_x, sunk, tilt }
+import ./floor_plan { Frame, ceiling, lap_level, seat_x, sunk, tilt }
 import ./pose { Placement, Point, Pose, holding, placement, point }
 
 // Riders are drawn a little large, so that five fill the bench.
 const seated_scale = 1.08
+
+// This much of a parcel is enough to tell what it is.
+const least_headroom = 44.0
 
 // What there is to show.
 pub data Setting {
@@ -52,7 +55,18 @@ pub fn Picture.new(setting: Setting) -> Picture {
   })
 
   shift = point(if setting.is_curtain_call { -1150.0 } else { 0.0 }, 0.0)
-  Picture { people, parcels, sag, distance: F64(Int(setting.stop)), shift }
+  var picture = Picture { people, parcels, sag, distance: F64(Int(setting.stop)), shift }
+  picture.keep_under_roof()
+  picture
+}
+
+// The roof is painted in front of the bench, and would hide a parcel that's piled or tossed high.
+pub fn Picture.keep_under_roof(edit self) {
+  for edit held in @parcels {
+    if not @people[Int(held.holder)].is_seated { continue }
+    edit base = held.placement.base
+    base.y = max(base.y, sunk(point(base.x, ceiling), @sag).y + least_headroom)
+  }
 }
 
 fn place(parcel: Parcel, crowd: Crowd, holder: Pose) -> PlacedParcel {
