@@ -1,5 +1,5 @@
 // What the page tests share. They read the drawing back by where its shapes are.
-import test_tabs { BrowserTab, css, open_tab, wait }
+import test_tabs { BoundingBox, BrowserTab, css, open_blank_tab, open_tab, wait }
 import ./rules/cast { Parcel, Person }
 import ./rules/crowd { Spot }
 import ./stage/pose { Point, point }
@@ -59,6 +59,22 @@ pub fn open_page() -> BrowserTab {
   tab.set_frame_rate(8)
   wait(2s)
   tab
+}
+
+// For tests of layout. Chromium is slow to paint, so these hurry through the ride.
+pub fn open_page_at(width: Int, height: Int) -> BrowserTab {
+  tab = open_blank_tab()
+  tab.resize(width, height)
+  tab.visit("/")
+  tab.set_frame_rate(4)
+  tab.click("Brisk")
+  wait(2s)
+  tab
+}
+
+pub fn encloses(outer: BoundingBox, inner: BoundingBox) -> Bool {
+  outer.x <= inner.x <= outer.x + outer.width - inner.width
+    and outer.y <= inner.y <= outer.y + outer.height - inner.height
 }
 
 pub fn seat_the_grocer(tab: BrowserTab) {
