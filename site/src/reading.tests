@@ -2,6 +2,8 @@
 import test_tabs { BoundingBox, BrowserTab, css, open_blank_tab, open_tab, wait }
 import ./rules/cast { Parcel, Person }
 import ./rules/crowd { Spot }
+import ./rules/helpers { Turn }
+import ./rules/words { gap_name }
 import ./stage/pose { Point, point }
 
 // The element's transform begins "translate(X Y)".
@@ -80,6 +82,15 @@ pub fn encloses(outer: BoundingBox, inner: BoundingBox) -> Bool {
 pub fn seat_the_grocer(tab: BrowserTab) {
   tab.click("Pick up the grocer")
   tab.click("Seat by the tailgate")
+}
+
+pub fn click_through(tab: BrowserTab, turn: Turn) {
+  if turn.move is :board(person, seat) {
+    tab.click("Pick up the {person.role}")
+    tab.click("Seat {gap_name(turn.before.crowd.bench, seat)}")
+  } else {
+    tab.click(css(".narrator .next"))
+  }
 }
 
 // Makes whichever move comes next, with any newcomer going by the tailgate, and watches it.

@@ -1,21 +1,12 @@
 import test_tabs { BrowserTab, css, wait }
-import ../reading { drawn_bench, drawn_spots, narration, open_page }
+import ../reading { click_through, drawn_bench, drawn_spots, narration, open_page }
 import ../rules/cast { Parcel, Person }
 import ../rules/crowd { Crowd }
-import ../rules/helpers { Turn, turns_from }
+import ../rules/helpers { turns_from }
 import ../rules/ride { Ride }
-import ../rules/words { gap_name, sentence }
+import ../rules/words { sentence }
 
 with test_tabs
-
-fn click_through(tab: BrowserTab, turn: Turn) {
-  if turn.move is :board(person, seat) {
-    tab.click("Pick up the {person.role}")
-    tab.click("Seat {gap_name(turn.before.crowd.bench, seat)}")
-  } else {
-    tab.click(css(".narrator .next"))
-  }
-}
 
 fn cargo(crowd: Crowd) -> List<Parcel> { crowd.bench.flat_map(rider => rider.belongings()) }
 

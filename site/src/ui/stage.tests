@@ -1,5 +1,7 @@
 import test_tabs { BoundingBox, BrowserTab, css, wait }
-import ../reading { encloses, narration, open_page_at, play_on, watch }
+import ../reading { click_through, encloses, narration, open_page_at, play_on, watch }
+import ../rules/helpers { turns_from }
+import ../rules/ride { Ride }
 
 with test_tabs
 
@@ -33,4 +35,28 @@ test "on a small phone, the judge's knock and her words are both in the scene" {
   scene = tab.bounding_box(css("#scene"))
   expect encloses(scene, tab.bounding_box(css(".speech", text: "Mèsi, chofè!")))
   expect encloses(scene, tab.bounding_box(css(".tapper", text: "tap tap!")))
+}
+
+// Speech doesn't shrink with the scene, so the smallest phone is the hardest case.
+test "through three stops, all that's said is in the scene, and hides no parcel on the bench" {
+  set_time_limit(5m)
+  tab = open_page_at(320, 568)
+  for turn in turns_from(Ride.first(), 2)[..9] {
+    click_through(tab, turn)
+    while tab.is_enabled("Pause") {
+      speech = tab.bounding_box(css(".speech"))
+      expect encloses(tab.bounding_box(css("#scene")), speech)
+
+      // Someone who's climbing in or out carries their words past the bench.
+      deed = turn.beats[tab.count(css(".story li")) - 1].deed
+      if deed is not (:boards | :steps_down) {
+        parcels = tab.bounding_boxes(css("#inside [data-parcel]"))
+        expect not parcels.any(parcel => speech.overlaps(foot(parcel)))
+      }
+
+      wait(500ms)
+    }
+
+    wait(1s)
+  }
 }
