@@ -14,7 +14,7 @@
   user-select: none;
 }
 
-.pin { position: absolute }
+.pin { position: absolute; left: calc(var(--across) * 100%) }
 .pin > * { position: absolute; translate: -50% 0 }
 
 button {
@@ -53,6 +53,11 @@ button {
   cursor: pointer;
 }
 
+/* A phone leaves out the cab, so the knock is written above the roof. */
+@media (max-width: 820px) and (orientation: portrait) {
+  .tapper { top: calc(-405 * var(--unit)); left: 0; width: calc(150 * var(--unit)); height: calc(443 * var(--unit)) }
+}
+
 .gap {
   width: calc(66 * var(--unit));
   height: calc(290 * var(--unit));
@@ -78,7 +83,11 @@ button {
 .gap.hinted::before { content: "★"; background: var(--sun) }
 .gap.open::before { background: var(--sun); scale: 1.3 }
 
+/* A bubble is centered on its speaker if there's room. If it has to shift, its tail stays put. */
 .speech {
+  --room-left: calc(var(--across) * 100cqw - 2px);
+  --room-right: calc((1 - var(--across)) * 100cqw - 2px);
+
   bottom: 0;
   margin: 0;
   padding: 0.2em 0.7em;
@@ -89,13 +98,14 @@ button {
   font: italic 700 max(13px, 23 * var(--unit)) / 1.3 var(--font-story);
   white-space: nowrap;
   pointer-events: none;
+  translate: clamp(-1 * var(--room-left), -50%, var(--room-right) - 100%) 0;
 }
 
 .speech::after {
   content: "";
   position: absolute;
   top: 100%;
-  left: 50%;
+  left: clamp(100% - var(--room-right), 50%, var(--room-left));
   width: 0.6em;
   height: 0.6em;
   border: inherit;

@@ -35,7 +35,7 @@ view Boards() {
 view Pinned(at: Point, children: view()) {
   <div
     class="pin"
-    style.left="{(at.x - camera.frame.left) / camera.frame.width * 100.0}%"
+    style.--across={(at.x - camera.frame.left) / camera.frame.width}
     style.top="{at.y / camera.frame.height * 100.0}%"
   >
     children()
@@ -88,11 +88,12 @@ view Tapper(person: Person) {
   <Speech speaker={person} words={:stop}/>
 }
 
+// A rider speaks up by the roof, since anywhere lower would hide the parcels on people's heads.
 view Speech(speaker: Person, words: Phrase) {
   live lap = camera.shown.pose(speaker).lap
-  live height = if game.crowd.pile(speaker, :overhead).is_empty() { 226.0 } else { 272.0 }
+  live is_high = game.crowd.bench.has(speaker) or not game.crowd.pile(speaker, :overhead).is_empty()
 
-  <Pinned at={point(max(@lap.x, camera.frame.left + 115.0), @lap.y - @height)}>
+  <Pinned at={@lap - point(0.0, if @is_high { 272.0 } else { 226.0 })}>
     <p class="speech" lang="ht">{words.kreyol}</p>
   </Pinned>
 }
