@@ -12,6 +12,10 @@
 .sign p { margin: 0; text-wrap: balance }
 
 .wish {
+  display: grid;
+  grid-template-columns: 1fr auto;
+  align-items: center;
+  gap: 0.3em;
   top: 2.2%;
   right: 1.3%;
   width: 18%;
@@ -20,10 +24,11 @@
   line-height: 1.2;
 }
 
-.wish svg { display: block; width: 68%; margin: 0 0 0.3em }
+.wish svg { width: 100% }
+.wish p { grid-area: 2 / span 2 }
 .wish b { color: #c2186b }
 .wish i { color: #1565c0; font-style: normal; font-weight: 700 }
-.wish button { position: absolute; top: 0.9em; right: 0.5em; font-family: var(--font-sans) }
+.wish button { font-family: var(--font-sans) }
 .arrow { fill: none; stroke: var(--night); stroke-width: 3.5; stroke-linecap: round }
 
 .result {
@@ -38,11 +43,16 @@
 
 .result h2 { margin: 0 0 0.2em; color: var(--flame); font: 700 2.2em / 1.2 var(--font-heading) }
 
-/* On a phone there's no sky to spare, so the wish gets a row above the scene. */
+/* On a phone there's no sky to spare, so a sign gets a row above the scene. */
+@media (max-width: 820px) {
+  .signs { display: grid; min-height: 3.2rem; padding: 0.4rem 0.7rem 0.4rem 0.4rem }
+  .sign { position: static }
+  .wish { grid-template-columns: 4.5rem 1fr auto; gap: 0.5rem; width: auto; padding-block: 0.1em; font-size: 0.85rem }
+  .wish p { grid-area: auto; text-align: left }
+  .result { justify-self: center; padding-block: 0.6em; translate: none }
+}
+
 @media (max-width: 820px) and (orientation: portrait) {
-  .signs { height: 4.6rem; padding: 0.4rem 0.7rem 0.4rem 0.4rem }
-  .wish { position: static; display: flex; align-items: center; gap: 0.5rem; width: auto; height: 100%; font-size: 0.85rem }
-  .wish svg { flex: none; width: 6rem; margin: 0 }
-  .wish p { flex: 1; text-align: left }
-  .wish button { position: static }
+  .signs { min-height: 4.6rem }
+  .result { position: absolute; top: 0.6rem; translate: -50% 0 }
 }
