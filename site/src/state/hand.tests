@@ -68,3 +68,24 @@ test "on a phone, a touch that's canceled seats nobody, and the next one works" 
   expect drawn_bench(tab).first() == Person.grocer
   expect not tab.overflows_horizontally(css("html"))
 }
+
+test "held by her name plate and dropped on an arrow, she sits in that gap" {
+  set_time_limit(120s)
+  tab = open_page()
+  grocer = tab.bounding_box("Pick up the grocer")
+  tab.point_at("Pick up the grocer", grocer.width / 2.0, grocer.height * 0.76)
+  tab.pointer_down()
+  move_to(tab, 585.0, 125.0)
+  tab.pointer_up()
+  wait(2s)
+  expect drawn_bench(tab)[..3] == [:judge, :baker, :grocer]
+}
+
+test "she stays with the pointer if the page is scrolled during a drag" {
+  set_time_limit(120s)
+  tab = carry_the_grocer_to(590.0, 400.0)
+  held_at = person_at(tab, :grocer)
+  tab.scroll_by("Pick up the grocer", 0.0, 250.0)
+  move_to(tab, 590.0, 400.0)
+  expect person_at(tab, :grocer) == held_at
+}
