@@ -1,5 +1,6 @@
 import test_tabs { BrowserTab, css, open_blank_tab, wait }
-import ../reading { drawn_bench, open_page, person_at, watch }
+import ../reading { drawn_bench, open_page, open_page_at, person_at, watch }
+import ../rules/words { gap_name }
 
 with test_tabs
 
@@ -88,4 +89,35 @@ test "she stays with the pointer if the page is scrolled during a drag" {
   tab.scroll_by("Pick up the grocer", 0.0, 250.0)
   move_to(tab, 590.0, 400.0)
   expect person_at(tab, :grocer) == held_at
+}
+
+test "wherever she's held, and however the page scrolls, the gap under the pointer takes her" {
+  set_time_limit(5m)
+  (width, height) = each((390, 640), (667, 375))
+  (across, down) = each((0.2, 0.05), (0.8, 0.5), (0.5, 0.95))
+  tab = open_page_at(width, height)
+  grocer = tab.bounding_box("Pick up the grocer")
+  tab.point_at("Pick up the grocer", grocer.width * across, grocer.height * down)
+  tab.pointer_down()
+
+  // A slip of the hand toward the bench isn't enough.
+  tab.point_at("Pick up the grocer", grocer.width * across - 8.0, grocer.height * down - 8.0)
+  expect tab.count(css(".gap")) == 6 and tab.count(css(".gap.open")) == 0
+  bench = drawn_bench(tab)
+  for place in reverse 0..=5 {
+    name = "Seat {gap_name(bench, place)}"
+
+    // From the foot of the gap up to its arrow.
+    for y in [tab.bounding_box(name).height - 1.0, -8.0] {
+      tab.point_at(name, tab.bounding_box(name).width / 2.0, y)
+      expect tab.count(css(".gap.open")) == 1 and tab.name_of(css(".gap.open")) == name
+    }
+
+    tab.scroll_by(css(".boards"), 0.0, if place % 2 == 0 { 150.0 } else { -150.0 })
+  }
+
+  tab.point_at("Seat furthest in", 12.0, -8.0)
+  tab.pointer_up()
+  wait(2s)
+  expect drawn_bench(tab).first() == Person.grocer
 }
