@@ -26,8 +26,18 @@ pub fn gap_x(gap: Int, riders: Int) -> F64 {
   (seat_x(gap - 1, riders) + seat_x(gap, riders)) / 2.0
 }
 
+// The gap for someone who's being dragged. A player may aim with the passenger or with the pointer,
+// which is well away from them if they're held by the head or the feet.
+pub fn gap_aimed_at(lap: Point, pointer: Point, riders: Int) -> Int? {
+  if gap_at(lap - point(0.0, 70.0), riders) is some(gap) { return gap }
+
+  // This keeps clear of the roadside, so that a slip of the hand seats nobody.
+  is_on_bench = pointer.x < bench_right + 35.0 and pointer.y < lap_level + 60.0
+  if is_on_bench { gap_at(pointer, riders) } else { none }
+}
+
 // The nearest gap, if the point is anywhere over the back of the tap-tap.
-pub fn gap_at(at: Point, riders: Int) -> Int? {
+fn gap_at(at: Point, riders: Int) -> Int? {
   if not (bench_left - 50.0 < at.x < bench_right + 60.0 and 60.0 < at.y < 560.0) { return none }
   List.filled_by(riders + 1, gap => Int(gap)).min_by(gap => (gap_x(gap, riders) - at.x).abs())
 }

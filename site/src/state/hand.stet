@@ -2,14 +2,15 @@
 import page
 import ../rules/cast { Person }
 import ../rules/wishes { Wish }
-import ../stage/floor_plan { Frame, gap_at }
+import ../stage/floor_plan { Frame, gap_aimed_at }
 import ../stage/pose { Point, point }
 import ./game
 
 // A press that moves fewer pixels than this is a click.
 const drag_threshold = 6.0
 
-data Press { pointer: Int, person: Person, on_screen: Point, lap: Point }
+// `grip` is how far their lap is from the pointer, in the scene's units.
+data Press { pointer: Int, person: Person, on_screen: Point, grip: Point }
 
 pub var chosen: Person? = none
 
@@ -33,13 +34,13 @@ pub fn toggle(person: Person, event: PointerEvent) {
   if not was_chosen { @chosen = person }
 }
 
-pub fn grab(person: Person, lap: Point, event: PointerEvent) {
+pub fn grab(person: Person, lap: Point, event: PointerEvent, frame: Frame) {
   if event.button != 0 or @press is not none { return }
   @press = Press {
     pointer: event.id,
     person,
     on_screen: point(event.client_x, event.client_y),
-    lap,
+    grip: lap - in_scene(event, frame),
   }
 
   @has_dragged = false
@@ -50,13 +51,20 @@ pub fn drag(event: PointerEvent, frame: Frame) {
   moved = point(event.client_x, event.client_y) - start.on_screen
   if event.id != start.pointer { return }
   if @carried_to is none and moved.x.hypot(moved.y) < drag_threshold { return }
-  scene = page.rect("#scene") else return
-  lap = start.lap + moved * (frame.width / scene.width)
+  pointer = in_scene(event, frame)
+  lap = pointer + start.grip
   @has_dragged = true
   if @chosen != start.person { @hinted_gap = none }
   @chosen = start.person
   @carried_to = lap
-  @gap = gap_at(lap - point(0.0, 70.0), game.crowd.bench.size)
+  @gap = gap_aimed_at(lap, pointer, game.crowd.bench.size)
+}
+
+// The scene is measured each time, since the page can scroll during a drag.
+fn in_scene(event: PointerEvent, frame: Frame) -> Point {
+  scene = page.rect("#scene") else panic("the scene is always on the page")
+  pixels = point(event.client_x - scene.x, event.client_y - scene.y)
+  point(frame.left, 0.0) + pixels * (frame.width / scene.width)
 }
 
 pub fn release(event: PointerEvent) {

@@ -93,9 +93,10 @@ test "she stays with the pointer if the page is scrolled during a drag" {
 
 test "wherever she's held, and however the page scrolls, the gap under the pointer takes her" {
   set_time_limit(5m)
-  (width, height) = each((390, 640), (667, 375))
+  (width, height) = each((390, 640), (667, 480))
   (across, down) = each((0.2, 0.05), (0.8, 0.5), (0.5, 0.95))
   tab = open_page_at(width, height)
+  tab.scroll_by(css(".narrator"), 0.0, -1000.0)
   grocer = tab.bounding_box("Pick up the grocer")
   tab.point_at("Pick up the grocer", grocer.width * across, grocer.height * down)
   tab.pointer_down()
