@@ -60,3 +60,15 @@ test "through three stops, all that's said is in the scene, and hides no parcel 
     wait(1s)
   }
 }
+
+test "a swipe that starts on the judge scrolls the page, and doesn't let her out" {
+  set_time_limit(120s)
+  tab = open_page_at(390, 640)
+  for _ in 0..2 { play_on(tab) }
+  tab.finger_down(css(".tapper"), 40.0, 150.0)
+  tab.finger_move(css("#scene"), 330.0, 20.0)
+  tab.finger_up()
+  expect narration(tab).starts_with("This is the judge's stop")
+  tab.tap(css(".tapper"))
+  expect narration(tab).starts_with("The judge leaves")
+}
