@@ -72,3 +72,19 @@ test "a swipe that starts on the judge scrolls the page, and doesn't let her out
   tab.tap(css(".tapper"))
   expect narration(tab).starts_with("The judge leaves")
 }
+
+test "at each point of a stop, no control acts on a touch that's canceled" {
+  set_time_limit(5m)
+  tab = open_page_at(390, 900)
+  for _ in 0..3 {
+    prompt = narration(tab)
+    for control in tab.bounding_boxes(css("button, .pin > *")) {
+      (x, y) = (control.x + control.width / 2.0, control.y + control.height / 2.0)
+      tab.finger_down(css("main"), x, y)
+      tab.cancel_touch()
+      expect narration(tab) == prompt
+    }
+
+    play_on(tab)
+  }
+}
