@@ -44,13 +44,14 @@ button {
 .newcomer.carried { outline: none; cursor: grabbing }
 
 .tapper {
+  align-items: start;
+  justify-content: start;
   top: calc(-262 * var(--unit));
   left: calc(-60 * var(--unit));
   width: calc(260 * var(--unit));
   height: calc(300 * var(--unit));
   color: var(--pink-deep);
   font: italic 700 calc(28 * var(--unit)) / 1 var(--font-story);
-  cursor: pointer;
 }
 
 /* A phone leaves out the cab, so the knock is written above the roof. */

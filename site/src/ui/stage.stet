@@ -83,7 +83,7 @@ view Gap(gap: Int) {
 // The narrator has a button for this too, which is the one for keyboards.
 view Tapper(person: Person) {
   <Pinned at={camera.shown.pose(person).lap}>
-    <div class="tapper" on.pointerdown={game.play(:let_out)}>"tap tap!"</div>
+    <button class="tapper" tabindex="-1" on.click={game.play(:let_out)}>"tap tap!"</button>
   </Pinned>
   <Speech speaker={person} words={:stop}/>
 }
