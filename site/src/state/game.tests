@@ -107,3 +107,15 @@ test "a minute's pause takes nothing from it" {
 
   expect whole <= interrupted <= whole + 250ms
 }
+
+test "a reload asks first, but only if there's a move to lose" {
+  tab = open_page()
+  seat_the_grocer(tab)
+  tab.click("Undo")
+  tab.reload()
+  expect tab.browser_messages().is_empty()
+  wait(2s)
+  seat_the_grocer(tab)
+  tab.reload()
+  expect tab.browser_messages() == ["Leave site?"]
+}
