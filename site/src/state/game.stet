@@ -1,4 +1,5 @@
 // The ride, and how much of its latest move has been shown.
+import router
 import extra/undo { History }
 import ../rules/playback { Pace }
 import ../rules/ride { Move, Phase, Ride }
@@ -31,6 +32,9 @@ pub live wishes_granted =
 // This is none until the latest move has played out.
 pub live phase: Phase? = if @is_playing { none } else { @ride.phase }
 pub live queue = if @is_playing { [] } else { @ride.queue() }
+
+// Whether the player has anything to lose.
+pub live is_under_way = @can_undo and @phase != :finished
 
 pub fn missed_wish() -> Wish? {
   tried = try @last_wish
@@ -66,6 +70,13 @@ fn show_at_rest(take resting: Ride) {
 pub fn set_pace(chosen: Pace) { @pace = chosen }
 
 pub fn toggle_pause() { @is_paused = not @is_paused }
+
+// Nothing is saved, so leaving the page ends the ride.
+task ask_before_leaving {
+  run while @is_under_way
+
+  await router.ask_before_leaving("Leave this ride?")
+}
 
 task keep_time {
   run while @is_playing and not @is_paused

@@ -33,8 +33,7 @@ pub view Toolbar() {
 action start_over() {
   skip if running
 
-  is_under_way = game.can_undo and game.phase != :finished
-  if is_under_way
+  if game.is_under_way
       and not await dialog.confirm("Leave this ride for a new one?", accept: "Start over") {
     return
   }
