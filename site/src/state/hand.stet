@@ -9,8 +9,16 @@ import ./game
 // A press that moves fewer pixels than this is a click.
 const drag_threshold = 6.0
 
-// `grip` is how far their lap is from the pointer, in the scene's units.
-data Press { pointer: Int, person: Person, on_screen: Point, grip: Point }
+data Press {
+  pointer: Int,
+  person: Person,
+  lap: Point,
+  // Where it landed, in pixels.
+  on_screen: Point,
+  on_person: Point,
+  // Once it's a drag, how far their lap is from the pointer, in the scene's units.
+  grip: Point? = none,
+}
 
 pub var chosen: Person? = none
 
@@ -34,37 +42,38 @@ pub fn toggle(person: Person, event: PointerEvent) {
   if not was_chosen { @chosen = person }
 }
 
-pub fn grab(person: Person, lap: Point, event: PointerEvent, frame: Frame) {
+pub fn grab(person: Person, lap: Point, event: PointerEvent) {
   if event.button != 0 or @press is not none { return }
   @press = Press {
     pointer: event.id,
     person,
+    lap,
     on_screen: point(event.client_x, event.client_y),
-    grip: lap - in_scene(event, frame),
+    on_person: point(event.x, event.y),
   }
 
   @has_dragged = false
 }
 
 pub fn drag(event: PointerEvent, frame: Frame) {
-  start = @press else return
+  edit start = @press else return
   moved = point(event.client_x, event.client_y) - start.on_screen
   if event.id != start.pointer { return }
   if @carried_to is none and moved.x.hypot(moved.y) < drag_threshold { return }
-  pointer = in_scene(event, frame)
-  lap = pointer + start.grip
+
+  // The scene is measured each time, since the page can scroll during a drag.
+  scene = page.rect("#scene") else panic("the scene is always on the page")
+  scale = frame.width / scene.width
+  pointer =
+    point(frame.left, 0.0) + point(event.client_x - scene.x, event.client_y - scene.y) * scale
+  grip = start.grip else (start.lap + (point(event.x, event.y) - start.on_person) * scale - pointer)
+  start.grip = grip
+  lap = pointer + grip
   @has_dragged = true
   if @chosen != start.person { @hinted_gap = none }
   @chosen = start.person
   @carried_to = lap
   @gap = gap_aimed_at(lap, pointer, game.crowd.bench.size)
-}
-
-// The scene is measured each time, since the page can scroll during a drag.
-fn in_scene(event: PointerEvent, frame: Frame) -> Point {
-  scene = page.rect("#scene") else panic("the scene is always on the page")
-  pixels = point(event.client_x - scene.x, event.client_y - scene.y)
-  point(frame.left, 0.0) + pixels * (frame.width / scene.width)
 }
 
 pub fn release(event: PointerEvent) {

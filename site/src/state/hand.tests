@@ -122,3 +122,15 @@ test "wherever she's held, and however the page scrolls, the gap under the point
   wait(2s)
   expect drawn_bench(tab).first() == Person.grocer
 }
+
+test "she joins the pointer even if the page is scrolled before it first moves" {
+  set_time_limit(120s)
+  tab = open_page()
+  tab.hover("Pick up the grocer")
+  tab.pointer_down()
+  tab.scroll_by("Pick up the grocer", 0.0, 250.0)
+  move_to(tab, 590.0, 400.0)
+
+  // Her middle is 67 above her lap.
+  expect person_at(tab, :grocer).y.is_near(467.0, 2.0)
+}

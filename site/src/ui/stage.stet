@@ -57,7 +57,7 @@ view Newcomer(person: Person) {
       aria-label="Pick up the {person.role}"
       aria-pressed={hand.chosen == person}
       on.click={hand.toggle(person, event)}
-      on.pointerdown={hand.grab(person, camera.shown.pose(person).lap, event, camera.frame)}
+      on.pointerdown={hand.grab(person, camera.shown.pose(person).lap, event)}
       on.pointermove={hand.drag(event, camera.frame)}
       on.pointerup={hand.release(event)}
       on.pointercancel={hand.cancel(event)}
