@@ -1,4 +1,4 @@
-import test_tabs { css, wait }
+import test_tabs { css, role, wait }
 import ./rules/cast { Parcel }
 import ./reading {
   drawn_bench, drawn_on, narration, open_page, person_at, play_on, position, seat_the_grocer,
@@ -171,4 +171,21 @@ test "the judge is seen at the roadside with her things, before the newcomers st
   expect person_at(tab, :judge).x.is_near(1158.0, 10.0)
   expect tab.count(css("#outside [data-person]")) == 1
   expect tab.count(css("#outside [data-parcel]")) == 2
+}
+
+test "every tooltip is either reached by Tab, or a rider's habit that's also on their card" {
+  set_time_limit(120s)
+  tab = open_page()
+  var reached = Set<Text>()
+  for _ in 0..tab.count(css("button, [tabindex]")) {
+    tab.press("tab")
+    wait(1s)
+    for tip in tab.texts(role(:tooltip)) { reached.add(tip) }
+  }
+
+  habits = tab.texts(css("#aboard .rule"))
+  for seat, rider in tab.texts(css("#aboard h3")) { reached.add("{rider} {habits[seat]}") }
+  var found = 0
+  for tip in reached { found += tab.count(css("[data-tip=\"{tip}\"]")) }
+  expect found == tab.count(css("[data-tip]"))
 }
