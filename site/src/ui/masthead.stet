@@ -18,8 +18,8 @@ pub view Masthead() {
     </ol>
     <ul class="tallies">
       <li><b>"{game.crowd.bench.size}"</b> " in {official_seats} seats"</li>
-      <li data-tip="One thank-you for each favor"><b>"{game.thanks}"</b> " mèsi"</li>
-      <li data-tip="Wishes granted">
+      <li tabindex="0" data-tip="One thank-you for each favor"><b>"{game.thanks}"</b> " mèsi"</li>
+      <li tabindex="0" data-tip="Wishes granted">
         <b>"{game.wishes_granted}"</b> if game.wishes_granted == 1 { " wish" } else { " wishes" }
       </li>
     </ul>
