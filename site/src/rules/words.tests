@@ -23,3 +23,8 @@ test "the verb agrees with the parcel" {
   expect sentence(:student, :ducks(:hen, :baker))
     == "The student ducks, and over to the baker sails the hen."
 }
+
+test "the granny's goat isn't made to sound like the grocer's" {
+  expect sentence(:granny, :relieves([:goat], :grocer))
+    == "The granny relieves the grocer of the goat."
+}
