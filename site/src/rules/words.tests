@@ -1,3 +1,5 @@
+import ./helpers { random_turns }
+
 expect listed([]) == "" and listed(["a"]) == "a" and listed(["a", "b", "c"]) == "a, b and c"
 
 test "a rider's own things are his or hers, and other people's aren't" {
@@ -27,4 +29,18 @@ test "the verb agrees with the parcel" {
 test "the granny's goat isn't made to sound like the grocer's" {
   expect sentence(:granny, :relieves([:goat], :grocer))
     == "The granny relieves the grocer of the goat."
+}
+
+// A reader takes "her hen" to belong to the last woman who was named.
+test "his or her parcel can't be taken for that of anybody else who's named" {
+  for beat in random_turns(each(0..30)).flat_map(turn => turn.beats) {
+    line = sentence(beat.who, beat.deed)
+    for parcel in Parcel.all {
+      (before, rest) = line.cut_text(" {parcel.owner.their} {parcel.noun}")
+      if rest is none { continue }
+      candidates = Person.all.filter(person => person.their == parcel.owner.their)
+      named_last = candidates.max_by(person => before.find_bytes(person.role) else -1)
+      expect named_last == parcel.owner
+    }
+  }
 }
