@@ -15,12 +15,12 @@ fn predicate(who: Person, deed: Deed) -> Text {
       "raises {things(who, raised)}, which tips {things(who, tipped)} onto the {next.role}"
     :offers(parcels, next) => "hands {things(who, parcels)} to the {next.role}"
     :trades(given, [], next) => "swaps {things(who, given)} for the {next.role}'s empty lap"
-    :trades([], taken, next) => "swaps laps with the {next.role}, and gets {things(who, taken)}"
+    :trades([], taken, next) => "swaps laps with the {next.role}, and gets {plainly(taken)}"
     :trades(given, taken, next) =>
-      "swaps laps with the {next.role}: {things(who, given)} for {things(who, taken)}"
-    :ducks(parcel, next) => "ducks, and over to the {next.role} {sails(who, parcel)}"
+      "swaps laps with the {next.role}: {plainly(given)} for {plainly(taken)}"
+    :ducks(parcel, next) => "ducks, and over to the {next.role} {sails(parcel)}"
     :twirls(next) => "twirls into the {next.role}'s seat, and offers {who.their} own"
-    :relieves(parcels, nudger) => "relieves the {nudger.role} of {things(who, parcels)}"
+    :relieves(parcels, nudger) => "relieves the {nudger.role} of {plainly(parcels)}"
     :posts(parcels, _) => "posts {things(who, parcels)} to the end of the bench"
     :bows(nudger) => "bows, which nudges the {nudger.role} right back"
     :holds_still => "holds perfectly still"
@@ -45,8 +45,11 @@ fn things(who: Person, parcels: [Parcel]) -> Text {
   )
 }
 
-fn sails(who: Person, parcel: Parcel) -> Text {
-  "{if parcel is :plantains | :books { "sail" } else { "sails" }} {things(who, [parcel])}"
+// Once a sentence has named a second rider, "her hen" could be either one's.
+fn plainly(parcels: [Parcel]) -> Text { listed(parcels.map(parcel => "the {parcel.noun}")) }
+
+fn sails(parcel: Parcel) -> Text {
+  "{if parcel is :plantains | :books { "sail" } else { "sails" }} the {parcel.noun}"
 }
 
 fn listed(items: [Text]) -> Text {
