@@ -1,5 +1,5 @@
 import test_tabs { BrowserTab, wait }
-import ../reading { narration, open_page, play_on, position, seat_the_grocer }
+import ../reading { narration, open_page, person_at, play_on, position, seat_the_grocer }
 
 with test_tabs
 
@@ -41,4 +41,16 @@ test "even in the shortest beats, the judge and her books are seen crossing each
   (judge, books) = ("#inside [data-person=judge]", "#inside [data-parcel=books]")
   expect_easy_to_follow(steps_during(tab, "The judge squeezes past the baby", judge, 50))
   expect_easy_to_follow(steps_during(tab, "The trombonist passes", books, 50))
+}
+
+test "turning the phone in the middle of a scoot leaves the nurse where she is" {
+  tab = open_page()
+  seat_the_grocer(tab)
+  wait(3s)
+  tab.click("Pause")
+  wait(1s)
+  held_at = person_at(tab, :nurse)
+  tab.resize(390, 800)
+  wait(1s)
+  expect person_at(tab, :nurse) == held_at
 }
