@@ -1,5 +1,7 @@
 import test_tabs { BrowserTab, wait }
-import ../reading { narration, open_page, person_at, play_on, position, seat_the_grocer }
+import ../reading {
+  drawn_bench, narration, open_page, person_at, play_on, position, seat_the_grocer,
+}
 
 with test_tabs
 
@@ -53,4 +55,32 @@ test "turning the phone in the middle of a scoot leaves the nurse where she is" 
   tab.resize(390, 800)
   wait(1s)
   expect person_at(tab, :nurse) == held_at
+}
+
+test "wherever a chain is paused, nothing short of Undo or a new ride moves the bench" {
+  set_time_limit(5m)
+  tab = open_page()
+  seat_the_grocer(tab)
+  wait(2500ms)
+  while tab.is_enabled("Pause") {
+    tab.click("Pause")
+    wait(250ms)
+    held_at = places_aboard(tab)
+    for label in ["Gentle", "Steady", "How it works", "Back to the ride"] { tab.click(label) }
+    for (width, height) in [(390, 800), (800, 390)] {
+      tab.resize(width, height)
+      wait(500ms)
+      expect places_aboard(tab) == held_at
+    }
+
+    tab.click("Go on")
+    wait(1300ms)
+  }
+}
+
+fn places_aboard(tab: BrowserTab) -> List<pose.Point> {
+  riders = drawn_bench(tab)
+  parcels = riders.flat_map(rider => rider.belongings())
+  riders.map(rider => person_at(tab, rider))
+    + parcels.map(parcel => position(tab, "#inside [data-parcel={parcel.name}]"))
 }
