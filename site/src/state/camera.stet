@@ -27,6 +27,11 @@ live setting = Setting {
   is_curtain_call: game.phase == :finished,
 }
 
+live target = Picture(@setting)
+
+// A beat's movement keeps time with the playback, so it can't start over if the setting changes.
+live resting_setting: Setting? = if game.is_playing { none } else { @setting }
+
 // Newcomers keep clear until the one who's getting off has gone.
 fn roadside() -> List<Person> {
   if game.beat is some(beat) and beat.deed == :steps_down { return [beat.who] }
@@ -47,24 +52,25 @@ task follow_window {
 
 // Each change starts from whatever is on the screen, so one that's interrupted doesn't jump.
 task animate {
-  restart on @setting, game.beat, @is_dragging
+  restart on @resting_setting, game.beat, @is_dragging
 
-  (from, to) = (@shown, Picture(@setting))
-  glide_ms = if from.distance == to.distance and from.shift == to.shift { 400.0 } else { 1500.0 }
+  from = @shown
+  is_parked = from.distance == @target.distance and from.shift == @target.shift
+  glide_ms = if is_parked { 400.0 } else { 1500.0 }
   is_calm = Window.matches_media("(prefers-reduced-motion: reduce)")
   start = await Window.next_frame()
   loop {
     now = await Window.next_frame()
     progress = min(if game.is_playing { beat_progress() } else { (now - start) / glide_ms }, 1.0)
-    var next = between(from, to, progress)
+    var next = between(from, @target, progress)
     if game.beat is some(beat) { act_out(edit next, beat, progress) }
     if is_calm {
-      next = Picture { ..next, distance: to.distance, shift: to.shift }
+      next = Picture { ..next, distance: @target.distance, shift: @target.shift }
     }
 
     follow_pointer(edit next)
     @shown = next
-    if progress == 1.0 and not @is_dragging { return }
+    if progress == 1.0 and not @is_dragging and not game.is_playing { return }
   }
 }
 

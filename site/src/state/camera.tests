@@ -84,3 +84,18 @@ fn places_aboard(tab: BrowserTab) -> List<pose.Point> {
   riders.map(rider => person_at(tab, rider))
     + parcels.map(parcel => position(tab, "#inside [data-parcel={parcel.name}]"))
 }
+
+test "someone at the roadside follows a turn of the phone, even once a beat's movement is over" {
+  set_time_limit(120s)
+  tab = open_page()
+  tab.click("Brisk")
+  for _ in 0..2 { play_on(tab) }
+  tab.click("Make way")
+  while not narration(tab).contains("steps down") { wait(125ms) }
+  wait(1125ms)
+  tab.click("Pause")
+  expect person_at(tab, :judge).x == 1158.0
+  tab.resize(390, 800)
+  wait(1s)
+  expect person_at(tab, :judge).x == 540.0
+}
