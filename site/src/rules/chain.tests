@@ -1,4 +1,5 @@
-import ./helpers { seated }
+import ./cast { Parcel }
+import ./helpers { random_turns, seated }
 
 fn rippled(bench: [Person], newcomer: Person) -> Script {
   var script = Script { crowd: seated(bench) }
@@ -64,4 +65,81 @@ test "two people who bow at each other stop" {
     (:tailor, :bows(:baby)),
     (:baby, :shrugs(:judge)),
   ]
+}
+
+// A player who has learned the cards and the help, and works a chain out on paper.
+data Sitter { person: Person, lap: List<Parcel>, head: List<Parcel> }
+
+fn sitters(crowd: Crowd) -> List<Sitter> {
+  crowd.bench.map(person => Sitter {
+    person,
+    lap: crowd.pile(person, :lap),
+    head: crowd.pile(person, :overhead),
+  })
+}
+
+fn add_to(edit pile: List<Parcel>, parcels: [Parcel]) {
+  pile.extend(parcels)
+  pile.sort_by(parcel => Int(parcel))
+}
+
+fn follow_card(edit row: List<Sitter>, at: Int, step: Int) {
+  (habit, nudger, next) = (row[at].person.habit, at - step, at + step)
+  if habit == :relieve {
+    taken = replace(edit row[nudger].lap, [])
+    add_to(edit row[at].lap, taken)
+  }
+
+  if row.get(next) is none { return }
+  match habit {
+    :hoist => {
+      raised = replace(edit row[at].lap, [])
+      tipped = replace(edit row[at].head, raised)
+      add_to(edit row[next].head, tipped)
+    }
+    :offer | :post => {
+      given = replace(edit row[at].lap, [])
+      to = if habit == :offer { next } else if step < 0 { 0 } else { row.size - 1 }
+      add_to(edit row[to].lap, given)
+    }
+    :trade => {
+      given = replace(edit row[at].lap, [])
+      row[at].lap = replace(edit row[next].lap, given)
+    }
+    :duck => {
+      top = if row[nudger].head.is_empty() { row[nudger].lap.pop() } else { row[nudger].head.pop() }
+      if top is some(parcel) { add_to(edit row[next].head, [parcel]) }
+    }
+    :twirl => row.swap(at, next)
+    :scoot | :relieve | :bow | :steady => {}
+  }
+}
+
+fn predicted(take row: List<Sitter>, newcomer: Person) -> List<Sitter> {
+  var answered = List<(Person, Int)>()
+  for first_step in [-1, 1] {
+    var nudger = newcomer, step = first_step
+    loop {
+      at = step + (row.find_where(sitter => sitter.person == nudger) else panic("not aboard"))
+      rider = row.get(at)?.person else break
+      if rider.habit == :steady or answered.has((rider, step)) { break }
+      answered.push((rider, step))
+      follow_card(edit row, at, step)
+      nudger = rider
+      if rider.habit == :bow { step = -step }
+    }
+  }
+
+  row
+}
+
+test "the cards are enough to predict where the nudges leave everybody and everything" (seed: Int) {
+  for turn in random_turns(seed) {
+    :board(newcomer, _) = turn.move else continue
+    var script = Script { crowd: turn.beats[0].crowd }
+    prediction = predicted(sitters(script.crowd), newcomer)
+    ripple(edit script, newcomer)
+    expect sitters(script.crowd) == prediction
+    expect turn.beats[1..1 + script.beats.size] == script.beats
+  }
 }
