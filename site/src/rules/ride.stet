@@ -172,6 +172,12 @@ pub fn Ride.play(edit self, move: Move) -> List<Beat> {
     @crowd.holder(wish.parcel) == wish.wisher and @wishes_granted == old @wishes_granted + 1
   }
 
+  // Whichever move is made, a wish counts just if the wisher ends up with the parcel.
+  claim if old @allows(move) {
+    is_granted = old @wish is some(wish) and @crowd.holder(wish.parcel) == wish.wisher
+    @wishes_granted == old @wishes_granted + if is_granted { 1 } else { 0 }
+  }
+
   if not @allows(move) { return [] }
   wished = @wish.take()
   var script = match move {
