@@ -2,6 +2,7 @@ import test_tabs { BrowserTab, css, wait }
 import ../reading {
   drawn_bench, drawn_on, narration, open_page, play_on, position, seat_the_grocer, tallies, watch,
 }
+import ../rules/cast { Person }
 
 with test_tabs
 
@@ -118,4 +119,25 @@ test "a reload asks first, but only if there's a move to lose" {
   seat_the_grocer(tab)
   tab.reload()
   expect tab.browser_messages() == ["Leave site?"]
+}
+
+test "Undo goes back through every kind of move, to just what was there before it" {
+  set_time_limit(5m)
+  tab = open_page()
+  tab.set_frame_rate(4)
+  tab.click("Brisk")
+  standing = css(".tallies li, .route [aria-current], .wish p, .next, .passenger")
+  var before = List<(List<Text>, List<Person>)>()
+  for _ in 0..5 {
+    before.push((tab.texts(standing), drawn_bench(tab)))
+    play_on(tab)
+  }
+
+  while before.pop() is some(earlier) {
+    tab.click("Undo")
+    wait(2s)
+    expect (tab.texts(standing), drawn_bench(tab)) == earlier
+  }
+
+  expect tab.is_disabled("Undo")
 }
