@@ -32,32 +32,36 @@ function coverage(pixel, [left, top, width, height]) {
   return percent;
 }
 
-// Makes some moves of the first ride, and measures the inks on each person and parcel in the scene.
-function inksAfter(moves) {
-  const name = `inks-after-${moves}`;
-  const path = `tmp/screenshots/${name}.png`;
-  rmSync(path, { force: true });
-  const printed = execFileSync(
-    "stet",
-    ["eval", "site/src/reading.tests", "--for", "5m", `photograph("${name}", ${moves})`],
-    { encoding: "utf8" },
-  );
+// Runs a call that takes photographs, and measures the inks on each person and parcel in them.
+function inksIn(call) {
+  const printed = execFileSync("stet", ["eval", "site/src/reading.tests", "--for", "5m", call], {
+    encoding: "utf8",
+  });
 
-  const [, ...lists] = printed.match(/"people: (.*); parcels: (.*)"/) ?? assert.fail(printed);
-  const pixel = readPng(path);
-  const [people, parcels] = lists.map((boxes) =>
-    boxes.split(", ").map((box) => coverage(pixel, box.split(" ").map(Number))),
-  );
-  return { people, parcels };
+  const photographs = [...printed.matchAll(/<([\w-]+); people: (.*?); parcels: (.*?)>/g)];
+  assert(photographs.length > 0, printed);
+  return photographs.map(([, name, ...lists]) => {
+    const path = `tmp/screenshots/${name}.png`;
+    const pixel = readPng(path);
+    rmSync(path);
+    const [people, parcels] = lists.map((boxes) =>
+      boxes.split(", ").map((box) => coverage(pixel, box.split(" ").map(Number))),
+    );
+    return { people, parcels };
+  });
 }
 
 // At first, five sit at ease and one waits. Five moves later, seven are squeezed together.
-const [atEase, tight] = [inksAfter(0), inksAfter(5)];
+const [atEase] = inksIn('photograph("inks-at-ease", 0)');
+const [tight] = inksIn('photograph("inks-tight", 5)');
 assert.deepEqual([atEase.people.length, atEase.parcels.length], [6, 9]);
 assert.deepEqual([tight.people.length, tight.parcels.length], [7, 9]);
 
+const everybody = inksIn('photograph_everybody("inks-cast")');
+assert(everybody.flatMap(({ people }) => people).length >= 14);
+
 // A box also takes in what's around a shape, such as the parcel on a lap.
-for (const { people, parcels } of [atEase, tight]) {
+for (const { people, parcels } of [atEase, tight, ...everybody]) {
   for (const { pink } of people) assert(pink > 10, `a passenger is only ${pink}% pink`);
   for (const { blue } of parcels) assert(blue > 15, `a parcel is only ${blue}% blue`);
 }

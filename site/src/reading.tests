@@ -116,8 +116,28 @@ pub fn photograph(name: Str, moves: Int) -> Text {
   for _ in 0..moves { play_on(tab) }
   tab.resize(1280, 800)
   wait(1s)
+  snapshot(tab, name)
+}
+
+// The same for the starts of new rides, until the whole cast has been in one.
+pub fn photograph_everybody(name: Str) -> Text {
+  tab = open_page()
+  tab.set_frame_rate(2)
+  var unseen: List<Person> = Person.all, photographs = ""
+  while not unseen.is_empty() {
+    tab.click("New ride")
+    wait(2s)
+    seen = unseen.filter(person => tab.count(css("#scene [data-person={person.name}]")) == 1)
+    if not seen.is_empty() { photographs.add(snapshot(tab, "{name}-{unseen.size}")) }
+    unseen.retain(person => not seen.has(person))
+  }
+
+  photographs
+}
+
+fn snapshot(tab: BrowserTab, name: Str) -> Text {
   tab.screenshot(name)
-  "people: {boxes(tab, "[data-person]")}; parcels: {boxes(tab, "[data-parcel]")}"
+  "<{name}; people: {boxes(tab, "[data-person]")}; parcels: {boxes(tab, "[data-parcel]")}>"
 }
 
 fn boxes(tab: BrowserTab, selector: Str) -> Text {
