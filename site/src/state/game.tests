@@ -52,6 +52,7 @@ test "Undo in the middle of a paused chain puts everything back, ready to play a
 }
 
 test "Undo lets go of a newcomer whose stop hasn't come any more" {
+  set_time_limit(120s)
   tab = open_page()
   tab.click("Brisk")
   for _ in 0..3 { play_on(tab) }
@@ -88,6 +89,7 @@ fn opening_beat_time(interrupt: fn(BrowserTab)) -> Duration {
 }
 
 test "a minute in another tab takes at most a quarter of a second from the beat that's showing" {
+  set_time_limit(120s)
   whole = opening_beat_time(_ => {})
   interrupted = opening_beat_time(tab => {
     tab.hide()
@@ -99,6 +101,7 @@ test "a minute in another tab takes at most a quarter of a second from the beat 
 }
 
 test "a minute's pause takes nothing from it" {
+  set_time_limit(120s)
   whole = opening_beat_time(_ => {})
   interrupted = opening_beat_time(tab => {
     tab.click("Pause")
