@@ -79,6 +79,14 @@ pub fn encloses(outer: BoundingBox, inner: BoundingBox) -> Bool {
     and outer.y <= inner.y <= outer.y + outer.height - inner.height
 }
 
+// Touches the middle of a place in the window, whatever is there by now.
+pub fn tap_at(tab: BrowserTab, place: BoundingBox) {
+  page = tab.bounding_box(css("main"))
+  (x, y) = (place.x + place.width / 2.0, place.y + place.height / 2.0)
+  tab.finger_down(css("main"), x - page.x, y - page.y)
+  tab.finger_up()
+}
+
 pub fn seat_the_grocer(tab: BrowserTab) {
   tab.click("Pick up the grocer")
   tab.click("Seat by the tailgate")
