@@ -6,6 +6,7 @@
   --font-heading: Rockwell, "Roboto Slab", "DejaVu Serif", Georgia, serif;
   --font-story: Georgia, "Liberation Serif", serif;
   --radius: 12px;
+  --strip-height: 4.25rem;
 
   /* The tap-tap's paints. Pink and blue are kept for people and belongings. */
   --paper: #fffaee;
@@ -24,6 +25,11 @@
   --blue: #549afc;
   --blue-tint: #8fc3ff;
   --blue-pale: #c6e2ff;
+}
+
+/* The narrator's longest sentences need a fourth line here. */
+@media (max-width: 700px) {
+  :root { --strip-height: 5.25rem }
 }
 
 html, body, main {

@@ -46,7 +46,9 @@ h1 span {
 
 .tallies { gap: 1.1rem; font-size: 0.8rem }
 .tallies li { min-width: 2.5rem; margin: 0 }
-.tallies b { display: block; font: 700 1.45rem / 1.1 var(--font-heading) }
+
+/* There's room for three digits, so that a growing tally can't wrap the header and move the page. */
+.tallies b { display: block; min-width: 3ch; font: 700 1.45rem / 1.1 var(--font-heading) }
 
 @media (max-width: 1080px) {
   .route { order: 1; flex-basis: 100%; font-size: 0.65rem }

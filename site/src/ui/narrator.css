@@ -1,39 +1,56 @@
+/* The rows have fixed heights, so that nothing the strip says or offers can move a control. */
 .narrator {
-  display: flex;
+  container-type: inline-size;
+  display: grid;
+  grid-template: "playback line next undo" var(--strip-height) / auto 1fr auto auto;
   align-items: center;
-  gap: 0.5rem 0.75rem;
-  min-height: 4.25rem;
-  padding: 0.5rem 0.9rem;
+  column-gap: 0.5rem;
+  padding-inline: clamp(0.5rem, 1.2vw, 0.9rem);
   border-radius: 0 0 16px 16px;
   background: var(--night);
+  touch-action: manipulation;
 }
 
 .narrator p {
-  flex: 1;
+  grid-area: line;
+  max-height: 100%;
   margin: 0;
+  overflow-y: auto;
   color: var(--paper);
-  font: 1.35rem / 1.2 var(--font-story);
+  font: clamp(0.95rem, 2.1cqw, 1.35rem) / 1.2 var(--font-story);
 }
 
-.narrator button {
-  min-height: 2.6rem;
+.narrator button { min-height: 2.75rem; outline-color: white }
+.playback { display: flex; grid-area: playback; gap: 0.3rem; margin-right: 0.25rem }
+.narrator > .control { grid-area: undo; justify-self: end }
+
+.narrator .control {
+  flex-direction: column;
+  gap: 0.15rem;
+  width: 2.75rem;
+  padding: 0;
   border: 1px solid #fffaee66;
   background: none;
   color: var(--paper);
-  outline-color: white;
+  font-size: 0.7rem;
+  line-height: 1;
+  white-space: nowrap;
 }
 
-.narrator .icon { width: 2.6rem; margin-right: auto; border-radius: 50% }
+.control svg { width: 1.1rem; height: 1.1rem }
 
 .narrator .next {
-  padding-inline: 1.4rem;
-  border-color: var(--sun);
+  grid-area: next;
+  padding: 0 2.2cqw;
+  border: 1px solid var(--sun);
   background: var(--sun);
   color: var(--night);
-  font: 700 1.05rem var(--font-heading);
+  font: 700 clamp(0.95rem, 2.1cqw, 1.05rem) / 1.1 var(--font-heading);
 }
 
-@media (max-width: 820px) {
-  .narrator { flex-wrap: wrap; justify-content: end; align-content: start; min-height: 8.2rem; padding: 0.6rem 0.9rem }
-  .narrator p { order: -1; flex-basis: 100%; min-height: 3.6em; font-size: 1.08rem }
+@media (max-width: 567px) {
+  .narrator { grid-template: "line next" 5.75rem "playback undo" / 1fr auto; padding: 0 0.7rem 0.6rem }
+  .narrator p { font-size: clamp(0.95rem, 4.8cqw, 1.08rem) }
+  .narrator p:not(:has(+ .next)) { grid-column: 1 / -1 }
+  .narrator .next { max-width: 7.5rem; white-space: normal }
 }

@@ -6,20 +6,22 @@ import ../state/hand
 
 pub view Narrator() {
   <div class="narrator">
-    <button
-      class="icon"
-      aria-label={if game.is_paused { "Go on" } else { "Pause" }}
-      disabled={not game.is_playing}
-      on.click={game.toggle_pause()}
-    >
-      <Icon name={if game.is_paused { icons.play } else { icons.pause }}/>
-    </button>
-    <p role="status">{line()}</p>
+    <div class="playback">
+      <Control
+        label={if game.is_paused { "Go on" } else { "Pause" }}
+        icon={if game.is_paused { icons.play } else { icons.pause }}
+        disabled={not game.is_playing}
+        on.click={game.toggle_pause()}
+      />
+    </div>
+    <p role="status"><span>{line()}</span></p>
     <NextStep/>
-    <button disabled={not game.can_undo} on.click={take_back()}>
-      <Icon name={icons.undo_2}/>"Undo"
-    </button>
+    <Control label="Undo" icon={icons.undo_2} disabled={not game.can_undo} on.click={take_back()}/>
   </div>
+}
+
+view Control(label: Str, icon: icons.Drawing, ...button) {
+  <button class="control" ...><Icon name={icon}/>{label}</button>
 }
 
 fn take_back() {
