@@ -43,6 +43,8 @@ pub fn narration(tab: BrowserTab) -> Text { tab.texts(css(".narrator p")).join("
 
 pub fn tallies(tab: BrowserTab) -> List<Text> { tab.texts(css(".tallies li")) }
 
+pub fn story(tab: BrowserTab) -> List<Text> { tab.texts(css(".story li")) }
+
 // Waits for the move to play out, and returns what the narrator said of it.
 pub fn watch(tab: BrowserTab) -> List<Text> {
   var lines = List<Text>()
@@ -92,6 +94,16 @@ pub fn seat_the_grocer(tab: BrowserTab) {
   tab.click("Seat by the tailgate")
 }
 
+// How things stand once the grocer has been seated by the tailgate.
+pub fn expect_opening_chain_over(tab: BrowserTab) {
+  expect drawn_bench(tab) == [:judge, :baker, :baby, :trombonist, :nurse, :grocer]
+  expect drawn_on(tab, :straw_hat) == "baby's head" and drawn_on(tab, :mango) == "baker's head"
+  expect tallies(tab) == ["6 in 5 seats", "5 mèsi", "1 wish"]
+  expect story(tab).size == 7
+  expect story(tab).last() == "The baby gets her wish: a turn with the straw hat."
+  expect tab.is_visible("Drive on") and tab.count(css(".playback button:enabled")) == 0
+}
+
 pub fn click_through(tab: BrowserTab, turn: Turn) {
   if turn.move is :board(person, seat) {
     tab.click("Pick up the {person.role}")
@@ -101,16 +113,24 @@ pub fn click_through(tab: BrowserTab, turn: Turn) {
   }
 }
 
-// Makes whichever move comes next, with any newcomer going by the tailgate, and watches it.
-pub fn play_on(tab: BrowserTab) {
+// Makes whichever move comes next, with any newcomer going by the tailgate.
+pub fn start_next_move(tab: BrowserTab) {
   if Person.all.first_where(person => tab.is_visible("Pick up the {person.role}")) is some(person) {
     tab.click("Pick up the {person.role}")
     tab.click("Seat by the tailgate")
   } else {
     tab.click(css(".narrator .next"))
   }
+}
 
+pub fn play_on(tab: BrowserTab) {
+  start_next_move(tab)
   _ = watch(tab)
+}
+
+pub fn skip_on(tab: BrowserTab) {
+  start_next_move(tab)
+  tab.click("Skip")
 }
 
 // For test/inks.mjs: takes a screenshot after some moves, and says where things are in it.

@@ -73,6 +73,13 @@ pub spec fn Playback.is_advanced_from(self, before: Playback, ms: u32) -> Bool {
   }
 }
 
+pub fn Playback.skip(edit self) {
+  claim never panics
+  claim not @is_playing() and identical(@begun(), old @beats[..]) and @to_come().is_empty()
+
+  @played = @beats.size
+}
+
 // A beat lasts long enough to read, unless it's one of a run that all say much the same.
 fn length_at(beats: [Beat], index: Size, pace: Pace) -> Int {
   beat = beats.get(index) else return 0

@@ -59,3 +59,13 @@ pub fn Showing.advance(edit self, ms: u32, pace: Pace) {
 
   @playback.advance(ms, pace)
 }
+
+pub fn Showing.skip(edit self) {
+  claim never panics
+
+  // The move is over, with all of its beats told. It ends as it would have, and no other is made.
+  claim not @playback.is_playing() and identical(@playback.begun(), old @playback.beats[..])
+  claim identical(@ride, old @ride)
+
+  @playback.skip()
+}

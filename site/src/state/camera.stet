@@ -43,6 +43,9 @@ fn fitting_frame() -> Frame {
   if Window.matches_media("(max-width: 820px) and (orientation: portrait)") { :tall } else { :wide }
 }
 
+// Goes straight to how things stand, with no movement on the way.
+pub fn cut() { @shown = @target }
+
 task follow_window {
   loop {
     await Window.wait_for(["resize"])

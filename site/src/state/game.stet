@@ -71,6 +71,11 @@ pub fn set_pace(chosen: Pace) { @pace = chosen }
 
 pub fn toggle_pause() { @is_paused = not @is_paused }
 
+pub fn skip() {
+  @showing.skip()
+  @is_paused = false
+}
+
 // Nothing is saved, so leaving the page ends the ride.
 task ask_before_leaving {
   run while @is_under_way

@@ -1,6 +1,7 @@
 import test_tabs { BrowserTab, css, wait }
 import ../reading {
-  drawn_bench, drawn_on, narration, open_page, play_on, position, seat_the_grocer, tallies, watch,
+  drawn_bench, drawn_on, expect_opening_chain_over, narration, open_page, person_at, play_on,
+  position, seat_the_grocer, skip_on, story, tallies, watch,
 }
 import ../rules/cast { Person }
 
@@ -143,4 +144,31 @@ test "Undo goes back through every kind of move, to just what was there before i
   }
 
   expect tab.is_disabled("Undo")
+}
+
+test "Skip ends the opening chain at once, and one Undo takes it all back" {
+  tab = open_page()
+  expect tab.is_disabled("Skip")
+  seat_the_grocer(tab)
+  wait(500ms)
+  tab.click("Skip")
+  expect_opening_chain_over(tab)
+  tab.click("Undo")
+  wait(1s)
+  expect person_at(tab, :grocer).x == 1158.0 and tab.is_disabled("Undo")
+  expect tallies(tab) == ["5 in 5 seats", "0 mèsi", "0 wishes"]
+}
+
+test "a drive and a paused exit can be skipped, and the next chain plays by itself" {
+  tab = open_page()
+  for _ in 0..2 { skip_on(tab) }
+  for label in ["Make way", "Pause", "Skip"] { tab.click(label) }
+  expect tab.texts(css("#arrived :is(h3, .load)"))
+    == ["The judge", "Has her law books and her Sunday hat."]
+  expect drawn_bench(tab) == [:baker, :baby, :trombonist, :nurse, :grocer]
+  expect tallies(tab) == ["5 in 5 seats", "16 mèsi", "1 wish"] and story(tab).size == 12
+  tab.click("Pick up the student")
+  tab.click("Seat by the tailgate")
+  lines = watch(tab)
+  expect lines.size > 1 and lines == story(tab)
 }

@@ -18,6 +18,11 @@ pub view Help(on.close) {
         "A wish is granted if the wisher has the parcel once everything has settled. There's always a way."
       </li>
     </ol>
+    <h3>"At your own pace"</h3>
+    <p>
+      <b>"Skip"</b>
+      " ends the move at once, just as it would have ended. You can read it all under What just happened, and Undo takes it all back."
+    </p>
     <h3>"A little Kreyòl"</h3>
     <ul>
       <Meaning kreyol="Toujou gen plas" english="There's always room"/>

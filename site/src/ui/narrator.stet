@@ -1,6 +1,7 @@
 // The strip under the scene, which says what's happening or what to do next.
 import icons { Icon }
 import ../rules/words { gap_name, sentence }
+import ../state/camera
 import ../state/game
 import ../state/hand
 
@@ -13,6 +14,12 @@ pub view Narrator() {
         disabled={not game.is_playing}
         on.click={game.toggle_pause()}
       />
+      <Control
+        label="Skip"
+        icon={icons.fast_forward}
+        disabled={not game.is_playing}
+        on.click={skip()}
+      />
     </div>
     <p role="status"><span>{line()}</span></p>
     <NextStep/>
@@ -22,6 +29,11 @@ pub view Narrator() {
 
 view Control(label: Str, icon: icons.Drawing, ...button) {
   <button class="control" ...><Icon name={icon}/>{label}</button>
+}
+
+fn skip() {
+  game.skip()
+  camera.cut()
 }
 
 fn take_back() {

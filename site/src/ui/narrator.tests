@@ -1,5 +1,8 @@
 import test_tabs { BoundingBox, BrowserTab, css, wait }
-import ../reading { encloses, open_page_at, play_on, tap_at }
+import ../reading {
+  encloses, expect_opening_chain_over, open_page, open_page_at, play_on, seat_the_grocer,
+  start_next_move, tap_at,
+}
 
 with test_tabs
 
@@ -23,31 +26,55 @@ const windows = [
   (1280, 800),
 ]
 
-// Where the standing controls are on the page, in each window in turn.
-fn control_places(tab: BrowserTab) -> List<List<BoundingBox>> {
-  windows.map(((width, height)) => {
-    tab.resize(width, height)
-    strip = tab.bounding_box(css(".narrator"))
-    parts = tab.bounding_boxes(css(".narrator > *"))
-    for at, part in parts {
-      expect encloses(strip, part) and not parts[..at].any(other => other.overlaps(part))
-    }
-
-    top = tab.bounding_box(css("main")).y
-    tab.bounding_boxes(css(".narrator button:not(.next)"))
-      .map(box => BoundingBox { ..box, y: box.y - top })
-  })
-}
-
-test "at any width, each control keeps one place from move to move, and is big enough for a thumb" {
-  set_time_limit(10m)
-  tab = open_page_at(320, 640)
-  first = control_places(tab)
-  for _ in 0..5 {
-    tab.resize(320, 640)
-    play_on(tab)
-    expect control_places(tab) == first
+// Where Pause and its like are on the page. Nothing in the strip may lie over anything else.
+fn control_places(tab: BrowserTab) -> List<BoundingBox> {
+  [page, strip] = tab.bounding_boxes(css("main, .narrator")) else panic("there's one of each")
+  parts = tab.bounding_boxes(css(".narrator :is(button, p span)"))
+  for at, part in parts {
+    expect encloses(strip, part) and not parts[..at].any(other => other.overlaps(part))
   }
 
-  expect first.all(boxes => boxes.all(box => box.width >= 44.0 and box.height >= 44.0))
+  tab.bounding_boxes(css(".control")).map(box => BoundingBox { ..box, y: box.y - page.y })
+}
+
+test "through a whole ride, at any width, each control keeps one place and is thumb-sized" {
+  set_time_limit(10m)
+  (width, height) = windows[each(0..windows.size)]
+  tab = open_page_at(width, height)
+  first = control_places(tab)
+  expect first.all(box => box.width >= 44.0 and box.height >= 44.0)
+  while not tab.is_visible("Ride again") {
+    start_next_move(tab)
+    tab.click("Pause")
+    expect control_places(tab) == first
+    tab.click("Skip")
+    expect control_places(tab) == first
+  }
+}
+
+test "a second tap where Skip is doesn't drive on" {
+  set_time_limit(5m)
+  (width, height) = each((320, 640), (568, 340), (1280, 800))
+  tab = open_page_at(width, height)
+  for delay in [100ms, 500ms, 1s] {
+    seat_the_grocer(tab)
+    tab.hover("Skip")
+    place = tab.bounding_box("Skip")
+    tap_at(tab, place)
+    wait(delay)
+    tap_at(tab, place)
+    expect tab.texts(css(".route [aria-current]")) == ["Jacmel"]
+    expect_opening_chain_over(tab)
+    tab.click("Undo")
+    wait(1s)
+  }
+}
+
+test "nor does a second press of a key" {
+  key = each("enter", "space")
+  tab = open_page()
+  seat_the_grocer(tab)
+  tab.press_in("Skip", key)
+  tab.press(key)
+  expect_opening_chain_over(tab)
 }

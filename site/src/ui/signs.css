@@ -46,13 +46,18 @@
 /* On a phone there's no sky to spare, so a sign gets a row above the scene. */
 @media (max-width: 820px) {
   .signs { display: grid; min-height: 3.2rem; padding: 0.4rem 0.7rem 0.4rem 0.4rem }
-  .sign { position: static }
-  .wish { grid-template-columns: 4.5rem 1fr auto; gap: 0.5rem; width: auto; padding-block: 0.1em; font-size: 0.85rem }
+  .wish { position: static; grid-template-columns: 4.5rem 1fr auto; gap: 0.5rem; width: auto; padding-block: 0.1em; font-size: 0.85rem }
   .wish p { grid-area: auto; text-align: left }
-  .result { justify-self: center; padding-block: 0.6em; translate: none }
+  .result { top: 0.6rem; padding-block: 0.6em }
 }
 
 @media (max-width: 820px) and (orientation: portrait) {
   .signs { min-height: 4.6rem }
-  .result { position: absolute; top: 0.6rem; translate: -50% 0 }
+}
+
+/* Sideways, the result has its heading beside it, to keep off the lineup. */
+@media (max-width: 820px) and (orientation: landscape) {
+  .result { display: grid; grid-template-columns: auto auto; align-items: center; column-gap: 0.8em }
+  .result { top: 0.3rem; padding: 0.3em 0.8em; font-size: max(0.8rem, 1.8cqw); line-height: 1.2 }
+  .result h2 { grid-row: span 2; margin: 0; font-size: 1.6em }
 }
