@@ -12,7 +12,7 @@ pub view Masthead() {
     <ol class="route" aria-label="The route">
       for stop in Stop.all {
         <li aria-current={if stop == game.ride.stop { "location" }}>
-          {stop.title}
+          <span>{stop.title}</span>
         </li>
       }
     </ol>

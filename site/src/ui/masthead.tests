@@ -1,5 +1,5 @@
-import test_tabs { role, wait }
-import ../reading { open_page }
+import test_tabs { css, role, wait }
+import ../reading { open_page, open_page_at }
 
 with test_tabs
 
@@ -10,4 +10,11 @@ test "the keyboard can find out what the tallies count" {
     wait(1s)
     expect tab.texts(role(:tooltip)) == [tip]
   }
+}
+
+test "on a small phone, there's a space between Raymond and Cayes-Jacmel" {
+  set_time_limit(120s)
+  tab = open_page_at(320, 640)
+  names = tab.bounding_boxes(css(".route span"))
+  expect names[3].x - (names[2].x + names[2].width) >= 8.0
 }
