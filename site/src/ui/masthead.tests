@@ -1,5 +1,5 @@
-import test_tabs { css, role, wait }
-import ../reading { open_page, open_page_at }
+import test_tabs { BoundingBox, css, role, wait }
+import ../reading { encloses, open_page, open_page_at, skip_on }
 
 with test_tabs
 
@@ -17,4 +17,22 @@ test "on a small phone, there's a space between Raymond and Cayes-Jacmel" {
   tab = open_page_at(320, 640)
   names = tab.bounding_boxes(css(".route span"))
   expect names[3].x - (names[2].x + names[2].width) >= 8.0
+}
+
+test "at every stop and any width, each name on the route has clear space around it" {
+  set_time_limit(5m)
+  tab = open_page_at(320, 640)
+  for stop in Stop.all {
+    while tab.texts(css(".route [aria-current]")) != [stop.title] { skip_on(tab) }
+    for width in [1280, 1081, 1080, 568, 430, 390, 375, 374, 360, 320] {
+      tab.resize(width, 640)
+      header = tab.bounding_box(css("header"))
+      others = tab.bounding_boxes(css("h1, .tallies"))
+      names = tab.bounding_boxes(css(".route span"))
+      for at, name in names {
+        space = BoundingBox { ..name, x: name.x - 8.0, width: name.width + 16.0 }
+        expect encloses(header, name) and not (others + names[..at]).any(box => box.overlaps(space))
+      }
+    }
+  }
 }
