@@ -26,7 +26,7 @@ h1 span {
 
 .route, .tallies { display: flex; margin: 0; padding: 0; list-style: none; text-align: center }
 .route { flex: 0 1 32rem; font-size: 0.8rem; white-space: nowrap }
-.route li { position: relative; flex: 1; margin: 0.5rem 0 0; padding-top: 0.45rem; border-top: 3px solid var(--leaf) }
+.route li { position: relative; flex: 1; margin: 0.5rem 0 0; padding: 0.45rem 0.3rem 0; border-top: 3px solid var(--leaf) }
 .route li[aria-current] { font-weight: 700 }
 
 .route li::before {
@@ -54,4 +54,9 @@ h1 span {
   .route { order: 1; flex-basis: 100%; font-size: 0.65rem }
   .tallies { gap: 0.3rem; font-size: 0.7rem }
   .tallies b { font-size: 1.1rem }
+}
+
+/* The smallest phones break Cayes-Jacmel at its hyphen. */
+@media (max-width: 374px) {
+  .route span { display: block; width: min-content; margin-inline: auto; line-height: 1.15; white-space: normal }
 }
