@@ -11,23 +11,27 @@ pub table Pace | title: Str | percent: Int {
 // Even a sentence that named every parcel would be shorter. It puts a limit on a beat's length.
 const longest_sentence = 400
 
+// A playback that's stepping pauses when its beat is over.
+pub type Mode = running | stepping | paused
+
 pub type Playback {
   pub readonly beats: List<Beat>,
-  // How many beats are over.
+  // How many beats have left the screen.
   pub readonly played: Size = 0,
   pub readonly elapsed_ms: Int = 0,
   // This is fixed as a beat begins, so that a change of pace doesn't make the picture jump.
   pub readonly length_ms: Int,
+  pub readonly mode: Mode = :running,
 }
   claim @played <= @beats.size
   claim if @played < @beats.size {
-    500 <= @length_ms <= 16_000 and 0 <= @elapsed_ms < @length_ms
+    500 <= @length_ms <= 16_000 and 0 <= @elapsed_ms <= @length_ms
   }
 
 pub fn Playback.new(take beats: List<Beat>, pace: Pace) -> Playback {
   claim never panics
   claim identical(result.beats, old beats)
-  claim result.played == 0 and result.elapsed_ms == 0
+  claim result.played == 0 and result.elapsed_ms == 0 and result.mode == :running
 
   Playback { length_ms: length_at(beats, 0, pace), beats }
 }
@@ -49,28 +53,67 @@ pub fn Playback.advance(edit self, ms: u32, pace: Pace) {
   claim never panics
   claim @is_advanced_from(old self, ms)
 
-  if not @is_playing() { return }
-  @elapsed_ms += ms
+  if not @is_playing() or @mode == :paused { return }
+  @elapsed_ms = min(@elapsed_ms + ms, @length_ms)
   if @elapsed_ms < @length_ms { return }
-  @played += 1
-  @elapsed_ms = 0
-  @length_ms = length_at(@beats, @played, pace)
+  if @mode == :stepping and not @to_come().is_empty() { @mode = :paused } else { @move_on(pace) }
 }
 
 pub spec fn Playback.is_advanced_from(self, before: Playback, ms: u32) -> Bool {
+  if not before.is_playing() or before.mode == :paused { return identical(self, before) }
   if not identical(@beats, before.beats) { return false }
+  is_last = before.played + 1 == @beats.size
   if @played != before.played {
     // However late a frame is, no beat is skipped, and none has less than half a second.
     @played == before.played + 1
       and before.elapsed_ms + ms >= max(before.length_ms, 500)
       and @elapsed_ms == 0
+      and (is_last or (before.mode == :running and @mode == :running))
+  } else if @mode != before.mode {
+    // A step stops on its own beat, once that has had all of its time, unless it ends the move.
+    before.mode == :stepping
+      and not is_last
+      and before.elapsed_ms + ms >= before.length_ms
+      and @mode == :paused
+      and @elapsed_ms == @length_ms
+      and @length_ms == before.length_ms
   } else {
-    // Nor does one stall: its time runs, and it's over when that's used up.
-    not before.is_playing()
-      or (@elapsed_ms == before.elapsed_ms + ms
-        and @elapsed_ms < @length_ms
-        and @length_ms == before.length_ms)
+    // No beat stalls: its time runs, and it's over when that's used up.
+    @elapsed_ms == before.elapsed_ms + ms
+      and @elapsed_ms < @length_ms
+      and @length_ms == before.length_ms
   }
+}
+
+// Go on, Step and Pause. The first two begin the next beat, if a step has finished this one.
+pub fn Playback.set_mode(edit self, mode: Mode, pace: Pace) {
+  claim never panics
+  claim @is_switched_from(old self, mode)
+
+  if not @is_playing() or mode == @mode { return }
+  if mode != :paused and @elapsed_ms == @length_ms { @move_on(pace) }
+  @mode = mode
+}
+
+pub spec fn Playback.is_switched_from(self, before: Playback, mode: Mode) -> Bool {
+  // A press does nothing at rest, and nor does Step during a stepped beat.
+  if not before.is_playing() or before.mode == mode { return identical(self, before) }
+  if not identical(@beats, before.beats) or @mode != mode { return false }
+
+  // No press takes any time from a beat.
+  if before.elapsed_ms < before.length_ms or mode == :paused {
+    (@played, @elapsed_ms, @length_ms) == (before.played, before.elapsed_ms, before.length_ms)
+  } else {
+    @played == before.played + 1 and @elapsed_ms == 0
+  }
+}
+
+fn Playback.move_on(edit self, pace: Pace) {
+  proved require @is_playing() and @elapsed_ms == @length_ms
+
+  @played += 1
+  @elapsed_ms = 0
+  @length_ms = length_at(@beats, @played, pace)
 }
 
 pub fn Playback.skip(edit self) {

@@ -1,7 +1,7 @@
 // A ride, and how much of its latest move has been shown. They're one value so that no handler can
 // change one without the other.
 import ./crowd { Crowd }
-import ./playback { Pace, Playback }
+import ./playback { Mode, Pace, Playback }
 import ./ride { Move, Ride, tally }
 import ./script { Beat, ends_at }
 
@@ -36,13 +36,14 @@ pub fn Showing.allows(self, move: Move) -> Bool {
 pub fn Showing.play(edit self, move: Move, pace: Pace) {
   claim never panics except [tally]
 
-  // No move cuts a chain short. One that's made has all of its beats played, from the first.
+  // No move cuts a chain short. One that's made plays by itself, from the first of its beats.
   claim if old @playback.is_playing() or not old @ride.allows(move) {
     identical(self, old self)
   } else {
     identical((@ride, @playback.beats), worked_out(old @ride, move))
       and @playback.played == 0
       and @playback.elapsed_ms == 0
+      and @playback.mode == :running
   }
 
   if @allows(move) { @playback = Playback(@ride.play(move), pace) }
@@ -58,6 +59,13 @@ pub fn Showing.advance(edit self, ms: u32, pace: Pace) {
   claim identical(@ride, old @ride) and @playback.is_advanced_from(old @playback, ms)
 
   @playback.advance(ms, pace)
+}
+
+pub fn Showing.set_mode(edit self, mode: Mode, pace: Pace) {
+  claim never panics
+  claim identical(@ride, old @ride) and @playback.is_switched_from(old @playback, mode)
+
+  @playback.set_mode(mode, pace)
 }
 
 pub fn Showing.skip(edit self) {

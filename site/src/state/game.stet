@@ -9,7 +9,6 @@ import ../rules/wishes { Wish }
 var showing = Showing(Ride.first())
 pub var last_move: Move? = none
 pub var pace = Pace.steady
-pub var is_paused = false
 
 // The wish that the latest move had a chance to grant.
 var last_wish: Wish? = none
@@ -18,6 +17,7 @@ var history = History<Ride>.new()
 pub live ride = @showing.ride
 pub live playback = @showing.playback
 pub live is_playing = @playback.is_playing()
+pub live is_paused = @is_playing and @playback.mode == :paused
 pub live can_undo = @history.can_undo()
 pub live beat = @playback.current()
 
@@ -64,17 +64,17 @@ fn show_at_rest(take resting: Ride) {
   @showing = Showing(resting)
   @last_move = none
   @last_wish = none
-  @is_paused = false
 }
 
 pub fn set_pace(chosen: Pace) { @pace = chosen }
 
-pub fn toggle_pause() { @is_paused = not @is_paused }
-
-pub fn skip() {
-  @showing.skip()
-  @is_paused = false
+pub fn toggle_pause() {
+  @showing.set_mode(if @is_paused { :running } else { :paused }, @pace)
 }
+
+pub fn step() { @showing.set_mode(:stepping, @pace) }
+
+pub fn skip() { @showing.skip() }
 
 // Nothing is saved, so leaving the page ends the ride.
 task ask_before_leaving {

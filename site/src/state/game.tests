@@ -172,3 +172,57 @@ test "a drive and a paused exit can be skipped, and the next chain plays by itse
   lines = watch(tab)
   expect lines.size > 1 and lines == story(tab)
 }
+
+test "Step holds each beat with its movement finished, and Go on plays the rest" {
+  set_time_limit(120s)
+  tab = open_page()
+  expect tab.is_disabled("Step")
+  seat_the_grocer(tab)
+  tab.click("Step")
+  wait(30s)
+  expect narration(tab) == "The grocer squeezes in with her plantains and her hen."
+  for _ in 0..2 {
+    tab.press("enter")
+    wait(5s)
+  }
+
+  expect narration(tab)
+    == "The trombonist raises his trombone case, which tips his straw hat onto the baby."
+  expect drawn_on(tab, :straw_hat) == "baby's head" and drawn_on(tab, :mango) == "baby's lap"
+  tab.click("Go on")
+  expect watch(tab).size == 4
+  expect_opening_chain_over(tab)
+}
+
+test "a stepped beat keeps to the pace, however often Step is pressed during it" {
+  set_time_limit(120s)
+  (title, length) = each(("Gentle", 3075ms), ("Steady", 2050ms), ("Brisk", 1230ms))
+  tab = open_page()
+  seat_the_grocer(tab)
+  for label in ["Pause", "Step", title] { tab.click(label) }
+  wait(3s)
+  var watched = 0ms
+  while watched == 0ms or tab.is_visible("Pause") {
+    tab.click("Step")
+    wait(125ms)
+    watched += 125ms
+  }
+
+  expect length <= watched <= length + 250ms
+  wait(5s)
+  expect narration(tab) == "The nurse scoots over, right up to the trombonist."
+}
+
+test "stepping the last beat ends the move, and the next plays by itself" {
+  set_time_limit(120s)
+  tab = open_page()
+  seat_the_grocer(tab)
+  for _ in 0..7 {
+    tab.click("Step")
+    wait(4s)
+  }
+
+  expect_opening_chain_over(tab)
+  tab.click("Drive on")
+  expect watch(tab).size == 2
+}

@@ -20,6 +20,10 @@ pub view Help(on.close) {
     </ol>
     <h3>"At your own pace"</h3>
     <p>
+      <b>"Step"</b>
+      " plays the rest of what the narrator is telling, and pauses there. Press it again for the next sentence, or press Go on to let the chain play."
+    </p>
+    <p>
       <b>"Skip"</b>
       " ends the move at once, just as it would have ended. You can read it all under What just happened, and Undo takes it all back."
     </p>

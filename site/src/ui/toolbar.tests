@@ -7,6 +7,7 @@ test "the help opens, translates and closes" {
   tab = open_page()
   tab.click("How it works")
   expect tab.is_visible("Padon! Pardon me")
+  expect tab.texts(css("dialog p b")) == ["Step", "Skip"]
   tab.click("Back to the ride")
   expect not tab.is_visible("Padon! Pardon me")
 }
