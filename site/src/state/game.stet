@@ -5,6 +5,7 @@ import ../rules/playback { Pace }
 import ../rules/ride { Move, Phase, Ride }
 import ../rules/showing { Showing }
 import ../rules/wishes { Wish }
+import ./dialogs
 
 var showing = Showing(Ride.first())
 pub var last_move: Move? = none
@@ -84,7 +85,7 @@ task ask_before_leaving {
 }
 
 task keep_time {
-  run while @is_playing and not @is_paused
+  run while @is_playing and not @is_paused and not dialogs.is_open
 
   var last_frame = await Window.next_frame()
   loop {

@@ -2,14 +2,13 @@
 import icons { Icon }
 import widgets/dialog
 import ../rules/playback { Pace }
+import ../state/dialogs
 import ../state/game
 import ../state/hand
 import ../state/sound
 import ./help { Help }
 
 pub view Toolbar() {
-  var shows_help = false
-
   <div class="row toolbar">
     <div class="segmented" role="group" aria-label="Pace">
       for pace in Pace.all {
@@ -21,12 +20,12 @@ pub view Toolbar() {
     <button class="ghost" aria-pressed={sound.is_on} on.click={sound.toggle()}>
       <Icon name={if sound.is_on { icons.volume_2 } else { icons.volume_x }}/>"Sound"
     </button>
-    <button class="ghost end" on.click={@shows_help = true}>
+    <button class="ghost end" on.click={dialogs.open_help()}>
       <Icon name={icons.info}/>"How it works"
     </button>
     <button class="ghost" on.click={start_over()}><Icon name={icons.shuffle}/>"New ride"</button>
   </div>
-  if @shows_help { <Help on.close={@shows_help = false}/> }
+  if dialogs.shows_help { <Help on.close={dialogs.close_help()}/> }
   <dialog.ConfirmDialog/>
 }
 
@@ -34,7 +33,7 @@ action start_over() {
   skip if running
 
   if game.is_under_way
-      and not await dialog.confirm("Leave this ride for a new one?", accept: "Start over") {
+      and not await dialogs.confirm("Leave this ride for a new one?", accept: "Start over") {
     return
   }
 
