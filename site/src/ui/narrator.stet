@@ -14,7 +14,12 @@ pub view Narrator() {
         disabled={not game.is_playing}
         on.click={game.toggle_pause()}
       />
-      <Control label="Step" icon={icons.step_forward} disabled={not game.is_playing} on.click={game.step()}/>
+      <Control
+        label="Step"
+        icon={icons.step_forward}
+        disabled={not game.is_playing}
+        on.click={game.step()}
+      />
       <Control
         label="Skip"
         icon={icons.fast_forward}
