@@ -1,5 +1,8 @@
+import random
 import test_tabs { BrowserTab, css, wait }
-import ../reading { click_through, drawn_bench, drawn_spots, narration, open_page }
+import ../reading {
+  click_through, drawn_bench, drawn_spots, narration, open_page, position, story, watch,
+}
 import ../rules/cast { Parcel, Person }
 import ../rules/crowd { Crowd }
 import ../rules/helpers { turns_from }
@@ -38,5 +41,47 @@ test "over a whole ride, every beat is told, and everybody and everything aboard
     expect drawn_bench(tab) == crowd.bench
     expect tab.count(css("#inside [data-parcel]")) == cargo(crowd).size
     expect drawn_spots(tab, cargo(crowd)) == cargo(crowd).map(parcel => crowd.spot(parcel))
+  }
+}
+
+// All that the page says of a ride at rest, and just where it draws everybody and everything
+// aboard.
+fn outcome(tab: BrowserTab, crowd: Crowd) -> (List<Text>, List<Point>) {
+  wait(2s)
+  shapes = crowd.bench.map(rider => "#inside [data-person={rider.name}]")
+    + cargo(crowd).map(parcel => "#inside [data-parcel={parcel.name}]")
+    + ["#bodywork", "#inside .blue-plate"]
+  words = css(".tallies, .route [aria-current], .sign, .narrator, .passenger, .story li")
+  (tab.texts(words), shapes.map(shape => position(tab, shape)))
+}
+
+test "every move of a ride ends as it does when watched, however it's stepped, skipped or held" {
+  set_time_limit(10m)
+  tab = open_page()
+  tab.set_frame_rate(4)
+  tab.click("Brisk")
+  var rng = random.new(1)
+  for turn in turns_from(Ride.first(), 3) {
+    click_through(tab, turn)
+    _ = watch(tab)
+    watched = outcome(tab, turn.after.crowd)
+    tab.click("Undo")
+    click_through(tab, turn)
+    while tab.is_enabled("Skip") {
+      told = story(tab).size
+      labels: List<Text> = match rng.below(10) {
+        0 => ["Skip"]
+        1 => ["How it works", "Back to the ride"]
+        2 => ["New ride", "Cancel"]
+        3..=5 => [if tab.is_visible("Go on") { "Go on" } else { "Pause" }]
+        else => ["Step"]
+      }
+
+      for label in labels { tab.click(label) }
+      wait(500ms)
+      expect labels == ["Skip"] or told <= story(tab).size <= told + 1
+    }
+
+    expect outcome(tab, turn.after.crowd) == watched
   }
 }
