@@ -27,11 +27,6 @@
   --blue-pale: #c6e2ff;
 }
 
-/* The narrator's longest sentences need a fourth line here. */
-@media (max-width: 700px) {
-  :root { --strip-height: 5.25rem }
-}
-
 html, body, main {
   background: var(--paper);
   color: var(--night);
@@ -39,10 +34,23 @@ html, body, main {
 
 /* The page is as wide as lets the scene and its narrator fit the window's height. */
 main {
+  --side: clamp(0.4rem, 1.5vw, 1rem);
+
   width: min(100%, max(900px, (100svh - 160px) * 2.06 + 2rem));
   margin: 0 auto;
-  padding: 0 clamp(0.4rem, 1.5vw, 1rem) 3rem;
+  padding: 0 var(--side) 3rem;
   outline: none;
+}
+
+/* A phone held sideways has the low frame, which is 1360 by 520, and scrolls the title away. */
+@media (min-width: 568px) and (max-height: 520px) {
+  :root { --strip-height: 3.5rem }
+  main { width: min(100%, 900px, (max(100svh, 300px) - var(--strip-height) - 0.4rem) * 1360 / 520 + 2 * var(--side)) }
+}
+
+/* The narrator's longest sentences need a fourth line here. */
+@media (max-width: 660px) {
+  :root { --strip-height: 5.25rem }
 }
 
 /* An ink comes in four strengths. A drawing names only the strength, and its group picks the ink. */

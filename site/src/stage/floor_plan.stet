@@ -1,10 +1,12 @@
 // Where the seats, the gaps and the roadside are, in the scene's units.
 import ./pose { Point, point }
 
-// The part of the scene that shows. A phone leaves out the cab, and has people wait in front.
-pub table Frame | left: F64 | width: F64 | height: F64 {
-  wide          | 0.0       | 1360.0     | 660.0
-  tall          | 245.0     | 830.0      | 960.0
+// The part of the scene that shows. An upright phone leaves out the cab, and has people wait in
+// front. One that's sideways leaves out the sky and the wheels, and raises the roadside into view.
+pub table Frame | left: F64 | top: F64 | width: F64 | height: F64 | rise: F64 {
+  wide          | 0.0       | 0.0      | 1360.0     | 660.0       | 0.0
+  tall          | 245.0     | 0.0      | 830.0      | 960.0       | 0.0
+  low           | 0.0       | 42.0     | 1360.0     | 520.0       | 80.0
 }
 
 pub const bench_left = 284.0
@@ -44,14 +46,14 @@ fn gap_at(at: Point, riders: Int) -> Int? {
 
 pub fn Frame.roadside(self, place: Int) -> Point {
   match self {
-    :wide => point(1158.0 + 124.0 * F64(place), 510.0)
+    :wide | :low => point(1158.0 + 124.0 * F64(place), 510.0 - @rise)
     :tall => point(540.0 + 200.0 * F64(place), 830.0)
   }
 }
 
 pub fn Frame.lineup(self, place: Int) -> Point {
   match self {
-    :wide => point(76.0 + 93.0 * F64(place), 514.0 + 24.0 * F64(place % 2))
+    :wide | :low => point(76.0 + 93.0 * F64(place), 514.0 - @rise + 24.0 * F64(place % 2))
     :tall => point(@left + 73.0 + 114.0 * F64(place % 7), 520.0 + 325.0 * F64(place / 7))
   }
 }

@@ -39,7 +39,9 @@ fn roadside() -> List<Person> {
   if is_boarding { game.ride.newcomers() } else { [] }
 }
 
+// The style sheets ask the same questions.
 fn fitting_frame() -> Frame {
+  if Window.matches_media("(min-width: 568px) and (max-height: 520px)") { return :low }
   if Window.matches_media("(max-width: 820px) and (orientation: portrait)") { :tall } else { :wide }
 }
 

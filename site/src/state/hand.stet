@@ -65,7 +65,7 @@ pub fn drag(event: PointerEvent, frame: Frame) {
   scene = page.rect("#scene") else panic("the scene is always on the page")
   scale = frame.width / scene.width
   pointer =
-    point(frame.left, 0.0) + point(event.client_x - scene.x, event.client_y - scene.y) * scale
+    point(frame.left, frame.top) + point(event.client_x - scene.x, event.client_y - scene.y) * scale
   grip = start.grip else (start.lap + (point(event.x, event.y) - start.on_person) * scale - pointer)
   start.grip = grip
   lap = pointer + grip

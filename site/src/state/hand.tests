@@ -93,7 +93,7 @@ test "she stays with the pointer if the page is scrolled during a drag" {
 
 test "wherever she's held, and however the page scrolls, the gap under the pointer takes her" {
   set_time_limit(5m)
-  (width, height) = each((390, 640), (667, 480))
+  (width, height, scroll) = each((390, 640, 150.0), (667, 540, 150.0), (667, 480, 100.0))
   (across, down) = each((0.2, 0.05), (0.8, 0.5), (0.5, 0.95))
   tab = open_page_at(width, height)
   tab.scroll_by(css(".narrator"), 0.0, -1000.0)
@@ -114,7 +114,7 @@ test "wherever she's held, and however the page scrolls, the gap under the point
       expect tab.count(css(".gap.open")) == 1 and tab.name_of(css(".gap.open")) == name
     }
 
-    tab.scroll_by(css(".boards"), 0.0, if place % 2 == 0 { 150.0 } else { -150.0 })
+    tab.scroll_by(css(".boards"), 0.0, if place % 2 == 0 { scroll } else { -scroll })
   }
 
   tab.point_at("Seat furthest in", 12.0, -8.0)
@@ -133,4 +133,14 @@ test "she joins the pointer even if the page is scrolled before it first moves" 
 
   // Her middle is 67 above her lap.
   expect person_at(tab, :grocer).y.is_near(467.0, 2.0)
+}
+
+test "on a phone held sideways, she's drawn under the pointer as she's dragged" {
+  set_time_limit(120s)
+  tab = open_page_at(844, 390)
+  tab.hover("Pick up the grocer")
+  tab.pointer_down()
+  move_to(tab, 590.0, 300.0)
+  at = person_at(tab, :grocer)
+  expect at.x.is_near(590.0, 2.0) and at.y.is_near(367.0, 2.0)
 }

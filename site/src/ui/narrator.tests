@@ -1,8 +1,10 @@
 import test_tabs { BoundingBox, BrowserTab, css, wait }
 import ../reading {
-  encloses, expect_opening_chain_over, open_page, open_page_at, play_on, seat_the_grocer,
-  start_next_move, tap_at,
+  click_through, encloses, expect_opening_chain_over, narration, open_page, open_page_at, play_on,
+  seat_the_grocer, start_next_move, tap_at,
 }
+import ../rules/helpers { Turn, turns_from }
+import ../rules/ride { Ride }
 
 with test_tabs
 
@@ -77,4 +79,32 @@ test "nor does a second press of a key" {
   tab.press_in("Skip", key)
   tab.press(key)
   expect_opening_chain_over(tab)
+}
+
+fn longest_sentence(turns: [Turn]) -> Text {
+  lines = turns.flat_map(turn => turn.beats.map(beat => sentence(beat.who, beat.deed)))
+  lines.max_by(told => told.size) else panic("a move has beats")
+}
+
+test "the longest sentence in three hundred rides fits the strip, and moves no control" {
+  set_time_limit(5m)
+  rides = List.filled_by(300, seed => turns_from(Ride.first(), seed))
+  turns = rides.max_by(ride => longest_sentence(ride).size) else panic("there are rides")
+  longest = longest_sentence(turns)
+  expect longest.size > 100
+  tab = open_page_at(320, 640)
+  for turn in turns {
+    click_through(tab, turn)
+    if longest_sentence([turn]) == longest { break }
+    tab.click("Skip")
+  }
+
+  before = control_places(tab)
+  while narration(tab) != longest { wait(500ms) }
+  tab.click("Pause")
+  expect control_places(tab) == before
+  for (width, height) in windows {
+    tab.resize(width, height)
+    expect encloses(tab.bounding_box(css(".narrator p")), tab.bounding_box(css(".narrator span")))
+  }
 }

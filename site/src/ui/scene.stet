@@ -10,11 +10,11 @@ import ../stage/pose { Point, point }
 pub view Scene(shown: Picture, frame: Frame, wish: Wish?) {
   <svg
     id="scene"
-    viewBox="{frame.left} 0 {frame.width} {frame.height}"
+    viewBox="{frame.left} {frame.top} {frame.width} {frame.height}"
     role="img"
     aria-label="A painted tap-tap, with its passengers in pink and their belongings in blue"
   >
-    <Scenery distance={shown.distance}/>
+    <g transform="translate(0 {-frame.rise})"><Scenery distance={shown.distance}/></g>
     <g transform="translate({shown.shift.x} {shown.shift.y})">
       <g transform={body_transform(shown.sag)}><Cabin/></g>
       <g id="inside"><Inks shown={shown} frame={frame} is_seated={true}/></g>

@@ -56,8 +56,31 @@
 }
 
 /* Sideways, the result has its heading beside it, to keep off the lineup. */
-@media (max-width: 820px) and (orientation: landscape) {
+@media (max-width: 820px) and (orientation: landscape), (min-width: 568px) and (max-height: 520px) {
   .result { display: grid; grid-template-columns: auto auto; align-items: center; column-gap: 0.8em }
   .result { top: 0.3rem; padding: 0.3em 0.8em; font-size: max(0.8rem, 1.8cqw); line-height: 1.2 }
   .result h2 { grid-row: span 2; margin: 0; font-size: 1.6em }
+}
+
+/* A phone held sideways has no height for a row either, so the wish hangs in front of the cab. */
+@media (min-width: 568px) and (max-height: 520px) {
+  .signs { display: contents }
+
+  .wish {
+    position: absolute;
+    inset: auto auto 0.35rem 0.5%;
+    grid-template-columns: 100%;
+    justify-items: center;
+    gap: 0.2em;
+    width: 17%;
+    padding: 0.25em 0.15em;
+    border-width: 2px;
+    box-shadow: 2px 2px 0 var(--sun);
+    font-size: max(0.75rem, 1.9cqw);
+    line-height: 1.15;
+  }
+
+  .wish svg { width: 85% }
+  .wish p { grid-area: auto; text-align: center }
+  .wish button { width: 92%; min-height: 2rem }
 }

@@ -14,7 +14,7 @@ test "on a small phone held sideways, the wish and the grocer's question can bot
 // and without a zoom of 400%.
 const windows = [
   (320, 568), (390, 844), (820, 1180), (821, 1180), (568, 320), (667, 375), (820, 400), (821, 400),
-  (1024, 768), (1280, 800), (320, 200),
+  (568, 521), (820, 521), (821, 521), (1024, 768), (1280, 800), (320, 200),
 ]
 
 // The sign's parts are inside it and clear of each other, and it hides nobody and nothing.

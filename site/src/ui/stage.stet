@@ -36,7 +36,7 @@ view Pinned(at: Point, children: view()) {
   <div
     class="pin"
     style.--across={(at.x - camera.frame.left) / camera.frame.width}
-    style.top="{at.y / camera.frame.height * 100.0}%"
+    style.top="{(at.y - camera.frame.top) / camera.frame.height * 100.0}%"
   >
     children()
   </div>

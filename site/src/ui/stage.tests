@@ -1,5 +1,7 @@
 import test_tabs { BoundingBox, BrowserTab, css, wait }
-import ../reading { click_through, encloses, narration, open_page_at, play_on, watch }
+import ../reading {
+  click_through, encloses, narration, open_page_at, play_on, skip_on, tap_at, watch,
+}
 import ../rules/helpers { turns_from }
 import ../rules/ride { Ride }
 
@@ -37,10 +39,11 @@ test "on a small phone, the judge's knock and her words are both in the scene" {
   expect encloses(scene, tab.bounding_box(css(".tapper", text: "tap tap!")))
 }
 
-// Speech doesn't shrink with the scene, so the smallest phone is the hardest case.
+// Speech doesn't shrink with the scene, so the smallest phones are the hardest cases.
 test "through three stops, all that's said is in the scene, and hides no parcel on the bench" {
-  set_time_limit(5m)
-  tab = open_page_at(320, 568)
+  set_time_limit(10m)
+  (width, height) = each((320, 568), (568, 340))
+  tab = open_page_at(width, height)
   for turn in turns_from(Ride.first(), 2)[..9] {
     click_through(tab, turn)
     while tab.is_enabled("Pause") {
@@ -86,5 +89,78 @@ test "at each point of a stop, no control acts on a touch that's canceled" {
     }
 
     play_on(tab)
+  }
+}
+
+fn scroll_to_the_stage(tab: BrowserTab) {
+  tab.hover(css(".narrator p"))
+  tab.scroll_by(css(".narrator p"), 0.0, tab.bounding_box(css(".stage")).y.floor())
+}
+
+// Everything that's needed to play is on the screen, and nothing is cut off by the stage's edge.
+fn expect_whole_game_in_view(tab: BrowserTab, width: Int, height: Int) {
+  window = BoundingBox { x: 0.0, y: 0.0, width: F64(width), height: F64(height) }
+  staged = tab.bounding_boxes(
+    css(".stage, .sign, .sign > *, [data-person], [data-parcel], .name-plate, .speech, .pin button")
+  )
+  expect encloses(window, staged[0]) and staged[1..].all(part => encloses(staged[0], part))
+  told = tab.bounding_boxes(css(".narrator, .narrator :is(button, p span)"))
+  expect encloses(window, told[0]) and told[1..].all(part => encloses(told[0], part))
+}
+
+test "on a phone held sideways, one scroll is enough to play on into Cyvadier" {
+  set_time_limit(10m)
+  (width, height) = each((844, 390), (667, 375), (568, 340))
+  tab = open_page_at(width, height)
+  scroll_to_the_stage(tab)
+  stage = tab.bounding_box(css(".stage"))
+  labels = [
+    "Pick up the grocer",
+    "Seat by the tailgate",
+    "Drive on",
+    "Make way",
+    "Pick up the student",
+    "Seat furthest in",
+  ]
+
+  for label in labels {
+    expect_whole_game_in_view(tab, width, height)
+    tap_at(tab, tab.bounding_box(label))
+    while tab.is_enabled("Pause") {
+      expect_whole_game_in_view(tab, width, height)
+      wait(500ms)
+    }
+
+    wait(1s)
+  }
+
+  expect tab.count(css("#inside [data-person=student]")) == 1
+  expect tab.bounding_box(css(".stage")) == stage
+}
+
+test "any sideways window shows the whole game, with the bench at its emptiest and its fullest" {
+  set_time_limit(5m)
+  tab = open_page_at(568, 340)
+  for _ in 0..each(0, 16) { skip_on(tab) }
+  windows = [
+    (568, 340), (660, 340), (661, 340), (844, 340), (1920, 340), (932, 430), (1024, 520),
+    (568, 521), (660, 521), (820, 521), (821, 521), (1920, 521), (1024, 768), (1366, 650),
+  ]
+
+  for (width, height) in windows {
+    tab.resize(width, height)
+    wait(1s)
+    scroll_to_the_stage(tab)
+    expect tab.is_visible("Hint")
+    expect_whole_game_in_view(tab, width, height)
+  }
+}
+
+test "on common phones, the scene is cropped to fit, and still fills the width" {
+  set_time_limit(120s)
+  tab = open_page_at(568, 340)
+  for (width, height) in [(568, 340), (667, 375), (740, 360), (800, 360), (844, 390)] {
+    tab.resize(width, height)
+    expect tab.bounding_box(css("#scene")).width > F64(width) * 0.96
   }
 }
