@@ -27,6 +27,8 @@ pub type Playback {
   claim if @played < @beats.size {
     500 <= @length_ms <= 16_000 and 0 <= @elapsed_ms <= @length_ms
   }
+  // A beat that has had all of its time stays on the screen only during a pause.
+  claim if @played < @beats.size and @mode != :paused { @elapsed_ms < @length_ms }
 
 pub fn Playback.new(take beats: List<Beat>, pace: Pace) -> Playback {
   claim never panics
@@ -54,9 +56,14 @@ pub fn Playback.advance(edit self, ms: u32, pace: Pace) {
   claim @is_advanced_from(old self, ms)
 
   if not @is_playing() or @mode == :paused { return }
-  @elapsed_ms = min(@elapsed_ms + ms, @length_ms)
-  if @elapsed_ms < @length_ms { return }
-  if @mode == :stepping and not @to_come().is_empty() { @mode = :paused } else { @move_on(pace) }
+  if @elapsed_ms + ms < @length_ms {
+    @elapsed_ms += ms
+  } else if @mode == :stepping and not @to_come().is_empty() {
+    @elapsed_ms = @length_ms
+    @mode = :paused
+  } else {
+    @move_on(pace)
+  }
 }
 
 pub spec fn Playback.is_advanced_from(self, before: Playback, ms: u32) -> Bool {
@@ -109,7 +116,7 @@ pub spec fn Playback.is_switched_from(self, before: Playback, mode: Mode) -> Boo
 }
 
 fn Playback.move_on(edit self, pace: Pace) {
-  proved require @is_playing() and @elapsed_ms == @length_ms
+  proved require @is_playing()
 
   @played += 1
   @elapsed_ms = 0

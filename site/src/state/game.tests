@@ -189,8 +189,12 @@ test "Step holds each beat with its movement finished, and Go on plays the rest"
   expect narration(tab)
     == "The trombonist raises his trombone case, which tips his straw hat onto the baby."
   expect drawn_on(tab, :straw_hat) == "baby's head" and drawn_on(tab, :mango) == "baby's lap"
+  hat = position(tab, "#inside [data-parcel=straw_hat]")
+  trombonist = tab.attribute(css("[data-person=trombonist]"), "transform")
   tab.click("Go on")
   expect watch(tab).size == 4
+  expect position(tab, "#inside [data-parcel=straw_hat]") == hat
+  expect tab.attribute(css("[data-person=trombonist]"), "transform") == trombonist
   expect_opening_chain_over(tab)
 }
 
