@@ -108,3 +108,18 @@ test "the longest sentence in three hundred rides fits the strip, and moves no c
     expect encloses(tab.bounding_box(css(".narrator p")), tab.bounding_box(css(".narrator span")))
   }
 }
+
+test "nor does a long wish move a control" {
+  set_time_limit(5m)
+  (width, height) = each((320, 640), (568, 521))
+  tab = open_page_at(width, height)
+  first = control_places(tab)
+  var longest = 0
+  for _ in 0..25 {
+    tab.click("New ride")
+    longest = max(longest, tab.texts(css(".wish p")).join("").size)
+    expect control_places(tab) == first
+  }
+
+  expect longest > 52
+}
