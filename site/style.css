@@ -15,6 +15,7 @@
   --flame: #ee4f1f;
   --leaf: #0a9160;
   --lime: #9ed23f;
+  --wood: #b9772f;
   --night: #17382f;
 
   --pink-deep: #96105f;

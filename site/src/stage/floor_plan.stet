@@ -1,4 +1,5 @@
 // Where the seats, the gaps and the roadside are, in the scene's units.
+import ../rules/route { Stop }
 import ./pose { Point, point }
 
 // The part of the scene that shows. An upright phone leaves out the cab, and has people wait in
@@ -50,6 +51,18 @@ pub fn Frame.roadside(self, place: Int) -> Point {
     :tall => point(540.0 + 200.0 * F64(place), 830.0)
   }
 }
+
+// Where a stall stands once the tap-tap has stopped. Upright, it's in front, and has to be lower.
+pub fn Frame.stall(self) -> Point {
+  if self == :tall { point(942.0, 924.0) } else { point(1226.0, 612.0 - @rise) }
+}
+
+pub fn Frame.stall_height(self) -> F64 {
+  if self == :tall { 280.0 } else { 486.0 }
+}
+
+// How far a stop's stall is from there. It goes by as fast as the palms do.
+pub fn stall_shift(stop: Stop, distance: F64) -> F64 { 2720.0 * (distance - F64(Int(stop))) }
 
 pub fn Frame.lineup(self, place: Int) -> Point {
   match self {

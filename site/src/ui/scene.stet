@@ -1,9 +1,11 @@
 // The scene, from the back to the front.
 import ../art/prints { BluePrint, PinkPrint }
 import ../art/scenery { Scenery }
+import ../art/stalls { Stall }
 import ../art/tap_tap { Bodywork, Cabin, Wheels }
+import ../rules/route { Stop }
 import ../rules/wishes { Wish }
-import ../stage/floor_plan { Frame, body_transform, slip, tilt }
+import ../stage/floor_plan { Frame, body_transform, slip, stall_shift, tilt }
 import ../stage/picture { Picture, PlacedPerson }
 import ../stage/pose { Point, point }
 
@@ -15,6 +17,13 @@ pub view Scene(shown: Picture, frame: Frame, wish: Wish?) {
     aria-label="A painted tap-tap, with its passengers in pink and their belongings in blue"
   >
     <g transform="translate(0 {-frame.rise})"><Scenery distance={shown.distance}/></g>
+    for stop in Stop.all {
+      shift = stall_shift(stop, shown.distance)
+      if shift.abs() > 1400.0 { continue }
+      <g class="stall" transform="translate({frame.stall().x + shift} {frame.stall().y})">
+        <Stall stop={stop} height={frame.stall_height()}/>
+      </g>
+    }
     <g transform="translate({shown.shift.x} {shown.shift.y})">
       <g transform={body_transform(shown.sag)}><Cabin/></g>
       <g id="inside"><Inks shown={shown} frame={frame} is_seated={true}/></g>

@@ -1,7 +1,8 @@
 import random
-import test_tabs { BrowserTab, css, wait }
+import test_tabs { BoundingBox, BrowserTab, css, wait }
 import ../reading {
-  click_through, drawn_bench, drawn_spots, narration, open_page, position, story, watch,
+  click_through, drawn_bench, drawn_spots, encloses, narration, open_page, open_page_at, position,
+  skip_on, story, watch,
 }
 import ../rules/cast { Parcel, Person }
 import ../rules/crowd { Crowd }
@@ -83,5 +84,24 @@ test "every move of a ride ends as it does when watched, however it's stepped, s
     }
 
     expect outcome(tab, turn.after.crowd) == watched
+  }
+}
+
+test "each stop has a stall of its own, with its name, and nothing hides the name" {
+  set_time_limit(5m)
+  tab = open_page_at(320, 640)
+  for stop in Stop.all {
+    while tab.texts(css(".route [aria-current]")) != [stop.title] { skip_on(tab) }
+    if tab.is_visible("Make way") { skip_on(tab) }
+    for (width, height) in [(320, 640), (568, 340), (568, 521), (821, 521), (1280, 800)] {
+      tab.resize(width, height)
+      wait(2s)
+      expect tab.texts(css("[data-stall={stop.name}] .stall-name")) == [stop.title]
+      name = tab.bounding_box(css(".stall-name"))
+      expect encloses(tab.bounding_box(css("#scene")), name)
+      middle = BoundingBox { ..name, y: name.y + name.height * 0.25, height: name.height * 0.5 }
+      covers = tab.bounding_boxes(css(".boards :is([data-person], [data-parcel], .speech), .sign"))
+      expect not covers.any(cover => cover.overlaps(middle))
+    }
   }
 }

@@ -11,14 +11,15 @@
 
 .sign p { margin: 0; text-wrap: balance }
 
+/* The wish hangs over the cab, which leaves the roadside to the stall. */
 .wish {
   display: grid;
   grid-template-columns: 1fr auto;
   align-items: center;
   gap: 0.3em;
   top: 2.2%;
-  right: 1.3%;
-  width: 18%;
+  left: 0.6%;
+  width: 17.4%;
   padding: 0.5em 0.6em;
   font-size: max(0.75rem, 1.4cqw);
   line-height: 1.2;
