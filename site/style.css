@@ -67,6 +67,7 @@ main {
   stroke-linejoin: round;
 }
 
+.patch { stroke-width: 8 }
 .deep { fill: var(--deep) }
 .solid { fill: var(--solid) }
 .tint { fill: var(--tint) }

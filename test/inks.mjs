@@ -51,11 +51,12 @@ function inksIn(call) {
   });
 }
 
-// At first, five sit at ease and one waits. Five moves later, seven are squeezed together.
+// At first, five sit at ease and one waits. Five moves later, seven are squeezed together. Each
+// time, there's a piece of freight at the stall.
 const [atEase] = inksIn('photograph("inks-at-ease", 0)');
 const [tight] = inksIn('photograph("inks-tight", 5)');
-assert.deepEqual([atEase.people.length, atEase.parcels.length], [6, 9]);
-assert.deepEqual([tight.people.length, tight.parcels.length], [7, 9]);
+assert.deepEqual([atEase.people.length, atEase.parcels.length], [6, 10]);
+assert.deepEqual([tight.people.length, tight.parcels.length], [7, 10]);
 
 const everybody = inksIn('photograph_everybody("inks-cast")');
 assert(everybody.flatMap(({ people }) => people).length >= 14);

@@ -124,8 +124,9 @@ test "over a whole ride, the springs and inks follow the load, and all end up wi
 
   wait(2s)
   for parcel in Parcel.all {
+    owner = parcel.owner else continue
     at = position(tab, "#outside [data-parcel={parcel.name}]")
-    expect at.x == person_at(tab, parcel.owner).x and 0.0 < at.x < 1360.0
+    expect at.x == person_at(tab, owner).x and 0.0 < at.x < 1360.0
   }
 
   expect tab.is_visible("14 passengers and 21 belongings shared a bench for five.")
@@ -137,10 +138,10 @@ test "over a whole ride, the springs and inks follow the load, and all end up wi
   expect drawn_bench(tab).size == 5 and tab.count(css(".newcomer")) == 1
 }
 
-test "every passenger is on the pink plate, and every belonging on the blue" {
+test "every passenger is on the pink plate, and every parcel on the blue" {
   tab = open_page()
   expect tab.count(css("#scene .pink-ink > [data-person]")) == 6
-  expect tab.count(css("#scene .blue-ink.overprint > [data-parcel]")) == 9
+  expect tab.count(css("#scene .blue-ink.overprint > [data-parcel]")) == 10
 }
 
 test "a newcomer can be seated with the keyboard alone" {

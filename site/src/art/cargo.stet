@@ -1,8 +1,12 @@
-// The belongings. Each stands on the origin, and is wider than a fair share of the bench.
+// The parcels. Each stands on the origin, and is wider than a fair share of the bench.
 import ../rules/cast { Parcel }
 
 pub view Cargo(parcel: Parcel) {
   match parcel {
+    :rice => <Rice/>
+    :tire => <Tire/>
+    :kola => <Kola/>
+    :chair => <RockingChair/>
     :sewing_machine => <SewingMachine/>
     :goat => <Goat/>
     :plantains => <Plantains/>
@@ -25,6 +29,61 @@ pub view Cargo(parcel: Parcel) {
     :sunday_hat => <SundayHat/>
     :straw_hat => <StrawHat/>
   }
+}
+
+// Freight has a tag, and a belonging doesn't.
+view Tag(x: Int, y: Int) {
+  <g transform="translate({x} {y}) rotate(-24)">
+    <path class="blank" d="M0 6 l7 6 v17 h-14 v-17 Z M0 0 v13 M-3 19 h6 M-3 24 h6"/>
+  </g>
+}
+
+view Rice() {
+  <path class="solid" d="M-10 -62 L-22 -77 Q0 -70 22 -77 L10 -62 Z"/>
+  <path class="tint" d="M-10 -62 Q-52 -56 -46 -12 L-52 0 H52 L46 -12 Q52 -56 10 -62 Z"/>
+  <rect class="blank" x="-33" y="-40" width="62" height="28" rx="5"/>
+  <path
+    d="M-26 -34 v16 q11 0 11 -8 t-11 -8 M-8 -34 v16 M0 -18 v-16 q10 0 10 4.5 t-10 4.5 l11 7 M20 -34 v16 M-12 -62 h24"
+    stroke-width="3.5"
+  />
+  <Tag x={28} y={-62}/>
+}
+
+view Tire() {
+  <circle class="deep" cy="-38" r="37"/>
+  <circle class="solid" cy="-38" r="30"/>
+  <circle cy="-38" r="34" stroke="var(--pale)" stroke-width="4" stroke-dasharray="1 9.68"/>
+  <circle class="blank" cy="-38" r="17"/>
+  <path d="M0 -47 h0 M9 -41 h0 M5 -31 h0 M-5 -31 h0 M-9 -41 h0" stroke-width="4.5"/>
+  <Tag x={33} y={-58}/>
+}
+
+view Kola() {
+  for x in [-33, -11, 11, 33] {
+    <path
+      class="pale"
+      d="M{x - 9} -36 V-46 Q{x - 4} -54 {x - 4} -70 h8 Q{x + 4} -54 {x + 9} -46 V-36 Z"
+    />
+    <path d="M{x - 3} -72 h6" stroke-width="5"/>
+  }
+  <rect class="solid" x="-48" y="-38" width="96" height="38" rx="3"/>
+  <path
+    class="glint"
+    d="M-37 -28 v18 M-26 -28 l-10 9 l10 9 M-12 -28 a7 9 0 1 0 0.1 0 M3 -28 v18 h10 M19 -10 l8 -18 l8 18 M22 -15 h10"
+    stroke-width="3.5"
+  />
+  <Tag x={44} y={-50}/>
+}
+
+view RockingChair() {
+  <path class="tint" d="M-24 -26 L-28 -4 h8 L-15 -26 Z M24 -26 L28 -4 h-8 L15 -26 Z"/>
+  <path class="solid" d="M-54 -20 Q0 6 54 -22 l2 8 Q0 14 -56 -12 Z"/>
+  <path class="pale" d="M-2 -32 L8 -70 L38 -66 L28 -30 Z M9 -33 L18 -68 M19 -32 L28 -67"/>
+  <path class="solid" d="M3 -68 Q6 -80 24 -77 T42 -63 Z"/>
+  <path class="tint" d="M-27 -32 V-50 h7 V-32 Z"/>
+  <rect class="solid" x="-34" y="-55" width="48" height="8" rx="4"/>
+  <rect class="solid" x="-34" y="-35" width="66" height="11" rx="5"/>
+  <Tag x={39} y={-62}/>
 }
 
 view SewingMachine() {

@@ -14,7 +14,7 @@ pub view PinkPrint(person: Person, pose: Pose, parcels: [PlacedParcel], is_seate
       <Figure person={person} pose={pose} is_seated={is_seated}/>
     </g>
     for placed in parcels {
-      if placed.holder != person { continue }
+      if placed.carrier != :person(person) { continue }
       <g
         class="no-ink"
         opacity={(1.0 - 0.7 * pose.squeeze).round_to(2)}
@@ -34,4 +34,14 @@ pub view BluePrint(parcels: [PlacedParcel]) {
       </g>
     }
   </g>
+}
+
+// Freight that nobody holds is printed on a patch of bare paper, whatever is behind it.
+pub view LoosePrint(parcels: [PlacedParcel]) {
+  for placed in parcels {
+    <g class="no-ink patch" transform={placed.placement.transform()}>
+      <Cargo parcel={placed.parcel}/>
+    </g>
+  }
+  <BluePrint parcels={parcels}/>
 }

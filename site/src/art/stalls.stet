@@ -1,4 +1,5 @@
 // The stalls. Each stands on the origin, and has its own paints, roofline and wares.
+import ../rules/freight { Freight }
 import ../rules/route { Stop }
 
 data Paints { board: Literal, letters: Literal, trim: Literal, wall: Literal }
@@ -53,6 +54,17 @@ pub view Stall(stop: Stop, height: F64) {
       <path d="M-126 46 V6 {roofline(stop)} V46 Z" fill={@paint.board}/>
       <text class="stall-name" y="36" font-size="30" fill={@paint.letters}>{stop.title}</text>
     </g>
+  </g>
+}
+
+// The tag on a piece of freight, written large on the counter behind it.
+pub view Label(piece: Freight) {
+  <g class="woodwork label">
+    <path d="M-46 -81 l16 -19 H120 v38 H-30 Z" fill="white" stroke-width="2"/>
+    <circle cx="-31" cy="-81" r="3" fill="none" stroke-width="2"/>
+    <text x="47" y="-73" textLength={if piece.to.title.size > 7 { 140 }} lengthAdjust="spacingAndGlyphs">
+      "for {piece.to.title}"
+    </text>
   </g>
 }
 

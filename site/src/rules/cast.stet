@@ -1,4 +1,4 @@
-// The passengers, their habits and their belongings.
+// The passengers, their habits, and the parcels that they carry.
 
 // What a passenger does on being nudged. The rule reads on from the verb, and "the next along" is
 // the neighbor on the far side from the nudge.
@@ -35,31 +35,38 @@ pub table Person | called: Str        | role: Str    | their: Str | habit: Habit
 
 pub type Perch = lap | overhead
 
-// These go from the heaviest to the lightest, which is the order that they're piled in.
-pub table Parcel | noun: Str        | owner: Person | perch: Perch | kilos: u8 {
-  sewing_machine | "sewing machine" | :tailor       | :lap         | 16
-  goat           | "goat"           | :granny       | :lap         | 14
-  plantains      | "plantains"      | :grocer       | :overhead    | 12
-  cake           | "wedding cake"   | :baker        | :lap         | 10
-  drum           | "drum"           | :dancer       | :lap         | 9
-  fish           | "snapper"        | :captain      | :lap         | 8
-  trombone       | "trombone case"  | :trombonist   | :lap         | 7
-  books          | "law books"      | :judge        | :lap         | 6
-  package        | "package"        | :postman      | :lap         | 5
-  fan            | "electric fan"   | :engineer     | :lap         | 5
-  bag            | "medical bag"    | :nurse        | :lap         | 4
-  radio          | "radio"          | :dancer       | :overhead    | 3
-  hen            | "hen"            | :grocer       | :lap         | 3
-  pineapple      | "pineapple"      | :florist      | :overhead    | 2
-  globe          | "globe"          | :student      | :lap         | 2
-  bouquet        | "bouquet"        | :florist      | :lap         | 2
-  coffee_pot     | "coffee pot"     | :granny       | :overhead    | 1
-  hard_hat       | "hard hat"       | :engineer     | :overhead    | 1
-  mango          | "mango"          | :baby         | :lap         | 1
-  sunday_hat     | "Sunday hat"     | :judge        | :overhead    | 1
-  straw_hat      | "straw hat"      | :trombonist   | :overhead    | 1
+// These go from the heaviest to the lightest, which is the order that they're piled in. A parcel
+// is either somebody's belonging, or freight.
+pub table Parcel | noun: Str        | owner: Person? | perch: Perch | kilos: u8 {
+  rice           | "sack of rice"   | none           | :lap         | 25
+  tire           | "spare tire"     | none           | :lap         | 22
+  kola           | "crate of kola"  | none           | :lap         | 20
+  chair          | "rocking chair"  | none           | :lap         | 18
+  sewing_machine | "sewing machine" | :tailor        | :lap         | 16
+  goat           | "goat"           | :granny        | :lap         | 14
+  plantains      | "plantains"      | :grocer        | :overhead    | 12
+  cake           | "wedding cake"   | :baker         | :lap         | 10
+  drum           | "drum"           | :dancer        | :lap         | 9
+  fish           | "snapper"        | :captain       | :lap         | 8
+  trombone       | "trombone case"  | :trombonist    | :lap         | 7
+  books          | "law books"      | :judge         | :lap         | 6
+  package        | "package"        | :postman       | :lap         | 5
+  fan            | "electric fan"   | :engineer      | :lap         | 5
+  bag            | "medical bag"    | :nurse         | :lap         | 4
+  radio          | "radio"          | :dancer        | :overhead    | 3
+  hen            | "hen"            | :grocer        | :lap         | 3
+  pineapple      | "pineapple"      | :florist       | :overhead    | 2
+  globe          | "globe"          | :student       | :lap         | 2
+  bouquet        | "bouquet"        | :florist       | :lap         | 2
+  coffee_pot     | "coffee pot"     | :granny        | :overhead    | 1
+  hard_hat       | "hard hat"       | :engineer      | :overhead    | 1
+  mango          | "mango"          | :baby          | :lap         | 1
+  sunday_hat     | "Sunday hat"     | :judge         | :overhead    | 1
+  straw_hat      | "straw hat"      | :trombonist    | :overhead    | 1
 }
 
 pub fn Person.belongings(self) -> List<Parcel> { Parcel.all.filter(parcel => parcel.owner == self) }
+
+pub fn Parcel.is_freight(self) -> Bool { @owner is none }
 
 pub fn Parcel.is_hat(self) -> Bool { self is :hard_hat | :sunday_hat | :straw_hat }

@@ -4,8 +4,14 @@ import ./cast { Parcel, Perch, Person }
 
 pub data Spot { holder: Person, perch: Perch }
 
-// Where its owner likes to carry it.
-pub fn usual_spot(parcel: Parcel) -> Spot { Spot { holder: parcel.owner, perch: parcel.perch } }
+// Only freight is ever out of somebody's hands.
+pub type Place = held(Spot) | at_its_stall | on_the_roof | delivered
+
+// A belonging starts where its owner likes to carry it.
+pub fn usual_place(parcel: Parcel) -> Place {
+  holder = parcel.owner else return :at_its_stall
+  :held(Spot { holder, perch: parcel.perch })
+}
 
 // The bench runs from the cab, at seat 0, out to the tailgate.
 pub table Way | step: Int {
@@ -21,23 +27,28 @@ pub type Crowd {
   pub readonly waiting: List<Person>,
   pub readonly bench: List<Person>,
   pub readonly arrived: List<Person>,
-  // A parcel that isn't listed is in its usual spot.
-  moved: Map<Parcel, Spot>,
+  // A parcel that isn't listed is in its usual place.
+  moved: Map<Parcel, Place>,
 }
   // Everybody is in exactly one place.
   claim every person: Person {
     times(@waiting, person) + times(@bench, person) + times(@arrived, person) == 1
   }
-  // A rider's belongings are held by riders. Everybody else's are in their usual spots.
+  // A rider's belongings are held by riders, so none is ever on the roof. Everybody else's are in
+  // their usual places. Only a rider ever holds freight.
   claim every parcel: Parcel {
-    spot = spot_in(@moved, parcel)
-    if @bench.has(parcel.owner) { @bench.has(spot.holder) } else { spot == usual_spot(parcel) }
+    place = place_in(@moved, parcel)
+    match parcel.owner {
+      some(owner) if @bench.has(owner) => place is :held(spot) and @bench.has(spot.holder)
+      some(_) => place == usual_place(parcel)
+      none => if place is :held(spot) { @bench.has(spot.holder) }
+    }
   }
 
 spec fn times(people: [Person], person: Person) -> Int { people.count(other => other == person) }
 
-fn spot_in(moved: Map<Parcel, Spot>, parcel: Parcel) -> Spot {
-  moved.get(parcel) else usual_spot(parcel)
+fn place_in(moved: Map<Parcel, Place>, parcel: Parcel) -> Place {
+  moved.get(parcel) else usual_place(parcel)
 }
 
 // Everybody starts at the roadside.
@@ -45,9 +56,18 @@ pub fn Crowd.new() -> Crowd {
   Crowd { waiting: Person.all, bench: [], arrived: [], moved: Map() }
 }
 
-pub fn Crowd.spot(self, parcel: Parcel) -> Spot { spot_in(@moved, parcel) }
+pub fn Crowd.place(self, parcel: Parcel) -> Place { place_in(@moved, parcel) }
 
-pub fn Crowd.holder(self, parcel: Parcel) -> Person { @spot(parcel).holder }
+pub fn Crowd.spot(self, parcel: Parcel) -> Spot? {
+  if @place(parcel) is :held(spot) { spot } else { none }
+}
+
+pub fn Crowd.holder(self, parcel: Parcel) -> Person? { @spot(parcel)?.holder }
+
+// It's on a rider's lap or head.
+pub fn Crowd.is_inside(self, parcel: Parcel) -> Bool {
+  @place(parcel) is :held(spot) and @bench.has(spot.holder)
+}
 
 pub fn Crowd.held_by(self, person: Person) -> List<Parcel> {
   claim every parcel: Parcel { result.has(parcel) == (@holder(parcel) == person) }
@@ -67,7 +87,8 @@ pub fn Crowd.pile(self, holder: Person, perch: Perch) -> List<Parcel> {
 pub fn Crowd.is_piled(self, parcel: Parcel) -> Bool {
   claim result == not @is_alone(parcel)
 
-  Parcel.all.any(other => other != parcel and @spot(other) == @spot(parcel))
+  spot = @spot(parcel) else return false
+  Parcel.all.any(other => other != parcel and @spot(other) == spot)
 }
 
 // No lap and no head has two parcels.
@@ -76,7 +97,7 @@ pub spec fn Crowd.is_settled(self) -> Bool {
 }
 
 pub spec fn Crowd.is_alone(self, parcel: Parcel) -> Bool {
-  every other: Parcel { other == parcel or @spot(other) != @spot(parcel) }
+  @spot(parcel) is none or every other: Parcel { other == parcel or @spot(other) != @spot(parcel) }
 }
 
 pub spec fn Crowd.has_people_as_in(self, other: Crowd) -> Bool {
@@ -115,7 +136,7 @@ pub fn Crowd.board(edit self, person: Person, seat: Int) {
     @waiting.has(other) == (other != person and old @waiting.has(other))
   }
 
-  claim every parcel: Parcel { @spot(parcel) == old @spot(parcel) }
+  claim every parcel: Parcel { @place(parcel) == old @place(parcel) }
 
   place = @waiting.find(person) else panic("only someone who's waiting can board")
   @bench.insert(seat, @waiting.remove(place))
@@ -130,21 +151,26 @@ pub fn Crowd.change_seats(edit self, seat: Int, other: Int) {
 }
 
 pub fn Crowd.hand(edit self, parcels: [Parcel], holder: Person, perch: Perch) {
-  require @bench.has(holder) and parcels.all(parcel => @bench.has(parcel.owner))
+  require @bench.has(holder) and parcels.all(parcel => @is_inside(parcel))
   claim never panics
   claim @has_people_as_in(old self)
   claim every parcel: Parcel {
-    @spot(parcel) == if parcels.has(parcel) { Spot { holder, perch } } else { old @spot(parcel) }
+    @place(parcel)
+      == if parcels.has(parcel) { :held(Spot { holder, perch }) } else { old @place(parcel) }
   }
 
   for at, handed in parcels {
     // Without this, the proof takes a long search.
     invariant every parcel: Parcel {
-      spot_in(@moved, parcel)
-        == if parcels[..at].has(parcel) { Spot { holder, perch } } else { old @spot(parcel) }
+      place_in(@moved, parcel)
+        == if parcels[..at].has(parcel) {
+          :held(Spot { holder, perch })
+        } else {
+          old @place(parcel)
+        }
     }
 
-    @moved[handed] = Spot { holder, perch }
+    @moved[handed] = :held(Spot { holder, perch })
   }
 }
 

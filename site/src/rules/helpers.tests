@@ -1,5 +1,5 @@
 import random
-import ./cast { Person }
+import ./cast { Parcel, Perch, Person }
 import ./crowd { Crowd }
 import ./ride { Move, Ride }
 import ./script { Beat }
@@ -12,6 +12,21 @@ pub fn seated(people: [Person]) -> Crowd {
   }
 
   crowd
+}
+
+// Each parcel on the lap or head that's given, with whoever holds or owns it aboard.
+pub fn muddled(heaps: [(Parcel, Person, Perch)]) -> Crowd {
+  var crowd = seated(heaps.flat_map(heap => [heap.0.owner else heap.1, heap.1]))
+  for (parcel, holder, perch) in heaps {
+    if crowd.is_inside(parcel) { crowd.hand([parcel], holder, perch) }
+  }
+
+  crowd
+}
+
+pub fn has_no_pile(crowd: Crowd) -> Bool {
+  spots = Parcel.all.filter_map(parcel => crowd.spot(parcel))
+  Set.of(spots).size == spots.size
 }
 
 pub data Turn { before: Ride, move: Move, beats: List<Beat>, after: Ride }

@@ -75,7 +75,9 @@ fn send_belongings_after(edit script: Script, leaver: Person) {
   bench = script.crowd.bench
   for seat in 1..bench.size {
     invariant every parcel: Parcel {
-      if parcel.owner == leaver { bench[seat - 1..].has(script.crowd.holder(parcel)) }
+      if parcel.owner == leaver {
+        script.crowd.holder(parcel) is some(holder) and bench[seat - 1..].has(holder)
+      }
     }
 
     (giver, taker) = (bench[seat - 1], bench[seat])

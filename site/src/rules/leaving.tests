@@ -1,5 +1,5 @@
 import ./cast { Perch }
-import ./helpers { seated }
+import ./helpers { muddled, seated }
 
 test "the judge squeezes out past everybody, and her things follow through all their hands" {
   var script = Script { crowd: seated([:judge, :baker, :baby]) }
@@ -30,8 +30,7 @@ test "a lone rider just steps down" {
 }
 
 test "however things are muddled, all leave with their own" (heaps: List<(Parcel, Person, Perch)>) {
-  var script = Script { crowd: seated(heaps.flat_map(heap => [heap.0.owner, heap.1])) }
-  for (parcel, holder, perch) in heaps { script.crowd.hand([parcel], holder, perch) }
+  var script = Script { crowd: muddled(heaps) }
   riders = script.crowd.bench
   let_out_everybody(edit script)
   departures = script.beats.filter(beat => beat.deed == :steps_down)

@@ -8,7 +8,8 @@ pub table Pace | title: Str | percent: Int {
   brisk        | "Brisk"    | 60
 }
 
-// Even a sentence that named every parcel would be shorter. It puts a limit on a beat's length.
+// Even a sentence that named every parcel that can be aboard at once would be shorter. It puts a
+// limit on a beat's length.
 const longest_sentence = 400
 
 // A playback that's stepping pauses when its beat is over.

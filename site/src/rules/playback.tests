@@ -7,7 +7,15 @@ fn opening(pace: Pace) -> Playback {
   Playback(ride.play(:board(:grocer, 5)), pace)
 }
 
-expect sentence(:trombonist, :trades(Parcel.all, [], :engineer)).size < longest_sentence
+// A piece of freight is delivered before the one after next is loaded.
+test "no sentence reaches the limit, even with every belonging and any two pieces of freight" {
+  pieces = [
+    each(Parcel.rice, Parcel.tire, Parcel.kola),
+    each(Parcel.tire, Parcel.kola, Parcel.chair),
+  ]
+  parcels = Parcel.all.filter(parcel => not parcel.is_freight() or pieces.has(parcel))
+  expect sentence(:trombonist, :trades(parcels, [], :engineer)).size < longest_sentence
+}
 
 test "a frame that's an hour late moves on by one beat" {
   var playback = opening(:brisk)

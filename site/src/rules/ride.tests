@@ -1,5 +1,5 @@
 import ./cast { Parcel }
-import ./helpers { random_turns }
+import ./helpers { has_no_pile, random_turns }
 
 test "the tap-tap pulls up full, with one more waiting" {
   ride = Ride.first()
@@ -38,7 +38,7 @@ test "it's the one furthest in who taps, and then gets out" {
 
 test "every move ends at rest, with no two parcels on one perch" {
   for turn in random_turns(each(0..60)) {
-    expect Set.of(Parcel.all.map(parcel => turn.after.crowd.spot(parcel))).size == Parcel.all.size
+    expect has_no_pile(turn.after.crowd)
     expect turn.beats.last()?.crowd == turn.after.crowd
   }
 }
@@ -48,7 +48,8 @@ test "in one beat, a parcel goes no further than a neighbor, or over someone who
     var before = turn.before.crowd
     for beat in turn.beats {
       for parcel in Parcel.all {
-        (giver, taker) = (before.holder(parcel), beat.crowd.holder(parcel))
+        (some(giver), some(taker)) =
+          (before.holder(parcel), beat.crowd.holder(parcel)) else continue
         if giver == taker { continue }
         distance = (before.seat_of(giver) - before.seat_of(taker)).abs()
         expect distance == if beat.deed is :ducks(_, _) { 2 } else { 1 }

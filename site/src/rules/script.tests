@@ -1,14 +1,19 @@
+import ./crowd { Place, Spot, usual_place }
 import ./helpers { random_turns }
 
 // What someone would believe who only heard the deeds, and never saw the crowd.
-data Listener { bench: List<Person>, spots: Map<Parcel, (Person, Perch)> }
+data Listener { bench: List<Person>, places: Map<Parcel, Place> }
 
 fn Listener.seat(self, rider: Person) -> Int { @bench.find(rider) else panic("not aboard") }
 
+fn Listener.holder(self, parcel: Parcel) -> Person? {
+  if @places.get(parcel) is some(:held(spot)) { spot.holder } else { none }
+}
+
 fn Listener.give(edit self, parcels: [Parcel], from: Person, to: Person, perch: Perch) {
   for parcel in parcels {
-    expect @spots.get(parcel)?.0 == from
-    @spots[parcel] = (to, perch)
+    expect @holder(parcel) == from
+    @places[parcel] = :held(Spot { holder: to, perch })
   }
 }
 
@@ -39,7 +44,7 @@ fn Listener.hear(edit self, who: Person, deed: Deed) {
     }
     :scoots(other) | :bows(other) | :shrugs(other) => expect (seat - @seat(other)).abs() == 1
     :taps => expect seat == 0
-    :delights(parcel) => expect @spots.get(parcel)?.0 == who
+    :delights(parcel) => expect @holder(parcel) == who
     :boards | :holds_still | :breathes_in | :calls_to_drive(_) => {}
   }
 }
@@ -48,7 +53,7 @@ test "each beat does just what its deed says, so nothing moves untold" (seed: In
   turns = random_turns(seed)
   var listener = Listener {
     bench: turns[0].before.crowd.bench,
-    spots: Map.of(Parcel.all, parcel => (parcel, (parcel.owner, parcel.perch))),
+    places: Map.of(Parcel.all, parcel => (parcel, usual_place(parcel))),
   }
 
   for turn in turns {
@@ -56,9 +61,7 @@ test "each beat does just what its deed says, so nothing moves untold" (seed: In
     for beat in turn.beats {
       listener.hear(beat.who, beat.deed)
       expect listener.bench == beat.crowd.bench
-      for parcel, believed in listener.spots {
-        expect believed == (beat.crowd.holder(parcel), beat.crowd.spot(parcel).perch)
-      }
+      for parcel, believed in listener.places { expect believed == beat.crowd.place(parcel) }
     }
   }
 }

@@ -1,6 +1,6 @@
 // After a commotion, parcels travel from lap to lap until no lap and no head has more than one.
 import ./cast { Parcel, Perch, Person }
-import ./crowd { Crowd, Spot, usual_spot }
+import ./crowd { Crowd, Spot, usual_place }
 import ./script { Script }
 
 // The lighter of two parcels is the one that moves on. It goes only to an empty spot, so it never
@@ -15,7 +15,7 @@ pub fn settle(edit script: Script) {
   for at, parcel in reverse Parcel.all {
     invariant every done in Parcel.all[at..] { script.crowd.is_alone(done) }
 
-    from = script.crowd.spot(parcel)
+    from = script.crowd.spot(parcel) else continue
     if not script.crowd.is_piled(parcel) { continue }
     spec before = script.crowd
     to = nearest_room(script.crowd, from.holder)
@@ -26,7 +26,7 @@ pub fn settle(edit script: Script) {
     }
 
     prove every other: Parcel {
-      script.crowd.spot(other) == if other == parcel { to } else { before.spot(other) }
+      script.crowd.spot(other) == if other == parcel { some(to) } else { before.spot(other) }
     }
   }
 }
@@ -68,15 +68,13 @@ spec fn is_vacant(crowd: Crowd, spot: Spot) -> Bool {
 // all.
 proof fn there_is_always_room(crowd: Crowd) {
   require not crowd.is_settled()
-  claim any parcel: Parcel { is_vacant(crowd, usual_spot(parcel)) }
+  claim any parcel: Parcel {
+    usual_place(parcel) is :held(spot) and is_vacant(crowd, spot)
+  }
 
-  taken = Parcel.all.map(parcel => crowd.spot(parcel))
-  if Parcel.all.first_where(parcel => not taken.has(usual_spot(parcel))) is some(parcel) {
-    prove every other: Parcel { taken.has(crowd.spot(other)) }
-    prove is_vacant(crowd, usual_spot(parcel))
-  } else {
-    pigeonhole(Parcel.all, parcel => usual_spot(parcel), taken)
-    prove every parcel: Parcel { taken[Int(parcel)] == crowd.spot(parcel) }
-    prove crowd.is_settled()
+  taken = Parcel.all.map(parcel => crowd.place(parcel))
+  belongings = Parcel.all.filter(parcel => not parcel.is_freight())
+  if belongings.all(parcel => taken.has(usual_place(parcel))) {
+    pigeonhole(belongings, parcel => usual_place(parcel), taken)
   }
 }

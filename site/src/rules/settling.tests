@@ -1,4 +1,4 @@
-import ./helpers { seated }
+import ./helpers { has_no_pile, muddled, seated }
 
 fn settled_after(bench: [Person], parcel: Parcel, holder: Person) -> Script {
   var script = Script { crowd: seated(bench) }
@@ -29,8 +29,7 @@ test "nothing moves on a bench that's already at rest" {
 }
 
 test "any heap settles to one parcel on a perch" (heaps: List<(Parcel, Person, Perch)>) {
-  var script = Script { crowd: seated(heaps.flat_map(heap => [heap.0.owner, heap.1])) }
-  for (parcel, holder, perch) in heaps { script.crowd.hand([parcel], holder, perch) }
+  var script = Script { crowd: muddled(heaps) }
   settle(edit script)
-  expect Set.of(Parcel.all.map(parcel => script.crowd.spot(parcel))).size == Parcel.all.size
+  expect has_no_pile(script.crowd)
 }

@@ -47,7 +47,7 @@ fn granted_by(crowd: Crowd, newcomer: Person, seat: Int) -> List<Wish> {
   script = welcomed(crowd, newcomer, seat)
   var wishes = List<Wish>()
   for parcel in Parcel.all {
-    wisher = script.crowd.holder(parcel)
+    wisher = script.crowd.holder(parcel) else continue
     if wisher == newcomer or wisher == parcel.owner or wisher == crowd.holder(parcel) { continue }
     prove script.crowd.bench.has(wisher)
     wishes.push(Wish { wisher, parcel, newcomer, seat })
@@ -58,6 +58,7 @@ fn granted_by(crowd: Crowd, newcomer: Person, seat: Int) -> List<Wish> {
 
 // A parcel that's still at the roadside counts as next door.
 fn seats_away(crowd: Crowd, wish: Wish) -> Int {
-  seat = crowd.bench.find(crowd.holder(wish.parcel)) else return 1
+  holder = crowd.holder(wish.parcel) else return 1
+  seat = crowd.bench.find(holder) else return 1
   (seat - crowd.seat_of(wish.wisher)).abs()
 }

@@ -62,8 +62,7 @@ pub fn whereabouts(crowd: Crowd, person: Person) -> Text {
   held = crowd.held_by(person)
   var text = if held.is_empty() { "Hands free." } else { "Has {things(person, held)}." }
   for parcel in person.belongings() {
-    holder = crowd.holder(parcel)
-    if holder != person {
+    if crowd.holder(parcel) is some(holder) and holder != person {
       text.add(" Will want the {parcel.noun} back from the {holder.role}.")
     }
   }

@@ -36,11 +36,12 @@ test "his or her parcel can't be taken for that of anybody else who's named" {
   for beat in random_turns(each(0..30)).flat_map(turn => turn.beats) {
     line = sentence(beat.who, beat.deed)
     for parcel in Parcel.all {
-      (before, rest) = line.cut_text(" {parcel.owner.their} {parcel.noun}")
+      owner = parcel.owner else continue
+      (before, rest) = line.cut_text(" {owner.their} {parcel.noun}")
       if rest is none { continue }
-      candidates = Person.all.filter(person => person.their == parcel.owner.their)
+      candidates = Person.all.filter(person => person.their == owner.their)
       named_last = candidates.max_by(person => before.find_bytes(person.role) else -1)
-      expect named_last == parcel.owner
+      expect named_last == owner
     }
   }
 }

@@ -61,6 +61,9 @@ pub fn Frame.stall_height(self) -> F64 {
   if self == :tall { 280.0 } else { 486.0 }
 }
 
+// Freight stands in front of a stall, where the people who wait can't hide it.
+pub fn Frame.outgoing(self) -> Point { @stall() + point(58.0, 22.0) }
+
 // How far a stop's stall is from there. It goes by as fast as the palms do.
 pub fn stall_shift(stop: Stop, distance: F64) -> F64 { 2720.0 * (distance - F64(Int(stop))) }
 

@@ -35,12 +35,12 @@ pub fn between(from: Picture, to: Picture, progress: F64) -> Picture {
     edit placed = frame.parcels[at]
     journey = start.placement - placed.placement
     placed.placement += journey * remaining
-    if start.holder == placed.holder { continue }
+    if start.carrier == placed.carrier { continue }
 
     // Two parcels that cross take different arcs, so that both can be seen.
     placed.placement.base.y -= (if journey.base.x > 0.0 { 52.0 } else { 30.0 }) * swell(progress)
     placed.placement.tilt -= 18.0 * journey.base.x.sign() * swell(progress)
-    if progress < 0.5 { placed.holder = start.holder }
+    if progress < 0.5 { placed.carrier = start.carrier }
   }
 
   frame

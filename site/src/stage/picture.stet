@@ -1,6 +1,7 @@
 // One frame of the scene: where to draw everybody and everything.
 import ../rules/cast { Parcel, Person }
 import ../rules/crowd { Crowd }
+import ../rules/freight { tag_on }
 import ../rules/route { Stop, official_seats }
 import ../rules/springs
 import ./floor_plan { Frame, ceiling, lap_level, seat_x, sunk, tilt }
@@ -28,7 +29,10 @@ pub data Setting {
 }
 
 pub data PlacedPerson { key person: Person, pose: Pose, is_seated: Bool, is_watched: Bool }
-pub data PlacedParcel { key parcel: Parcel, holder: Person, placement: Placement }
+pub data PlacedParcel { key parcel: Parcel, carrier: Carrier, placement: Placement }
+
+// What a parcel is drawn with. At a stall, it's placed as if the tap-tap had stopped there.
+pub type Carrier = person(Person) | stall(Stop)
 
 // The lists have the whole cast and the whole cargo, in the order of their tables.
 pub data Picture {
@@ -50,10 +54,7 @@ pub fn Picture.new(setting: Setting) -> Picture {
     is_watched: setting.watched == person,
   })
 
-  parcels = Parcel.all.map(parcel => {
-    place(parcel, setting.crowd, people[Int(setting.crowd.holder(parcel))].pose)
-  })
-
+  parcels = Parcel.all.map(parcel => place(parcel, setting, people))
   shift = point(if setting.is_curtain_call { -1150.0 } else { 0.0 }, 0.0)
   var picture = Picture { people, parcels, sag, distance: F64(Int(setting.stop)), shift }
   picture.keep_under_roof()
@@ -63,14 +64,22 @@ pub fn Picture.new(setting: Setting) -> Picture {
 // The roof is painted in front of the bench, and would hide a parcel that's piled or tossed high.
 pub fn Picture.keep_under_roof(edit self) {
   for edit held in @parcels {
-    if not @people[Int(held.holder)].is_seated { continue }
+    :person(holder) = held.carrier else continue
+    if not @people[Int(holder)].is_seated { continue }
     edit base = held.placement.base
     base.y = max(base.y, sunk(point(base.x, ceiling), @sag).y + least_headroom)
   }
 }
 
-fn place(parcel: Parcel, crowd: Crowd, holder: Pose) -> PlacedParcel {
-  PlacedParcel { parcel, holder: crowd.holder(parcel), placement: placement(crowd, parcel, holder) }
+fn place(parcel: Parcel, setting: Setting, people: [PlacedPerson]) -> PlacedParcel {
+  if setting.crowd.holder(parcel) is some(holder) {
+    held = placement(setting.crowd, parcel, people[Int(holder)].pose)
+    return PlacedParcel { parcel, carrier: :person(holder), placement: held }
+  }
+
+  piece = tag_on(parcel) else panic("a belonging is always held")
+  standing = Placement { base: setting.frame.outgoing(), scale: 1.0, tilt: 0.0 }
+  PlacedParcel { parcel, carrier: :stall(piece.from), placement: standing }
 }
 
 pub fn Picture.pose(self, person: Person) -> Pose { @people[Int(person)].pose }

@@ -27,7 +27,7 @@ test "all through every beat, each parcel on the bench shows under the roof" {
         var picture = between(from, to, progress)
         act_out(edit picture, beat, progress)
         for held in picture.parcels {
-          if picture.people[Int(held.holder)].is_seated {
+          if held.carrier is :person(holder) and picture.people[Int(holder)].is_seated {
             expect headroom(picture, held.parcel) > 40.0
           }
         }

@@ -56,7 +56,7 @@ pub fn holding(crowd: Crowd, person: Person, lap: Point, scale: F64 = 1.0) -> Po
 
 // Where a parcel is, given the pose of whoever holds it. A pile leans more the higher it gets.
 pub fn placement(crowd: Crowd, parcel: Parcel, pose: Pose) -> Placement {
-  spot = crowd.spot(parcel)
+  spot = crowd.spot(parcel) else panic("somebody holds it")
   level = F64(crowd.pile(spot.holder, spot.perch).find(parcel) else panic("it's in its own pile"))
   rest = resting_place(parcel, spot.holder, spot.perch)
   drop = if spot.perch == :overhead { pose.crouch } else { 0.0 }

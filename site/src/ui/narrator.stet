@@ -58,7 +58,8 @@ fn line() -> Text {
   }
 
   wish = game.missed_wish() else return prompt()
-  "The {game.crowd.holder(wish.parcel).role} has the {wish.parcel.noun}, but the {wish.wisher.role} is gracious about it. Undo, or carry on."
+  holder = game.crowd.holder(wish.parcel) else panic("a wish's parcel stays inside")
+  "The {holder.role} has the {wish.parcel.noun}, but the {wish.wisher.role} is gracious about it. Undo, or carry on."
 }
 
 fn prompt() -> Text {

@@ -1,12 +1,13 @@
 // The scene, from the back to the front.
-import ../art/prints { BluePrint, PinkPrint }
+import ../art/prints { BluePrint, LoosePrint, PinkPrint }
 import ../art/scenery { Scenery }
-import ../art/stalls { Stall }
+import ../art/stalls { Label, Stall }
 import ../art/tap_tap { Bodywork, Cabin, Wheels }
+import ../rules/freight { sent_from }
 import ../rules/route { Stop }
 import ../rules/wishes { Wish }
 import ../stage/floor_plan { Frame, body_transform, slip, stall_shift, tilt }
-import ../stage/picture { Picture, PlacedPerson }
+import ../stage/picture { Carrier, Picture, PlacedPerson }
 import ../stage/pose { Point, point }
 
 pub view Scene(shown: Picture, frame: Frame, wish: Wish?) {
@@ -14,14 +15,15 @@ pub view Scene(shown: Picture, frame: Frame, wish: Wish?) {
     id="scene"
     viewBox="{frame.left} {frame.top} {frame.width} {frame.height}"
     role="img"
-    aria-label="A painted tap-tap, with its passengers in pink and their belongings in blue"
+    aria-label="A painted tap-tap, with its passengers in pink and their parcels in blue"
   >
     <g transform="translate(0 {-frame.rise})"><Scenery distance={shown.distance}/></g>
     for stop in Stop.all {
       shift = stall_shift(stop, shown.distance)
       if shift.abs() > 1400.0 { continue }
-      <g class="stall" transform="translate({frame.stall().x + shift} {frame.stall().y})">
-        <Stall stop={stop} height={frame.stall_height()}/>
+      <g class="stall" transform="translate({shift} 0)">
+        <Market stop={stop} shown={shown} frame={frame}/>
+        if shift != 0.0 { <Loose shown={shown} carrier={:stall(stop)}/> }
       </g>
     }
     <g transform="translate({shown.shift.x} {shown.shift.y})">
@@ -39,6 +41,11 @@ pub view Scene(shown: Picture, frame: Frame, wish: Wish?) {
       <Wheels degrees={shown.shift.x - 1440.0 * shown.distance}/>
     </g>
     <g id="outside"><Inks shown={shown} frame={frame} is_seated={false}/></g>
+    // Once the tap-tap has stopped, a stall's freight is in front of the people there.
+    for stop in Stop.all {
+      if stall_shift(stop, shown.distance) != 0.0 { continue }
+      <g class="stall"><Loose shown={shown} carrier={:stall(stop)}/></g>
+    }
     for placed in shown.people {
       if placed.is_seated or not frame.shows(placed.pose.lap) { continue }
 
@@ -53,13 +60,27 @@ pub view Scene(shown: Picture, frame: Frame, wish: Wish?) {
   </svg>
 }
 
+view Market(stop: Stop, shown: Picture, frame: Frame) {
+  <g transform="translate({frame.stall().x} {frame.stall().y})">
+    <Stall stop={stop} height={frame.stall_height()}/>
+    if sent_from(stop) is some(piece) and shown.parcels[Int(piece.parcel)].carrier == :stall(stop) {
+      <Label piece={piece}/>
+    }
+  </g>
+}
+
+view Loose(shown: Picture, carrier: Carrier) {
+  <LoosePrint parcels={shown.parcels.filter(placed => placed.carrier == carrier)}/>
+}
+
 // Those on the bench print behind the bodywork, and everybody else in front of it.
 view Inks(shown: Picture, frame: Frame, is_seated: Bool) {
   // Each rider overlaps the one before, and whoever is doing something comes to the front.
   live people = shown.people
     .filter(placed => placed.is_seated == is_seated and frame.shows(placed.pose.lap))
     .sorted_by(placed => (placed.is_watched, placed.pose.lap.x))
-  live parcels = shown.parcels.filter(held => @people.any(placed => placed.person == held.holder))
+  live parcels =
+    shown.parcels.filter(held => @people.any(placed => held.carrier == :person(placed.person)))
   live offset = slip(shown.sag)
 
   for placed in @people {

@@ -41,7 +41,7 @@ test "over a whole ride, every beat is told, and everybody and everything aboard
     crowd = turn.after.crowd
     expect drawn_bench(tab) == crowd.bench
     expect tab.count(css("#inside [data-parcel]")) == cargo(crowd).size
-    expect drawn_spots(tab, cargo(crowd)) == cargo(crowd).map(parcel => crowd.spot(parcel))
+    expect drawn_spots(tab, cargo(crowd)) == cargo(crowd).filter_map(parcel => crowd.spot(parcel))
   }
 }
 
@@ -103,5 +103,23 @@ test "each stop has a stall of its own, with its name, and nothing hides the nam
       covers = tab.bounding_boxes(css(".boards :is([data-person], [data-parcel], .speech), .sign"))
       expect not covers.any(cover => cover.overlaps(middle))
     }
+  }
+}
+
+test "the first four stalls each have a piece of freight, tagged for the stop after next" {
+  set_time_limit(120s)
+  tab = open_page()
+  stalls = [
+    (Parcel.chair, "for Raymond"),
+    (Parcel.kola, "for Cayes-Jacmel"),
+    (Parcel.tire, "for Kabic"),
+    (Parcel.rice, "for Marigot"),
+  ]
+
+  for at, (parcel, label) in stalls {
+    while tab.texts(css(".route [aria-current]")) != [Stop.all[at].title] { skip_on(tab) }
+    expect tab.count(css(".stall [data-parcel]")) == 1
+    expect tab.count(css(".stall .blue-ink [data-parcel={parcel.name}]")) == 1
+    expect tab.texts(css(".stall .label")) == [label]
   }
 }
