@@ -1,4 +1,4 @@
-import test_tabs { css, role, wait }
+import test_tabs { BrowserTab, css, role, wait }
 import ./rules/cast { Parcel }
 import ./reading {
   drawn_bench, drawn_on, narration, open_page, person_at, play_on, position, seat_the_grocer,
@@ -83,6 +83,7 @@ test "the judge, who is furthest in, taps, and her things follow her through eve
   play_on(tab)
   tab.click("Drive on")
   expect watch(tab) == [
+    "The grocer calls to the stall, and the rocking chair is lifted onto the roof.",
     "The grocer calls to the driver, and off they go to Cyvadier.",
     "The judge taps for a stop, and is, naturally, the one furthest in.",
   ]
@@ -108,16 +109,21 @@ test "nobody can be picked up while a chain is playing" {
   expect tab.is_visible("Pick up the student")
 }
 
+// Any rider outweighs any piece of freight.
+fn drawn_kilos(tab: BrowserTab) -> Int {
+  70 * drawn_bench(tab).size + 20 * tab.count(css("#roof [data-parcel]"))
+}
+
 test "over a whole ride, the springs and inks follow the load, and all end up with their own" {
   set_time_limit(5m)
   tab = open_page()
   tab.set_frame_rate(4)
   tab.click("Brisk")
   while not tab.is_visible("Ride again") {
-    riders = drawn_bench(tab).size
+    before = drawn_kilos(tab)
     (sag, slip) = (position(tab, "#bodywork").y, position(tab, "#inside .blue-plate").x)
     play_on(tab)
-    change = F64(drawn_bench(tab).size - riders).sign()
+    change = F64(drawn_kilos(tab) - before).sign()
     expect (position(tab, "#bodywork").y - sag).sign() == change
     expect (position(tab, "#inside .blue-plate").x - slip).sign() == change
   }
@@ -130,6 +136,7 @@ test "over a whole ride, the springs and inks follow the load, and all end up wi
   }
 
   expect tab.is_visible("14 passengers and 21 belongings shared a bench for five.")
+  expect tab.is_visible("You made 4 deliveries of freight.")
   (thanks, wishes) = (tab.texts(css(".tallies b"))[1], tab.texts(css(".tallies b"))[2])
   expect tab.is_visible("You granted {wishes} of 9 wishes, and they said mèsi {thanks} times.")
   tab.click("Ride again")

@@ -62,7 +62,12 @@ pub view Label(piece: Freight) {
   <g class="woodwork label">
     <path d="M-46 -81 l16 -19 H120 v38 H-30 Z" fill="white" stroke-width="2"/>
     <circle cx="-31" cy="-81" r="3" fill="none" stroke-width="2"/>
-    <text x="47" y="-73" textLength={if piece.to.title.size > 7 { 140 }} lengthAdjust="spacingAndGlyphs">
+    <text
+      x="47"
+      y="-73"
+      textLength={if piece.to.title.size > 7 { 140 }}
+      lengthAdjust="spacingAndGlyphs"
+    >
       "for {piece.to.title}"
     </text>
   </g>

@@ -112,6 +112,18 @@ pub spec fn Crowd.has_riders_as_in(self, other: Crowd) -> Bool {
     and every person: Person { @bench.has(person) == other.bench.has(person) }
 }
 
+pub spec fn Crowd.has_moved_only(self, moved: Parcel, to: Place, other: Crowd) -> Bool {
+  @has_people_as_in(other) and every parcel: Parcel {
+    @place(parcel) == if parcel == moved { to } else { other.place(parcel) }
+  }
+}
+
+pub fn Crowd.by_the_tailgate(self) -> Person {
+  proved require not @bench.is_empty()
+
+  @bench[@bench.size - 1]
+}
+
 pub fn Crowd.seat_of(self, rider: Person) -> Int {
   claim 0 <= result < @bench.size and @bench[result] == rider
 
@@ -172,6 +184,19 @@ pub fn Crowd.hand(edit self, parcels: [Parcel], holder: Person, perch: Perch) {
 
     @moved[handed] = :held(Spot { holder, perch })
   }
+}
+
+// Freight changes hands inside like any parcel. These are the only other ways that it can move.
+pub fn Crowd.move_freight(edit self, parcel: Parcel, to: Place) {
+  proved require parcel.is_freight()
+  proved require match (@place(parcel), to) {
+    (:at_its_stall, :on_the_roof) | (:on_the_roof, :delivered) => true
+    else => false
+  }
+
+  claim @has_moved_only(parcel, to, old self)
+
+  @moved[parcel] = to
 }
 
 // The rider by the tailgate steps down. Nothing changes hands here, so the caller has to prove that

@@ -27,3 +27,5 @@ pub fn tag_on(parcel: Parcel) -> Freight? {
 }
 
 pub fn sent_from(stop: Stop) -> Freight? { Freight.all.first_where(piece => piece.from == stop) }
+
+pub fn sent_to(stop: Stop) -> Freight? { Freight.all.first_where(piece => piece.to == stop) }

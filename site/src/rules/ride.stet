@@ -1,8 +1,10 @@
 // One trip down the coast: who waits where, whose turn it is, and what each move sets off.
 import random { Rng }
-import ./cast { Person }
+import ./cast { Parcel, Person }
 import ./chain { welcomed }
 import ./crowd { Crowd }
+import ./freight { Freight, sent_from, sent_to }
+import ./hauling { deliver, send_up }
 import ./leaving { let_out_everybody, let_out_furthest }
 import ./route { Stop, official_seats }
 import ./script { Beat, Script, ends_at }
@@ -52,6 +54,17 @@ pub type Ride {
       :ready => left == 0 and @crowd.bench.size == brought + 1
       :finished => true
     }
+  }
+  // Freight waits at its stall until that stop's newcomers have boarded, and is never left behind.
+  claim every piece: Freight {
+    is_waiting = @crowd.place(piece.parcel) == :at_its_stall
+    if @stop != piece.from or @phase != :ready { is_waiting == (Int(@stop) <= Int(piece.from)) }
+  }
+  // It's delivered by the move that lets people out at the stop on its tag, never sooner or later.
+  claim every piece: Freight {
+    is_due =
+      Int(@stop) > Int(piece.to) or (@stop == piece.to and @phase is not (:tapped | :terminus))
+    (@crowd.place(piece.parcel) == :delivered) == is_due
   }
 
 spec fn is_whole_cast(line: [Person]) -> Bool {
@@ -135,6 +148,12 @@ pub fn Ride.queue(self) -> List<Person> {
   @newcomers().filter(person => @crowd.waiting.has(person))
 }
 
+// The freight that's waiting here, once the last newcomer has boarded.
+pub fn Ride.freight(self) -> Parcel? {
+  piece = try sent_from(@stop)
+  if @phase == :ready and @crowd.place(piece.parcel) == :at_its_stall { piece.parcel } else { none }
+}
+
 pub fn Ride.allows(self, move: Move) -> Bool {
   claim never panics
 
@@ -203,7 +222,10 @@ spec fn has_made(move: Move, before: Ride, after: Ride, beats: [Beat]) -> Bool {
       and beats.first() is some(first)
       and first.seats(person, seat)
     :drive => after.stop == before.stop.next()
-      and identical(after.crowd, before.crowd)
+      and match before.freight() {
+        some(parcel) => after.crowd.has_moved_only(parcel, :on_the_roof, before.crowd)
+        none => identical(after.crowd, before.crowd)
+      }
       and if after.stop != :marigot {
         after.phase == :tapped and only_tapper_is(beats, before.crowd.bench[0])
       }
@@ -255,10 +277,12 @@ fn Ride.drive_on(edit self) -> Script {
   claim identical(result.crowd, @crowd) and ends_at(result.beats, @crowd)
   claim has_made(:drive, old self, self, result.beats)
 
+  var script = Script { crowd: @crowd }
+  if @freight() is some(parcel) { send_up(edit script, parcel) }
+  @crowd = script.crowd
   @stop = @stop.next() else panic("nobody boards at the terminus, so nobody drives on from it")
   @phase = if @stop.next() is none { :terminus } else { :tapped }
-  var script = Script { crowd: @crowd }
-  script.note(@crowd.bench[@crowd.bench.size - 1], :calls_to_drive(@stop))
+  script.note(@crowd.by_the_tailgate(), :calls_to_drive(@stop))
   if @phase == :tapped { script.note(@crowd.bench[0], :taps) }
   script
 }
@@ -270,6 +294,7 @@ fn Ride.let_out(edit self) -> Script {
   claim has_made(:let_out, old self, self, result.beats)
 
   var script = Script { crowd: @crowd }
+  if sent_to(@stop) is some(piece) { deliver(edit script, piece.parcel) }
   if @phase == :tapped { let_out_furthest(edit script) } else { let_out_everybody(edit script) }
   @phase = if @phase == :tapped { :boarding } else { :finished }
   @crowd = script.crowd

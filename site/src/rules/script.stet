@@ -24,6 +24,9 @@ pub type Deed =
   | entrusts(parcels: List<Parcel>, to: Person)
   | squeezes_past(other: Person)
   | steps_down
+  // The stallholders lift freight between a stall and the roof, when a rider asks.
+  | sends_up(parcel: Parcel)
+  | calls_down(parcel: Parcel)
   | calls_to_drive(to: Stop)
   | taps
   | delights(parcel: Parcel)
@@ -95,4 +98,5 @@ pub fn Script.relay(edit self, parcels: [Parcel], from: Person, to: Person) {
 // Each favor earns a "mèsi", a thank-you.
 pub fn Beat.is_favor(self) -> Bool {
   @deed is not (:boards | :shrugs(_) | :steps_down | :calls_to_drive(_) | :taps | :delights(_))
+    and @deed is not (:sends_up(_) | :calls_down(_))
 }

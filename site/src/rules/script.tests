@@ -17,6 +17,11 @@ fn Listener.give(edit self, parcels: [Parcel], from: Person, to: Person, perch: 
   }
 }
 
+fn Listener.shift(edit self, parcel: Parcel, who: Person, from: Place, to: Place) {
+  expect @places.get(parcel) == from and @bench.last() == who
+  @places[parcel] = to
+}
+
 fn Listener.hear(edit self, who: Person, deed: Deed) {
   seat = @seat(who)
   match deed {
@@ -43,6 +48,8 @@ fn Listener.hear(edit self, who: Person, deed: Deed) {
       expect @bench.pop() == who
     }
     :scoots(other) | :bows(other) | :shrugs(other) => expect (seat - @seat(other)).abs() == 1
+    :sends_up(parcel) => @shift(parcel, who, :at_its_stall, :on_the_roof)
+    :calls_down(parcel) => @shift(parcel, who, :on_the_roof, :delivered)
     :taps => expect seat == 0
     :delights(parcel) => expect @holder(parcel) == who
     :boards | :holds_still | :breathes_in | :calls_to_drive(_) => {}

@@ -1,6 +1,7 @@
 // What the narrator says of each beat, and what the passengers say in Kreyòl.
 import ./cast { Parcel, Person }
 import ./crowd { Crowd }
+import ./freight { Freight }
 import ./script { Deed }
 
 pub fn sentence(who: Person, deed: Deed) -> Text { "The {who.role} {predicate(who, deed)}." }
@@ -32,6 +33,8 @@ fn predicate(who: Person, deed: Deed) -> Text {
     :entrusts(parcels, next) => "leaves {things(who, parcels)} with the {next.role}"
     :squeezes_past(other) => "squeezes past the {other.role}"
     :steps_down => "steps down with {things(who, who.belongings())}"
+    :sends_up(parcel) => "calls to the stall, and the {parcel.noun} is lifted onto the roof"
+    :calls_down(parcel) => "calls to the stall, and the {parcel.noun} is lifted down from the roof"
     :calls_to_drive(stop) => "calls to the driver, and off they go to {stop.title}"
     :taps => "taps for a stop, and is, naturally, the one furthest in"
     :delights(parcel) => "gets {who.their} wish: a turn with the {parcel.noun}"
@@ -70,6 +73,15 @@ pub fn whereabouts(crowd: Crowd, person: Person) -> Text {
   text
 }
 
+pub fn tracking(crowd: Crowd, piece: Freight) -> Text {
+  match crowd.place(piece.parcel) {
+    :at_its_stall => "Waiting at {piece.from.title}."
+    :held(spot) => "On the {spot.holder.role}'s {if spot.perch == :lap { "lap" } else { "head" }}."
+    :on_the_roof => "On the roof."
+    :delivered => "Delivered at {piece.to.title}."
+  }
+}
+
 pub fn gap_name(bench: [Person], gap: Int) -> Text {
   match (bench.get(gap - 1), bench.get(gap)) {
     (some(inner), some(outer)) => "between the {inner.role} and the {outer.role}"
@@ -88,6 +100,8 @@ pub table Phrase | kreyol: Str     | english: Str {
   after_you      | "Apre ou!"      | "After you"
   gently         | "Dousman…"      | "Gently"
   room           | "Gen plas!"     | "There's room"
+  up             | "Monte l!"      | "Lift it up"
+  down           | "Desann li!"    | "Bring it down"
   go             | "Ann ale!"      | "Let's go"
   stop           | "Mèsi, chofè!"  | "Thank you, driver, which means stop"
   thanks         | "Mèsi anpil!"   | "Thanks a lot"
@@ -104,6 +118,8 @@ pub fn phrase(deed: Deed) -> Phrase {
     :twirls(_) | :bows(_) => :after_you
     :holds_still => :gently
     :breathes_in | :stows(_, _) => :room
+    :sends_up(_) => :up
+    :calls_down(_) => :down
     :calls_to_drive(_) => :go
     :taps => :stop
     :delights(_) => :thanks

@@ -1,4 +1,5 @@
 // Where the seats, the gaps and the roadside are, in the scene's units.
+import ../rules/freight { Freight }
 import ../rules/route { Stop }
 import ./pose { Point, point }
 
@@ -63,6 +64,14 @@ pub fn Frame.stall_height(self) -> F64 {
 
 // Freight stands in front of a stall, where the people who wait can't hide it.
 pub fn Frame.outgoing(self) -> Point { @stall() + point(58.0, 22.0) }
+
+pub fn Frame.incoming(self) -> Point { @stall() + point(-66.0, 22.0) }
+
+// Pieces take the two ends of the roof in turn, since each is gone before the one after next goes
+// up.
+pub fn rack(piece: Freight) -> Point {
+  point(if Int(piece) % 2 == 0 { 1004.0 } else { 298.0 }, 112.0)
+}
 
 // How far a stop's stall is from there. It goes by as fast as the palms do.
 pub fn stall_shift(stop: Stop, distance: F64) -> F64 { 2720.0 * (distance - F64(Int(stop))) }

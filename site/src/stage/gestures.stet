@@ -28,6 +28,7 @@ pub fn acting(start: Pose, deed: Deed, side: F64) -> Pose {
     :squeezes_past(_) => with_hands(start, 44.0, -200.0) + Pose { crouch: -20.0, lean: -7.0 * side }
     :boards | :steps_down => start + Pose { lap: point(0.0, -36.0) }
     :taps | :calls_to_drive(_) => Pose { ..start, right_hand: point(34.0, -238.0), crouch: -8.0 }
+    :sends_up(_) | :calls_down(_) => Pose { ..start, right_hand: point(70.0, -170.0), gaze: 1.0 }
     :delights(_) => with_hands(start, 66.0, -180.0) + Pose { crouch: -10.0 }
     :offers(_, _) | :posts(_, _) | :passes(_, _) | :entrusts(_, _) => reaching(start, side)
     :trades(_, _, _) | :relieves(_, _) => reaching(start, side)

@@ -4,8 +4,8 @@ import ../rules/cast { Person }
 import ../rules/crowd { Crowd }
 import ../rules/script { Beat }
 import ./gestures { acting, partner, reacting }
-import ./picture { Picture }
-import ./pose { Pose, placement }
+import ./picture { Carrier, Picture }
+import ./pose { Point, Pose, placement, point }
 
 fn eased(progress: F64) -> F64 { progress * progress * (3.0 - 2.0 * progress) }
 
@@ -36,6 +36,17 @@ pub fn between(from: Picture, to: Picture, progress: F64) -> Picture {
     journey = start.placement - placed.placement
     placed.placement += journey * remaining
     if start.carrier == placed.carrier { continue }
+    if (start.carrier, placed.carrier) is not (:person(_), :person(_)) {
+      if start.carrier == :roof or placed.carrier == :roof {
+        placed.placement.base =
+          by_the_tailgate(start.placement.base, to.parcels[at].placement.base, eased(progress))
+      } else {
+        placed.placement.base.y -= 52.0 * swell(progress)
+      }
+
+      placed.carrier = in_transit(start.carrier, placed.carrier, progress)
+      continue
+    }
 
     // Two parcels that cross take different arcs, so that both can be seen.
     placed.placement.base.y -= (if journey.base.x > 0.0 { 52.0 } else { 30.0 }) * swell(progress)
@@ -44,6 +55,20 @@ pub fn between(from: Picture, to: Picture, progress: F64) -> Picture {
   }
 
   frame
+}
+
+// The way to or from the roof is round the back, and not across the riders' faces.
+fn by_the_tailgate(from: Point, to: Point, share: F64) -> Point {
+  corner = point(1120.0, 90.0)
+  rest = 1.0 - share
+  from * (rest * rest * rest) + corner * (3.0 * rest * share) + to * (share * share * share)
+}
+
+// Freight that's on its way on or off the tap-tap is drawn in front of everything.
+fn in_transit(from: Carrier, to: Carrier, progress: F64) -> Carrier {
+  // A new ride sends it from one stall back to another, out of sight.
+  if (from, to) is (:stall(_), :stall(_)) { return to }
+  if progress < if to is :person(_) { 0.85 } else { 1.0 } { :air } else { to }
 }
 
 pub fn act_out(edit frame: Picture, beat: Beat, progress: F64) {

@@ -4,7 +4,7 @@ import ../rules/crowd { Crowd }
 import ../rules/freight { tag_on }
 import ../rules/route { Stop, official_seats }
 import ../rules/springs
-import ./floor_plan { Frame, ceiling, lap_level, seat_x, sunk, tilt }
+import ./floor_plan { Frame, ceiling, lap_level, rack, seat_x, sunk, tilt }
 import ./pose { Placement, Point, Pose, holding, placement, point }
 
 // Riders are drawn a little large, so that five fill the bench.
@@ -32,7 +32,7 @@ pub data PlacedPerson { key person: Person, pose: Pose, is_seated: Bool, is_watc
 pub data PlacedParcel { key parcel: Parcel, carrier: Carrier, placement: Placement }
 
 // What a parcel is drawn with. At a stall, it's placed as if the tap-tap had stopped there.
-pub type Carrier = person(Person) | stall(Stop)
+pub type Carrier = person(Person) | stall(Stop) | roof | air
 
 // The lists have the whole cast and the whole cargo, in the order of their tables.
 pub data Picture {
@@ -46,7 +46,7 @@ pub data Picture {
 }
 
 pub fn Picture.new(setting: Setting) -> Picture {
-  sag = springs.sag(setting.crowd.bench)
+  sag = springs.sag(setting.crowd.bench, springs.freight_aboard(setting.crowd))
   people = Person.all.map(person => PlacedPerson {
     person,
     pose: pose_of(person, setting, sag),
@@ -54,7 +54,7 @@ pub fn Picture.new(setting: Setting) -> Picture {
     is_watched: setting.watched == person,
   })
 
-  parcels = Parcel.all.map(parcel => place(parcel, setting, people))
+  parcels = Parcel.all.map(parcel => place(parcel, setting, people, sag))
   shift = point(if setting.is_curtain_call { -1150.0 } else { 0.0 }, 0.0)
   var picture = Picture { people, parcels, sag, distance: F64(Int(setting.stop)), shift }
   picture.keep_under_roof()
@@ -71,16 +71,23 @@ pub fn Picture.keep_under_roof(edit self) {
   }
 }
 
-fn place(parcel: Parcel, setting: Setting, people: [PlacedPerson]) -> PlacedParcel {
+fn place(parcel: Parcel, setting: Setting, people: [PlacedPerson], sag: F64) -> PlacedParcel {
   if setting.crowd.holder(parcel) is some(holder) {
     held = placement(setting.crowd, parcel, people[Int(holder)].pose)
     return PlacedParcel { parcel, carrier: :person(holder), placement: held }
   }
 
   piece = tag_on(parcel) else panic("a belonging is always held")
-  standing = Placement { base: setting.frame.outgoing(), scale: 1.0, tilt: 0.0 }
-  PlacedParcel { parcel, carrier: :stall(piece.from), placement: standing }
+  (carrier, standing): (Carrier, Placement) = match setting.crowd.place(parcel) {
+    :at_its_stall => (:stall(piece.from), on_the_ground(setting.frame.outgoing()))
+    :delivered => (:stall(piece.to), on_the_ground(setting.frame.incoming()))
+    else => (:roof, Placement { base: sunk(rack(piece), sag), scale: 0.9, tilt: tilt(sag) })
+  }
+
+  PlacedParcel { parcel, carrier, placement: standing }
 }
+
+fn on_the_ground(base: Point) -> Placement { Placement { base, scale: 1.0, tilt: 0.0 } }
 
 pub fn Picture.pose(self, person: Person) -> Pose { @people[Int(person)].pose }
 

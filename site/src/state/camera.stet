@@ -20,7 +20,7 @@ live is_dragging = hand.carried_to is not none
 live setting = Setting {
   frame: @frame,
   crowd: game.crowd,
-  stop: game.ride.stop,
+  stop: game.stop,
   roadside: roadside(),
   watched: game.beat?.who,
   open_gap: hand.gap,

@@ -1,6 +1,6 @@
-import test_tabs { BrowserTab, wait }
+import test_tabs { BrowserTab, css, wait }
 import ../reading {
-  drawn_bench, narration, open_page, person_at, play_on, position, seat_the_grocer,
+  drawn_bench, narration, open_page, person_at, play_on, position, seat_the_grocer, skip_on,
 }
 
 with test_tabs
@@ -98,4 +98,23 @@ test "someone at the roadside follows a turn of the phone, even once a beat's mo
   tab.resize(390, 800)
   wait(1s)
   expect person_at(tab, :judge).x == 540.0
+}
+
+test "the tap-tap stays at the stall until the chair has been lifted, step by step, onto the roof" {
+  set_time_limit(120s)
+  tab = open_page()
+  skip_on(tab)
+  tab.click("Drive on")
+  tab.click("Step")
+  tab.set_frame_rate(25)
+  var heights = List<F64>()
+  while tab.is_visible("Pause") {
+    heights.push(position(tab, "#scene [data-parcel=chair]").y)
+    expect position(tab, ".stall:has([data-stall=jacmel])").x == 0.0
+    wait(40ms)
+  }
+
+  expect heights[0] > 600.0 and position(tab, "#roof [data-parcel=chair]").y < 140.0
+  for at in 1..heights.size { expect (heights[at] - heights[at - 1]).abs() < 50.0 }
+  expect tab.texts(css(".route [aria-current]")) == ["Jacmel"]
 }

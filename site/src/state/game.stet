@@ -3,6 +3,7 @@ import router
 import extra/undo { History }
 import ../rules/playback { Pace }
 import ../rules/ride { Move, Phase, Ride }
+import ../rules/route { Stop }
 import ../rules/showing { Showing }
 import ../rules/wishes { Wish }
 import ./dialogs
@@ -29,6 +30,9 @@ pub live wish = if @is_playing { @last_wish } else { @ride.wish }
 
 pub live wishes_granted =
   @ride.wishes_granted - @playback.to_come().count(beat => beat.deed is :delights(_))
+
+pub live stop =
+  Stop.all[Int(@ride.stop) - @playback.to_come().count(beat => beat.deed is :calls_to_drive(_))]
 
 // This is none until the latest move has played out.
 pub live phase: Phase? = if @is_playing { none } else { @ride.phase }

@@ -130,7 +130,7 @@ test "Undo goes back through every kind of move, to just what was there before i
   tab = open_page()
   tab.set_frame_rate(4)
   tab.click("Brisk")
-  standing = css(".tallies li, .route [aria-current], .wish p, .next, .passenger")
+  standing = css(".tallies li, .route [aria-current], .wish p, .next, .passenger, .piece")
   var before = List<(List<Text>, List<Person>)>()
   for _ in 0..5 {
     before.push((tab.texts(standing), drawn_bench(tab)))
@@ -228,5 +228,5 @@ test "stepping the last beat ends the move, and the next plays by itself" {
 
   expect_opening_chain_over(tab)
   tab.click("Drive on")
-  expect watch(tab).size == 2
+  expect watch(tab).size == 3
 }

@@ -12,7 +12,7 @@ ul {
   padding: 0;
 }
 
-.passenger {
+.passenger, .piece {
   display: grid;
   grid-template: auto 1fr auto / 2.5rem 1fr;
   gap: 0.4rem;
@@ -25,9 +25,11 @@ ul {
   line-height: 1.35;
 }
 
-.passenger > div { align-self: center }
+.piece { grid-template-rows: 1fr auto }
+.passenger > div, .piece > div, .piece > svg { align-self: center }
 .acting { border-color: var(--pink) }
-.called { color: var(--pink-deep); font: italic 0.82rem / 1.2 var(--font-story) }
+.called, .tag { color: var(--pink-deep); font: italic 0.82rem / 1.2 var(--font-story) }
+.tag { color: var(--blue-deep) }
 .rule, .load { grid-column: 1 / -1 }
 .rule b { padding: 0 0.4em; border-radius: 5px; background: var(--sky); font-family: var(--font-story) }
 .load { padding-top: 0.4rem; border-top: 1px dashed var(--blue-tint); color: var(--blue-deep) }

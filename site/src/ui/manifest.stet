@@ -1,7 +1,9 @@
 // Everybody and everything in words: who has which habit, who holds what, and what just happened.
+import ../art/cargo { Cargo }
 import ../art/heads { Face }
 import ../rules/cast { Person }
-import ../rules/words { sentence, whereabouts }
+import ../rules/freight { Freight }
+import ../rules/words { sentence, tracking, whereabouts }
 import ../state/game
 
 pub view Manifest() {
@@ -11,6 +13,12 @@ pub view Manifest() {
     <div>
       <Group id="aboard" title="Aboard, from the cab to the tailgate" people={game.crowd.bench}/>
       <Group id="waiting" title="Waiting at {game.ride.stop.title}" people={@waiting_here}/>
+      <section id="freight">
+        <h2>"Freight"</h2>
+        <ul>
+          for piece in Freight.all { <Piece piece={piece}/> }
+        </ul>
+      </section>
       <Group id="arrived" title="Safely arrived" people={game.crowd.arrived}/>
     </div>
     <Story/>
@@ -36,6 +44,19 @@ view Passenger(person: Person) {
     </div>
     <p class="rule"><b>{person.habit.verb}</b> " {person.habit.rule}"</p>
     <p class="load">{whereabouts(game.crowd, person)}</p>
+  </li>
+}
+
+view Piece(piece: Freight) {
+  <li class="piece">
+    <svg class="blue-ink" viewBox="-62 -90 124 104" aria-hidden="true">
+      <Cargo parcel={piece.parcel}/>
+    </svg>
+    <div>
+      <h3>"The {piece.parcel.noun}"</h3>
+      <p class="tag">"For {piece.to.title}"</p>
+    </div>
+    <p class="load">{tracking(game.crowd, piece)}</p>
   </li>
 }
 

@@ -1,5 +1,5 @@
 import test_tabs { css, role, wait }
-import ../reading { open_page, play_on, seat_the_grocer, watch }
+import ../reading { open_page, play_on, seat_the_grocer, skip_on, watch }
 
 with test_tabs
 
@@ -42,4 +42,16 @@ test "resting the pointer on the second rider explains the baker's habit" {
   tab.hover(css(".pin:nth-of-type(2) .rider"))
   wait(1s)
   expect tab.texts(role(:tooltip)) == ["The baker stays perfectly still, so the nudge stops here."]
+}
+
+test "each piece of freight has a card, which says where it is and where it's going" {
+  tab = open_page()
+  expect tab.texts(css("#freight :is(h3, .tag)")) == [
+    "The rocking chair", "For Raymond", "The crate of kola", "For Cayes-Jacmel", "The spare tire",
+    "For Kabic", "The sack of rice", "For Marigot",
+  ]
+  expect tab.texts(css("#freight .load"))[0] == "Waiting at Jacmel."
+  for _ in 0..7 { skip_on(tab) }
+  expect tab.texts(css("#freight .load"))
+    == ["Delivered at Raymond.", "On the roof.", "Waiting at Raymond.", "Waiting at Cayes-Jacmel."]
 }

@@ -11,7 +11,7 @@ pub view Masthead() {
     </h1>
     <ol class="route" aria-label="The route">
       for stop in Stop.all {
-        <li aria-current={if stop == game.ride.stop { "location" }}>
+        <li aria-current={if stop == game.stop { "location" }}>
           <span>{stop.title}</span>
         </li>
       }

@@ -30,6 +30,7 @@ pub view Scene(shown: Picture, frame: Frame, wish: Wish?) {
       <g transform={body_transform(shown.sag)}><Cabin/></g>
       <g id="inside"><Inks shown={shown} frame={frame} is_seated={true}/></g>
       <g id="bodywork" transform={body_transform(shown.sag)}><Bodywork/></g>
+      <g id="roof"><Loose shown={shown} carrier={:roof}/></g>
       for placed in shown.people {
         if not placed.is_seated { continue }
         <g class.wisher={wish?.wisher == placed.person} class.acting={placed.is_watched}>
@@ -54,6 +55,7 @@ pub view Scene(shown: Picture, frame: Frame, wish: Wish?) {
         <NamePlate placed={placed} drop={16.0} degrees={0.0}/>
       }
     }
+    <Loose shown={shown} carrier={:air}/>
     if wish is some(wanted) {
       <Star at={shown.parcels[Int(wanted.parcel)].placement.base + point(-22.0, -34.0)}/>
     }

@@ -52,7 +52,7 @@ fn outcome(tab: BrowserTab, crowd: Crowd) -> (List<Text>, List<Point>) {
   shapes = crowd.bench.map(rider => "#inside [data-person={rider.name}]")
     + cargo(crowd).map(parcel => "#inside [data-parcel={parcel.name}]")
     + ["#bodywork", "#inside .blue-plate"]
-  words = css(".tallies, .route [aria-current], .sign, .narrator, .passenger, .story li")
+  words = css(".tallies, .route [aria-current], .sign, .narrator, .passenger, .piece, .story li")
   (tab.texts(words), shapes.map(shape => position(tab, shape)))
 }
 

@@ -60,7 +60,7 @@
 @media (max-width: 820px) and (orientation: landscape), (min-width: 568px) and (max-height: 520px) {
   .result { display: grid; grid-template-columns: auto auto; align-items: center; column-gap: 0.8em }
   .result { top: 0.3rem; padding: 0.3em 0.8em; font-size: max(0.8rem, 1.8cqw); line-height: 1.2 }
-  .result h2 { grid-row: span 2; margin: 0; font-size: 1.6em }
+  .result h2 { grid-row: span 3; margin: 0; font-size: 1.6em }
 }
 
 /* A phone held sideways has no height for a row either, so the wish hangs in front of the cab. */

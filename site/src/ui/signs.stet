@@ -1,6 +1,7 @@
 // The signs that hang in the sky: the current wish, and the result of the ride.
 import ../art/cargo { Cargo }
 import ../art/heads { Face }
+import ../rules/freight { Freight }
 import ../rules/wishes { Wish }
 import ../state/game
 import ../state/hand
@@ -31,10 +32,12 @@ view WishSign(wish: Wish) {
 view Result() {
   live arrived = game.crowd.arrived
   live parcels = @arrived.sum(person => game.crowd.held_by(person).size)
+  live deliveries = Freight.all.count(piece => game.crowd.place(piece.parcel) == :delivered)
 
   <section class="sign result">
     <h2 lang="ht">"Nou rive!"</h2>
     <p>"{@arrived.size} passengers and {@parcels} belongings shared a bench for five."</p>
+    <p>"You made {@deliveries} deliveries of freight."</p>
     <p>
       "You granted {game.wishes_granted} of {game.ride.wishes_made} wishes, and they said mèsi {game.thanks} times."
     </p>
