@@ -1,6 +1,6 @@
 // The chain reaction: a nudge travels along the bench, and each rider answers it with a habit.
-import ./cast { Person }
-import ./crowd { Crowd, Way }
+import ./cast { Parcel, Person }
+import ./crowd { Crowd, Spot, Way }
 import ./script { Deed, Script, ends_at }
 import ./settling { settle }
 
@@ -30,10 +30,26 @@ pub fn welcomed(crowd: Crowd, newcomer: Person, seat: Int) -> Script {
   script
 }
 
-// A newcomer nudges the neighbor on the cab's side, and then the one on the tailgate's. Nobody
-// answers more than one nudge in each direction, which is why two people who bow can't go on
-// bowing at each other for ever.
-fn ripple(edit script: Script, newcomer: Person) {
+pub fn loaded(crowd: Crowd, parcel: Parcel, rider: Person) -> Script {
+  require crowd.place(parcel) == :at_its_stall and crowd.bench.has(rider)
+  claim never panics
+  claim result.crowd.is_settled()
+  claim ends_at(result.beats, result.crowd)
+  claim result.beats.first() is some(first) and first.loads(parcel, rider)
+  claim result.crowd.has_riders_as_in(crowd)
+
+  var script = Script { crowd }
+  script.crowd.move_freight(parcel, :held(Spot { holder: rider, perch: :lap }))
+  script.note(rider, :takes_on(parcel))
+  ripple(edit script, rider)
+  settle(edit script)
+  script
+}
+
+// A newcomer, or a rider who's handed freight, nudges the neighbor on the cab's side, and then the
+// one on the tailgate's. Nobody answers more than one nudge in each direction, which is why two
+// people who bow can't go on bowing at each other for ever.
+fn ripple(edit script: Script, starter: Person) {
   claim terminates
   claim never panics
   claim script.continues(old script)
@@ -41,7 +57,7 @@ fn ripple(edit script: Script, newcomer: Person) {
 
   var unanswered = script.crowd.bench.flat_map(rider => Way.all.map(way => Nudge { rider, way }))
   for way in Way.all {
-    var next = nudge_from(script, newcomer, way)
+    var next = nudge_from(script, starter, way)
     loop {
       decreases unanswered.size
 

@@ -135,10 +135,10 @@ fn predicted(take row: List<Sitter>, newcomer: Person) -> List<Sitter> {
 
 test "the cards are enough to predict where the nudges leave everybody and everything" (seed: Int) {
   for turn in random_turns(seed) {
-    :board(newcomer, _) = turn.move else continue
+    (:board(starter, _) | :load(_, starter)) = turn.move else continue
     var script = Script { crowd: turn.beats[0].crowd }
-    prediction = predicted(sitters(script.crowd), newcomer)
-    ripple(edit script, newcomer)
+    prediction = predicted(sitters(script.crowd), starter)
+    ripple(edit script, starter)
     expect sitters(script.crowd) == prediction
     expect turn.beats[1..1 + script.beats.size] == script.beats
   }

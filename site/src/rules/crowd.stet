@@ -69,6 +69,13 @@ pub fn Crowd.is_inside(self, parcel: Parcel) -> Bool {
   @place(parcel) is :held(spot) and @bench.has(spot.holder)
 }
 
+pub fn Crowd.parcels_inside(self) -> List<Parcel> {
+  Parcel.all.filter(parcel => @is_inside(parcel))
+}
+
+// There are more parcels inside than laps and heads.
+pub fn Crowd.is_overfull(self) -> Bool { @parcels_inside().size > 2 * @bench.size }
+
 pub fn Crowd.held_by(self, person: Person) -> List<Parcel> {
   claim every parcel: Parcel { result.has(parcel) == (@holder(parcel) == person) }
 
@@ -191,6 +198,8 @@ pub fn Crowd.move_freight(edit self, parcel: Parcel, to: Place) {
   proved require parcel.is_freight()
   proved require match (@place(parcel), to) {
     (:at_its_stall, :on_the_roof) | (:on_the_roof, :delivered) => true
+    (:at_its_stall, :held(spot)) => @bench.has(spot.holder)
+    (:held(spot), :on_the_roof | :delivered) => @bench.last() == spot.holder
     else => false
   }
 

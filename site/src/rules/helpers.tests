@@ -1,6 +1,6 @@
 import random
 import ./cast { Parcel, Perch, Person }
-import ./crowd { Crowd }
+import ./crowd { Crowd, Spot }
 import ./ride { Move, Ride }
 import ./script { Beat }
 
@@ -18,7 +18,8 @@ pub fn seated(people: [Person]) -> Crowd {
 pub fn muddled(heaps: [(Parcel, Person, Perch)]) -> Crowd {
   var crowd = seated(heaps.flat_map(heap => [heap.0.owner else heap.1, heap.1]))
   for (parcel, holder, perch) in heaps {
-    if crowd.is_inside(parcel) { crowd.hand([parcel], holder, perch) }
+    if not crowd.is_inside(parcel) { crowd.move_freight(parcel, :held(Spot { holder, perch })) }
+    crowd.hand([parcel], holder, perch)
   }
 
   crowd
@@ -31,14 +32,20 @@ pub fn has_no_pile(crowd: Crowd) -> Bool {
 
 pub data Turn { before: Ride, move: Move, beats: List<Beat>, after: Ride }
 
-// A whole ride, with its cast and its choices drawn from the seed.
-pub fn random_turns(seed: Int) -> List<Turn> { turns_from(Ride.shuffled(seed), seed) }
+// A whole ride, with its cast and its choices drawn from the seed. `loading` is the chance that a
+// piece of freight is handed to a rider.
+pub fn random_turns(seed: Int, loading: F64 = 0.8) -> List<Turn> {
+  turns_from(Ride.shuffled(seed), seed, loading: loading)
+}
 
-pub fn turns_from(start: Ride, seed: Int) -> List<Turn> {
+pub fn turns_from(start: Ride, seed: Int, loading: F64 = 0.8) -> List<Turn> {
   var ride = start, rng = random.stream(seed, 1), turns = List<Turn>()
+  var freight_rng = random.stream(seed, 2)
   while ride.phase != :finished {
     move: Move = match rng.choice(ride.queue()) {
       some(person) => :board(person, rng.between(0, ride.crowd.bench.size))
+      none if ride.freight() is some(parcel) and freight_rng.chance(loading) =>
+        :load(parcel, ride.crowd.bench[freight_rng.below(ride.crowd.bench.size)])
       none => if ride.phase == :ready { :drive } else { :let_out }
     }
 

@@ -1,4 +1,6 @@
 import ./cast { Perch }
+import ./freight { Freight }
+import ./hauling { deliver }
 import ./helpers { muddled, seated }
 
 test "the judge squeezes out past everybody, and her things follow through all their hands" {
@@ -31,9 +33,20 @@ test "a lone rider just steps down" {
 
 test "however things are muddled, all leave with their own" (heaps: List<(Parcel, Person, Perch)>) {
   var script = Script { crowd: muddled(heaps) }
+  for piece in Freight.all {
+    if script.crowd.is_inside(piece.parcel) { deliver(edit script, piece) }
+  }
+
   riders = script.crowd.bench
   let_out_everybody(edit script)
   departures = script.beats.filter(beat => beat.deed == :steps_down)
   expect departures.map(beat => beat.who) == riders.reversed()
   expect departures.all(beat => beat.crowd.held_by(beat.who) == beat.who.belongings())
+}
+
+test "a rider who leaves while holding freight leaves it with a neighbor" {
+  var script = Script { crowd: muddled([(:chair, :nurse, :overhead), (:mango, :baby, :lap)]) }
+  let_out_furthest(edit script)
+  expect script.beats[0].deed == :entrusts([:chair, :bag], :baby)
+  expect script.crowd.holder(:chair) == Person.baby and script.crowd.held_by(:nurse) == [:bag]
 }

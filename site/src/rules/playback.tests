@@ -31,9 +31,9 @@ test "a change of pace waits for the next beat" {
   expect playback.length_ms == length and length > opening(:steady).length_ms
 }
 
-test "in thirty sample rides at the steady pace, each boarding is at rest within a minute" {
+test "in thirty sample rides at the steady pace, each boarding or loading is at rest within a minute" {
   for turn in random_turns(each(0..30)) {
-    if turn.move is not :board(_, _) { continue }
+    if turn.move is not (:board(_, _) | :load(_, _)) { continue }
     var playback = Playback(turn.beats, :steady)
     for _ in 0..600 { playback.advance(100, :steady) }
     expect not playback.is_playing()
@@ -41,11 +41,11 @@ test "in thirty sample rides at the steady pace, each boarding is at rest within
 }
 
 // The spec sets no limit on a chain's length, and the beats of a long one aren't hurried.
-test "in a thousand more rides, just two boardings run a little over the minute" {
+test "in a thousand more rides with no freight inside, just two boardings run a little over the minute" {
   set_time_limit(5m)
   var long_ones = List<(Int, Int)>()
   for seed in 1000..2000 {
-    for turn in random_turns(seed) {
+    for turn in random_turns(seed, loading: 0.0) {
       if turn.move is not :board(_, _) { continue }
       ms = running_ms(turn.beats)
       if ms > 60_000 { long_ones.push((seed, ms)) }

@@ -1,7 +1,7 @@
 // One trip down the coast: who waits where, whose turn it is, and what each move sets off.
 import random { Rng }
 import ./cast { Parcel, Person }
-import ./chain { welcomed }
+import ./chain { loaded, welcomed }
 import ./crowd { Crowd }
 import ./freight { Freight, sent_from, sent_to }
 import ./hauling { deliver, send_up }
@@ -11,7 +11,12 @@ import ./script { Beat, Script, ends_at }
 import ./wishes { Wish, choose_wish }
 
 pub type Phase = boarding | ready | tapped | terminus | finished
-pub type Move = board(person: Person, seat: Int) | drive | let_out
+
+pub type Move =
+  | board(person: Person, seat: Int)
+  | load(parcel: Parcel, rider: Person)
+  | drive
+  | let_out
 
 pub type Ride {
   pub readonly crowd: Crowd,
@@ -159,6 +164,7 @@ pub fn Ride.allows(self, move: Move) -> Bool {
 
   match move {
     :board(person, seat) => @queue().has(person) and 0 <= seat <= @crowd.bench.size
+    :load(parcel, rider) => @freight() == parcel and @crowd.bench.has(rider)
     :drive => @phase == :ready
     :let_out => @phase is :tapped | :terminus
   }
@@ -201,6 +207,7 @@ pub fn Ride.play(edit self, move: Move) -> List<Beat> {
   wished = @wish.take()
   var script = match move {
     :board(person, seat) => @board(person, seat)
+    :load(parcel, rider) => @load(parcel, rider)
     :drive => @drive_on()
     :let_out => @let_out()
   }
@@ -221,6 +228,10 @@ spec fn has_made(move: Move, before: Ride, after: Ride, beats: [Beat]) -> Bool {
       and after.crowd.arrived == before.crowd.arrived
       and beats.first() is some(first)
       and first.seats(person, seat)
+    :load(parcel, rider) => after.crowd.has_riders_as_in(before.crowd)
+      and after.freight() is none
+      and beats.first() is some(first)
+      and first.loads(parcel, rider)
     :drive => after.stop == before.stop.next()
       and match before.freight() {
         some(parcel) => after.crowd.has_moved_only(parcel, :on_the_roof, before.crowd)
@@ -270,6 +281,18 @@ fn Ride.board(edit self, person: Person, seat: Int) -> Script {
   script
 }
 
+fn Ride.load(edit self, parcel: Parcel, rider: Person) -> Script {
+  proved require @allows(:load(parcel, rider)) and @wish is none
+  claim never panics
+  claim identical(result.crowd, @crowd) and ends_at(result.beats, @crowd)
+  claim identical(result, loaded(old @crowd, parcel, rider))
+  claim has_made(:load(parcel, rider), old self, self, result.beats)
+
+  script = loaded(@crowd, parcel, rider)
+  @crowd = script.crowd
+  script
+}
+
 // Somebody taps at every stop but the last, and it's always the one who's furthest in.
 fn Ride.drive_on(edit self) -> Script {
   proved require @phase == :ready
@@ -294,7 +317,7 @@ fn Ride.let_out(edit self) -> Script {
   claim has_made(:let_out, old self, self, result.beats)
 
   var script = Script { crowd: @crowd }
-  if sent_to(@stop) is some(piece) { deliver(edit script, piece.parcel) }
+  if sent_to(@stop) is some(piece) { deliver(edit script, piece) }
   if @phase == :tapped { let_out_furthest(edit script) } else { let_out_everybody(edit script) }
   @phase = if @phase == :tapped { :boarding } else { :finished }
   @crowd = script.crowd

@@ -11,6 +11,12 @@ test "a move that's out of turn does nothing" {
   var ride = Ride.first()
   moves: List<Move> = [:drive, :let_out, :board(:student, 0), :board(:nurse, 0), :board(:grocer, 6)]
   for move in moves { expect ride.play(move).is_empty() }
+  expect ride.play(:load(:chair, :nurse)).is_empty()
+  _ = ride.play(:board(:grocer, 5))
+  expect ride.play(:load(:kola, :nurse)).is_empty()
+    and ride.play(:load(:chair, :student)).is_empty()
+  expect not ride.play(:load(:chair, :nurse)).is_empty()
+    and ride.play(:load(:chair, :baker)).is_empty()
 }
 
 test "the opening chain earns five thanks" {
@@ -21,7 +27,7 @@ test "the opening chain earns five thanks" {
 
 test "every ride fills up to ten, and delivers everybody" {
   turns = random_turns(each(0..20))
-  boarded = turns.filter(turn => turn.after.phase == :ready)
+  boarded = turns.filter(turn => turn.move is :board(_, _) and turn.after.phase == :ready)
   expect boarded.map(turn => turn.after.crowd.bench.size) == [6, 7, 8, 9, 10]
   expect turns.last()?.after.crowd.arrived.size == Person.all.size
 }

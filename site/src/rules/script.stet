@@ -1,6 +1,6 @@
 // A move is worked out all at once, and written down as beats for the page to play one at a time.
 import ./cast { Parcel, Perch, Person }
-import ./crowd { Crowd, Way }
+import ./crowd { Crowd, Spot, Way }
 import ./route { Stop }
 
 pub type Deed =
@@ -24,6 +24,9 @@ pub type Deed =
   | entrusts(parcels: List<Parcel>, to: Person)
   | squeezes_past(other: Person)
   | steps_down
+  | takes_on(parcel: Parcel)
+  | lifts(parcel: Parcel)
+  | hands_down(parcel: Parcel)
   // The stallholders lift freight between a stall and the roof, when a rider asks.
   | sends_up(parcel: Parcel)
   | calls_down(parcel: Parcel)
@@ -36,6 +39,12 @@ pub data Beat { who: Person, deed: Deed, crowd: Crowd }
 
 pub spec fn Beat.seats(self, newcomer: Person, seat: Int) -> Bool {
   @who == newcomer and @deed == :boards and @crowd.bench.get(seat) == newcomer
+}
+
+pub spec fn Beat.loads(self, parcel: Parcel, rider: Person) -> Bool {
+  @who == rider
+    and @deed == :takes_on(parcel)
+    and @crowd.spot(parcel) == Spot { holder: rider, perch: :lap }
 }
 
 pub spec fn Beat.sees_off(self, leaver: Person) -> Bool {

@@ -48,6 +48,14 @@ fn Listener.hear(edit self, who: Person, deed: Deed) {
       expect @bench.pop() == who
     }
     :scoots(other) | :bows(other) | :shrugs(other) => expect (seat - @seat(other)).abs() == 1
+    :takes_on(parcel) => {
+      expect @places.get(parcel) == Place.at_its_stall
+      @places[parcel] = :held(Spot { holder: who, perch: :lap })
+    }
+    :lifts(parcel) | :hands_down(parcel) => {
+      expect @holder(parcel) == who and @bench.last() == who
+      @places[parcel] = if deed is :lifts(_) { :on_the_roof } else { :delivered }
+    }
     :sends_up(parcel) => @shift(parcel, who, :at_its_stall, :on_the_roof)
     :calls_down(parcel) => @shift(parcel, who, :on_the_roof, :delivered)
     :taps => expect seat == 0

@@ -1,6 +1,7 @@
 // After a commotion, parcels travel from lap to lap until no lap and no head has more than one.
 import ./cast { Parcel, Perch, Person }
 import ./crowd { Crowd, Spot, usual_place }
+import ./hauling { make_room }
 import ./script { Script }
 
 // The lighter of two parcels is the one that moves on. It goes only to an empty spot, so it never
@@ -12,6 +13,7 @@ pub fn settle(edit script: Script) {
   claim script.continues(old script)
   claim script.crowd.has_people_as_in(old script.crowd)
 
+  make_room(edit script)
   for at, parcel in reverse Parcel.all {
     invariant every done in Parcel.all[at..] { script.crowd.is_alone(done) }
 

@@ -33,6 +33,10 @@ fn predicate(who: Person, deed: Deed) -> Text {
     :entrusts(parcels, next) => "leaves {things(who, parcels)} with the {next.role}"
     :squeezes_past(other) => "squeezes past the {other.role}"
     :steps_down => "steps down with {things(who, who.belongings())}"
+    :takes_on(parcel) => "takes the {parcel.noun} on {who.their} lap"
+    :lifts(parcel) =>
+      "lifts the {parcel.noun} onto the roof, since there aren't enough laps and heads"
+    :hands_down(parcel) => "hands the {parcel.noun} down to the stall"
     :sends_up(parcel) => "calls to the stall, and the {parcel.noun} is lifted onto the roof"
     :calls_down(parcel) => "calls to the stall, and the {parcel.noun} is lifted down from the roof"
     :calls_to_drive(stop) => "calls to the driver, and off they go to {stop.title}"
@@ -113,12 +117,12 @@ pub fn phrase(deed: Deed) -> Phrase {
     :boards | :shrugs(_) => :hello
     :scoots(_) | :squeezes_past(_) => :pardon
     :hoists(_, _, _) | :ducks(_, _) => :careful
-    :offers(_, _) | :posts(_, _) | :passes(_, _) | :entrusts(_, _) => :here
+    :offers(_, _) | :posts(_, _) | :passes(_, _) | :entrusts(_, _) | :hands_down(_) => :here
     :trades(_, _, _) | :relieves(_, _) => :allow_me
     :twirls(_) | :bows(_) => :after_you
     :holds_still => :gently
-    :breathes_in | :stows(_, _) => :room
-    :sends_up(_) => :up
+    :breathes_in | :stows(_, _) | :takes_on(_) => :room
+    :lifts(_) | :sends_up(_) => :up
     :calls_down(_) => :down
     :calls_to_drive(_) => :go
     :taps => :stop

@@ -24,6 +24,8 @@ pub fn acting(start: Pose, deed: Deed, side: F64) -> Pose {
     :holds_still => start + Pose { crouch: -9.0 }
     :shrugs(_) => with_hands(start, 74.0, -84.0) + Pose { lean: 6.0 * side, crouch: 5.0 }
     :breathes_in => with_hands(start, 14.0, -40.0) + Pose { crouch: -16.0 }
+    :takes_on(_) => with_hands(start, 58.0, -70.0) + Pose { crouch: 10.0 }
+    :lifts(_) => with_hands(start, 38.0, -196.0) + Pose { crouch: -8.0, lean: 7.0 }
     :stows(_, _) => with_hands(start, 48.0, -130.0)
     :squeezes_past(_) => with_hands(start, 44.0, -200.0) + Pose { crouch: -20.0, lean: -7.0 * side }
     :boards | :steps_down => start + Pose { lap: point(0.0, -36.0) }
@@ -31,7 +33,7 @@ pub fn acting(start: Pose, deed: Deed, side: F64) -> Pose {
     :sends_up(_) | :calls_down(_) => Pose { ..start, right_hand: point(70.0, -170.0), gaze: 1.0 }
     :delights(_) => with_hands(start, 66.0, -180.0) + Pose { crouch: -10.0 }
     :offers(_, _) | :posts(_, _) | :passes(_, _) | :entrusts(_, _) => reaching(start, side)
-    :trades(_, _, _) | :relieves(_, _) => reaching(start, side)
+    :trades(_, _, _) | :relieves(_, _) | :hands_down(_) => reaching(start, side)
   }
 }
 

@@ -26,7 +26,7 @@ test "over a whole ride, every beat is told, and everybody and everything aboard
   tab = open_page()
   tab.set_frame_rate(4)
   tab.click("Brisk")
-  for turn in turns_from(Ride.first(), 1) {
+  for turn in turns_from(Ride.first(), 1, loading: 0.0) {
     click_through(tab, turn)
     for at, beat in turn.beats {
       expect narration(tab) == sentence(beat.who, beat.deed)
@@ -62,7 +62,7 @@ test "every move of a ride ends as it does when watched, however it's stepped, s
   tab.set_frame_rate(4)
   tab.click("Brisk")
   var rng = random.new(1)
-  for turn in turns_from(Ride.first(), 3) {
+  for turn in turns_from(Ride.first(), 3, loading: 0.0) {
     click_through(tab, turn)
     _ = watch(tab)
     watched = outcome(tab, turn.after.crowd)
