@@ -138,7 +138,7 @@ test "over a whole ride, the springs and inks follow the load, and all end up wi
   expect tab.is_visible("14 passengers and 21 belongings shared a bench for five.")
   expect tab.is_visible("You made 4 deliveries of freight.")
   (thanks, wishes) = (tab.texts(css(".tallies b"))[1], tab.texts(css(".tallies b"))[2])
-  expect tab.is_visible("You granted {wishes} of 9 wishes, and they said mèsi {thanks} times.")
+  expect tab.is_visible("You granted {wishes} of 13 wishes, and they said mèsi {thanks} times.")
   tab.click("Ride again")
   wait(3s)
   expect tallies(tab) == ["5 in 5 seats", "0 mèsi", "0 wishes"] and tab.is_disabled("Undo")

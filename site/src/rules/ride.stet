@@ -8,7 +8,7 @@ import ./hauling { deliver, send_up }
 import ./leaving { let_out_everybody, let_out_furthest }
 import ./route { Stop, official_seats }
 import ./script { Beat, Script, ends_at }
-import ./wishes { Wish, choose_wish }
+import ./wishes { Wish, boarding_wish, loading_wish }
 
 pub type Phase = boarding | ready | tapped | terminus | finished
 
@@ -37,7 +37,7 @@ pub type Ride {
   }
   // Between moves, everything is at rest.
   claim @crowd.is_settled()
-  claim @wish is none or @phase == :boarding
+  claim @wish is none or @phase == :boarding or freight_at(@stop, @phase, @crowd) is not none
   // The whole cast turns up, once each.
   claim is_whole_cast(@line)
   // Nobody is left behind at a stop, or boards before theirs.
@@ -96,7 +96,7 @@ pub fn Ride.first() -> Ride {
   claim never panics except [tally]
 
   var ride = Ride.starting_with(Person.all, random.new(0))
-  ride.wish = Wish { wisher: :baby, parcel: :straw_hat, newcomer: :grocer, seat: official_seats }
+  ride.wish = Wish { wisher: :baby, parcel: :straw_hat, hint: :board(:grocer, official_seats) }
   ride
 }
 
@@ -129,7 +129,7 @@ fn Ride.starting_with(line: [Person], take rng: Rng) -> Ride {
 
 pub spec fn Ride.has_fair_wish(self) -> Bool {
   wish = @wish else return true
-  @queue().has(wish.newcomer) and wish.is_open(@crowd)
+  @allows(wish.hint) and wish.is_open(@crowd)
 }
 
 fn Ride.make_wish(edit self) {
@@ -137,7 +137,15 @@ fn Ride.make_wish(edit self) {
   claim @has_fair_wish() and @wishes_granted == old @wishes_granted
 
   queue = @queue()
-  @wish = choose_wish(@crowd, queue, edit @rng)
+  @wish = match @freight() {
+    some(parcel) => {
+      // This draws on a copy, so that it doesn't change the boardings' wishes.
+      var rng = copy @rng
+      loading_wish(@crowd, parcel, edit rng)
+    }
+    none => boarding_wish(@crowd, queue, edit @rng)
+  }
+
   if @wish is not none { tally(edit @wishes_made, 1) }
 }
 
@@ -154,9 +162,11 @@ pub fn Ride.queue(self) -> List<Person> {
 }
 
 // The freight that's waiting here, once the last newcomer has boarded.
-pub fn Ride.freight(self) -> Parcel? {
-  piece = try sent_from(@stop)
-  if @phase == :ready and @crowd.place(piece.parcel) == :at_its_stall { piece.parcel } else { none }
+pub fn Ride.freight(self) -> Parcel? { freight_at(@stop, @phase, @crowd) }
+
+fn freight_at(stop: Stop, phase: Phase, crowd: Crowd) -> Parcel? {
+  piece = try sent_from(stop)
+  if phase == :ready and crowd.place(piece.parcel) == :at_its_stall { piece.parcel } else { none }
 }
 
 pub fn Ride.allows(self, move: Move) -> Bool {
@@ -191,9 +201,7 @@ pub fn Ride.play(edit self, move: Move) -> List<Beat> {
 
   // Any new wish can be granted, by the move that its hint names.
   claim if old @allows(move) { @has_fair_wish() }
-  claim if old @has_fair_wish()
-      and old @wish is some(wish)
-      and move == :board(wish.newcomer, wish.seat) {
+  claim if old @has_fair_wish() and old @wish is some(wish) and move == wish.hint {
     @crowd.holder(wish.parcel) == wish.wisher and @wishes_granted == old @wishes_granted + 1
   }
 

@@ -49,7 +49,7 @@ pub fn missed_wish() -> Wish? {
 pub fn play(move: Move) {
   if not @showing.allows(move) { return }
   @history.record(@ride)
-  @last_wish = @ride.wish
+  @last_wish = if move == :drive { none } else { @ride.wish }
   @last_move = move
   @showing.play(move, @pace)
 }

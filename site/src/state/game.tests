@@ -18,10 +18,10 @@ test "the tallies keep step with the chain, and the route with the tap-tap" {
   expect tallies(tab) == ["6 in 5 seats", "1 mèsi", "0 wishes"]
   _ = watch(tab)
   expect tallies(tab) == ["6 in 5 seats", "5 mèsi", "1 wish"]
-  expect narration(tab).starts_with("Everything has settled") and tab.count(css(".wish")) == 0
+  expect narration(tab).starts_with("Everything has settled")
   expect tab.texts(css(".route [aria-current]")) == ["Jacmel"]
   play_on(tab)
-  expect tab.texts(css(".route [aria-current]")) == ["Cyvadier"]
+  expect tab.texts(css(".route [aria-current]")) == ["Cyvadier"] and tab.count(css(".wish")) == 0
 }
 
 test "a missed wish can be undone, and granted by following the hint" {

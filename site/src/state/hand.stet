@@ -92,9 +92,10 @@ pub fn hold_over(place: Int?) { @gap = place }
 // Picks up the right person and shows the right gap, but leaves the move to the player.
 pub fn suggest(wish: Wish) {
   put_back()
-  @chosen = wish.newcomer
-  @gap = wish.seat
-  @hinted_gap = wish.seat
+  :board(newcomer, seat) = wish.hint else return
+  @chosen = newcomer
+  @gap = seat
+  @hinted_gap = seat
 }
 
 pub fn put_back() {
