@@ -1,8 +1,8 @@
 import test_tabs { BrowserTab, css, role, wait }
 import ./rules/cast { Parcel }
 import ./reading {
-  drawn_bench, drawn_on, narration, open_page, person_at, play_on, position, seat_the_grocer,
-  tallies, watch,
+  drawn_bench, drawn_on, drawn_on_the_roof, hand_to, narration, open_page, person_at, play_on,
+  position, seat_the_grocer, skip_on, story, tallies, watch,
 }
 
 with test_tabs
@@ -196,4 +196,61 @@ test "every tooltip is either reached by Tab, or a rider's habit that's also on 
   var found = 0
   for tip in reached { found += tab.count(css("[data-tip=\"{tip}\"]")) }
   expect found == tab.count(css("[data-tip]"))
+}
+
+test "the chair can't be picked up until the grocer's chain is over" {
+  tab = open_page()
+  expect not tab.is_visible("Pick up the rocking chair")
+  seat_the_grocer(tab)
+  expect not tab.is_visible("Pick up the rocking chair")
+  tab.click("Skip")
+  expect tab.is_visible("Pick up the rocking chair") and tab.is_visible("Drive on")
+}
+
+test "the nurse takes the chair, the springs sink, and one Undo puts it back with the same wish" {
+  set_time_limit(120s)
+  tab = open_page()
+  skip_on(tab)
+  (wish, sag) = (tab.texts(css(".wish p")), position(tab, "#bodywork").y)
+  hand_to(tab, :chair, :nurse)
+  expect watch(tab) == story(tab)
+  expect drawn_on(tab, :chair) == "nurse's lap" and drawn_on(tab, :bag) == "nurse's head"
+  expect drawn_on(tab, :straw_hat) == "baby's lap" and drawn_on(tab, :trombone) == "baby's head"
+  expect position(tab, "#bodywork").y > sag
+  expect tab.texts(css("#freight .load"))[0] == "On the nurse's lap."
+  tab.click("Undo")
+  wait(1s)
+  expect tab.count(css(".stall [data-parcel=chair]")) == 1 and position(tab, "#bodywork").y == sag
+  expect wish.size == 1 and tab.texts(css(".wish p")) == wish
+}
+
+test "the chair can be handed to the baker by keys alone, and Skip ends it the same" {
+  set_time_limit(120s)
+  tab = open_page()
+  skip_on(tab)
+  tab.focus("Pick up the rocking chair")
+  for key in ["enter", "tab", "tab", "enter"] { tab.press(key) }
+  if each(false, true) { tab.click("Skip") } else { _ = watch(tab) }
+  expect story(tab)[1..3]
+    == ["The judge bows, which nudges the baker right back.", "The baker holds perfectly still."]
+  expect story(tab)[3..7].map(line => Text(line.words().list()[1]))
+    == ["baby", "trombonist", "nurse", "grocer"]
+  expect drawn_on(tab, :chair) == "baker's lap" and drawn_on(tab, :cake) == "baby's lap"
+  expect drawn_on(tab, :trombone) == "nurse's head"
+}
+
+test "the hint grants the loading's wish, and driving on instead puts the chair on the roof" {
+  set_time_limit(120s)
+  tab = open_page()
+  skip_on(tab)
+  cards = tab.texts(css("#aboard .passenger"))
+  tab.click("Hint")
+  expect narration(tab).starts_with("The driver would hand the rocking chair to the")
+  tab.click(css(".lap.hinted"))
+  _ = watch(tab)
+  expect tallies(tab)[2] == "2 wishes"
+  tab.click("Undo")
+  play_on(tab)
+  expect drawn_on_the_roof(tab) == [:chair] and tab.texts(css("#aboard .passenger")) == cards
+  expect tallies(tab)[2] == "1 wish"
 }

@@ -39,6 +39,10 @@ pub fn drawn_spots(tab: BrowserTab, parcels: [Parcel]) -> List<Spot> {
   })
 }
 
+pub fn drawn_on_the_roof(tab: BrowserTab) -> List<Parcel> {
+  Parcel.all.filter(parcel => tab.count(css("#roof [data-parcel={parcel.name}]")) == 1)
+}
+
 pub fn narration(tab: BrowserTab) -> Text { tab.texts(css(".narrator p")).join("") }
 
 pub fn tallies(tab: BrowserTab) -> List<Text> { tab.texts(css(".tallies li")) }
@@ -94,6 +98,11 @@ pub fn seat_the_grocer(tab: BrowserTab) {
   tab.click("Seat by the tailgate")
 }
 
+pub fn hand_to(tab: BrowserTab, parcel: Parcel, rider: Person) {
+  tab.click("Pick up the {parcel.noun}")
+  tab.click("Hand the {parcel.noun} to the {rider.role}")
+}
+
 // How things stand once the grocer has been seated by the tailgate.
 pub fn expect_opening_chain_over(tab: BrowserTab) {
   expect drawn_bench(tab) == [:judge, :baker, :baby, :trombonist, :nurse, :grocer]
@@ -108,6 +117,8 @@ pub fn click_through(tab: BrowserTab, turn: Turn) {
   if turn.move is :board(person, seat) {
     tab.click("Pick up the {person.role}")
     tab.click("Seat {gap_name(turn.before.crowd.bench, seat)}")
+  } else if turn.move is :load(parcel, rider) {
+    hand_to(tab, parcel, rider)
   } else {
     tab.click(css(".narrator .next"))
   }

@@ -46,6 +46,21 @@ fn gap_at(at: Point, riders: Int) -> Int? {
   List.filled_by(riders + 1, gap => Int(gap)).min_by(gap => (gap_x(gap, riders) - at.x).abs())
 }
 
+// The seat for freight that's being dragged, by the pointer or else by the middle of the piece.
+pub fn seat_aimed_at(foot: Point, pointer: Point, riders: Int) -> Int? {
+  if seat_at(pointer, riders) is some(seat) {
+    seat
+  } else {
+    seat_at(foot - point(0.0, 38.0), riders)
+  }
+}
+
+// The nearest seat, if the point is on the bench, from the arrows down to the name plates.
+fn seat_at(at: Point, riders: Int) -> Int? {
+  if not (bench_left < at.x < bench_right + 10.0 and 100.0 < at.y < 540.0) { return none }
+  List.filled_by(riders, seat => Int(seat)).min_by(seat => (seat_x(seat, riders) - at.x).abs())
+}
+
 pub fn Frame.roadside(self, place: Int) -> Point {
   match self {
     :wide | :low => point(1158.0 + 124.0 * F64(place), 510.0 - @rise)

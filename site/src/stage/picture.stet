@@ -89,6 +89,9 @@ fn place(parcel: Parcel, setting: Setting, people: [PlacedPerson], sag: F64) -> 
 
 fn on_the_ground(base: Point) -> Placement { Placement { base, scale: 1.0, tilt: 0.0 } }
 
+// Where a parcel's foot is.
+pub fn Picture.foot(self, parcel: Parcel) -> Point { @parcels[Int(parcel)].placement.base }
+
 pub fn Picture.pose(self, person: Person) -> Pose { @people[Int(person)].pose }
 
 fn pose_of(person: Person, setting: Setting, sag: F64) -> Pose {

@@ -22,7 +22,7 @@ live setting = Setting {
   crowd: game.crowd,
   stop: game.stop,
   roadside: roadside(),
-  watched: game.beat?.who,
+  watched: if game.beat is some(beat) { beat.who } else { hand.rider },
   open_gap: hand.gap,
   is_curtain_call: game.phase == :finished,
 }
@@ -80,9 +80,18 @@ task animate {
 }
 
 fn follow_pointer(edit next: Picture) {
-  (some(person), some(lap)) = (hand.chosen, hand.carried_to) else return
-  carried = Pose { ..next.pose(person), lap }
-  repose(edit next, game.crowd, person, carried)
+  (some(pick), some(anchor)) = (hand.chosen, hand.carried_to) else return
+  match pick {
+    :newcomer(person) => {
+      carried = Pose { ..next.pose(person), lap: anchor }
+      repose(edit next, game.crowd, person, carried)
+    }
+    :freight(parcel) => {
+      edit carried = next.parcels[Int(parcel)]
+      carried.carrier = :air
+      carried.placement.base = anchor
+    }
+  }
 }
 
 // The movement ends before the beat does, which leaves a moment to see where things landed.

@@ -37,6 +37,7 @@ pub live stop =
 // This is none until the latest move has played out.
 pub live phase: Phase? = if @is_playing { none } else { @ride.phase }
 pub live queue = if @is_playing { [] } else { @ride.queue() }
+pub live freight = if @is_playing { none } else { @ride.freight() }
 
 // Whether the player has anything to lose.
 pub live is_under_way = @can_undo and @phase != :finished

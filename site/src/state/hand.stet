@@ -1,55 +1,62 @@
-// The passenger whom the player has picked up, by a drag or by a click.
+// The newcomer or the freight that the player has picked up, by a drag or by a click.
 import page
-import ../rules/cast { Person }
+import ../rules/cast { Parcel, Person }
+import ../rules/ride { Move }
 import ../rules/wishes { Wish }
-import ../stage/floor_plan { Frame, gap_aimed_at }
+import ../stage/floor_plan { Frame, gap_aimed_at, seat_aimed_at }
 import ../stage/pose { Point, point }
 import ./game
 
 // A press that moves fewer pixels than this is a click.
 const drag_threshold = 6.0
 
+pub type Pick = newcomer(Person) | freight(Parcel)
+
 data Press {
   pointer: Int,
-  person: Person,
-  lap: Point,
+  pick: Pick,
+  // A newcomer's lap, or the foot of the freight.
+  anchor: Point,
   // Where it landed, in pixels.
   on_screen: Point,
-  on_person: Point,
-  // Once it's a drag, how far their lap is from the pointer, in the scene's units.
+  on_pick: Point,
+  // Once it's a drag, how far the anchor is from the pointer, in the scene's units.
   grip: Point? = none,
 }
 
-pub var chosen: Person? = none
+pub var chosen: Pick? = none
 
-// Where their lap is in the scene, while they're being dragged.
+// Where its anchor is in the scene, while it's being dragged.
 pub var carried_to: Point? = none
 
-// The gap that they're being held over.
-pub var gap: Int? = none
-pub var hinted_gap: Int? = none
+// The move that letting go would make.
+pub var aim: Move? = none
+pub var hint: Move? = none
+
+pub live gap: Int? = if @aim is some(:board(_, seat)) { seat } else { none }
+pub live rider: Person? = if @aim is some(:load(_, taker)) { taker } else { none }
 
 var press: Press? = none
 
-// A browser ends a drag with a click, which mustn't pick the passenger up again.
+// A browser ends a drag with a click, which mustn't pick anything up again.
 var has_dragged = false
 
-pub fn toggle(person: Person, event: PointerEvent) {
+pub fn toggle(pick: Pick, event: PointerEvent) {
   is_by_keyboard = event.click_count == 0
   if replace(edit @has_dragged, false) and not is_by_keyboard { return }
-  was_chosen = @chosen == person
+  was_chosen = @chosen == pick
   put_back()
-  if not was_chosen { @chosen = person }
+  if not was_chosen { @chosen = pick }
 }
 
-pub fn grab(person: Person, lap: Point, event: PointerEvent) {
+pub fn grab(pick: Pick, anchor: Point, event: PointerEvent) {
   if event.button != 0 or @press is not none { return }
   @press = Press {
     pointer: event.id,
-    person,
-    lap,
+    pick,
+    anchor,
     on_screen: point(event.client_x, event.client_y),
-    on_person: point(event.x, event.y),
+    on_pick: point(event.x, event.y),
   }
 
   @has_dragged = false
@@ -66,47 +73,61 @@ pub fn drag(event: PointerEvent, frame: Frame) {
   scale = frame.width / scene.width
   pointer =
     point(frame.left, frame.top) + point(event.client_x - scene.x, event.client_y - scene.y) * scale
-  grip = start.grip else (start.lap + (point(event.x, event.y) - start.on_person) * scale - pointer)
+  grip =
+    start.grip else (start.anchor + (point(event.x, event.y) - start.on_pick) * scale - pointer)
   start.grip = grip
-  lap = pointer + grip
+  anchor = pointer + grip
   @has_dragged = true
-  if @chosen != start.person { @hinted_gap = none }
-  @chosen = start.person
-  @carried_to = lap
-  @gap = gap_aimed_at(lap, pointer, game.crowd.bench.size)
+  if @chosen != start.pick { @hint = none }
+  @chosen = start.pick
+  @carried_to = anchor
+  @aim = aimed_at(start.pick, anchor, pointer)
+}
+
+fn aimed_at(pick: Pick, anchor: Point, pointer: Point) -> Move? {
+  bench = game.crowd.bench
+  match pick {
+    :newcomer(person) => :board(person, try gap_aimed_at(anchor, pointer, bench.size))
+    :freight(parcel) => :load(parcel, bench[try seat_aimed_at(anchor, pointer, bench.size)])
+  }
 }
 
 pub fn release(event: PointerEvent) {
   if @press?.pointer != event.id { return }
   @press = none
   if @carried_to is none { return }
-  if @gap is some(place) { seat_at(place) } else { put_back() }
+  if @aim is some(move) { play(move) } else { put_back() }
 }
 
 pub fn cancel(event: PointerEvent) {
   if @press?.pointer == event.id { put_back() }
 }
 
-pub fn hold_over(place: Int?) { @gap = place }
+pub fn hold_over(move: Move?) { @aim = move }
 
-// Picks up the right person and shows the right gap, but leaves the move to the player.
+// Picks up the right person or piece and shows where it goes, but leaves the move to the player.
 pub fn suggest(wish: Wish) {
   put_back()
-  :board(newcomer, seat) = wish.hint else return
-  @chosen = newcomer
-  @gap = seat
-  @hinted_gap = seat
+  @chosen = match wish.hint {
+    :board(person, _) => :newcomer(person)
+    :load(parcel, _) => :freight(parcel)
+    :drive | :let_out => panic("only a boarding or a loading grants a wish")
+  }
+
+  @aim = wish.hint
+  @hint = wish.hint
 }
 
 pub fn put_back() {
   @chosen = none
   @carried_to = none
-  @gap = none
-  @hinted_gap = none
+  @aim = none
+  @hint = none
   @press = none
 }
 
-pub fn seat_at(place: Int) {
-  if @chosen is some(person) { game.play(:board(person, place)) }
+// Any move empties the player's hand.
+pub fn play(move: Move) {
+  game.play(move)
   put_back()
 }

@@ -1,5 +1,8 @@
 import test_tabs { BrowserTab, css, open_blank_tab, wait }
-import ../reading { drawn_bench, open_page, open_page_at, person_at, watch }
+import ../reading {
+  drawn_bench, drawn_on, narration, open_page, open_page_at, person_at, position, skip_on, story,
+  watch,
+}
 import ../rules/words { gap_name }
 
 with test_tabs
@@ -143,4 +146,68 @@ test "on a phone held sideways, she's drawn under the pointer as she's dragged" 
   move_to(tab, 590.0, 300.0)
   at = person_at(tab, :grocer)
   expect at.x.is_near(590.0, 2.0) and at.y.is_near(367.0, 2.0)
+}
+
+fn carry_the_chair_to(x: F64, y: F64) -> BrowserTab {
+  tab = open_page()
+  skip_on(tab)
+  tab.hover("Pick up the rocking chair")
+  tab.pointer_down()
+  move_to(tab, x, y)
+  tab
+}
+
+test "the chair follows the pointer, and lands on the lap of the rider that it's dropped on" {
+  set_time_limit(120s)
+  tab = carry_the_chair_to(840.0, each(120.0, 260.0, 450.0))
+  expect position(tab, "#scene [data-parcel=chair]").x.is_near(840.0, 2.0)
+  expect tab.name_of(css(".lap.open")) == "Hand the rocking chair to the nurse"
+  tab.pointer_up()
+  expect narration(tab) == "The nurse takes the rocking chair on her lap."
+  tab.click("Skip")
+  expect drawn_on(tab, :chair) == "nurse's lap"
+}
+
+test "dropped on the cab, the roof or the road, the chair goes back to the stall" {
+  set_time_limit(120s)
+  (x, y) = each((200.0, 320.0), (650.0, 50.0), (650.0, 620.0))
+  tab = carry_the_chair_to(x, y)
+  tab.pointer_up()
+  wait(1s)
+  expect position(tab, ".stall [data-parcel=chair]") == point(1284.0, 634.0)
+  expect tab.count(css(".lap")) == 0 and story(tab).size == 7
+}
+
+test "on a phone, either way up, the chair can be dragged or tapped onto a rider" {
+  set_time_limit(5m)
+  (width, height) = each((320, 640), (568, 340))
+  tab = open_blank_tab()
+  tab.add_touch_screen()
+  tab.resize(width, height)
+  tab.visit("/")
+  tab.set_frame_rate(4)
+  wait(2s)
+  skip_on(tab)
+  handle = tab.bounding_box("Pick up the rocking chair")
+  expect handle.width >= 44.0 and handle.height >= 44.0
+  tab.finger_down("Pick up the rocking chair", 22.0, 30.0)
+  tab.finger_move(css("#scene"), 840.0, 300.0)
+  tab.finger_up()
+  expect narration(tab) == "The nurse takes the rocking chair on her lap."
+  tab.tap("Undo")
+  wait(1s)
+  tab.tap("Pick up the rocking chair")
+  tab.tap("Hand the rocking chair to the judge")
+  expect narration(tab) == "The judge takes the rocking chair on her lap."
+}
+
+test "Escape puts freight back, and Drive on takes it out of the player's hand" {
+  tab = open_page()
+  skip_on(tab)
+  tab.click("Pick up the rocking chair")
+  expect tab.count(css(".lap")) == 6
+  tab.press("escape")
+  expect tab.count(css(".lap")) == 0
+  for label in ["Pick up the rocking chair", "Drive on", "Skip"] { tab.click(label) }
+  expect tab.count(css(".lap")) == 0 and narration(tab).starts_with("This is the judge's stop")
 }

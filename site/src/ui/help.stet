@@ -18,6 +18,20 @@ pub view Help(on.close) {
         "A wish is granted if the wisher has the parcel once everything has settled. There's always a way."
       </li>
     </ol>
+    <h3>"Freight"</h3>
+    <ol>
+      <li>
+        "Four stalls each have a piece of freight, tagged for the stop after next. Once the last newcomer has settled, drag it onto a rider. Or click it, and then a rider."
+      </li>
+      <li>
+        "It lands on that rider's lap, and they nudge each neighbor as a newcomer does. It's a parcel like any other, but heavier, and a loading has its own wish."
+      </li>
+      <li>"If you drive on instead, it goes on the roof, and that wish goes ungranted."</li>
+      <li>
+        "If laps and heads run out, the newest freight inside goes on the roof too. It stays there until its stop, where no habit or wish can reach it."
+      </li>
+      <li>"At its stop, it's handed or lifted down to the stall before anybody gets up."</li>
+    </ol>
     <h3>"At your own pace"</h3>
     <p>
       <b>"Step"</b>

@@ -49,14 +49,20 @@ fn take_back() {
 
 fn line() -> Text {
   if game.beat is some(beat) { return sentence(beat.who, beat.deed) }
-  if hand.chosen is some(person) {
-    if hand.hinted_gap is some(gap) {
-      return "The driver would put the {person.role} {gap_name(game.crowd.bench, gap)}."
-    }
-
-    return "Choose a gap for the {person.role}. Each neighbor will get a nudge."
+  match (hand.hint, hand.chosen) {
+    (some(:board(person, gap)), _) =>
+      "The driver would put the {person.role} {gap_name(game.crowd.bench, gap)}."
+    (some(:load(parcel, rider)), _) =>
+      "The driver would hand the {parcel.noun} to the {rider.role}."
+    (_, some(:newcomer(person))) =>
+      "Choose a gap for the {person.role}. Each neighbor will get a nudge."
+    (_, some(:freight(parcel))) =>
+      "Choose a rider for the {parcel.noun}. Each neighbor will get a nudge."
+    (_, none) => outcome()
   }
+}
 
+fn outcome() -> Text {
   wish = game.missed_wish() else return prompt()
   holder = game.crowd.holder(wish.parcel) else panic("a wish's parcel stays inside")
   "The {holder.role} has the {wish.parcel.noun}, but the {wish.wisher.role} is gracious about it. Undo, or carry on."
@@ -67,6 +73,8 @@ fn prompt() -> Text {
     :boarding if game.ride.stop == :jacmel => "It's full. Drag one more aboard anyway."
     :boarding if game.queue.size == 1 => "There's always room for one more."
     :boarding => "Two are waiting at {game.ride.stop.title}. Drag either one aboard."
+    :ready if game.freight is some(parcel) =>
+      "Everything has settled. Hand the {parcel.noun} to a rider, or it goes on the roof."
     :ready => "Everything has settled. {comfort(game.crowd.bench.size)}"
     :tapped => "This is the {game.crowd.bench[0].role}'s stop. There are only {game.crowd.bench.size - 1} laps in the way."
     :terminus => "Marigot, and the end of the line. Now, whose is whose?"
@@ -87,7 +95,7 @@ view NextStep() {
 
   match phase {
     :boarding => {}
-    :ready => <button class="next" on.click={game.play(:drive)}>"Drive on"</button>
+    :ready => <button class="next" on.click={hand.play(:drive)}>"Drive on"</button>
     :tapped => <button class="next" on.click={game.play(:let_out)}>"Make way"</button>
     :terminus => <button class="next" on.click={game.play(:let_out)}>"Everybody out"</button>
     :finished => <button class="next" on.click={game.start_another_ride()}>"Ride again"</button>

@@ -88,7 +88,7 @@ fn longest_sentence(turns: [Turn]) -> Text {
 
 test "the longest sentence in three hundred rides fits the strip, and moves no control" {
   set_time_limit(5m)
-  rides = List.filled_by(300, seed => turns_from(Ride.first(), seed, loading: 0.0))
+  rides = List.filled_by(300, seed => turns_from(Ride.first(), seed))
   turns = rides.max_by(ride => longest_sentence(ride).size) else panic("there are rides")
   longest = longest_sentence(turns)
   expect longest.size > 100

@@ -57,7 +57,7 @@ pub view Scene(shown: Picture, frame: Frame, wish: Wish?) {
     }
     <Loose shown={shown} carrier={:air}/>
     if wish is some(wanted) {
-      <Star at={shown.parcels[Int(wanted.parcel)].placement.base + point(-22.0, -34.0)}/>
+      <Star at={shown.foot(wanted.parcel) + point(-22.0, -34.0)}/>
     }
   </svg>
 }

@@ -1,8 +1,8 @@
 import random
 import test_tabs { BoundingBox, BrowserTab, css, wait }
 import ../reading {
-  click_through, drawn_bench, drawn_spots, encloses, narration, open_page, open_page_at, position,
-  skip_on, story, watch,
+  click_through, drawn_bench, drawn_on_the_roof, drawn_spots, encloses, narration, open_page,
+  open_page_at, position, skip_on, story, watch,
 }
 import ../rules/cast { Parcel, Person }
 import ../rules/crowd { Crowd }
@@ -12,12 +12,14 @@ import ../rules/words { sentence }
 
 with test_tabs
 
-fn cargo(crowd: Crowd) -> List<Parcel> { crowd.bench.flat_map(rider => rider.belongings()) }
+fn cargo(crowd: Crowd) -> List<Parcel> { crowd.parcels_inside() }
 
 // This also finds someone who's still climbing in. A group with no shapes in it doesn't count.
 fn draws_all_aboard(tab: BrowserTab, crowd: Crowd) -> Bool {
   marks = crowd.bench.map(rider => "[data-person={rider.name}]")
-    + cargo(crowd).map(parcel => "[data-parcel={parcel.name}]")
+    + Parcel.all
+      .filter(parcel => crowd.is_inside(parcel) or crowd.place(parcel) == :on_the_roof)
+      .map(parcel => "[data-parcel={parcel.name}]")
   tab.count(css("#scene :is({marks.join(", ")}):has(path)")) == marks.size
 }
 
@@ -26,7 +28,7 @@ test "over a whole ride, every beat is told, and everybody and everything aboard
   tab = open_page()
   tab.set_frame_rate(4)
   tab.click("Brisk")
-  for turn in turns_from(Ride.first(), 1, loading: 0.0) {
+  for turn in turns_from(Ride.first(), 1) {
     click_through(tab, turn)
     for at, beat in turn.beats {
       expect narration(tab) == sentence(beat.who, beat.deed)
@@ -40,6 +42,8 @@ test "over a whole ride, every beat is told, and everybody and everything aboard
     wait(1s)
     crowd = turn.after.crowd
     expect drawn_bench(tab) == crowd.bench
+    on_the_roof = Parcel.all.filter(parcel => crowd.place(parcel) == :on_the_roof)
+    expect drawn_on_the_roof(tab) == on_the_roof
     expect tab.count(css("#inside [data-parcel]")) == cargo(crowd).size
     expect drawn_spots(tab, cargo(crowd)) == cargo(crowd).filter_map(parcel => crowd.spot(parcel))
   }
@@ -62,7 +66,7 @@ test "every move of a ride ends as it does when watched, however it's stepped, s
   tab.set_frame_rate(4)
   tab.click("Brisk")
   var rng = random.new(1)
-  for turn in turns_from(Ride.first(), 3, loading: 0.0) {
+  for turn in turns_from(Ride.first(), 3) {
     click_through(tab, turn)
     _ = watch(tab)
     watched = outcome(tab, turn.after.crowd)

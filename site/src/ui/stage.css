@@ -40,8 +40,18 @@ button {
   touch-action: none;
 }
 
-.newcomer[aria-pressed="true"] { outline: 3px dashed var(--leaf) }
-.newcomer.carried { outline: none; cursor: grabbing }
+/* The ring shows that the freight can now be picked up. */
+.freight {
+  bottom: calc(-7 * var(--unit));
+  width: max(44px, 128 * var(--unit));
+  height: max(44px, 140 * var(--unit));
+  cursor: grab;
+  touch-action: none;
+}
+
+.freight:not(.carried) { box-shadow: 0 0 0 2px var(--paper), 0 0 0 4px var(--sun) }
+:is(.newcomer, .freight)[aria-pressed="true"] { outline: 3px dashed var(--leaf) }
+:is(.newcomer, .freight).carried { outline: none; cursor: grabbing }
 
 .tapper {
   align-items: start;
@@ -64,7 +74,13 @@ button {
   height: calc(290 * var(--unit));
 }
 
-.gap::before {
+/* This takes in the whole rider, down to the name plate. */
+.lap {
+  width: calc(720 / var(--riders) * var(--unit));
+  height: calc(380 * var(--unit));
+}
+
+:is(.gap, .lap)::before {
   content: "▼";
   position: absolute;
   top: calc(-36 * var(--unit));
@@ -81,8 +97,8 @@ button {
   transition: scale 0.15s;
 }
 
-.gap.hinted::before { content: "★"; background: var(--sun) }
-.gap.open::before { background: var(--sun); scale: 1.3 }
+.hinted:is(.gap, .lap)::before { content: "★"; background: var(--sun) }
+.open:is(.gap, .lap)::before { background: var(--sun); scale: 1.3 }
 
 /* A bubble is centered on its speaker if there's room. If it has to shift, its tail stays put. */
 .speech {

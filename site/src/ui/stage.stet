@@ -1,11 +1,12 @@
 // The scene, with the buttons and speech that lie over it.
-import ../rules/cast { Person }
+import ../rules/cast { Parcel, Person }
+import ../rules/ride { Move }
 import ../rules/words { Phrase, gap_name, phrase }
-import ../stage/floor_plan { ceiling, gap_x, sunk }
+import ../stage/floor_plan { ceiling, gap_x, seat_x, sunk }
 import ../stage/pose { Point, point }
 import ../state/camera
 import ../state/game
-import ../state/hand
+import ../state/hand { Pick }
 import ./scene { Scene }
 import ./signs { Signs }
 
@@ -16,12 +17,23 @@ pub view Stage() {
 view Boards() {
   <div class="boards" style.--frame-width={camera.frame.width}>
     <Scene shown={camera.shown} frame={camera.frame} wish={game.wish}/>
-    if game.phase == :boarding {
+    if game.phase == :boarding or game.freight is not none {
       for person in game.crowd.bench { <Rider person={person}/> }
     }
-    for person in game.queue { <Newcomer person={person}/> }
-    if hand.chosen is not none {
-      for gap in 0..=game.crowd.bench.size { <Gap gap={gap}/> }
+    for person in game.queue {
+      <Handle pick={:newcomer(person)} name={person.role} anchor={camera.shown.pose(person).lap}/>
+    }
+    if game.freight is some(parcel) {
+      <Handle pick={:freight(parcel)} name={parcel.noun} anchor={camera.shown.foot(parcel)}/>
+    }
+    match hand.chosen {
+      some(:newcomer(person)) => for gap in 0..=game.crowd.bench.size {
+        <Gap person={person} gap={gap}/>
+      }
+      some(:freight(parcel)) => for seat, rider in game.crowd.bench key seat {
+        <Lap parcel={parcel} rider={rider} seat={seat}/>
+      }
+      none => {}
     }
     if hand.chosen is none and game.queue.first() is some(person) {
       <Speech speaker={person} words={:any_room}/>
@@ -49,15 +61,16 @@ view Rider(person: Person) {
   </Pinned>
 }
 
-view Newcomer(person: Person) {
-  <Pinned at={camera.shown.pose(person).lap}>
+// What a newcomer or a piece of freight is picked up by.
+view Handle(pick: Pick, name: Str, anchor: Point) {
+  <Pinned at={anchor}>
     <button
-      class="newcomer"
+      class={if pick is :newcomer(_) { "newcomer" } else { "freight" }}
       class.carried={hand.carried_to is not none}
-      aria-label="Pick up the {person.role}"
-      aria-pressed={hand.chosen == person}
-      on.click={hand.toggle(person, event)}
-      on.pointerdown={hand.grab(person, camera.shown.pose(person).lap, event)}
+      aria-label="Pick up the {name}"
+      aria-pressed={hand.chosen == pick}
+      on.click={hand.toggle(pick, event)}
+      on.pointerdown={hand.grab(pick, anchor, event)}
       on.pointermove={hand.drag(event, camera.frame)}
       on.pointerup={hand.release(event)}
       on.pointercancel={hand.cancel(event)}
@@ -65,17 +78,35 @@ view Newcomer(person: Person) {
   </Pinned>
 }
 
-view Gap(gap: Int) {
-  <Pinned at={sunk(point(gap_x(gap, game.crowd.bench.size), ceiling), camera.shown.sag)}>
+view Gap(person: Person, gap: Int) {
+  <Target
+    move={:board(person, gap)}
+    x={gap_x(gap, game.crowd.bench.size)}
+    label="Seat {gap_name(game.crowd.bench, gap)}"
+  />
+}
+
+view Lap(parcel: Parcel, rider: Person, seat: Int) {
+  <Target
+    move={:load(parcel, rider)}
+    x={seat_x(seat, game.crowd.bench.size)}
+    label="Hand the {parcel.noun} to the {rider.role}"
+  />
+}
+
+// Somewhere on the bench to put what has been picked up.
+view Target(move: Move, x: F64, label: Str) {
+  <Pinned at={sunk(point(x, ceiling), camera.shown.sag)}>
     <button
-      class="gap"
-      class.open={hand.gap == gap}
-      class.hinted={hand.hinted_gap == gap}
-      aria-label="Seat {gap_name(game.crowd.bench, gap)}"
-      on.pointerenter={hand.hold_over(gap)}
+      class={if move is :board(_, _) { "gap" } else { "lap" }}
+      class.open={hand.aim == move}
+      class.hinted={hand.hint == move}
+      style.--riders={game.crowd.bench.size}
+      aria-label={label}
+      on.pointerenter={hand.hold_over(move)}
       on.pointerleave={hand.hold_over(none)}
-      on.focus={hand.hold_over(gap)}
-      on.click={hand.seat_at(gap)}
+      on.focus={hand.hold_over(move)}
+      on.click={hand.play(move)}
     ></button>
   </Pinned>
 }

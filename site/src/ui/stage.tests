@@ -44,7 +44,8 @@ test "through three stops, all that's said is in the scene, and hides no parcel 
   set_time_limit(10m)
   (width, height) = each((320, 568), (568, 340))
   tab = open_page_at(width, height)
-  for turn in turns_from(Ride.first(), 2, loading: 0.0)[..9] {
+  for turn in turns_from(Ride.first(), 2) {
+    if turn.before.stop == :raymond and turn.move == :drive { break }
     click_through(tab, turn)
     while tab.is_enabled("Pause") {
       speech = tab.bounding_box(css(".speech"))

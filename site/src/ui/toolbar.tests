@@ -8,6 +8,9 @@ test "the help opens, translates and closes" {
   tab.click("How it works")
   expect tab.is_visible("Padon! Pardon me")
   expect tab.texts(css("dialog p b")) == ["Step", "Skip"]
+  expect tab.is_visible(
+    "If you drive on instead, it goes on the roof, and that wish goes ungranted."
+  )
   tab.click("Back to the ride")
   expect not tab.is_visible("Padon! Pardon me")
 }
