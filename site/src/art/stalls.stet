@@ -60,12 +60,11 @@ pub view Stall(stop: Stop, height: F64) {
 // The tag on a piece of freight, written large on the counter behind it.
 pub view Label(piece: Freight) {
   <g class="woodwork label">
-    <path d="M-46 -81 l16 -19 H120 v38 H-30 Z" fill="white" stroke-width="2"/>
-    <circle cx="-31" cy="-81" r="3" fill="none" stroke-width="2"/>
+    <path d="M-34 -81 l10 -19 H118 v38 H-24 Z" fill="white" stroke-width="2"/>
     <text
-      x="47"
+      x="46"
       y="-73"
-      textLength={if piece.to.title.size > 7 { 140 }}
+      textLength={if piece.to.title.size > 5 { 132 }}
       lengthAdjust="spacingAndGlyphs"
     >
       "for {piece.to.title}"

@@ -78,14 +78,23 @@ pub fn Frame.stall_height(self) -> F64 {
 }
 
 // Freight stands in front of a stall, where the people who wait can't hide it.
-pub fn Frame.outgoing(self) -> Point { @stall() + point(58.0, 22.0) }
+pub fn Frame.outgoing(self) -> Point { @stall() + point(42.0, 22.0) }
 
 pub fn Frame.incoming(self) -> Point { @stall() + point(-66.0, 22.0) }
 
 // Pieces take the two ends of the roof in turn, since each is gone before the one after next goes
 // up.
-pub fn rack(piece: Freight) -> Point {
-  point(if Int(piece) % 2 == 0 { 1004.0 } else { 298.0 }, 112.0)
+const racks = [point(1004.0, 112.0), point(298.0, 112.0)]
+
+pub fn rack(piece: Freight) -> Point { racks[Int(piece) % 2] }
+
+// How far speech can spread from a point toward one side, -1 or 1, before it covers a rack.
+pub fn room_for_speech(x: F64, side: F64) -> F64? {
+  racks
+    .map(rack => (rack.x + 8.0 - x) * side)
+    .filter(apart => apart > 0.0)
+    .min()
+    .map(apart => apart - 50.0)
 }
 
 // How far a stop's stall is from there. It goes by as fast as the palms do.

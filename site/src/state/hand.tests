@@ -174,7 +174,7 @@ test "dropped on the cab, the roof or the road, the chair goes back to the stall
   tab = carry_the_chair_to(x, y)
   tab.pointer_up()
   wait(1s)
-  expect position(tab, ".stall [data-parcel=chair]") == point(1284.0, 634.0)
+  expect position(tab, ".stall [data-parcel=chair]") == point(1268.0, 634.0)
   expect tab.count(css(".lap")) == 0 and story(tab).size == 7
 }
 

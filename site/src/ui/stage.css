@@ -43,8 +43,8 @@ button {
 /* The ring shows that the freight can now be picked up. */
 .freight {
   bottom: calc(-7 * var(--unit));
-  width: max(44px, 128 * var(--unit));
-  height: max(44px, 140 * var(--unit));
+  width: max(44px, 166 * var(--unit));
+  height: max(44px, 136 * var(--unit));
   cursor: grab;
   touch-action: none;
 }
@@ -102,14 +102,14 @@ button {
 
 /* A bubble is centered on its speaker if there's room. If it has to shift, its tail stays put. */
 .speech {
-  --room-left: calc(var(--across) * 100cqw - 2px);
-  --room-right: calc((1 - var(--across)) * 100cqw - 2px);
+  --room-left: min(var(--across) * 100cqw - 2px, max(var(--clear-left) * var(--unit), 0.6em));
+  --room-right: min((1 - var(--across)) * 100cqw - 2px, max(var(--clear-right) * var(--unit), 0.6em));
 
   bottom: 0;
   margin: 0;
   padding: 0.2em 0.7em;
   border: 2px solid var(--pink-deep);
-  border-radius: 1em;
+  border-radius: 1em 1em min(1em, var(--room-right) - 0.5em) min(1em, var(--room-left) - 0.5em);
   background: white;
   color: var(--pink-deep);
   font: italic 700 max(13px, 23 * var(--unit)) / 1.3 var(--font-story);
@@ -122,7 +122,7 @@ button {
   content: "";
   position: absolute;
   top: 100%;
-  left: clamp(100% - var(--room-right), 50%, var(--room-left));
+  left: clamp(100% + 2px - var(--room-right), 50%, var(--room-left) - 2px);
   width: 0.6em;
   height: 0.6em;
   border: inherit;

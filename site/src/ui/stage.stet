@@ -2,7 +2,7 @@
 import ../rules/cast { Parcel, Person }
 import ../rules/ride { Move }
 import ../rules/words { Phrase, gap_name, phrase }
-import ../stage/floor_plan { ceiling, gap_x, seat_x, sunk }
+import ../stage/floor_plan { ceiling, gap_x, room_for_speech, seat_x, sunk }
 import ../stage/pose { Point, point }
 import ../state/camera
 import ../state/game
@@ -120,11 +120,19 @@ view Tapper(person: Person) {
 }
 
 // A rider speaks up by the roof, since anywhere lower would hide the parcels on people's heads.
+// The words keep clear of the freight up there.
 view Speech(speaker: Person, words: Phrase) {
   live lap = camera.shown.pose(speaker).lap
   live is_high = game.crowd.bench.has(speaker) or not game.crowd.pile(speaker, :overhead).is_empty()
 
   <Pinned at={@lap - point(0.0, if @is_high { 272.0 } else { 226.0 })}>
-    <p class="speech" lang="ht">{words.kreyol}</p>
+    <p
+      class="speech"
+      lang="ht"
+      style.--clear-left={room_for_speech(@lap.x, -1.0) else camera.frame.width}
+      style.--clear-right={room_for_speech(@lap.x, 1.0) else camera.frame.width}
+    >
+      {words.kreyol}
+    </p>
   </Pinned>
 }

@@ -1,7 +1,9 @@
 import test_tabs { BoundingBox, BrowserTab, css, wait }
 import ../reading {
-  click_through, encloses, narration, open_page_at, play_on, skip_on, tap_at, watch,
+  click_through, drawn_on_the_roof, encloses, narration, open_page_at, play_on, skip_on, tap_at,
+  watch,
 }
+import ../rules/cast { Parcel }
 import ../rules/helpers { turns_from }
 import ../rules/ride { Ride }
 
@@ -163,5 +165,44 @@ test "on common phones, the scene is cropped to fit, and still fills the width" 
   for (width, height) in [(568, 340), (667, 375), (740, 360), (800, 360), (844, 390)] {
     tab.resize(width, height)
     expect tab.bounding_box(css("#scene")).width > F64(width) * 0.96
+  }
+}
+
+fn share_covered(piece: BoundingBox, cover: BoundingBox) -> F64 {
+  across = min(piece.x + piece.width, cover.x + cover.width) - max(piece.x, cover.x)
+  down = min(piece.y + piece.height, cover.y + cover.height) - max(piece.y, cover.y)
+  max(across, 0.0) * max(down, 0.0) / (piece.width * piece.height)
+}
+
+// Each piece on the roof or at the stall is in the scene, and at least half of it shows.
+fn expect_freight_in_view(tab: BrowserTab, selector: Str) {
+  scene = tab.bounding_box(css("#scene"))
+  covers = tab.bounding_boxes(css(".speech, .sign"))
+  for piece in tab.bounding_boxes(css("{selector} [data-parcel]")) {
+    expect encloses(scene, piece) and covers.sum(cover => share_covered(piece, cover)) < 0.5
+  }
+}
+
+test "on the smallest phones, both pieces on the roof can be seen, whoever is speaking" {
+  set_time_limit(10m)
+  (width, height) = each((320, 640), (568, 340))
+  tab = open_page_at(width, height)
+  for (moves, pieces) in [(5, [Parcel.kola, Parcel.chair]), (7, [Parcel.rice, Parcel.tire])] {
+    for _ in 0..moves { skip_on(tab) }
+    tab.click("Drive on")
+    while tab.is_enabled("Pause") {
+      expect_freight_in_view(tab, "#roof")
+      wait(500ms)
+    }
+
+    expect drawn_on_the_roof(tab) == pieces
+    expect_freight_in_view(tab, ":is(#roof, .stall)")
+  }
+
+  // On the way out, the one who tapped speaks from every seat.
+  tab.click("Make way")
+  while tab.is_enabled("Pause") {
+    expect_freight_in_view(tab, ":is(#roof, .stall)")
+    wait(500ms)
   }
 }
