@@ -17,6 +17,7 @@ pub fn between(from: Picture, to: Picture, progress: F64) -> Picture {
   remaining = 1.0 - eased(progress)
   var frame = to
   frame.sag += (from.sag - to.sag) * remaining
+  frame.spacing += (from.spacing - to.spacing) * remaining
   frame.distance += (from.distance - to.distance) * remaining
   frame.shift += (from.shift - to.shift) * remaining
 
@@ -28,6 +29,7 @@ pub fn between(from: Picture, to: Picture, progress: F64) -> Picture {
   for at, start in from.people {
     edit placed = frame.people[at]
     placed.pose += (start.pose - placed.pose) * remaining
+    placed.plate += (start.plate - placed.plate) * remaining
     if not start.is_seated and progress < 0.85 { placed.is_seated = false }
   }
 

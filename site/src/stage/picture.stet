@@ -28,7 +28,19 @@ pub data Setting {
   is_curtain_call: Bool = false,
 }
 
-pub data PlacedPerson { key person: Person, pose: Pose, is_seated: Bool, is_watched: Bool }
+// A rider's name plate stays with the seat, so that no gesture can push it over the next one. Where
+// plates are too wide for one row, every other one goes in row 1.
+pub data Plate { at: Point, row: F64 }
+pub Plate is vector
+
+pub data PlacedPerson {
+  key person: Person,
+  pose: Pose,
+  plate: Plate,
+  is_seated: Bool,
+  is_watched: Bool,
+}
+
 pub data PlacedParcel { key parcel: Parcel, carrier: Carrier, placement: Placement }
 
 // What a parcel is drawn with. At a stall, it's placed as if the tap-tap had stopped there.
@@ -39,6 +51,8 @@ pub data Picture {
   people: List<PlacedPerson>,
   parcels: List<PlacedParcel>,
   sag: F64,
+  // From one seat to the next.
+  spacing: F64,
   // How many stops the scenery has gone by.
   distance: F64,
   // How far the tap-tap, with all that's in it, is from where it parks.
@@ -47,16 +61,27 @@ pub data Picture {
 
 pub fn Picture.new(setting: Setting) -> Picture {
   sag = springs.sag(setting.crowd.bench, springs.freight_aboard(setting.crowd))
-  people = Person.all.map(person => PlacedPerson {
-    person,
-    pose: pose_of(person, setting, sag),
-    is_seated: setting.crowd.bench.has(person),
-    is_watched: setting.watched == person,
+  bench = setting.crowd.bench
+  people = Person.all.map(person => {
+    pose = pose_of(person, setting, sag)
+    plate = match bench.find(person) {
+      some(seat) => Plate { at: seat_place(seat, bench.size, sag), row: F64(seat % 2) }
+      none => Plate { at: pose.lap, row: 0.0 }
+    }
+
+    PlacedPerson {
+      person,
+      pose,
+      plate,
+      is_seated: bench.has(person),
+      is_watched: setting.watched == person,
+    }
   })
 
   parcels = Parcel.all.map(parcel => place(parcel, setting, people, sag))
   shift = point(if setting.is_curtain_call { -1150.0 } else { 0.0 }, 0.0)
-  var picture = Picture { people, parcels, sag, distance: F64(Int(setting.stop)), shift }
+  spacing = seat_x(1, max(bench.size, 2)) - seat_x(0, max(bench.size, 2))
+  var picture = Picture { people, parcels, sag, spacing, distance: F64(Int(setting.stop)), shift }
   picture.keep_under_roof()
   picture
 }
@@ -108,9 +133,13 @@ fn pose_of(person: Person, setting: Setting, sag: F64) -> Pose {
   holding(setting.crowd, person, lap)
 }
 
+fn seat_place(seat: Int, riders: Int, sag: F64) -> Point {
+  sunk(point(seat_x(seat, riders), lap_level), sag)
+}
+
 fn seated_pose(seat: Int, setting: Setting, sag: F64) -> Pose {
   bench = setting.crowd.bench
-  lap = sunk(point(seat_x(seat, bench.size), lap_level), sag)
+  lap = seat_place(seat, bench.size, sag)
   squeeze = F64(max(bench.size - official_seats, 0)) / F64(official_seats)
 
   // In a crush, every other rider sits up and the rest hunch down, so that all the faces show.

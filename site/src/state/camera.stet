@@ -85,6 +85,7 @@ fn follow_pointer(edit next: Picture) {
     :newcomer(person) => {
       carried = Pose { ..next.pose(person), lap: anchor }
       repose(edit next, game.crowd, person, carried)
+      next.people[Int(person)].plate.at = anchor
     }
     :freight(parcel) => {
       edit carried = next.parcels[Int(parcel)]

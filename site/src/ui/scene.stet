@@ -31,15 +31,21 @@ pub view Scene(shown: Picture, frame: Frame, wish: Wish?) {
       <g id="inside"><Inks shown={shown} frame={frame} is_seated={true}/></g>
       <g id="bodywork" transform={body_transform(shown.sag)}><Bodywork/></g>
       <g id="roof"><Loose shown={shown} carrier={:roof}/></g>
-      for placed in shown.people {
-        if not placed.is_seated { continue }
-        <g class.wisher={wish?.wisher == placed.person} class.acting={placed.is_watched}>
-          <NamePlate placed={placed} drop={6.0} degrees={tilt(shown.sag)}/>
-        </g>
-      }
     </g>
     <g transform="translate({shown.shift.x} 0)">
       <Wheels degrees={shown.shift.x - 1440.0 * shown.distance}/>
+    </g>
+    <g transform="translate({shown.shift.x} {shown.shift.y})" style.--spacing="{shown.spacing}px">
+      for placed in shown.people {
+        if not placed.is_seated { continue }
+        <g
+          class="seat"
+          class.wisher={wish?.wisher == placed.person}
+          class.acting={placed.is_watched}
+        >
+          <NamePlate placed={placed} drop={6.0} degrees={tilt(shown.sag)}/>
+        </g>
+      }
     </g>
     <g id="outside"><Inks shown={shown} frame={frame} is_seated={false}/></g>
     // Once the tap-tap has stopped, a stall's freight is in front of the people there.
@@ -95,14 +101,17 @@ view Inks(shown: Picture, frame: Frame, is_seated: Bool) {
 
 // Who this is and what their habit is, just below their lap.
 view NamePlate(placed: PlacedPerson, drop: F64, degrees: F64) {
-  live lap = placed.pose.lap
+  live at = placed.plate.at
 
-  <g class="name-plate" transform="translate({@lap.x} {@lap.y + drop}) rotate({degrees})">
-    <rect x="-35" width="70" height="38" rx="7"/>
-    <text class="role" y="15" textLength={if placed.person.role.size > 8 { 62 }}>
-      {placed.person.role}
-    </text>
-    <text class="habit" y="32">{placed.person.habit.verb}</text>
+  <g class="hanger" transform="translate({@at.x} {@at.y + drop}) rotate({degrees})">
+    <rect class="cord" x="-3" y="1" width="6"/>
+    <g class="name-plate" style.--row={placed.plate.row}>
+      <rect x="-34" width="68" height="38" rx="7"/>
+      <text class="role" y="0.95em" textLength={if placed.person.role.size > 8 { "4.1em" }}>
+        {placed.person.role}
+      </text>
+      <text class="habit" y="1em">{placed.person.habit.verb}</text>
+    </g>
   </g>
 }
 

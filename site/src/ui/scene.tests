@@ -127,3 +127,46 @@ test "the first four stalls each have a piece of freight, tagged for the stop af
     expect tab.texts(css(".stall .label")) == [label]
   }
 }
+
+// A card has the same word in the same face at 13.28 px, with 0.4 of that as padding on each side.
+fn habit_sizes(tab: BrowserTab) -> List<F64> {
+  Person.all
+    .filter(person => tab.count(css("#scene [data-person={person.name}]")) == 1)
+    .flat_map(person => {
+      on_card = tab.bounding_boxes(css(".rule b", text: person.habit.verb))[0].width - 0.8 * 13.28
+      tab.bounding_boxes(css(".habit", text: person.habit.verb))
+        .map(box => 13.28 * box.width / on_card)
+    })
+}
+
+// Plates tilt with the springs, so the boxes of two that only meet at a corner overlap a little.
+fn inset(box: BoundingBox) -> BoundingBox {
+  BoundingBox { ..box, y: box.y + box.width * 0.03, height: box.height - box.width * 0.06 }
+}
+
+test "from 320 wide up, either way up, each habit is at least 10 px, and no plate covers another" {
+  set_time_limit(10m)
+  (moves, riders) = each((0, 5), (15, 8), (17, 10))
+  tab = open_page_at(320, 640)
+  for _ in 0..moves { skip_on(tab) }
+  expect drawn_bench(tab).size == riders
+  windows = [
+    (320, 640), (320, 200), (360, 740), (390, 844), (480, 320), (510, 900), (568, 300), (568, 340),
+    (568, 521), (667, 375), (844, 340), (844, 390), (821, 1180), (1280, 800),
+  ]
+
+  for (width, height) in windows {
+    tab.resize(width, height)
+    wait(1s)
+    sizes = habit_sizes(tab)
+    expect sizes.size >= riders and sizes.all(size => size >= 10.0)
+    (scene, plates) = (tab.bounding_box(css("#scene")), tab.bounding_boxes(css(".name-plate rect")))
+    habits = tab.bounding_boxes(css(".habit"))
+    covers = tab.bounding_boxes(css(".speech, .sign, .narrator"))
+    for at, plate in plates {
+      expect encloses(scene, plate)
+        and not plates[..at].any(other => inset(other).overlaps(inset(plate)))
+      expect not covers.any(cover => cover.overlaps(habits[at]))
+    }
+  }
+}

@@ -125,12 +125,27 @@ view Speech(speaker: Person, words: Phrase) {
   live lap = camera.shown.pose(speaker).lap
   live is_high = game.crowd.bench.has(speaker) or not game.crowd.pile(speaker, :overhead).is_empty()
 
-  <Pinned at={@lap - point(0.0, if @is_high { 272.0 } else { 226.0 })}>
+  // On an upright phone the roadside is just under the name plates, so the words go beside the
+  // head.
+  live is_beside = camera.frame == :tall and not game.crowd.bench.has(speaker) and @lap.y > 700.0
+  live offset = if @is_beside {
+    point(56.0, 176.0)
+  } else {
+    point(0.0, if @is_high { 272.0 } else { 226.0 })
+  }
+
+  live room_right = if @is_beside {
+    0.0
+  } else {
+    room_for_speech(@lap.x, 1.0) else camera.frame.width
+  }
+
+  <Pinned at={@lap - @offset}>
     <p
       class="speech"
       lang="ht"
       style.--clear-left={room_for_speech(@lap.x, -1.0) else camera.frame.width}
-      style.--clear-right={room_for_speech(@lap.x, 1.0) else camera.frame.width}
+      style.--clear-right={@room_right}
     >
       {words.kreyol}
     </p>
