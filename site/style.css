@@ -57,9 +57,11 @@ main {
 /* An ink comes in four strengths. A drawing names only the strength, and its group picks the ink. */
 .pink-ink { --deep: var(--pink-deep); --solid: var(--pink); --tint: var(--pink-tint); --pale: var(--pink-pale) }
 .blue-ink { --deep: var(--blue-deep); --solid: var(--blue); --tint: var(--blue-tint); --pale: var(--blue-pale) }
+.purple-ink { --deep: #45107e; --solid: #a24fe0; --tint: #c58af0; --pale: #e4c4fa }
+.black-ink { --deep: black; --solid: black; --tint: black; --pale: black }
 .no-ink { --deep: white; --solid: white; --tint: white; --pale: white }
 
-.pink-ink, .blue-ink, .no-ink {
+.pink-ink, .blue-ink, .purple-ink, .black-ink, .no-ink {
   fill: none;
   stroke: var(--deep);
   stroke-width: 2;
@@ -67,12 +69,13 @@ main {
   stroke-linejoin: round;
 }
 
-.patch { stroke-width: 8 }
+.margin { stroke-width: 8 }
 .deep { fill: var(--deep) }
 .solid { fill: var(--solid) }
 .tint { fill: var(--tint) }
 .pale { fill: var(--pale) }
 .blank { fill: white }
 .glint { stroke: white }
+.black-ink .blank { fill: black }
+.black-ink .glint, .black-ink .beads { stroke: black }
 .beads { stroke: white; stroke-width: 5; stroke-dasharray: 0 7 }
-.overprint { mix-blend-mode: multiply }

@@ -7,7 +7,7 @@ import { rmSync } from "node:fs";
 import { readPng } from "./support/png.mjs";
 
 // These come from what the words mean, and not from the style sheet.
-const hues = { blue: [200, 230], purple: [240, 290], pink: [310, 345] };
+const hues = { blue: [200, 230], indigo: [231, 262], purple: [263, 295], pink: [310, 345] };
 
 function inkOf([red, green, blue]) {
   if (Math.max(red, green, blue) - Math.min(red, green, blue) < 40) return undefined;
@@ -19,7 +19,7 @@ function inkOf([red, green, blue]) {
 // What percent of a box each ink covers. Any edge between pink and blue is smoothed into purple,
 // so a pixel counts only if its neighbors have the same ink.
 function coverage(pixel, [left, top, width, height]) {
-  const percent = { pink: 0, blue: 0, purple: 0 };
+  const percent = { pink: 0, blue: 0, indigo: 0, purple: 0 };
   for (let y = top; y < top + height; y++) {
     for (let x = left; x < left + width; x++) {
       const ink = inkOf(pixel(x, y));
@@ -52,11 +52,15 @@ function inksIn(call) {
 }
 
 // At first, five sit at ease and one waits. Five moves later, seven are squeezed together. Each
-// time, there's a piece of freight at the stall.
+// time, there's a piece of freight at the stall, and by then there's one on the roof too.
 const [atEase] = inksIn('photograph("inks-at-ease", 0)');
 const [tight] = inksIn('photograph("inks-tight", 5)');
 assert.deepEqual([atEase.people.length, atEase.parcels.length], [6, 10]);
-assert.deepEqual([tight.people.length, tight.parcels.length], [7, 10]);
+assert.deepEqual([tight.people.length, tight.parcels.length], [7, 11]);
+
+const [nine] = inksIn('photograph("inks-nine", 16)');
+const [ten] = inksIn('photograph("inks-ten", 17)');
+assert.deepEqual([nine.people.length, ten.people.length], [10, 10]);
 
 const everybody = inksIn('photograph_everybody("inks-cast")');
 assert(everybody.flatMap(({ people }) => people).length >= 14);
@@ -70,3 +74,11 @@ for (const { people, parcels } of [atEase, tight, ...everybody]) {
 const purple = ({ parcels }) => parcels.reduce((sum, inks) => sum + inks.purple, 0) / parcels.length;
 assert(purple(atEase) < 0.5, `with room to spare, parcels are ${purple(atEase)}% purple`);
 assert(purple(tight) > 2, `in a squeeze, parcels are only ${purple(tight)}% purple`);
+
+// In a crush, each parcel is still partly blue, and its overlaps are plainly purple, not indigo.
+for (const crush of [nine, ten]) {
+  for (const { blue, indigo } of crush.parcels) {
+    assert(blue > 10 && indigo < 2, `a parcel is ${blue}% blue, and ${indigo}% indigo`);
+  }
+  assert(purple(crush) > 4, `in a crush, parcels are only ${purple(crush)}% purple`);
+}

@@ -148,7 +148,7 @@ test "over a whole ride, the springs and inks follow the load, and all end up wi
 test "every passenger is on the pink plate, and every parcel on the blue" {
   tab = open_page()
   expect tab.count(css("#scene .pink-ink > [data-person]")) == 6
-  expect tab.count(css("#scene .blue-ink.overprint > [data-parcel]")) == 10
+  expect tab.count(css("#scene .blue-ink > [data-parcel]")) == 10
 }
 
 test "a newcomer can be seated with the keyboard alone" {

@@ -148,12 +148,12 @@ pub fn skip_on(tab: BrowserTab) {
 pub fn photograph(name: Str, moves: Int) -> Text {
   tab = open_page()
   tab.set_frame_rate(4)
-  tab.click("Brisk")
 
   // A small window is quicker to paint on the way.
   tab.resize(900, 200)
-  for _ in 0..moves { play_on(tab) }
+  for _ in 0..moves { skip_on(tab) }
   tab.resize(1280, 800)
+  tab.scroll_by(css(".narrator"), 0.0, -1000.0)
   wait(1s)
   snapshot(tab, name)
 }

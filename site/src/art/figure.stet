@@ -18,6 +18,15 @@ pub view Figure(person: Person, pose: Pose, is_seated: Bool) {
   }
 }
 
+// Roughly what a passenger covers, with the arms at rest. It's much quicker to draw than the
+// figure.
+pub view Silhouette(pose: Pose) {
+  live half = 60.0 - 10.0 * pose.squeeze
+
+  <rect x={-@half} y={pose.crouch * 0.7 - 106.0} width={2.0 * @half} height="150" rx="30"/>
+  <ellipse cy={pose.crouch - 146.0} rx="31" ry="37"/>
+}
+
 // An arm is a curve that bulges at the elbow, drawn over a wider one that makes its outline.
 view Arm(person: Person, side: F64, hand: Point, pose: Pose) {
   live shoulder = point(side * (38.0 - 7.0 * pose.squeeze), pose.crouch * 0.6 - 91.0)

@@ -1,47 +1,49 @@
-// The two inks, which multiply into purple where they overlap.
+// The two inks, which make purple where they overlap.
 import ../rules/cast { Person }
 import ../stage/picture { PlacedParcel }
 import ../stage/pose { Pose }
 import ./cargo { Cargo }
-import ./figure { Figure }
+import ./figure { Figure, Silhouette }
 
 // The pink is left blank under a passenger's own armful, as a printer would leave it. So a parcel
 // is pure blue in its own place, and purple where it juts over a neighbor or slips out of register.
-// The tighter the squeeze, the more of the pink shows through.
+// The tighter the squeeze, the narrower that blank is.
 pub view PinkPrint(person: Person, pose: Pose, parcels: [PlacedParcel], is_seated: Bool) {
   <g class="pink-ink">
     <g data-person={person.name} transform={pose.transform()}>
       <Figure person={person} pose={pose} is_seated={is_seated}/>
     </g>
-    for placed in parcels {
-      if placed.carrier != :person(person) { continue }
-      <g
-        class="no-ink"
-        opacity={(1.0 - 0.7 * pose.squeeze).round_to(2)}
-        transform={placed.placement.transform()}
-      >
-        <Cargo parcel={placed.parcel}/>
-      </g>
-    }
+    <g class="no-ink"><Armful person={person} pose={pose} parcels={parcels}/></g>
   </g>
 }
 
-pub view BluePrint(parcels: [PlacedParcel]) {
-  <g class="blue-ink overprint">
-    for placed in parcels {
-      <g data-parcel={placed.parcel.name} transform={placed.placement.transform()}>
-        <Cargo parcel={placed.parcel}/>
-      </g>
-    }
-  </g>
+// This is white where the pink prints, and black where it's left blank.
+pub view PinkStencil(person: Person, pose: Pose, parcels: [PlacedParcel]) {
+  <g fill="white" transform={pose.transform()}><Silhouette pose={pose}/></g>
+  <g class="black-ink"><Armful person={person} pose={pose} parcels={parcels}/></g>
 }
 
-// Freight that nobody holds is printed on a patch of bare paper, whatever is behind it.
-pub view LoosePrint(parcels: [PlacedParcel]) {
+view Armful(person: Person, pose: Pose, parcels: [PlacedParcel]) {
+  live narrowing = (1.0 - 0.18 * pose.squeeze).to_fixed(2)
+
   for placed in parcels {
-    <g class="no-ink patch" transform={placed.placement.transform()}>
+    if placed.carrier != :person(person) { continue }
+    <g transform="{placed.placement.transform()} scale({@narrowing} 1)">
       <Cargo parcel={placed.parcel}/>
     </g>
   }
-  <BluePrint parcels={parcels}/>
+}
+
+// Each parcel has a margin of bare paper, which sets its outline off from whatever is behind it.
+// The overlap is the same again in purple, to be printed through the pink's stencil.
+pub view BluePrint(parcels: [PlacedParcel], is_overlap: Bool = false) {
+  <g class={if is_overlap { "purple-ink" } else { "blue-ink" }}>
+    for placed in parcels {
+      transform = placed.placement.transform()
+      <g class="no-ink margin" transform={transform}><Cargo parcel={placed.parcel}/></g>
+      <g data-parcel={if not is_overlap { placed.parcel.name }} transform={transform}>
+        <Cargo parcel={placed.parcel}/>
+      </g>
+    }
+  </g>
 }

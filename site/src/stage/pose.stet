@@ -59,13 +59,25 @@ pub fn placement(crowd: Crowd, parcel: Parcel, pose: Pose) -> Placement {
   spot = crowd.spot(parcel) else panic("somebody holds it")
   level = F64(crowd.pile(spot.holder, spot.perch).find(parcel) else panic("it's in its own pile"))
   rest = resting_place(parcel, spot.holder, spot.perch)
-  drop = if spot.perch == :overhead { pose.crouch } else { 0.0 }
+  drop = if spot.perch == :overhead { pose.crouch } else { -6.0 * pose.squeeze }
   offset = rest.base + point(0.0, drop) + point(18.0, -30.0) * level
+
+  // In a crush, what's on the laps is drawn smaller and higher, so that most of each outline stays
+  // in the clear.
+  shrink = if spot.perch == :lap { 1.0 - (1.0 - crushed_scale(parcel)) * pose.squeeze } else { 1.0 }
   Placement {
     base: pose.lap + offset.turned(pose.lean) * pose.scale,
-    scale: rest.scale * pose.scale,
+    scale: rest.scale * pose.scale * shrink,
     tilt: rest.tilt + pose.lean + 12.0 * level,
   }
+}
+
+// With ten aboard, these leave every parcel at most a quarter wider than its seat.
+table crushed_scale(parcel: Parcel) -> F64 {
+  :trombone            => 0.55
+  :fish or :sunday_hat => 0.65
+  :straw_hat           => 0.73
+  else                 => 0.8
 }
 
 // The baby wears any hat herself, and leaves heavier things to her mother.

@@ -1,7 +1,6 @@
 svg {
   display: block;
   width: 100%;
-  isolation: isolate;
 }
 
 /* In here a px is one of the scene's units, and --unit is how many of the screen's that makes. So a

@@ -1,5 +1,5 @@
 // The scene, from the back to the front.
-import ../art/prints { BluePrint, LoosePrint, PinkPrint }
+import ../art/prints { BluePrint, PinkPrint, PinkStencil }
 import ../art/scenery { Scenery }
 import ../art/stalls { Label, Stall }
 import ../art/tap_tap { Bodywork, Cabin, Wheels }
@@ -78,7 +78,7 @@ view Market(stop: Stop, shown: Picture, frame: Frame) {
 }
 
 view Loose(shown: Picture, carrier: Carrier) {
-  <LoosePrint parcels={shown.parcels.filter(placed => placed.carrier == carrier)}/>
+  <BluePrint parcels={shown.parcels.filter(placed => placed.carrier == carrier)}/>
 }
 
 // Those on the bench print behind the bodywork, and everybody else in front of it.
@@ -90,12 +90,19 @@ view Inks(shown: Picture, frame: Frame, is_seated: Bool) {
   live parcels =
     shown.parcels.filter(held => @people.any(placed => held.carrier == :person(placed.person)))
   live offset = slip(shown.sag)
+  live slipped = "translate({@offset.x.to_fixed(1)} {@offset.y.to_fixed(1)})"
 
   for placed in @people {
     <PinkPrint person={placed.person} pose={placed.pose} parcels={@parcels} is_seated={is_seated}/>
   }
-  <g class="blue-plate" transform="translate({@offset.x.to_fixed(1)} {@offset.y.to_fixed(1)})">
-    <BluePrint parcels={@parcels}/>
+  <g class="blue-plate" transform={@slipped}><BluePrint parcels={@parcels}/></g>
+  <mask id={if is_seated { "pink-inside" } else { "pink-outside" }}>
+    for placed in @people {
+      <PinkStencil person={placed.person} pose={placed.pose} parcels={@parcels}/>
+    }
+  </mask>
+  <g mask={if is_seated { "url(#pink-inside)" } else { "url(#pink-outside)" }}>
+    <g transform={@slipped}><BluePrint parcels={@parcels} is_overlap={true}/></g>
   </g>
 }
 

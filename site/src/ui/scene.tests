@@ -170,3 +170,20 @@ test "from 320 wide up, either way up, each habit is at least 10 px, and no plat
     }
   }
 }
+
+test "with nine or ten aboard, most of each parcel on a lap is clear of its neighbors" {
+  set_time_limit(5m)
+  tab = open_page_at(900, 500)
+  for turn in turns_from(Ride.first(), each(0..3)) {
+    click_through(tab, turn)
+    tab.click("Skip")
+    crowd = turn.after.crowd
+    if crowd.bench.size < 9 { continue }
+    laps = crowd.bench.flat_map(rider => crowd.pile(rider, :lap))
+    boxes = laps.map(parcel => tab.bounding_box(css("#inside [data-parcel={parcel.name}]")))
+    for at in 1..boxes.size {
+      (inner, outer) = (boxes[at - 1], boxes[at])
+      expect inner.x + inner.width - outer.x < 0.3 * min(inner.width, outer.width)
+    }
+  }
+}
