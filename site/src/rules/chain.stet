@@ -17,6 +17,7 @@ pub fn welcomed(crowd: Crowd, newcomer: Person, seat: Int) -> Script {
     result.crowd.bench.has(person) == (person == newcomer or crowd.bench.has(person))
   }
 
+  claim result.crowd.has_kept_freight_of(crowd)
   claim result.crowd.arrived == crowd.arrived
   claim every person: Person {
     result.crowd.waiting.has(person) == (person != newcomer and crowd.waiting.has(person))
@@ -32,11 +33,14 @@ pub fn welcomed(crowd: Crowd, newcomer: Person, seat: Int) -> Script {
 
 pub fn loaded(crowd: Crowd, parcel: Parcel, rider: Person) -> Script {
   require crowd.place(parcel) == :at_its_stall and crowd.bench.has(rider)
+  claim terminates
   claim never panics
   claim result.crowd.is_settled()
   claim ends_at(result.beats, result.crowd)
   claim result.beats.first() is some(first) and first.loads(parcel, rider)
   claim result.crowd.has_riders_as_in(crowd)
+  claim result.crowd.place(parcel) is :held(_) | :on_the_roof
+  claim every other: Parcel { other == parcel or result.crowd.has_kept(other, crowd) }
 
   var script = Script { crowd }
   script.crowd.move_freight(parcel, :held(Spot { holder: rider, perch: :lap }))
@@ -54,6 +58,7 @@ fn ripple(edit script: Script, starter: Person) {
   claim never panics
   claim script.continues(old script)
   claim script.crowd.has_riders_as_in(old script.crowd)
+  claim script.crowd.has_freight_as_in(old script.crowd)
 
   var unanswered = script.crowd.bench.flat_map(rider => Way.all.map(way => Nudge { rider, way }))
   for way in Way.all {
@@ -89,6 +94,7 @@ fn answer(edit script: Script, nudge: Nudge) -> Nudge? {
   claim script.continues(old script)
   claim comes_from_a_neighbor(script.crowd, result)
   claim script.crowd.has_riders_as_in(old script.crowd)
+  claim script.crowd.has_freight_as_in(old script.crowd)
 
   Nudge { rider, way } = nudge
   nudger = script.crowd.neighbor(rider, way.reversed()) else panic("a nudge comes from a neighbor")
@@ -121,7 +127,7 @@ fn answer(edit script: Script, nudge: Nudge) -> Nudge? {
 fn hoist(edit crowd: Crowd, rider: Person, next: Person) -> Deed {
   proved require crowd.bench.has(rider) and crowd.bench.has(next)
   claim never panics
-  claim crowd.has_people_as_in(old crowd)
+  claim crowd.has_people_as_in(old crowd) and crowd.has_freight_as_in(old crowd)
 
   (raised, tipped) = (crowd.pile(rider, :lap), crowd.pile(rider, :overhead))
   if raised.is_empty() and tipped.is_empty() { return :shrugs(next) }
@@ -133,7 +139,7 @@ fn hoist(edit crowd: Crowd, rider: Person, next: Person) -> Deed {
 fn hand_over(edit crowd: Crowd, rider: Person, next: Person) -> Deed {
   proved require crowd.bench.has(rider) and crowd.bench.has(next)
   claim never panics
-  claim crowd.has_people_as_in(old crowd)
+  claim crowd.has_people_as_in(old crowd) and crowd.has_freight_as_in(old crowd)
   claim if result is :posts(parcels, to) {
     to == next and every parcel in parcels { crowd.holder(parcel) == next }
   }
@@ -147,7 +153,7 @@ fn hand_over(edit crowd: Crowd, rider: Person, next: Person) -> Deed {
 fn trade(edit crowd: Crowd, rider: Person, next: Person) -> Deed {
   proved require crowd.bench.has(rider) and crowd.bench.has(next)
   claim never panics
-  claim crowd.has_people_as_in(old crowd)
+  claim crowd.has_people_as_in(old crowd) and crowd.has_freight_as_in(old crowd)
 
   (given, taken) = (crowd.pile(rider, :lap), crowd.pile(next, :lap))
   if given.is_empty() and taken.is_empty() { return :shrugs(next) }
@@ -159,7 +165,7 @@ fn trade(edit crowd: Crowd, rider: Person, next: Person) -> Deed {
 fn duck(edit crowd: Crowd, nudger: Person, next: Person) -> Deed {
   proved require crowd.bench.has(nudger) and crowd.bench.has(next)
   claim never panics
-  claim crowd.has_people_as_in(old crowd)
+  claim crowd.has_people_as_in(old crowd) and crowd.has_freight_as_in(old crowd)
 
   load = crowd.pile(nudger, :lap) + crowd.pile(nudger, :overhead)
   topmost = load.last() else return :shrugs(next)
@@ -175,7 +181,7 @@ fn twirl(edit crowd: Crowd, rider: Person, next: Person) -> Deed {
 fn relieve(edit crowd: Crowd, rider: Person, nudger: Person) -> Deed {
   proved require crowd.bench.has(rider) and crowd.bench.has(nudger)
   claim never panics
-  claim crowd.has_people_as_in(old crowd)
+  claim crowd.has_people_as_in(old crowd) and crowd.has_freight_as_in(old crowd)
 
   parcels = crowd.pile(nudger, :lap)
   if parcels.is_empty() { return :shrugs(nudger) }

@@ -70,7 +70,29 @@ pub fn Crowd.is_inside(self, parcel: Parcel) -> Bool {
 }
 
 pub fn Crowd.parcels_inside(self) -> List<Parcel> {
+  claim @has_inside(result)
+
+  proof stays_distinct(Parcel.all, parcel => @is_inside(parcel))
   Parcel.all.filter(parcel => @is_inside(parcel))
+}
+
+proof fn stays_distinct(parcels: [Parcel], keep: fn(Parcel) -> Bool) {
+  require parcels.all_distinct(parcel => parcel)
+  claim parcels.filter(keep).all_distinct(parcel => parcel)
+
+  if parcels.last() is some(last) {
+    earlier = parcels[..parcels.size - 1]
+    stays_distinct(earlier, keep)
+    prove parcels == earlier + [last] and not earlier.has(last)
+    filter_join(earlier, [last], keep)
+    if keep(last) { distinct_push(earlier.filter(keep), last, parcel => parcel) }
+  }
+}
+
+// These are the parcels inside, once each.
+pub spec fn Crowd.has_inside(self, parcels: [Parcel]) -> Bool {
+  parcels.all_distinct(parcel => parcel)
+    and every parcel: Parcel { parcels.has(parcel) == @is_inside(parcel) }
 }
 
 // There are more parcels inside than laps and heads.
@@ -119,6 +141,34 @@ pub spec fn Crowd.has_riders_as_in(self, other: Crowd) -> Bool {
     and every person: Person { @bench.has(person) == other.bench.has(person) }
 }
 
+// Parcels may have changed hands, but no freight has come in, gone up or gone out.
+pub spec fn Crowd.has_freight_as_in(self, other: Crowd) -> Bool {
+  every parcel: Parcel {
+    if other.place(parcel) is :held(_) {
+      @place(parcel) is :held(_)
+    } else {
+      @place(parcel) == other.place(parcel)
+    }
+  }
+}
+
+// The same, except that some may have gone from inside to the roof.
+pub spec fn Crowd.has_kept_freight_of(self, other: Crowd) -> Bool {
+  every parcel: Parcel { @has_kept(parcel, other) }
+}
+
+pub spec fn Crowd.has_kept(self, parcel: Parcel, other: Crowd) -> Bool {
+  if other.place(parcel) is :held(_) {
+    @place(parcel) is :held(_) | :on_the_roof
+  } else {
+    @place(parcel) == other.place(parcel)
+  }
+}
+
+pub spec fn Crowd.has_no_freight_inside(self) -> Bool {
+  every parcel: Parcel { not parcel.is_freight() or @place(parcel) is not :held(_) }
+}
+
 pub spec fn Crowd.has_moved_only(self, moved: Parcel, to: Place, other: Crowd) -> Bool {
   @has_people_as_in(other) and every parcel: Parcel {
     @place(parcel) == if parcel == moved { to } else { other.place(parcel) }
@@ -165,6 +215,7 @@ pub fn Crowd.board(edit self, person: Person, seat: Int) {
 pub fn Crowd.change_seats(edit self, seat: Int, other: Int) {
   require 0 <= seat < @bench.size and 0 <= other < @bench.size
   claim @has_riders_as_in(old self)
+  claim every parcel: Parcel { @place(parcel) == old @place(parcel) }
 
   @bench.swap(seat, other)
 }
@@ -215,6 +266,7 @@ pub fn Crowd.alight(edit self, person: Person) {
   proved require every parcel: Parcel { (@holder(parcel) == person) == (parcel.owner == person) }
   claim @bench + [person] == old @bench and @arrived == old @arrived + [person]
   claim every parcel: Parcel { @holder(parcel) == old @holder(parcel) }
+  claim @has_freight_as_in(old self)
 
   @moved.retain((parcel, _) => parcel.owner != person)
   _ = @bench.pop()

@@ -1,5 +1,6 @@
 // Getting off, which takes everybody's help too.
 import ./cast { Parcel, Person }
+import ./crowd { Crowd }
 import ./script { Script, ends_at }
 import ./settling { settle }
 
@@ -7,6 +8,7 @@ import ./settling { settle }
 // with a neighbor, squeezes out past the others, and waits for their belongings to follow.
 pub fn let_out_furthest(edit script: Script) {
   require not script.crowd.bench.is_empty()
+  proved require can_leave_freight(script.crowd)
   claim terminates
   claim never panics
   claim script.crowd.is_settled()
@@ -15,6 +17,7 @@ pub fn let_out_furthest(edit script: Script) {
   claim ends_at(script.beats, script.crowd)
   claim any beat in script.beats { beat.sees_off(old script.crowd.bench[0]) }
   claim script.crowd.waiting == old script.crowd.waiting
+  claim script.crowd.has_kept_freight_of(old script.crowd)
 
   leaver = script.crowd.bench[0]
   armful = script.crowd.held_by(leaver)
@@ -34,23 +37,31 @@ pub fn let_out_furthest(edit script: Script) {
   see_off(edit script, leaver)
 }
 
+// There's a neighbor to leave any freight with.
+spec fn can_leave_freight(crowd: Crowd) -> Bool {
+  crowd.bench.size > 1 or crowd.has_no_freight_inside()
+}
+
 // At the end of the line, whoever is nearest the tailgate goes first.
 pub fn let_out_everybody(edit script: Script) {
+  proved require script.crowd.has_no_freight_inside()
   claim terminates
   claim never panics
   claim script.crowd.bench.is_empty()
   claim old script.crowd.bench.is_empty() or ends_at(script.beats, script.crowd)
   claim script.crowd.is_settled()
   claim script.crowd.waiting == old script.crowd.waiting
+  claim script.crowd.has_kept_freight_of(old script.crowd)
 
   while script.crowd.bench.last() is some(leaver) { see_off(edit script, leaver) }
 }
 
 fn see_off(edit script: Script, leaver: Person) {
-  proved require script.crowd.bench.last() == leaver
+  proved require script.crowd.bench.last() == leaver and can_leave_freight(script.crowd)
   claim never panics
   claim script.crowd.is_settled()
   claim script.crowd.waiting == old script.crowd.waiting
+  claim script.crowd.has_kept_freight_of(old script.crowd)
   claim script.crowd.bench + [leaver] == old script.crowd.bench
   claim script.crowd.arrived == old script.crowd.arrived + [leaver]
   claim ends_at(script.beats, script.crowd)
@@ -68,6 +79,7 @@ fn send_belongings_after(edit script: Script, leaver: Person) {
   proved require script.crowd.bench.last() == leaver
   claim never panics
   claim script.crowd.has_people_as_in(old script.crowd)
+  claim script.crowd.has_freight_as_in(old script.crowd)
   claim every parcel: Parcel {
     if parcel.owner == leaver { script.crowd.holder(parcel) == leaver }
   }
@@ -89,9 +101,10 @@ fn send_belongings_after(edit script: Script, leaver: Person) {
 }
 
 fn hand_back_the_rest(edit script: Script, leaver: Person) {
-  proved require script.crowd.bench.last() == leaver
+  proved require script.crowd.bench.last() == leaver and can_leave_freight(script.crowd)
   claim never panics
   claim script.crowd.has_people_as_in(old script.crowd)
+  claim script.crowd.has_freight_as_in(old script.crowd)
   claim every parcel: Parcel {
     (script.crowd.holder(parcel) == leaver)
       == (parcel.owner == leaver and old script.crowd.holder(parcel) == leaver)
@@ -100,7 +113,9 @@ fn hand_back_the_rest(edit script: Script, leaver: Person) {
   borrowed = script.crowd.held_by(leaver).filter(parcel => parcel.owner != leaver)
   if borrowed.is_empty() { return }
 
-  // Their owners are still aboard, so there is a neighbor.
+  // A belonging's owner is still aboard, so there is a neighbor.
+  prove script.crowd.holder(borrowed[0]) == leaver and borrowed[0].owner != leaver
+  prove script.crowd.bench.size > 1
   neighbor = script.crowd.bench[script.crowd.bench.size - 2]
   prove neighbor != leaver
   script.crowd.hand(borrowed, neighbor, :lap)

@@ -162,7 +162,14 @@ pub fn Ride.queue(self) -> List<Person> {
 }
 
 // The freight that's waiting here, once the last newcomer has boarded.
-pub fn Ride.freight(self) -> Parcel? { freight_at(@stop, @phase, @crowd) }
+pub fn Ride.freight(self) -> Parcel? {
+  claim every piece: Freight {
+    (result == piece.parcel)
+      == (piece.from == @stop and @phase == :ready and @crowd.place(piece.parcel) == :at_its_stall)
+  }
+
+  freight_at(@stop, @phase, @crowd)
+}
 
 fn freight_at(stop: Stop, phase: Phase, crowd: Crowd) -> Parcel? {
   piece = try sent_from(stop)
@@ -198,6 +205,13 @@ pub fn Ride.play(edit self, move: Move) -> List<Beat> {
   // Any other move is made, and its beats end just where the ride now stands.
   claim if old @allows(move) { has_made(move, old self, self, result) }
   claim if old @allows(move) { ends_at(result, @crowd) }
+
+  // Freight stays on the roof until it's delivered.
+  claim every parcel: Parcel {
+    if old @crowd.place(parcel) == :on_the_roof {
+      @crowd.place(parcel) is :on_the_roof | :delivered
+    }
+  }
 
   // Any new wish can be granted, by the move that its hint names.
   claim if old @allows(move) { @has_fair_wish() }
@@ -267,7 +281,20 @@ pub fn whoever_taps_gets_out(take ride: Ride, next: Move) -> ProofOnly<Bool> {
 
   spec arrived = ride.crowd.arrived
   drive = ride.play(:drive)
+  spec tapped = ride
+  prove every beat in drive {
+    if beat.deed == :taps {
+      tapped.phase == :tapped
+        and tapped.crowd.arrived == arrived
+        and tapped.crowd.bench[0] == beat.who
+    }
+  }
+
   exit = ride.play(next)
+  prove if tapped.phase == :tapped and not exit.is_empty() {
+    next == :let_out and ride.crowd.arrived == tapped.crowd.arrived + [tapped.crowd.bench[0]]
+  }
+
   proof_only(
     every beat in drive {
       if beat.deed == :taps and not exit.is_empty() { ride.crowd.arrived == arrived + [beat.who] }
@@ -303,13 +330,15 @@ fn Ride.load(edit self, parcel: Parcel, rider: Person) -> Script {
 
 // Somebody taps at every stop but the last, and it's always the one who's furthest in.
 fn Ride.drive_on(edit self) -> Script {
-  proved require @phase == :ready
+  proved require @phase == :ready and @wish is none
   claim never panics
   claim identical(result.crowd, @crowd) and ends_at(result.beats, @crowd)
   claim has_made(:drive, old self, self, result.beats)
 
   var script = Script { crowd: @crowd }
   if @freight() is some(parcel) { send_up(edit script, parcel) }
+  prove script.crowd.has_people_as_in(@crowd)
+  prove every beat in script.beats { beat.deed != :taps }
   @crowd = script.crowd
   @stop = @stop.next() else panic("nobody boards at the terminus, so nobody drives on from it")
   @phase = if @stop.next() is none { :terminus } else { :tapped }
@@ -326,6 +355,11 @@ fn Ride.let_out(edit self) -> Script {
 
   var script = Script { crowd: @crowd }
   if sent_to(@stop) is some(piece) { deliver(edit script, piece) }
+  prove script.crowd.has_people_as_in(@crowd)
+  prove if @phase == :terminus {
+    every person: Person { not script.crowd.waiting.has(person) }
+  }
+
   if @phase == :tapped { let_out_furthest(edit script) } else { let_out_everybody(edit script) }
   @phase = if @phase == :tapped { :boarding } else { :finished }
   @crowd = script.crowd

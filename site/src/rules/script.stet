@@ -80,7 +80,7 @@ pub fn Script.relay(edit self, parcels: [Parcel], from: Person, to: Person) {
     if parcels.has(parcel) {
       @crowd.holder(parcel) == to
     } else {
-      @crowd.spot(parcel) == old @crowd.spot(parcel)
+      @crowd.place(parcel) == old @crowd.place(parcel)
     }
   }
 
@@ -93,7 +93,7 @@ pub fn Script.relay(edit self, parcels: [Parcel], from: Person, to: Person) {
       if parcels.has(parcel) {
         @crowd.holder(parcel) == @crowd.bench[start + hop * way.step]
       } else {
-        @crowd.spot(parcel) == old @crowd.spot(parcel)
+        @crowd.place(parcel) == old @crowd.place(parcel)
       }
     }
 

@@ -1,6 +1,6 @@
 // After a commotion, parcels travel from lap to lap until no lap and no head has more than one.
 import ./cast { Parcel, Perch, Person }
-import ./crowd { Crowd, Spot, usual_place }
+import ./crowd { Crowd, Spot }
 import ./hauling { make_room }
 import ./script { Script }
 
@@ -12,14 +12,18 @@ pub fn settle(edit script: Script) {
   claim script.crowd.is_settled()
   claim script.continues(old script)
   claim script.crowd.has_people_as_in(old script.crowd)
+  claim script.crowd.has_kept_freight_of(old script.crowd)
 
   make_room(edit script)
+  spec roomy = script.crowd
   for at, parcel in reverse Parcel.all {
     invariant every done in Parcel.all[at..] { script.crowd.is_alone(done) }
+    invariant script.crowd.has_people_as_in(roomy) and script.crowd.has_freight_as_in(roomy)
 
     from = script.crowd.spot(parcel) else continue
     if not script.crowd.is_piled(parcel) { continue }
     spec before = script.crowd
+    proof has_as_much_room(before, roomy)
     to = nearest_room(script.crowd, from.holder)
     script.relay([parcel], from.holder, to.holder)
     if script.crowd.spot(parcel) != to {
@@ -35,14 +39,14 @@ pub fn settle(edit script: Script) {
 
 // In a tie, the tailgate's side comes before the cab's, and a lap before a head.
 fn nearest_room(crowd: Crowd, rider: Person) -> Spot {
-  proved require crowd.bench.has(rider) and not crowd.is_settled()
+  proved require crowd.bench.has(rider) and not crowd.is_settled() and not crowd.is_overfull()
   claim never panics
   claim is_vacant(crowd, result)
 
-  proof there_is_always_room(crowd)
+  proof there_is_always_room(crowd, crowd.parcels_inside())
   seat = crowd.seat_of(rider)
   vacancies(crowd).min_by(spot => (crowd.seat_of(spot.holder) - seat).abs())
-    else panic("everybody brings a perch for each of their belongings")
+    else panic("there are enough laps and heads")
 }
 
 fn vacancies(crowd: Crowd) -> List<Spot> {
@@ -66,17 +70,53 @@ spec fn is_vacant(crowd: Crowd, spot: Spot) -> Bool {
   crowd.bench.has(spot.holder) and every parcel: Parcel { crowd.spot(parcel) != spot }
 }
 
-// Each parcel has a usual spot of its own. So if two share a spot, there are too few to fill them
-// all.
-proof fn there_is_always_room(crowd: Crowd) {
-  require not crowd.is_settled()
-  claim any parcel: Parcel {
-    usual_place(parcel) is :held(spot) and is_vacant(crowd, spot)
-  }
+proof fn has_as_much_room(crowd: Crowd, earlier: Crowd) {
+  require crowd.has_people_as_in(earlier) and crowd.has_freight_as_in(earlier)
+  claim crowd.is_overfull() == earlier.is_overfull()
 
-  taken = Parcel.all.map(parcel => crowd.place(parcel))
-  belongings = Parcel.all.filter(parcel => not parcel.is_freight())
-  if belongings.all(parcel => taken.has(usual_place(parcel))) {
-    pigeonhole(belongings, parcel => usual_place(parcel), taken)
+  prove every parcel: Parcel { crowd.is_inside(parcel) == earlier.is_inside(parcel) }
+
+  count_same(Parcel.all, parcel => crowd.is_inside(parcel), parcel => earlier.is_inside(parcel))
+}
+
+// There are no more parcels than spots. So if two share a spot, there are too few to fill them all.
+proof fn there_is_always_room(crowd: Crowd, inside: [Parcel]) {
+  require not crowd.is_settled()
+    and crowd.has_inside(inside)
+    and inside.size <= 2 * crowd.bench.size
+  claim any spot: Spot { is_vacant(crowd, spot) }
+
+  taken = inside.map(parcel => crowd.spot(parcel))
+  numbers = range_list(0, 2 * crowd.bench.size)
+  if numbers.first_where(number => not taken.has(numbered(crowd, number))) is some(number) {
+    prove every parcel: Parcel {
+      if crowd.is_inside(parcel) { taken.has(crowd.spot(parcel)) }
+    }
+
+    prove numbered(crowd, number) is some(spot) and is_vacant(crowd, spot)
+  } else {
+    pigeonhole(numbers, number => numbered(crowd, number), taken)
+    prove inside.all_distinct(parcel => crowd.spot(parcel))
+    prove every a in inside {
+      every b in inside { a == b or crowd.spot(a) != crowd.spot(b) }
+    }
+
+    prove every a: Parcel {
+      every b: Parcel {
+        if a != b and crowd.spot(a) is not none and crowd.spot(a) == crowd.spot(b) {
+          inside.has(a) and inside.has(b)
+        }
+      }
+    }
+
+    prove crowd.is_settled()
+  }
+}
+
+// The laps and heads, counted from the cab.
+spec fn numbered(crowd: Crowd, number: Int) -> Spot? {
+  Spot {
+    holder: try crowd.bench.get(number / 2),
+    perch: if number % 2 == 0 { :lap } else { :overhead },
   }
 }
