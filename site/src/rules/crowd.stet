@@ -83,9 +83,6 @@ proof fn stays_distinct(parcels: [Parcel], keep: fn(Parcel) -> Bool) {
   if parcels.last() is some(last) {
     earlier = parcels[..parcels.size - 1]
     stays_distinct(earlier, keep)
-    prove parcels == earlier + [last] and not earlier.has(last)
-    filter_join(earlier, [last], keep)
-    if keep(last) { distinct_push(earlier.filter(keep), last, parcel => parcel) }
   }
 }
 

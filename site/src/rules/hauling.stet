@@ -73,10 +73,6 @@ proof fn belongings_fit(crowd: Crowd, inside: [Parcel]) {
       }
     }
 
-    prove every a in inside {
-      every b in inside { a == b or usual_number(crowd, a) != usual_number(crowd, b) }
-    }
-
     pigeonhole_in_range(inside, parcel => usual_number(crowd, parcel), 0, 2 * crowd.bench.size)
   }
 }

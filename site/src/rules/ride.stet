@@ -207,11 +207,7 @@ pub fn Ride.play(edit self, move: Move) -> List<Beat> {
   claim if old @allows(move) { ends_at(result, @crowd) }
 
   // Freight stays on the roof until it's delivered.
-  claim every parcel: Parcel {
-    if old @crowd.place(parcel) == :on_the_roof {
-      @crowd.place(parcel) is :on_the_roof | :delivered
-    }
-  }
+  claim keeps_roof(old @crowd, @crowd)
 
   // Any new wish can be granted, by the move that its hint names.
   claim if old @allows(move) { @has_fair_wish() }
@@ -269,6 +265,12 @@ spec fn has_made(move: Move, before: Ride, after: Ride, beats: [Beat]) -> Bool {
   }
 }
 
+spec fn keeps_roof(before: Crowd, after: Crowd) -> Bool {
+  every parcel: Parcel {
+    if before.place(parcel) == :on_the_roof { after.place(parcel) is :on_the_roof | :delivered }
+  }
+}
+
 spec fn only_tapper_is(beats: [Beat], rider: Person) -> Bool {
   (any beat in beats { beat.deed == :taps })
     and every beat in beats { beat.deed != :taps or beat.who == rider }
@@ -291,9 +293,6 @@ pub fn whoever_taps_gets_out(take ride: Ride, next: Move) -> ProofOnly<Bool> {
   }
 
   exit = ride.play(next)
-  prove if tapped.phase == :tapped and not exit.is_empty() {
-    next == :let_out and ride.crowd.arrived == tapped.crowd.arrived + [tapped.crowd.bench[0]]
-  }
 
   proof_only(
     every beat in drive {
@@ -308,6 +307,7 @@ fn Ride.board(edit self, person: Person, seat: Int) -> Script {
   claim identical(result.crowd, @crowd) and ends_at(result.beats, @crowd)
   claim identical(result, welcomed(old @crowd, person, seat))
   claim has_made(:board(person, seat), old self, self, result.beats)
+  claim keeps_roof(old @crowd, @crowd)
 
   script = welcomed(@crowd, person, seat)
   prove left_at(@stop, @line, script.crowd) == left_at(@stop, @line, @crowd) - 1 by { cases @stop }
@@ -322,6 +322,7 @@ fn Ride.load(edit self, parcel: Parcel, rider: Person) -> Script {
   claim identical(result.crowd, @crowd) and ends_at(result.beats, @crowd)
   claim identical(result, loaded(old @crowd, parcel, rider))
   claim has_made(:load(parcel, rider), old self, self, result.beats)
+  claim keeps_roof(old @crowd, @crowd)
 
   script = loaded(@crowd, parcel, rider)
   @crowd = script.crowd
@@ -334,6 +335,7 @@ fn Ride.drive_on(edit self) -> Script {
   claim never panics
   claim identical(result.crowd, @crowd) and ends_at(result.beats, @crowd)
   claim has_made(:drive, old self, self, result.beats)
+  claim keeps_roof(old @crowd, @crowd)
 
   var script = Script { crowd: @crowd }
   if @freight() is some(parcel) { send_up(edit script, parcel) }
@@ -352,6 +354,7 @@ fn Ride.let_out(edit self) -> Script {
   claim never panics
   claim identical(result.crowd, @crowd) and ends_at(result.beats, @crowd)
   claim has_made(:let_out, old self, self, result.beats)
+  claim keeps_roof(old @crowd, @crowd)
 
   var script = Script { crowd: @crowd }
   if sent_to(@stop) is some(piece) { deliver(edit script, piece) }

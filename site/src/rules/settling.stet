@@ -74,8 +74,6 @@ proof fn has_as_much_room(crowd: Crowd, earlier: Crowd) {
   require crowd.has_people_as_in(earlier) and crowd.has_freight_as_in(earlier)
   claim crowd.is_overfull() == earlier.is_overfull()
 
-  prove every parcel: Parcel { crowd.is_inside(parcel) == earlier.is_inside(parcel) }
-
   count_same(Parcel.all, parcel => crowd.is_inside(parcel), parcel => earlier.is_inside(parcel))
 }
 
