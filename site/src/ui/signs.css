@@ -63,6 +63,11 @@
   .result h2 { grid-row: span 3; margin: 0; font-size: 1.6em }
 }
 
+/* In the narrowest of those, that would leave the words too little width. */
+@media (max-width: 567px) and (orientation: landscape) {
+  .result { display: block }
+}
+
 /* A phone held sideways has no height for a row either, so the wish hangs in front of the cab. */
 @media (min-width: 568px) and (max-height: 520px) {
   .signs { display: contents }

@@ -1,5 +1,5 @@
 import test_tabs { BrowserTab, css, wait }
-import ../reading { encloses, open_page_at, play_on }
+import ../reading { encloses, open_page_at, skip_on }
 
 with test_tabs
 
@@ -45,7 +45,7 @@ test "whatever the wish, its sign can be read and hides nothing" {
 test "the result can be read, and hides nobody in the lineup" {
   set_time_limit(10m)
   tab = open_page_at(320, 568)
-  while not tab.is_visible("Ride again") { play_on(tab) }
+  while not tab.is_visible("Ride again") { skip_on(tab) }
   wait(1s)
   expect_clear_in_every_window(tab)
 }
