@@ -369,5 +369,5 @@ fn Ride.let_out(edit self) -> Script {
   script
 }
 
-// A ride earns about 140 thanks. That these counts stay within an Int isn't proved.
+// A ride earns about 200 thanks. That these counts stay within an Int isn't proved.
 pub fn tally(edit total: Int, more: Int) { total += more }

@@ -1,4 +1,6 @@
-import ../rules/helpers { random_turns }
+import ../rules/cast { Parcel }
+import ../rules/chain { loaded }
+import ../rules/helpers { random_turns, seated }
 import ./picture { Setting }
 
 fn furthest_move(from: Picture, to: Picture) -> F64 {
@@ -23,4 +25,21 @@ test "every beat starts where the last one ended, so no parcel jumps" {
       from = to
     }
   }
+}
+
+test "freight that there's no room for is lifted from the tailgate to the roof, in small steps" {
+  beats = loaded(
+    seated([:judge, :trombonist, :grocer, :granny, :dancer, :engineer]),
+    :chair,
+    :trombonist,
+  ).beats
+  lift = beats.find_where(beat => beat.deed == :lifts(:chair)) else panic("it goes up")
+  from = Picture(Setting { frame: :wide, crowd: beats[lift - 1].crowd })
+  to = Picture(Setting { frame: :wide, crowd: beats[lift].crowd })
+  frames = List.filled_by(41, step => between(from, to, F64(step) / 40.0))
+  for step in 1..frames.size { expect furthest_move(frames[step - 1], frames[step]) < 30.0 }
+  expect frames[0].foot(:chair).x > 950.0 and frames[0].foot(:chair).y > 350.0
+  expect frames[20].parcels[Int(Parcel.chair)].carrier == :air
+  expect frames[40].parcels[Int(Parcel.chair)].carrier == :roof
+    and frames[40].foot(:chair).y < 136.0
 }

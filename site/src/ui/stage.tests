@@ -206,3 +206,18 @@ test "on the smallest phones, both pieces on the roof can be seen, whoever is sp
     wait(500ms)
   }
 }
+
+test "nor does speech hide a piece that's on its way up to the roof" {
+  set_time_limit(5m)
+  (width, height) = each((320, 640), (568, 340))
+  tab = open_page_at(width, height)
+  for _ in 0..each(1, 5) { skip_on(tab) }
+  tab.set_frame_rate(25)
+  tab.click("Drive on")
+  while narration(tab).contains("onto the roof") {
+    speech = tab.bounding_box(css(".speech"))
+    pieces = tab.bounding_boxes(css("#scene :is([data-parcel=chair], [data-parcel=kola])"))
+    expect pieces.all(piece => share_covered(piece, speech) < 0.7)
+    wait(40ms)
+  }
+}
