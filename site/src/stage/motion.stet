@@ -61,8 +61,8 @@ pub fn between(from: Picture, to: Picture, progress: F64) -> Picture {
 
 // The way to or from the roof is round the back, and not across the riders' faces.
 fn by_the_tailgate(from: Point, to: Point, share: F64) -> Point {
-  // The further down the other end is, the higher it has to aim, to pass over the rider's speech.
-  corner = point(1120.0, 140.0 - 0.14 * max(from.y, to.y))
+  // An upright phone's stall is far below, so the piece has to aim higher to clear the speech.
+  corner = point(1120.0, if max(from.y, to.y) > 700.0 { 10.0 } else { 100.0 })
   rest = 1.0 - share
   from * (rest * rest * rest) + corner * (3.0 * rest * share) + to * (share * share * share)
 }

@@ -218,6 +218,8 @@ test "nor does speech hide a piece that's on its way up to the roof" {
     speech = tab.bounding_box(css(".speech"))
     pieces = tab.bounding_boxes(css("#scene :is([data-parcel=chair], [data-parcel=kola])"))
     expect pieces.all(piece => share_covered(piece, speech) < 0.7)
+    scene = tab.bounding_box(css("#scene"))
+    expect pieces.all(piece => scene.y <= piece.y)
     wait(40ms)
   }
 }
