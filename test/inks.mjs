@@ -34,9 +34,9 @@ function coverage(pixel, [left, top, width, height]) {
 
 // Runs a call that takes photographs, and measures the inks on each person and parcel in them.
 function inksIn(call) {
-  const printed = execFileSync("stet", ["eval", "site/src/reading.tests", "--for", "5m", call], {
-    encoding: "utf8",
-  });
+  // Without -v, the middle of a long answer is left out.
+  const command = ["eval", "-v", "site/src/reading.tests", "--for", "5m", call];
+  const printed = execFileSync("stet", command, { encoding: "utf8", maxBuffer: 1 << 26 });
 
   const photographs = [...printed.matchAll(/<([\w-]+); people: (.*?); parcels: (.*?)>/g)];
   assert(photographs.length > 0, printed);
@@ -53,14 +53,12 @@ function inksIn(call) {
 
 // At first, five sit at ease and one waits. Five moves later, seven are squeezed together. Each
 // time, there's a piece of freight at the stall, and by then there's one on the roof too.
-const [atEase] = inksIn('photograph("inks-at-ease", 0)');
-const [tight] = inksIn('photograph("inks-tight", 5)');
+// At Kabic, there are nine and one who waits, and then ten.
+const [atEase, tight, nine, ten] = inksIn('photograph("inks-ride", [0, 5, 11, 1])');
 assert.deepEqual([atEase.people.length, atEase.parcels.length], [6, 10]);
 assert.deepEqual([tight.people.length, tight.parcels.length], [7, 11]);
-
-const [nine] = inksIn('photograph("inks-nine", 16)');
-const [ten] = inksIn('photograph("inks-ten", 17)');
-assert.deepEqual([nine.people.length, ten.people.length], [10, 10]);
+assert.deepEqual([nine.people.length, nine.parcels.length], [10, 17]);
+assert.deepEqual([ten.people.length, ten.parcels.length], [10, 17]);
 
 const everybody = inksIn('photograph_everybody("inks-cast")');
 assert(everybody.flatMap(({ people }) => people).length >= 14);

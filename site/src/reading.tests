@@ -144,18 +144,22 @@ pub fn skip_on(tab: BrowserTab) {
   tab.click("Skip")
 }
 
-// For test/inks.mjs: takes a screenshot after some moves, and says where things are in it.
-pub fn photograph(name: Str, moves: Int) -> Text {
+// For test/inks.mjs: takes a screenshot after each run of moves, and says where things are in it.
+pub fn photograph(name: Str, runs: [Int]) -> Text {
   tab = open_page()
   tab.set_frame_rate(4)
+  var photographs = ""
+  for at, moves in runs {
+    // A small window is quicker to paint on the way.
+    tab.resize(900, 200)
+    for _ in 0..moves { skip_on(tab) }
+    tab.resize(1280, 800)
+    tab.scroll_by(css(".narrator"), 0.0, -1000.0)
+    wait(1s)
+    photographs.add(snapshot(tab, "{name}-{at}"))
+  }
 
-  // A small window is quicker to paint on the way.
-  tab.resize(900, 200)
-  for _ in 0..moves { skip_on(tab) }
-  tab.resize(1280, 800)
-  tab.scroll_by(css(".narrator"), 0.0, -1000.0)
-  wait(1s)
-  snapshot(tab, name)
+  photographs
 }
 
 // The same for the starts of new rides, until the whole cast has been in one.
