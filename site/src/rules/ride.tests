@@ -1,5 +1,8 @@
-import ./cast { Parcel }
-import ./helpers { has_no_pile, random_turns }
+import codec
+import sha256
+import ./cast { Parcel, Perch }
+import ./helpers { has_no_pile, random_turns, seated }
+import ./words { sentence }
 
 test "the tap-tap pulls up full, with one more waiting" {
   ride = Ride.first()
@@ -64,4 +67,41 @@ test "in one beat, a parcel goes no further than a neighbor, or over someone who
       before = beat.crowd
     }
   }
+}
+
+// The sentences and the crowd at every beat of a ride that the baby never boards.
+fn ride_without_the_baby(seed: Int) -> Text {
+  var rng = random.new(seed), line = Person.all.filter(person => person != :baby)
+  rng.shuffle(edit line)
+  var script = Script { crowd: seated(line[..4]) }
+  for at, piece in Freight.all {
+    if at > 0 { let_out_furthest(edit script) }
+    for newcomer in line[4 + 2 * at..6 + 2 * at] {
+      boarding = welcomed(script.crowd, newcomer, rng.between(0, script.crowd.bench.size))
+      script = Script { crowd: boarding.crowd, beats: script.beats + boarding.beats }
+    }
+
+    rider = script.crowd.bench[rng.below(script.crowd.bench.size)]
+    loading = loaded(script.crowd, piece.parcel, rider)
+    script = Script { crowd: loading.crowd, beats: script.beats + loading.beats }
+  }
+
+  script.beats.map(beat => "{sentence(beat.who, beat.deed)} {holdings(beat.crowd)}").join("\n")
+}
+
+fn holdings(crowd: Crowd) -> Text {
+  crowd.bench
+    .flat_map(rider => Perch.all.map(perch => {
+      "{rider.name}'s {perch.name}: {crowd.pile(rider, perch).map(parcel => parcel.name).join("+")}"
+    }))
+    .join(", ")
+}
+
+// The digest was taken before there was any rule about the baby's head.
+test "while the baby isn't aboard, every move plays as it always has" {
+  set_time_limit(120s)
+  rides = List.filled_by(200, seed => ride_without_the_baby(seed)).join("\n")
+  expect rides.contains("onto the roof") and rides.contains("ducks") and rides.contains("tips")
+  expect codec.hex(sha256.sha256(rides))
+    == "011b2b5f50d33a0cbdc02ca29e6fbd21672f824ac2191229190162a16e4ad969"
 }
