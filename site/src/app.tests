@@ -215,7 +215,7 @@ test "the nurse takes the chair, the springs sink, and one Undo puts it back wit
   hand_to(tab, :chair, :nurse)
   expect watch(tab) == story(tab)
   expect drawn_on(tab, :chair) == "nurse's lap" and drawn_on(tab, :bag) == "nurse's head"
-  expect drawn_on(tab, :straw_hat) == "baby's lap" and drawn_on(tab, :trombone) == "baby's head"
+  expect drawn_on(tab, :straw_hat) == "baby's head" and drawn_on(tab, :trombone) == "baby's lap"
   expect position(tab, "#bodywork").y > sag
   expect tab.texts(css("#freight .load"))[0] == "On the nurse's lap."
   tab.click("Undo")

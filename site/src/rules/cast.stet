@@ -70,3 +70,14 @@ pub fn Person.belongings(self) -> List<Parcel> { Parcel.all.filter(parcel => par
 pub fn Parcel.is_freight(self) -> Bool { @owner is none }
 
 pub fn Parcel.is_hat(self) -> Bool { self is :hard_hat | :sunday_hat | :straw_hat }
+
+// The baby's head takes only a hat, and her mother balances nothing overhead.
+pub fn Person.takes_overhead(self, parcel: Parcel) -> Bool { self != :baby or parcel.is_hat() }
+
+// Of the parcels that fly toward someone's head, those that land there and those that are caught.
+pub fn Person.sorts_out(self, parcels: [Parcel]) -> (List<Parcel>, List<Parcel>) {
+  (
+    parcels.filter(parcel => @takes_overhead(parcel)),
+    parcels.filter(parcel => not @takes_overhead(parcel)),
+  )
+}

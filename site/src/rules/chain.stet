@@ -131,7 +131,7 @@ fn hoist(edit crowd: Crowd, rider: Person, next: Person) -> Deed {
 
   (raised, tipped) = (crowd.pile(rider, :lap), crowd.pile(rider, :overhead))
   if raised.is_empty() and tipped.is_empty() { return :shrugs(next) }
-  crowd.hand(tipped, next, :overhead)
+  toss(edit crowd, tipped, next)
   crowd.hand(raised, rider, :overhead)
   :hoists(raised, tipped, next)
 }
@@ -169,8 +169,15 @@ fn duck(edit crowd: Crowd, nudger: Person, next: Person) -> Deed {
 
   load = crowd.pile(nudger, :lap) + crowd.pile(nudger, :overhead)
   topmost = load.last() else return :shrugs(next)
-  crowd.hand([topmost], next, :overhead)
+  toss(edit crowd, [topmost], next)
   :ducks(topmost, next)
+}
+
+// The parcels fly toward a rider's head. What the baby's mother catches lands on the lap instead.
+fn toss(edit crowd: Crowd, parcels: [Parcel], onto: Person) {
+  (landed, caught) = onto.sorts_out(parcels)
+  crowd.hand(landed, onto, :overhead)
+  crowd.hand(caught, onto, :lap)
 }
 
 fn twirl(edit crowd: Crowd, rider: Person, next: Person) -> Deed {

@@ -37,6 +37,25 @@ test "a duck sends over what's on the nudger's head, or else what's on the lap" 
   expect rippled([:nurse, :student, :baker], :nurse).crowd.pile(:baker, :overhead) == [:bag]
 }
 
+test "the baby offers what her mother caught along with the mango, and the catch has no beat" {
+  script = rippled([:nurse, :student, :baby, :baker], :nurse)
+  expect deeds(script) == [
+    (:student, :ducks(:bag, :baby)),
+    (:baby, :offers([:bag, :mango], :baker)),
+    (:baker, :holds_still),
+  ]
+  expect script.beats[0].crowd.pile(:baby, :lap) == [:bag, :mango]
+}
+
+test "any of the three hats sails onto the baby's head" {
+  (nudger, hat) = each(
+    (Person.trombonist, Parcel.straw_hat),
+    (Person.judge, Parcel.sunday_hat),
+    (Person.engineer, Parcel.hard_hat),
+  )
+  expect rippled([nudger, :student, :baby], nudger).crowd.pile(:baby, :overhead) == [hat]
+}
+
 test "a twirl carries the nudge past someone who would have stopped it" {
   script = rippled([:nurse, :dancer, :baker, :baby], :nurse)
   expect script.crowd.bench == [:nurse, :baker, :dancer, :baby]
@@ -83,6 +102,14 @@ fn add_to(edit pile: List<Parcel>, parcels: [Parcel]) {
   pile.sort_by(parcel => Int(parcel))
 }
 
+fn drop_on(edit sitter: Sitter, parcel: Parcel) {
+  if sitter.person == :baby and not parcel.noun.ends_with(" hat") {
+    add_to(edit sitter.lap, [parcel])
+  } else {
+    add_to(edit sitter.head, [parcel])
+  }
+}
+
 fn follow_card(edit row: List<Sitter>, at: Int, step: Int) {
   (habit, nudger, next) = (row[at].person.habit, at - step, at + step)
   if habit == :relieve {
@@ -95,7 +122,7 @@ fn follow_card(edit row: List<Sitter>, at: Int, step: Int) {
     :hoist => {
       raised = replace(edit row[at].lap, [])
       tipped = replace(edit row[at].head, raised)
-      add_to(edit row[next].head, tipped)
+      for parcel in tipped { drop_on(edit row[next], parcel) }
     }
     :offer | :post => {
       given = replace(edit row[at].lap, [])
@@ -108,7 +135,7 @@ fn follow_card(edit row: List<Sitter>, at: Int, step: Int) {
     }
     :duck => {
       top = if row[nudger].head.is_empty() { row[nudger].lap.pop() } else { row[nudger].head.pop() }
-      if top is some(parcel) { add_to(edit row[next].head, [parcel]) }
+      if top is some(parcel) { drop_on(edit row[next], parcel) }
     }
     :twirl => row.swap(at, next)
     :scoot | :relieve | :bow | :steady => {}

@@ -21,15 +21,16 @@ fn freight_in(crowd: Crowd, place: Place) -> List<Parcel> {
   Freight.all.map(piece => piece.parcel).filter(parcel => crowd.place(parcel) == place)
 }
 
-// The bench after each move but a drive, as the game had it before there was any freight.
+// The bench after each move but a drive, as the game had it before there was any freight, except
+// that the trombone case is no longer left on the baby's head.
 const benches_without_freight: List<Text> = [
   "judge books/sunday_hat, baker cake/mango, baby -/straw_hat, trombonist -/trombone, nurse bag/-, grocer hen/plantains",
   "baker cake/mango, baby -/straw_hat, trombonist -/trombone, nurse bag/-, grocer hen/plantains",
-  "baker cake/mango, baby straw_hat/trombone, trombonist -/-, nurse hen/-, grocer bag/plantains, student globe/-",
-  "baker cake/mango, baby straw_hat/trombone, trombonist -/-, nurse bag/-, grocer hen/plantains, student globe/package, postman -/-",
-  "baby mango/trombone, trombonist straw_hat/-, nurse bag/-, grocer hen/plantains, student globe/package, postman -/-",
-  "baby mango/trombone, trombonist -/straw_hat, nurse hen/-, grocer bag/plantains, student globe/package, postman -/-, granny goat/coffee_pot",
-  "baby mango/trombone, trombonist straw_hat/-, nurse bag/-, grocer hen/plantains, student globe/package, postman -/-, granny goat/coffee_pot, dancer drum/radio",
+  "baker cake/mango, baby trombone/straw_hat, trombonist -/-, nurse hen/-, grocer bag/plantains, student globe/-",
+  "baker cake/mango, baby trombone/straw_hat, trombonist -/-, nurse bag/-, grocer hen/plantains, student globe/package, postman -/-",
+  "baby trombone/straw_hat, trombonist mango/-, nurse bag/-, grocer hen/plantains, student globe/package, postman -/-",
+  "baby trombone/straw_hat, trombonist -/mango, nurse hen/-, grocer bag/plantains, student globe/package, postman -/-, granny goat/coffee_pot",
+  "baby trombone/straw_hat, trombonist mango/-, nurse bag/-, grocer hen/plantains, student globe/package, postman -/-, granny goat/coffee_pot, dancer drum/radio",
   "trombonist trombone/straw_hat, nurse bag/-, grocer hen/plantains, student globe/package, postman -/-, granny goat/coffee_pot, dancer drum/radio",
   "trombonist trombone/straw_hat, nurse hen/-, grocer bag/plantains, student globe/package, postman -/-, dancer drum/radio, granny goat/coffee_pot, tailor sewing_machine/-",
   "trombonist trombone/straw_hat, nurse hen/-, grocer bag/plantains, student globe/package, postman -/-, dancer drum/radio, granny goat/coffee_pot, tailor sewing_machine/-, engineer fan/hard_hat",
@@ -61,7 +62,7 @@ test "freight that's never picked up rides on the roof, and the ride inside is a
     }
   }
 
-  expect benches == benches_without_freight and ride.thanks == 110 and ride.wishes_granted == 2
+  expect benches == benches_without_freight and ride.thanks == 111 and ride.wishes_granted == 2
   expect roofs == [[:chair], [:chair, :kola], [:kola, :tire], [:tire, :rice], [:rice]]
 }
 
@@ -79,13 +80,13 @@ test "handed to the nurse, the chair stays on her lap, and her bag goes on her h
   (ride, beats) = with_the_chair(:nurse)
   expect told(beats)[..5] == [
     "The nurse takes the rocking chair on her lap.",
-    "The trombonist stretches, which tips his trombone case onto the baby.",
-    "The baby finds nothing to move, and nods to the baker.",
+    "The trombonist stretches, which tips his trombone case, and the baby's mother catches it.",
+    "The baby hands the trombone case to the baker.",
     "The baker holds perfectly still.",
     "The grocer has run out of bench, and breathes in.",
   ]
   expect seats(ride.crowd)
-    == "judge books/sunday_hat, baker cake/mango, baby straw_hat/trombone, trombonist -/-, nurse chair/bag, grocer hen/plantains"
+    == "judge books/sunday_hat, baker cake/mango, baby trombone/straw_hat, trombonist -/-, nurse chair/bag, grocer hen/plantains"
 }
 
 test "handed to the judge, the chair is left behind when she steps down" {

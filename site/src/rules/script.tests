@@ -17,6 +17,13 @@ fn Listener.give(edit self, parcels: [Parcel], from: Person, to: Person, perch: 
   }
 }
 
+fn Listener.send_flying(edit self, parcels: [Parcel], from: Person, to: Person) {
+  for parcel in parcels {
+    is_caught = to == :baby and not parcel.noun.ends_with(" hat")
+    @give([parcel], from, to, if is_caught { :lap } else { :overhead })
+  }
+}
+
 fn Listener.shift(edit self, parcel: Parcel, who: Person, from: Place, to: Place) {
   expect @places.get(parcel) == from and @bench.last() == who
   @places[parcel] = to
@@ -29,10 +36,10 @@ fn Listener.hear(edit self, who: Person, deed: Deed) {
       @give(parcels, who, to, :lap)
     :relieves(parcels, from) => @give(parcels, from, who, :lap)
     :stows(parcel, perch) => @give([parcel], who, who, perch)
-    :ducks(parcel, to) => @give([parcel], @bench[2 * seat - @seat(to)], to, :overhead)
+    :ducks(parcel, to) => @send_flying([parcel], @bench[2 * seat - @seat(to)], to)
     :hoists(raised, tipped, onto) => {
       @give(raised, who, who, :overhead)
-      @give(tipped, who, onto, :overhead)
+      @send_flying(tipped, who, onto)
     }
     :trades(given, taken, partner) => {
       @give(given, who, partner, :lap)

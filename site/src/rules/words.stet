@@ -11,15 +11,16 @@ fn predicate(who: Person, deed: Deed) -> Text {
     :boards => "squeezes in with {things(who, who.belongings())}"
     :scoots(next) => "scoots over, right up to the {next.role}"
     :hoists(raised, [], _) => "raises {things(who, raised)}"
-    :hoists([], tipped, next) => "stretches, which tips {things(who, tipped)} onto the {next.role}"
-    :hoists(raised, tipped, next) =>
-      "raises {things(who, raised)}, which tips {things(who, tipped)} onto the {next.role}"
+    :hoists([], tipped, next) => "stretches, which {tips(who, tipped, next)}"
+    :hoists(raised, tipped, next) => "raises {things(who, raised)}, which {tips(who, tipped, next)}"
     :offers(parcels, next) => "hands {things(who, parcels)} to the {next.role}"
     :trades(given, [], next) => "swaps {things(who, given)} for the {next.role}'s empty lap"
     :trades([], taken, next) => "swaps laps with the {next.role}, and gets {plainly(taken)}"
     :trades(given, taken, next) =>
       "swaps laps with the {next.role}: {plainly(given)} for {plainly(taken)}"
-    :ducks(parcel, next) => "ducks, and over to the {next.role} {sails(parcel)}"
+    :ducks(parcel, next) if next.takes_overhead(parcel) =>
+      "ducks, and over to the {next.role} {sails(parcel)} the {parcel.noun}"
+    :ducks(parcel, _) => "ducks, the {parcel.noun} {sails(parcel)} over, and {catches([parcel])}"
     :twirls(next) => "twirls into the {next.role}'s seat, and offers {who.their} own"
     :relieves(parcels, nudger) => "relieves the {nudger.role} of {plainly(parcels)}"
     :posts(parcels, _) => "posts {things(who, parcels)} to the end of the bench"
@@ -55,9 +56,24 @@ fn things(who: Person, parcels: [Parcel]) -> Text {
 // Once a sentence has named a second rider, "her hen" could be either one's.
 fn plainly(parcels: [Parcel]) -> Text { listed(parcels.map(parcel => "the {parcel.noun}")) }
 
-fn sails(parcel: Parcel) -> Text {
-  "{if parcel is :plantains | :books { "sail" } else { "sails" }} the {parcel.noun}"
+fn tips(who: Person, parcels: [Parcel], next: Person) -> Text {
+  match next.sorts_out(parcels) {
+    (landed, []) => "tips {things(who, landed)} onto the {next.role}"
+    ([], caught) => "tips {things(who, caught)}, and {catches(caught)}"
+    (landed, caught) =>
+      "tips {things(who, landed)} onto the baby, and her mother catches {plainly(caught)}"
+  }
 }
+
+fn catches(parcels: [Parcel]) -> Text {
+  "the baby's mother catches {if parcels.size > 1 or parcels.any(is_plural) { "them" } else { "it" }}"
+}
+
+fn sails(parcel: Parcel) -> Str {
+  if is_plural(parcel) { "sail" } else { "sails" }
+}
+
+fn is_plural(parcel: Parcel) -> Bool { parcel is :plantains | :books }
 
 fn listed(items: [Text]) -> Text {
   if items.size < 2 { return items.join("") }

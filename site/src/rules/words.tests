@@ -26,6 +26,19 @@ test "the verb agrees with the parcel" {
     == "The student ducks, and over to the baker sails the hen."
 }
 
+test "the sentence says what the baby's mother caught, and a hat needs no catching" {
+  expect sentence(:trombonist, :hoists([:goat], [:trombone], :baby))
+    == "The trombonist raises the goat, which tips his trombone case, and the baby's mother catches it."
+  expect sentence(:engineer, :hoists([], [:kola, :hen], :baby))
+    == "The engineer stretches, which tips the crate of kola and the hen, and the baby's mother catches them."
+  expect sentence(:engineer, :hoists([], [:fan, :hard_hat], :baby))
+    == "The engineer stretches, which tips her hard hat onto the baby, and her mother catches the electric fan."
+  expect sentence(:student, :ducks(:books, :baby))
+    == "The student ducks, the law books sail over, and the baby's mother catches them."
+  expect sentence(:student, :ducks(:sunday_hat, :baby))
+    == "The student ducks, and over to the baby sails the Sunday hat."
+}
+
 test "the granny's goat isn't made to sound like the grocer's" {
   expect sentence(:granny, :relieves([:goat], :grocer))
     == "The granny relieves the grocer of the goat."

@@ -8,13 +8,15 @@ fn headroom(picture: Picture, parcel: Parcel) -> F64 {
   base.y - sunk(point(base.x, ceiling), picture.sag).y
 }
 
-test "the mango can be seen on top of the trombone case and the package" {
+test "the mango can be seen on top of the package and the medical bag" {
   var ride = Ride.first()
-  moves: List<Move> = [:board(:grocer, 2), :drive, :let_out, :board(:student, 4)]
+  moves: List<Move> = [
+    :board(:grocer, 2), :load(:chair, :nurse), :drive, :let_out, :board(:student, 3),
+  ]
   for move in moves { _ = ride.play(move) }
-  beats = ride.play(:board(:postman, 5))
-  crowd = beats[2].crowd
-  expect crowd.pile(:baby, :overhead) == [:trombone, :package, :mango]
+  beats = ride.play(:board(:postman, 3))
+  crowd = beats[5].crowd
+  expect crowd.pile(:nurse, :overhead) == [:package, :bag, :mango]
   expect headroom(Picture(Setting { frame: :wide, crowd }), :mango) > 40.0
 }
 

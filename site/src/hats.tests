@@ -1,0 +1,80 @@
+// The baby's head takes only a hat. These all start on the first ride.
+import test_tabs { BrowserTab, wait }
+import ./rules/cast { Parcel, Person }
+import ./reading {
+  drawn_on, expect_opening_chain_over, hand_to, narration, open_page, seat_the_grocer, skip_on,
+  story, tallies, watch,
+}
+
+with test_tabs
+
+fn seat(tab: BrowserTab, newcomer: Person, gap: Str) {
+  tab.click("Pick up the {newcomer.role}")
+  tab.click("Seat {gap}")
+}
+
+fn skip(tab: BrowserTab) {
+  tab.click("Skip")
+  wait(1s)
+}
+
+fn drive_on_and_make_way(tab: BrowserTab) {
+  for _ in 0..2 { skip_on(tab) }
+}
+
+// Steps until the narrator has said these words, and leaves the chain paused there.
+fn step_to(tab: BrowserTab, words: Str) {
+  loop {
+    tab.click("Step")
+    wait(5s)
+    if narration(tab).contains(words) { return }
+  }
+}
+
+test "her mother catches the trombone case, which is handed on and comes back to the baby's lap" {
+  set_time_limit(120s)
+  tab = open_page()
+  seat_the_grocer(tab)
+  skip(tab)
+  expect_opening_chain_over(tab)
+  hand_to(tab, :chair, :nurse)
+  if each(false, true) {
+    step_to(tab, "catches")
+    expect drawn_on(tab, :trombone) == "baby's lap" and drawn_on(tab, :straw_hat) == "baby's head"
+
+    // There's one for the nurse and one for the trombonist, and none for the catch.
+    expect story(tab).size == 2 and tallies(tab)[1] == "7 mèsi"
+    tab.click("Go on")
+    _ = watch(tab)
+  } else {
+    skip(tab)
+  }
+
+  expect story(tab)[1..5] == [
+    "The trombonist stretches, which tips his trombone case, and the baby's mother catches it.",
+    "The baby hands the trombone case to the baker.",
+    "The baker holds perfectly still.",
+    "The grocer has run out of bench, and breathes in.",
+  ]
+  expect drawn_on(tab, :trombone) == "baby's lap" and drawn_on(tab, :straw_hat) == "baby's head"
+  expect drawn_on(tab, :bag) == "nurse's head"
+}
+
+test "in one beat, the straw hat lands on the baby's head and her mother catches the mango" {
+  set_time_limit(120s)
+  tab = open_page()
+  seat(tab, :grocer, "between the baker and the baby")
+  skip(tab)
+  drive_on_and_make_way(tab)
+  seat(tab, :student, "between the trombonist and the nurse")
+  skip(tab)
+  seat(tab, :postman, "by the tailgate")
+  step_to(tab, "The student ducks")
+  expect drawn_on(tab, :mango) == "trombonist's head"
+  expect drawn_on(tab, :straw_hat) == "trombonist's head"
+  tab.click("Step")
+  wait(5s)
+  expect narration(tab)
+    .ends_with("which tips his straw hat onto the baby, and her mother catches the mango.")
+  expect drawn_on(tab, :straw_hat) == "baby's head" and drawn_on(tab, :mango) == "baby's lap"
+}
