@@ -1,5 +1,5 @@
 // The baby's head takes only a hat. These all start on the first ride.
-import test_tabs { BrowserTab, wait }
+import test_tabs { BrowserTab, css, wait }
 import ./rules/cast { Parcel, Person }
 import ./reading {
   drawn_on, expect_opening_chain_over, hand_to, narration, open_page, seat_the_grocer, skip_on,
@@ -20,6 +20,13 @@ fn skip(tab: BrowserTab) {
 
 fn drive_on_and_make_way(tab: BrowserTab) {
   for _ in 0..2 { skip_on(tab) }
+}
+
+fn on_the_babys_head(tab: BrowserTab) -> List<Parcel> {
+  Parcel.all.filter(parcel => {
+    tab.count(css("#inside [data-parcel={parcel.name}]")) == 1
+      and drawn_on(tab, parcel) == "baby's head"
+  })
 }
 
 // Steps until the narrator has said these words, and leaves the chain paused there.
@@ -77,4 +84,47 @@ test "in one beat, the straw hat lands on the baby's head and her mother catches
   expect narration(tab)
     .ends_with("which tips his straw hat onto the baby, and her mother catches the mango.")
   expect drawn_on(tab, :straw_hat) == "baby's head" and drawn_on(tab, :mango) == "baby's lap"
+}
+
+test "handed to the baby, the chair stays on her lap, and the mango goes to the trombonist's" {
+  set_time_limit(120s)
+  tab = open_page()
+  seat(tab, :grocer, "furthest in")
+  skip(tab)
+  hand_to(tab, :chair, :baby)
+  skip(tab)
+  expect drawn_on(tab, :chair) == "baby's lap" and drawn_on(tab, :mango) == "trombonist's lap"
+  expect on_the_babys_head(tab).is_empty()
+}
+
+test "her mother catches the package that sails over the student, and it settles on the baby's lap" {
+  set_time_limit(120s)
+  tab = open_page()
+  seat(tab, :grocer, "furthest in")
+  skip(tab)
+  drive_on_and_make_way(tab)
+  seat(tab, :student, "between the baby and the trombonist")
+  skip(tab)
+  seat(tab, :postman, "between the student and the trombonist")
+  skip(tab)
+  expect story(tab)[1..3] == [
+    "The student ducks, the package sails over, and the baby's mother catches it.",
+    "The baby hands the package to the baker.",
+  ]
+  expect drawn_on(tab, :package) == "baby's lap" and drawn_on(tab, :mango) == "baker's head"
+  expect on_the_babys_head(tab).is_empty()
+}
+
+test "the Sunday hat still settles on the baby's head" {
+  set_time_limit(120s)
+  tab = open_page()
+  seat(tab, :grocer, "furthest in")
+  skip(tab)
+  hand_to(tab, :chair, :judge)
+  skip(tab)
+  drive_on_and_make_way(tab)
+  seat(tab, :student, "between the judge and the baker")
+  skip(tab)
+  expect on_the_babys_head(tab) == [:sunday_hat] and drawn_on(tab, :mango) == "baby's lap"
+  expect drawn_on(tab, :books) == "baker's head"
 }

@@ -4,6 +4,10 @@ import ./cast { Parcel, Perch, Person }
 
 pub data Spot { holder: Person, perch: Perch }
 
+pub const babys_head = Spot { holder: :baby, perch: :overhead }
+
+pub fn Spot.takes(self, parcel: Parcel) -> Bool { @perch == :lap or @holder.takes_overhead(parcel) }
+
 // Only freight is ever out of somebody's hands.
 pub type Place = held(Spot) | at_its_stall | on_the_roof | delivered
 
@@ -92,8 +96,14 @@ pub spec fn Crowd.has_inside(self, parcels: [Parcel]) -> Bool {
     and every parcel: Parcel { parcels.has(parcel) == @is_inside(parcel) }
 }
 
-// There are more parcels inside than laps and heads.
-pub fn Crowd.is_overfull(self) -> Bool { @parcels_inside().size > 2 * @bench.size }
+// There are more parcels inside than laps and heads. The baby's counts only if a hat is aboard.
+pub fn Crowd.is_overfull(self) -> Bool {
+  @parcels_inside().size > 2 * @bench.size - if @has_no_hat_for_the_baby() { 1 } else { 0 }
+}
+
+pub fn Crowd.has_no_hat_for_the_baby(self) -> Bool {
+  @bench.has(:baby) and not Parcel.all.any(parcel => parcel.is_hat() and @is_inside(parcel))
+}
 
 pub fn Crowd.held_by(self, person: Person) -> List<Parcel> {
   claim every parcel: Parcel { result.has(parcel) == (@holder(parcel) == person) }

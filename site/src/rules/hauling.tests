@@ -139,6 +139,16 @@ test "the chair goes up when the baker takes the last spare perch with him, and 
   expect later.place(:chair) == :on_the_roof
 }
 
+test "the chair goes up when the tailor leaves the baby on a full bench with no hat aboard" {
+  var ride = Ride.shuffled(1126)
+  moves: List<Move> = [:board(:florist, 4), :load(:chair, :florist), :drive]
+  for move in moves { _ = ride.play(move) }
+  expect ride.crowd.is_inside(:chair)
+  _ = ride.play(:let_out)
+  expect ride.crowd.bench == [:baby, :dancer, :granny, :florist, :grocer]
+  expect ride.crowd.place(:chair) == :on_the_roof and ride.crowd.pile(:baby, :overhead).is_empty()
+}
+
 test "of two pieces inside, it's the newer that goes up" {
   crowd = seated([:baker, :judge, :trombonist, :grocer, :granny, :dancer])
   after = loaded(loaded(crowd, :chair, :judge).crowd, :kola, :granny).crowd

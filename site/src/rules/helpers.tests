@@ -14,10 +14,12 @@ pub fn seated(people: [Person]) -> Crowd {
   crowd
 }
 
-// Each parcel on the lap or head that's given, with whoever holds or owns it aboard.
+// Each parcel on the lap or head that's given, with whoever holds or owns it aboard. What the
+// baby's head can't take goes on her lap.
 pub fn muddled(heaps: [(Parcel, Person, Perch)]) -> Crowd {
   var crowd = seated(heaps.flat_map(heap => [heap.0.owner else heap.1, heap.1]))
-  for (parcel, holder, perch) in heaps {
+  for (parcel, holder, aim) in heaps {
+    perch = if holder.takes_overhead(parcel) { aim } else { :lap }
     if not crowd.is_inside(parcel) { crowd.move_freight(parcel, :held(Spot { holder, perch })) }
     crowd.hand([parcel], holder, perch)
   }

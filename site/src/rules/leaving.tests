@@ -45,8 +45,17 @@ test "however things are muddled, all leave with their own" (heaps: List<(Parcel
 }
 
 test "a rider who leaves while holding freight leaves it with a neighbor" {
-  var script = Script { crowd: muddled([(:chair, :nurse, :overhead), (:mango, :baby, :lap)]) }
+  neighbor = each(Person.baker, Person.baby)
+  own = neighbor.belongings()[0]
+  var script = Script { crowd: muddled([(:chair, :nurse, :overhead), (own, neighbor, :lap)]) }
   let_out_furthest(edit script)
-  expect script.beats[0].deed == :entrusts([:chair, :bag], :baby)
-  expect script.crowd.holder(:chair) == Person.baby and script.crowd.held_by(:nurse) == [:bag]
+  expect script.beats[0].deed == :entrusts([:chair, :bag], neighbor)
+  expect script.crowd.held_by(:nurse) == [:bag]
+
+  // The baby has only her lap, which the mango needs.
+  expect if neighbor == :baby {
+    script.crowd.place(:chair) == :on_the_roof
+  } else {
+    script.crowd.holder(:chair) == neighbor
+  }
 }

@@ -41,7 +41,7 @@ test "in thirty sample rides at the steady pace, each boarding or loading is at 
 }
 
 // The spec sets no limit on a chain's length, and the beats of a long one aren't hurried.
-test "in a thousand more rides with no freight inside, just one boarding runs a little over the minute" {
+test "in a thousand more rides with no freight inside, just two boardings run a little over the minute" {
   set_time_limit(5m)
   var long_ones = List<(Int, Int)>()
   for seed in 1000..2000 {
@@ -52,7 +52,7 @@ test "in a thousand more rides with no freight inside, just one boarding runs a 
     }
   }
 
-  expect long_ones == [(1020, 61_120)]
+  expect long_ones == [(1020, 61_120), (1937, 60_576)]
 }
 
 fn running_ms(beats: List<Beat>) -> Int {

@@ -105,3 +105,9 @@ test "while the baby isn't aboard, every move plays as it always has" {
   expect codec.hex(sha256.sha256(rides))
     == "011b2b5f50d33a0cbdc02ca29e6fbd21672f824ac2191229190162a16e4ad969"
 }
+
+test "at no beat of a ride is anything but a hat on the baby's head" (seed: Int) {
+  for beat in random_turns(seed).flat_map(turn => turn.beats) {
+    expect beat.crowd.pile(:baby, :overhead).all(parcel => parcel.noun.ends_with(" hat"))
+  }
+}

@@ -1,11 +1,11 @@
 // After a commotion, parcels travel from lap to lap until no lap and no head has more than one.
 import ./cast { Parcel, Perch, Person }
-import ./crowd { Crowd, Spot }
+import ./crowd { Crowd, Spot, babys_head }
 import ./hauling { make_room }
 import ./script { Script }
 
-// The lighter of two parcels is the one that moves on. It goes only to an empty spot, so it never
-// disturbs a third, and one pass over the parcels is enough.
+// The lighter of two parcels is the one that moves on. Parcels go only to empty spots, so they
+// never make a new pile, and one pass over them is enough.
 pub fn settle(edit script: Script) {
   claim terminates
   claim never panics
@@ -20,33 +20,51 @@ pub fn settle(edit script: Script) {
     invariant every done in Parcel.all[at..] { script.crowd.is_alone(done) }
     invariant script.crowd.has_people_as_in(roomy) and script.crowd.has_freight_as_in(roomy)
 
-    from = script.crowd.spot(parcel) else continue
     if not script.crowd.is_piled(parcel) { continue }
-    spec before = script.crowd
-    proof has_as_much_room(before, roomy)
-    to = nearest_room(script.crowd, from.holder)
-    script.relay([parcel], from.holder, to.holder)
-    if script.crowd.spot(parcel) != to {
-      script.crowd.hand([parcel], to.holder, to.perch)
-      script.note(to.holder, :stows(parcel, to.perch))
-    }
+    proof has_as_much_room(script.crowd, roomy)
+    unpile(edit script, parcel)
+  }
+}
 
-    prove every other: Parcel {
-      script.crowd.spot(other) == if other == parcel { some(to) } else { before.spot(other) }
-    }
+fn unpile(edit script: Script, parcel: Parcel) {
+  var room = nearest_room(script.crowd, parcel)
+  if room is none {
+    // Only the baby's head is free, so a hat goes there and leaves its own spot empty.
+    carry(edit script, nearest_hat(script.crowd, parcel), babys_head)
+    if not script.crowd.is_piled(parcel) { return }
+    room = nearest_room(script.crowd, parcel)
+  }
+
+  carry(edit script, parcel, room else panic("there are enough laps and heads"))
+}
+
+fn carry(edit script: Script, parcel: Parcel, to: Spot) {
+  holder = script.crowd.holder(parcel) else panic("what's inside is held")
+  script.relay([parcel], holder, to.holder)
+  if script.crowd.spot(parcel) != to {
+    script.crowd.hand([parcel], to.holder, to.perch)
+    script.note(to.holder, :stows(parcel, to.perch))
   }
 }
 
 // In a tie, the tailgate's side comes before the cab's, and a lap before a head.
-fn nearest_room(crowd: Crowd, rider: Person) -> Spot {
-  proved require crowd.bench.has(rider) and not crowd.is_settled() and not crowd.is_overfull()
-  claim never panics
-  claim is_vacant(crowd, result)
+fn nearest_room(crowd: Crowd, parcel: Parcel) -> Spot? {
+  seat = seat_holding(crowd, parcel)
+  vacancies(crowd)
+    .filter(spot => spot.takes(parcel))
+    .min_by(spot => (crowd.seat_of(spot.holder) - seat).abs())
+}
 
-  proof there_is_always_room(crowd, crowd.parcels_inside())
-  seat = crowd.seat_of(rider)
-  vacancies(crowd).min_by(spot => (crowd.seat_of(spot.holder) - seat).abs())
-    else panic("there are enough laps and heads")
+// Here too, the tailgate's side wins a tie.
+fn nearest_hat(crowd: Crowd, parcel: Parcel) -> Parcel {
+  seat = seat_holding(crowd, parcel)
+  hats = Parcel.all.filter(hat => hat.is_hat() and crowd.is_inside(hat))
+  hats.min_by(hat => ((seat_holding(crowd, hat) - seat).abs(), -seat_holding(crowd, hat)))
+    else panic("the baby's head counts as room only if there's a hat")
+}
+
+fn seat_holding(crowd: Crowd, parcel: Parcel) -> Int {
+  crowd.seat_of(crowd.holder(parcel) else panic("what's inside is held"))
 }
 
 fn vacancies(crowd: Crowd) -> List<Spot> {
