@@ -1,8 +1,8 @@
 // The poses that people strike at the height of a beat. `side` is -1 if the other person involved
 // is toward the cab, and 1 if they're toward the tailgate.
-import ../rules/cast { Person }
+import ../rules/cast { Parcel, Person }
 import ../rules/script { Deed }
-import ./pose { Pose, point }
+import ./pose { Point, Pose, point }
 
 pub fn partner(deed: Deed) -> Person? {
   match deed {
@@ -11,6 +11,21 @@ pub fn partner(deed: Deed) -> Person? {
     :hoists(_, _, other) | :trades(_, _, other) | :ducks(_, other) | :relieves(_, other) => other
     else => none
   }
+}
+
+// What the baby's mother catches.
+pub fn caught(deed: Deed) -> List<Parcel> {
+  match deed {
+    :hoists(_, tipped, next) => next.sorts_out(tipped).1
+    :ducks(parcel, next) => next.sorts_out([parcel]).1
+    else => []
+  }
+}
+
+// Where she meets it, measured from her lap. That's well to one side of the baby, and high enough
+// to clear someone who ducks.
+pub fn catching_point(deed: Deed, side: F64) -> Point {
+  point(112.0 * side, if deed is :ducks(_, _) { -126.0 } else { -52.0 })
 }
 
 pub fn acting(start: Pose, deed: Deed, side: F64) -> Pose {
@@ -38,6 +53,8 @@ pub fn acting(start: Pose, deed: Deed, side: F64) -> Pose {
 }
 
 pub fn reacting(start: Pose, deed: Deed, side: F64) -> Pose {
+  // She reaches out, and leans the baby out of the way.
+  if not caught(deed).is_empty() { return reaching(start, side) + Pose { lean: -14.0 * side } }
   match deed {
     :scoots(_) | :bows(_) | :shrugs(_) => start + Pose { lean: -7.0 * side }
     :twirls(_) | :squeezes_past(_) => start + Pose { crouch: 38.0 }

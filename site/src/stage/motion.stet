@@ -3,7 +3,7 @@ import math { pi }
 import ../rules/cast { Person }
 import ../rules/crowd { Crowd }
 import ../rules/script { Beat }
-import ./gestures { acting, partner, reacting }
+import ./gestures { acting, catching_point, caught, partner, reacting }
 import ./picture { Carrier, Picture }
 import ./pose { Point, Pose, placement, point }
 
@@ -82,6 +82,13 @@ pub fn act_out(edit frame: Picture, beat: Beat, progress: F64) {
     start = frame.pose(other)
     reaction = reacting(start, beat.deed, -side) - start
     repose(edit frame, beat.crowd, other, start + reaction * swell(progress))
+
+    // Falling straight to the lap, it would seem to land on the baby's head first.
+    for level, parcel in caught(beat.deed) {
+      met_at = start.lap + catching_point(beat.deed, -side) + point(0.0, -24.0) * F64(level)
+      edit base = frame.parcels[Int(parcel)].placement.base
+      base += (met_at - base) * swell(progress)
+    }
   }
 
   // The tap-tap is named for the two knocks.

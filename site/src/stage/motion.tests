@@ -43,3 +43,27 @@ test "freight that there's no room for is lifted from the tailgate to the roof, 
   expect frames[40].parcels[Int(Parcel.chair)].carrier == :roof
     and frames[40].foot(:chair).y < 136.0
 }
+
+test "what the baby's mother catches comes down beside the baby's head, and not on top of it" {
+  var catches = 0
+  for turn in List.filled_by(30, seed => random_turns(seed)).flat_map(turns => turns) {
+    for at, beat in turn.beats {
+      if caught(beat.deed).is_empty() { continue }
+      catches += 1
+      from = Picture(Setting { frame: :wide, crowd: turn.beats[at - 1].crowd })
+      to = Picture(Setting { frame: :wide, crowd: beat.crowd })
+      for step in 0..=20 {
+        var frame = between(from, to, F64(step) / 20.0)
+        act_out(edit frame, beat, F64(step) / 20.0)
+        pose = frame.pose(:baby)
+        crown = pose.lap + point(30.0, -115.0).turned(pose.lean) * pose.scale
+        for parcel in caught(beat.deed) {
+          gap = frame.foot(parcel) - crown
+          expect gap.x.hypot(gap.y) > 40.0
+        }
+      }
+    }
+  }
+
+  expect catches > 10
+}

@@ -80,7 +80,7 @@ table crushed_scale(parcel: Parcel) -> F64 {
   else                 => 0.8
 }
 
-// The baby wears any hat herself, and leaves heavier things to her mother.
+// A hat goes on the baby herself, and not on her mother.
 fn resting_place(parcel: Parcel, holder: Person, perch: Perch) -> Placement {
   if perch == :lap {
     return Placement { base: point(0.0, -8.0), scale: 1.0, tilt: 0.0 }
