@@ -15,6 +15,9 @@ pub view Help(on.close) {
         "A lap holds one parcel, and so does a head. Where there are more, the lighter ones travel to the nearest room."
       </li>
       <li>
+        "The baby's head takes only a hat. If anything else is tipped or sails her way, her mother catches it, and it lands on the baby's lap. Nothing else settles on her head either, so if that's the only room left, the nearest hat goes there to make way."
+      </li>
+      <li>
         "A wish is granted if the wisher has the parcel once everything has settled. There's always a way."
       </li>
     </ol>
@@ -28,7 +31,7 @@ pub view Help(on.close) {
       </li>
       <li>"If you drive on instead, it goes on the roof, and that wish goes ungranted."</li>
       <li>
-        "If laps and heads run out, the newest freight inside goes on the roof too. It stays there until its stop, where no habit or wish can reach it."
+        "If laps and heads run out, the newest freight inside goes on the roof too. It stays there until its stop, where no habit or wish can reach it. The baby's head counts only while there's a hat aboard."
       </li>
       <li>"At its stop, it's handed or lifted down to the stall before anybody gets up."</li>
     </ol>

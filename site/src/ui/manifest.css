@@ -30,7 +30,7 @@ ul {
 .acting { border-color: var(--pink) }
 .called, .tag { color: var(--pink-deep); font: italic 0.82rem / 1.2 var(--font-story) }
 .tag { color: var(--blue-deep) }
-.rule, .load { grid-column: 1 / -1 }
+.rule, .note, .load { grid-column: 1 / -1 }
 .rule b { padding: 0 0.4em; border-radius: 5px; background: var(--sky); font-family: var(--font-story) }
 .load { padding-top: 0.4rem; border-top: 1px dashed var(--blue-tint); color: var(--blue-deep) }
 

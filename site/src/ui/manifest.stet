@@ -43,6 +43,11 @@ view Passenger(person: Person) {
       <p class="called" lang="ht">{person.called}</p>
     </div>
     <p class="rule"><b>{person.habit.verb}</b> " {person.habit.rule}"</p>
+    if person == :baby {
+      <p class="note">
+        "Only a hat goes on her head. Her mother catches anything else, and it lands on the lap."
+      </p>
+    }
     <p class="load">{whereabouts(game.crowd, person)}</p>
   </li>
 }

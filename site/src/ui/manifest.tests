@@ -19,6 +19,17 @@ test "after the opening chain, each card says who has what" {
   ]
 }
 
+test "the baby's card says that her head takes only a hat, and so does the help" {
+  tab = open_page()
+  expect tab.texts(css(".passenger:has(.note) :is(h3, .note)")) == [
+    "The baby",
+    "Only a hat goes on her head. Her mother catches anything else, and it lands on the lap.",
+  ]
+  tab.click("How it works")
+  expect tab.texts(css(".help li"))
+    .any(rule => rule.starts_with("The baby's head takes only a hat."))
+}
+
 test "whoever gets off is listed as arrived, with their own things" {
   tab = open_page()
   tab.click("Brisk")
