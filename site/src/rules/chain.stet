@@ -125,7 +125,7 @@ fn answer(edit script: Script, nudge: Nudge) -> Nudge? {
 }
 
 fn hoist(edit crowd: Crowd, rider: Person, next: Person) -> Deed {
-  proved require crowd.bench.has(rider) and crowd.bench.has(next)
+  proved require crowd.bench.has(rider) and crowd.bench.has(next) and rider.habit == :hoist
   claim never panics
   claim crowd.has_people_as_in(old crowd) and crowd.has_freight_as_in(old crowd)
 
@@ -175,6 +175,16 @@ fn duck(edit crowd: Crowd, nudger: Person, next: Person) -> Deed {
 
 // The parcels fly toward a rider's head. What the baby's mother catches lands on the lap instead.
 fn toss(edit crowd: Crowd, parcels: [Parcel], onto: Person) {
+  proved require crowd.bench.has(onto) and every parcel in parcels { crowd.is_inside(parcel) }
+  claim never panics
+  claim crowd.has_people_as_in(old crowd)
+  claim every parcel: Parcel {
+    is_caught = onto == :baby and parcel is not (:straw_hat | :sunday_hat | :hard_hat)
+    landing = Spot { holder: onto, perch: if is_caught { :lap } else { :overhead } }
+    crowd.place(parcel)
+      == if parcels.has(parcel) { :held(landing) } else { old crowd.place(parcel) }
+  }
+
   (landed, caught) = onto.sorts_out(parcels)
   crowd.hand(landed, onto, :overhead)
   crowd.hand(caught, onto, :lap)

@@ -48,6 +48,12 @@ pub type Crowd {
       none => if place is :held(spot) { @bench.has(spot.holder) }
     }
   }
+  // Nothing but a hat is ever on the baby's head.
+  claim every parcel: Parcel {
+    if place_in(@moved, parcel) == :held(Spot { holder: :baby, perch: :overhead }) {
+      parcel is :straw_hat | :sunday_hat | :hard_hat
+    }
+  }
 
 spec fn times(people: [Person], person: Person) -> Int { people.count(other => other == person) }
 
@@ -98,6 +104,13 @@ pub spec fn Crowd.has_inside(self, parcels: [Parcel]) -> Bool {
 
 // There are more parcels inside than laps and heads. The baby's counts only if a hat is aboard.
 pub fn Crowd.is_overfull(self) -> Bool {
+  spec has_a_hat = @is_inside(:straw_hat) or @is_inside(:sunday_hat) or @is_inside(:hard_hat)
+  claim if has_a_hat or not @bench.has(:baby) {
+    result == (@parcels_inside().size > 2 * @bench.size)
+  } else {
+    result == (@parcels_inside().size >= 2 * @bench.size)
+  }
+
   @parcels_inside().size > 2 * @bench.size - if @has_no_hat_for_the_baby() { 1 } else { 0 }
 }
 
@@ -229,6 +242,7 @@ pub fn Crowd.change_seats(edit self, seat: Int, other: Int) {
 
 pub fn Crowd.hand(edit self, parcels: [Parcel], holder: Person, perch: Perch) {
   require @bench.has(holder) and parcels.all(parcel => @is_inside(parcel))
+  proved require every parcel in parcels { Spot { holder, perch }.takes(parcel) }
   claim never panics
   claim @has_people_as_in(old self)
   claim every parcel: Parcel {
@@ -256,7 +270,7 @@ pub fn Crowd.move_freight(edit self, parcel: Parcel, to: Place) {
   proved require parcel.is_freight()
   proved require match (@place(parcel), to) {
     (:at_its_stall, :on_the_roof) | (:on_the_roof, :delivered) => true
-    (:at_its_stall, :held(spot)) => @bench.has(spot.holder)
+    (:at_its_stall, :held(spot)) => @bench.has(spot.holder) and spot.takes(parcel)
     (:held(spot), :on_the_roof | :delivered) => @bench.last() == spot.holder
     else => false
   }

@@ -16,7 +16,7 @@ pub fn send_up(edit script: Script, parcel: Parcel) {
   script.note(script.crowd.by_the_tailgate(), :sends_up(parcel))
 }
 
-// While there are more parcels inside than laps and heads, the newest freight inside goes up.
+// While there are more parcels inside than there's room for, the newest freight inside goes up.
 pub fn make_room(edit script: Script) {
   claim never panics
   claim not script.crowd.is_overfull()
@@ -60,10 +60,13 @@ pub fn make_room(edit script: Script) {
   proof belongings_fit(script.crowd, script.crowd.parcels_inside())
 }
 
-// Each belonging has a usual spot of its own, on its owner's lap or head.
+// Each belonging has a usual spot of its own, on its owner's lap or head, and none has the baby's
+// head.
 proof fn belongings_fit(crowd: Crowd, inside: [Parcel]) {
   require crowd.has_inside(inside)
-  claim if crowd.has_no_freight_inside() { inside.size <= 2 * crowd.bench.size }
+  claim if crowd.has_no_freight_inside() {
+    inside.size <= 2 * crowd.bench.size - if crowd.bench.has(:baby) { 1 } else { 0 }
+  }
 
   if crowd.has_no_freight_inside() {
     prove every parcel in inside { parcel.owner is some(owner) and crowd.bench.has(owner) }
@@ -74,6 +77,14 @@ proof fn belongings_fit(crowd: Crowd, inside: [Parcel]) {
     }
 
     pigeonhole_in_range(inside, parcel => usual_number(crowd, parcel), 0, 2 * crowd.bench.size)
+    if crowd.bench.find(:baby) is some(seat) {
+      pigeonhole_in_range(
+        inside,
+        parcel => skipping(2 * seat + 1, usual_number(crowd, parcel)),
+        0,
+        2 * crowd.bench.size - 1,
+      )
+    }
   }
 }
 
@@ -81,6 +92,10 @@ spec fn usual_number(crowd: Crowd, parcel: Parcel) -> Int {
   owner = parcel.owner else return -1
   seat = crowd.bench.find(owner) else return -1
   2 * seat + Int(parcel.perch)
+}
+
+spec fn skipping(gap: Int, number: Int) -> Int {
+  if number > gap { number - 1 } else { number }
 }
 
 pub fn deliver(edit script: Script, piece: Freight) {

@@ -27,11 +27,24 @@ pub fn settle(edit script: Script) {
 }
 
 fn unpile(edit script: Script, parcel: Parcel) {
+  proved require script.crowd.is_piled(parcel) and not script.crowd.is_overfull()
+  claim never panics
+  claim script.continues(old script)
+  claim script.crowd.has_people_as_in(old script.crowd)
+  claim script.crowd.has_freight_as_in(old script.crowd)
+  claim every other: Parcel {
+    if other == parcel or old script.crowd.is_alone(other) { script.crowd.is_alone(other) }
+  }
+
+  spec before = script.crowd
   var room = nearest_room(script.crowd, parcel)
   if room is none {
     // Only the baby's head is free, so a hat goes there and leaves its own spot empty.
+    proof there_is_always_room(before)
     carry(edit script, nearest_hat(script.crowd, parcel), babys_head)
     if not script.crowd.is_piled(parcel) { return }
+    proof has_as_much_room(script.crowd, before)
+    proof there_is_always_room(script.crowd)
     room = nearest_room(script.crowd, parcel)
   }
 
@@ -39,6 +52,11 @@ fn unpile(edit script: Script, parcel: Parcel) {
 }
 
 fn carry(edit script: Script, parcel: Parcel, to: Spot) {
+  proved require script.crowd.is_inside(parcel) and is_vacant(script.crowd, to) and to.takes(parcel)
+  claim never panics
+  claim script.continues(old script)
+  claim script.crowd.has_moved_only(parcel, :held(to), old script.crowd)
+
   holder = script.crowd.holder(parcel) else panic("what's inside is held")
   script.relay([parcel], holder, to.holder)
   if script.crowd.spot(parcel) != to {
@@ -49,6 +67,15 @@ fn carry(edit script: Script, parcel: Parcel, to: Spot) {
 
 // In a tie, the tailgate's side comes before the cab's, and a lap before a head.
 fn nearest_room(crowd: Crowd, parcel: Parcel) -> Spot? {
+  proved require crowd.is_inside(parcel)
+  claim never panics
+  claim if result is some(spot) { is_vacant(crowd, spot) and spot.takes(parcel) }
+  claim if result is none {
+    every spot: Spot {
+      not is_vacant(crowd, spot) or (spot == babys_head and not parcel.is_hat())
+    }
+  }
+
   seat = seat_holding(crowd, parcel)
   vacancies(crowd)
     .filter(spot => spot.takes(parcel))
@@ -57,6 +84,11 @@ fn nearest_room(crowd: Crowd, parcel: Parcel) -> Spot? {
 
 // Here too, the tailgate's side wins a tie.
 fn nearest_hat(crowd: Crowd, parcel: Parcel) -> Parcel {
+  proved require crowd.is_inside(parcel)
+  proved require any hat: Parcel { hat.is_hat() and crowd.is_inside(hat) }
+  claim never panics
+  claim result.is_hat() and crowd.is_inside(result)
+
   seat = seat_holding(crowd, parcel)
   hats = Parcel.all.filter(hat => hat.is_hat() and crowd.is_inside(hat))
   hats.min_by(hat => ((seat_holding(crowd, hat) - seat).abs(), -seat_holding(crowd, hat)))
@@ -64,6 +96,10 @@ fn nearest_hat(crowd: Crowd, parcel: Parcel) -> Parcel {
 }
 
 fn seat_holding(crowd: Crowd, parcel: Parcel) -> Int {
+  proved require crowd.is_inside(parcel)
+  claim never panics
+  claim 0 <= result < crowd.bench.size
+
   crowd.seat_of(crowd.holder(parcel) else panic("what's inside is held"))
 }
 
@@ -96,13 +132,15 @@ proof fn has_as_much_room(crowd: Crowd, earlier: Crowd) {
 }
 
 // There are no more parcels than spots. So if two share a spot, there are too few to fill them all.
-proof fn there_is_always_room(crowd: Crowd, inside: [Parcel]) {
-  require not crowd.is_settled()
-    and crowd.has_inside(inside)
-    and inside.size <= 2 * crowd.bench.size
-  claim any spot: Spot { is_vacant(crowd, spot) }
+proof fn there_is_always_room(crowd: Crowd) {
+  require not crowd.is_settled() and not crowd.is_overfull()
+  claim any spot: Spot {
+    is_vacant(crowd, spot) and (spot != babys_head or not crowd.has_no_hat_for_the_baby())
+  }
 
-  taken = inside.map(parcel => crowd.spot(parcel))
+  inside = crowd.parcels_inside()
+  barred: List<Spot?> = if crowd.has_no_hat_for_the_baby() { [babys_head] } else { [] }
+  taken = inside.map(parcel => crowd.spot(parcel)) + barred
   numbers = range_list(0, 2 * crowd.bench.size)
   if numbers.first_where(number => not taken.has(numbered(crowd, number))) is some(number) {
     prove every parcel: Parcel {
