@@ -36,9 +36,7 @@ pub fn make_room(edit script: Script) {
 
   for at, piece in reverse Freight.all {
     invariant script.continues(old script)
-    invariant script.crowd.has_people_as_in(old script.crowd)
     invariant script.crowd.has_kept_freight_of(old script.crowd)
-    invariant if not old script.crowd.is_overfull() { identical(script, old script) }
     invariant if script.crowd.is_overfull() {
       every done: Freight { Int(done) < at or not script.crowd.is_inside(done.parcel) }
     }

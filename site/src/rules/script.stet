@@ -87,8 +87,6 @@ pub fn Script.relay(edit self, parcels: [Parcel], from: Person, to: Person) {
   (start, end) = (@crowd.seat_of(from), @crowd.seat_of(to))
   way = if end < start { Way.inward } else { Way.outward }
   for hop in 0..(end - start).abs() {
-    invariant @continues(old self)
-    invariant @crowd.has_people_as_in(old @crowd)
     invariant every parcel: Parcel {
       if parcels.has(parcel) {
         @crowd.holder(parcel) == @crowd.bench[start + hop * way.step]

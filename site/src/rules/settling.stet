@@ -18,6 +18,8 @@ pub fn settle(edit script: Script) {
   spec roomy = script.crowd
   for at, parcel in reverse Parcel.all {
     invariant every done in Parcel.all[at..] { script.crowd.is_alone(done) }
+
+    // Nobody and nothing comes or goes, so there's as much room as make_room left.
     invariant script.crowd.has_people_as_in(roomy) and script.crowd.has_freight_as_in(roomy)
 
     if not script.crowd.is_piled(parcel) { continue }
@@ -151,9 +153,6 @@ proof fn there_is_always_room(crowd: Crowd) {
   } else {
     pigeonhole(numbers, number => numbered(crowd, number), taken)
     prove inside.all_distinct(parcel => crowd.spot(parcel))
-    prove every a in inside {
-      every b in inside { a == b or crowd.spot(a) != crowd.spot(b) }
-    }
 
     prove every a: Parcel {
       every b: Parcel {
