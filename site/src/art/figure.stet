@@ -14,7 +14,7 @@ pub view Figure(person: Person, pose: Pose, is_seated: Bool) {
   <Arm person={person} side={1.0} hand={pose.right_hand} pose={pose}/>
   <g transform="translate(0 {pose.crouch - 146.0})"><Head person={person} gaze={pose.gaze}/></g>
   if person == :baby {
-    <g transform="translate(30 -94)"><Baby gaze={pose.gaze}/></g>
+    <g transform="translate({pose.baby_at().x} {pose.baby_at().y})"><Baby gaze={pose.gaze}/></g>
   }
 }
 

@@ -56,7 +56,7 @@ test "what the baby's mother catches comes down beside the baby's head, and not 
         var frame = between(from, to, F64(step) / 20.0)
         act_out(edit frame, beat, F64(step) / 20.0)
         pose = frame.pose(:baby)
-        crown = pose.lap + point(30.0, -115.0).turned(pose.lean) * pose.scale
+        crown = pose.lap + (pose.baby_at() + point(0.0, -21.0)).turned(pose.lean) * pose.scale
         for parcel in caught(beat.deed) {
           gap = frame.foot(parcel) - crown
           expect gap.x.hypot(gap.y) > 40.0

@@ -1,4 +1,4 @@
-import ../rules/helpers { random_turns }
+import ../rules/helpers { random_turns, seated }
 import ../rules/ride { Move, Ride }
 import ./motion { act_out, between }
 
@@ -38,4 +38,15 @@ test "all through every beat, each parcel on the bench shows under the roof" {
       from = to
     }
   }
+}
+
+test "with ten aboard, the baby's hat is well inside her own seat, and stays on her head" {
+  var bench = Person.all.filter(person => person != :baby)
+  bench.truncate(9)
+  bench.insert(each(0..9), :baby)
+  var crowd = seated(bench)
+  crowd.hand([:straw_hat], :baby, :overhead)
+  picture = Picture(Setting { frame: :wide, crowd })
+  hat = picture.foot(:straw_hat) - picture.pose(:baby).lap
+  expect 0.0 < hat.x < picture.spacing / 3.0 and hat.y.is_near(-92.0, 1.0)
 }

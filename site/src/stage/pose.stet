@@ -31,6 +31,10 @@ pub data Pose {
 
 pub Pose is vector
 
+// Where her mother holds the baby, measured from the lap. In a crush that's closer in, or she would
+// be behind the next rider.
+pub fn Pose.baby_at(self) -> Point { point(30.0 - 16.0 * @squeeze, -94.0 + 10.0 * @squeeze) }
+
 // Where a parcel is drawn.
 pub data Placement { base: Point, scale: F64, tilt: F64 }
 pub Placement is vector
@@ -59,8 +63,13 @@ pub fn placement(crowd: Crowd, parcel: Parcel, pose: Pose) -> Placement {
   spot = crowd.spot(parcel) else panic("somebody holds it")
   level = F64(crowd.pile(spot.holder, spot.perch).find(parcel) else panic("it's in its own pile"))
   rest = resting_place(parcel, spot.holder, spot.perch)
-  drop = if spot.perch == :overhead { pose.crouch } else { -6.0 * pose.squeeze }
-  offset = rest.base + point(0.0, drop) + point(18.0, -30.0) * level
+  shift = match spot.perch {
+    :lap => point(0.0, -6.0 * pose.squeeze)
+    :overhead if spot.holder == :baby => pose.baby_at()
+    :overhead => point(0.0, pose.crouch)
+  }
+
+  offset = rest.base + shift + point(18.0, -30.0) * level
 
   // In a crush, what's on the laps is drawn smaller and higher, so that most of each outline stays
   // in the clear.
@@ -80,7 +89,7 @@ table crushed_scale(parcel: Parcel) -> F64 {
   else                 => 0.8
 }
 
-// A hat goes on the baby herself, and not on her mother.
+// A hat goes on the baby herself, and not on her mother, so it's measured from her.
 fn resting_place(parcel: Parcel, holder: Person, perch: Perch) -> Placement {
   if perch == :lap {
     return Placement { base: point(0.0, -8.0), scale: 1.0, tilt: 0.0 }
@@ -91,7 +100,7 @@ fn resting_place(parcel: Parcel, holder: Person, perch: Perch) -> Placement {
   }
 
   if holder == :baby {
-    return Placement { base: point(34.0, -105.0), scale: 0.64, tilt: 14.0 }
+    return Placement { base: point(4.0, -11.0), scale: 0.64, tilt: 14.0 }
   }
 
   Placement { base: point(0.0, -162.0), scale: 1.0, tilt: -4.0 }
