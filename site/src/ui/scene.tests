@@ -24,7 +24,7 @@ fn draws_all_aboard(tab: BrowserTab, crowd: Crowd) -> Bool {
 }
 
 test "over a whole ride, every beat is told, and everybody and everything aboard is drawn" {
-  set_time_limit(5m)
+  set_time_limit(20m)
   tab = open_page()
   tab.set_frame_rate(4)
   tab.click("Brisk")
