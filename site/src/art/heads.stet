@@ -107,8 +107,9 @@ pub view Baby(gaze: F64) {
   <circle class="deep" cx="-14" cy="-15" r="6"/>
   <circle class="deep" cx="14" cy="-15" r="6"/>
   <circle class="solid" r="19"/>
-  <g transform="translate({gaze * 3.0} 0)">
+  <path transform="translate({gaze * 3.0} 0)" d="M-2 -18 q6 4 0 8"/>
+  <g class="eyes-and-mouth" transform="translate({gaze * 3.0} 0)">
     <path d="M-7 0 v1 M7 0 v1" stroke-width="4.5"/>
-    <path d="M-4 9 q4 4 8 0 M-2 -18 q6 4 0 8"/>
+    <path d="M-4 9 q4 4 8 0"/>
   </g>
 }
