@@ -26,9 +26,58 @@ function check(title, { moves, sentences, says, parcelsAboard, babyWears }) {
 }
 
 const seat = (role, gap) => [`Pick up the ${role}`, `Seat ${gap}`];
+const seatBetween = (role, inner, outer) => seat(role, `between the ${inner} and the ${outer}`);
+const hand = (noun, role) => [`Pick up the ${noun}`, `Hand the ${noun} to the ${role}`];
+const nextStop = [["Drive on"], ["Make way"]];
 
 check("the opening chain leaves the baby in the straw hat", {
   moves: [seat("grocer", "by the tailgate")],
   parcelsAboard: 9,
+  babyWears: "straw_hat",
+});
+
+check("her face shows under the straw hat when her mother catches two parcels", {
+  moves: [
+    seat("grocer", "furthest in"),
+    hand("rocking chair", "judge"),
+    ...nextStop,
+    seatBetween("student", "trombonist", "nurse"),
+    seatBetween("postman", "student", "nurse"),
+  ],
+  sentences: 3,
+  says: "The trombonist stretches, which tips his trombone case and the package, and the baby's mother catches them.",
+  parcelsAboard: 10,
+  babyWears: "straw_hat",
+});
+
+check("her head is bare with the plantains, the hen and the mango on her lap", {
+  moves: [seat("grocer", "furthest in"), ...nextStop],
+  sentences: 8,
+  says: "The baker passes the plantains and the hen to the baby.",
+  parcelsAboard: 10,
+});
+
+check("the rocking chair on her lap leaves her mouth showing", {
+  moves: [seat("grocer", "furthest in"), hand("rocking chair", "baby")],
+  parcelsAboard: 10,
+});
+
+check("with nine aboard, her face shows between the straw hat and the wedding cake", {
+  moves: [
+    seatBetween("grocer", "trombonist", "nurse"),
+    hand("rocking chair", "grocer"),
+    ...nextStop,
+    seat("postman", "furthest in"),
+    seat("student", "by the tailgate"),
+    hand("crate of kola", "trombonist"),
+    ...nextStop,
+    seat("granny", "by the tailgate"),
+    seat("dancer", "furthest in"),
+    hand("spare tire", "baby"),
+    ...nextStop,
+    seatBetween("tailor", "baby", "trombonist"),
+    seatBetween("engineer", "trombonist", "grocer"),
+  ],
+  parcelsAboard: 14,
   babyWears: "straw_hat",
 });
