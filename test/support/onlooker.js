@@ -123,3 +123,19 @@ function look() {
   };
   return { narration: narration(), parcels, baby };
 }
+
+// Makes the next move, with each choice made by a share from 0 to 1. Returns what was seen after
+// each beat, and then at rest.
+async function watchAMove([whom, where]) {
+  const choose = (choices, share) => choices[Math.floor(share * choices.length)];
+  const handles = all("button.newcomer, button.freight");
+  if (handles.length > 0) await press(labelOf(choose(handles, whom)));
+  await press(labelOf(choose(all(handles.length > 0 ? "button.gap, button.lap" : ".next"), where)));
+  const seen = [];
+  while (button("Step")) {
+    await step();
+    seen.push(look());
+  }
+
+  return seen;
+}

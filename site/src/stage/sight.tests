@@ -1,0 +1,125 @@
+// What can be seen in a picture. Here a parcel hides the whole box round it, which is quick enough
+// to try on thousands of benches. The scripts in test/ measure the real shapes, on fewer.
+import random
+import ../rules/cast { Parcel, Perch, Person }
+import ../rules/crowd { Crowd, Spot }
+import ../rules/helpers { random_turns, seated }
+import ./floor_plan { slip, sunk, tilt }
+import ./outline { outline }
+import ./picture { Picture, PlacedParcel, Setting }
+import ./pose { Point, point }
+
+// The end of every beat of a ride.
+fn ridden(seed: Int) -> List<Setting> {
+  random_turns(seed)
+    .flat_map(turn => turn.beats)
+    .map(beat => Setting { frame: :wide, crowd: beat.crowd, watched: beat.who })
+}
+
+// The baby and others, with their parcels dealt out at random, in piles of up to `most`. With no
+// piles, the player may be holding a newcomer over a gap. It's none if the parcels don't fit.
+fn dealt(seed: Int, most: Int) -> Setting? {
+  var rng = random.new(seed), bench = Person.all.filter(person => person != :baby)
+  rng.shuffle(edit bench)
+  bench.truncate(rng.between(1, 9))
+  bench.insert(rng.between(0, bench.size), :baby)
+  var crowd = seated(bench)
+  crowd.move_freight(Parcel.all[rng.below(4)], :held(Spot { holder: :baby, perch: :lap }))
+  var spots = bench.flat_map(holder => Perch.all.map(perch => Spot { holder, perch }))
+  var parcels = crowd.parcels_inside()
+  rng.shuffle(edit spots)
+  rng.shuffle(edit parcels)
+  spots = spots.flat_map(spot => List.filled(rng.between(1, most), spot))
+  for parcel in parcels {
+    spot = spots.remove(try spots.find_where(spot => spot.takes(parcel)))
+    crowd.hand([parcel], spot.holder, spot.perch)
+  }
+
+  is_choosing = most == 1 and bench.size < 10 and rng.chance(0.5)
+  open_gap: Int? = if is_choosing { rng.between(0, bench.size) } else { none }
+  Setting { frame: :wide, crowd, watched: rng.choice(bench), open_gap }
+}
+
+// Rides seldom make the worst benches, so these have some of both kinds.
+fn samples(seed: Int) -> List<Setting> {
+  benches = [1, 3, 6].flat_map(most => List.filled_by(100, at => dealt(100 * seed + at, most)))
+  ridden(seed) + benches.filter_map(setting => setting)
+}
+
+// Where the blue ink puts a point of a parcel's box. Both shares run from 0 to 1.
+fn printed(picture: Picture, parcel: Parcel, across: F64, up: F64) -> Point {
+  (box, at) = (outline(parcel), picture.parcels[Int(parcel)].placement)
+  own = point(box.left + box.width() * across, -box.height * up)
+  at.base + slip(picture.sag) + own.turned(at.tilt) * at.scale
+}
+
+// This counts the margin of bare paper round it.
+fn lies_over(picture: Picture, parcel: Parcel, spot: Point) -> Bool {
+  (box, at) = (outline(parcel), picture.parcels[Int(parcel)].placement)
+  own = (spot - at.base - slip(picture.sag)).turned(-at.tilt) / at.scale
+  box.left - 4.0 < own.x < box.right + 4.0 and -box.height - 4.0 < own.y < 4.0
+}
+
+// The posts, the roof's fringe and the side panel are painted in front of the bench.
+fn is_behind_the_bodywork(picture: Picture, spot: Point) -> Bool {
+  own = (spot - sunk(Point {}, picture.sag)).turned(-tilt(picture.sag))
+  not (286.0 < own.x < 1024.0 and 144.0 < own.y < 404.0)
+}
+
+// Where a point of the baby's drawing is in the scene. Her head is a circle of radius 19.
+fn on_the_baby(picture: Picture, own: Point) -> Point {
+  pose = picture.pose(:baby)
+  pose.lap + (pose.baby_at() + own).turned(pose.lean) * pose.scale
+}
+
+// The corners of her eyes and mouth.
+const features = [(-9.5, -2.5), (9.5, -2.5), (-9.5, 3.5), (9.5, 3.5), (-5.0, 12.0), (5.0, 12.0)]
+
+fn expect_baby_in_sight(setting: Setting) {
+  picture = Picture(setting)
+  for (x, y) in features {
+    feature = on_the_baby(picture, point(x + 3.0 * picture.pose(:baby).gaze, y))
+    expect not is_behind_the_bodywork(picture, feature)
+    for parcel in setting.crowd.parcels_inside() { expect not lies_over(picture, parcel, feature) }
+  }
+
+  // All that's on her lap is lower than her mouth, so none of it can seem to be on her head.
+  mouth = on_the_baby(picture, point(0.0, 9.0))
+  for parcel in setting.crowd.pile(:baby, :lap) {
+    expect printed(picture, parcel, 0.5, 1.0).y > mouth.y
+  }
+
+  // Her hat sits in the middle of her brow, however far the inks have slipped.
+  if setting.crowd.pile(:baby, :overhead).first() is some(hat) {
+    askew = printed(picture, hat, 0.5, 0.0) - on_the_baby(picture, point(0.0, -13.0))
+    expect askew.x.hypot(askew.y) < 6.0
+  }
+}
+
+test "whatever is where, the baby's face shows, with her hat above it and her lap's load below" {
+  set_time_limit(120s)
+  for setting in samples(each(0..20)) {
+    if setting.crowd.bench.has(:baby) { expect_baby_in_sight(setting) }
+  }
+}
+
+test "so it does with any parcel on her lap, any hat and any number aboard" {
+  set_time_limit(120s)
+  (parcel, hat) = (each(Parcel.all), each(Parcel.all.filter(hat => hat.is_hat())))
+  if parcel == hat { return }
+  others = seated([parcel, hat].filter_map(held => held.owner) + Person.all).bench
+    .filter(person => person != :baby)
+  for riders in 3..=10 {
+    for seat in 0..riders {
+      var crowd = seated(others[..seat] + [Person.baby] + others[seat..riders - 1])
+      crowd.hand([:mango], others[0], :overhead)
+      if parcel.is_freight() {
+        crowd.move_freight(parcel, :held(Spot { holder: :baby, perch: :lap }))
+      }
+
+      crowd.hand([parcel], :baby, :lap)
+      crowd.hand([hat], :baby, :overhead)
+      expect_baby_in_sight(Setting { frame: :wide, crowd })
+    }
+  }
+}
