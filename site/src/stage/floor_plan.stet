@@ -23,6 +23,9 @@ pub fn seat_x(seat: Int, riders: Int) -> F64 {
   bench_left + margin + (length - 2.0 * margin) * F64(seat) / F64(max(riders - 1, 1))
 }
 
+// From one seat to the next.
+pub fn seat_spacing(riders: Int) -> F64 { seat_x(1, max(riders, 2)) - seat_x(0, max(riders, 2)) }
+
 // Gap n is just before seat n, so there's one more gap than there are riders.
 pub fn gap_x(gap: Int, riders: Int) -> F64 {
   if gap == 0 { return bench_left + 8.0 }

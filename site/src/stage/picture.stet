@@ -4,7 +4,7 @@ import ../rules/crowd { Crowd }
 import ../rules/freight { tag_on }
 import ../rules/route { Stop, official_seats }
 import ../rules/springs
-import ./floor_plan { Frame, ceiling, lap_level, rack, seat_x, sunk, tilt }
+import ./floor_plan { Frame, ceiling, lap_level, rack, seat_spacing, seat_x, sunk, tilt }
 import ./pose { Placement, Point, Pose, holding, placement, point }
 
 // Riders are drawn a little large, so that five fill the bench.
@@ -80,7 +80,7 @@ pub fn Picture.new(setting: Setting) -> Picture {
 
   parcels = Parcel.all.map(parcel => place(parcel, setting, people, sag))
   shift = point(if setting.is_curtain_call { -1150.0 } else { 0.0 }, 0.0)
-  spacing = seat_x(1, max(bench.size, 2)) - seat_x(0, max(bench.size, 2))
+  spacing = seat_spacing(bench.size)
   var picture = Picture { people, parcels, sag, spacing, distance: F64(Int(setting.stop)), shift }
   picture.keep_under_roof()
   picture
@@ -142,8 +142,9 @@ fn seated_pose(seat: Int, setting: Setting, sag: F64) -> Pose {
   lap = seat_place(seat, bench.size, sag)
   squeeze = F64(max(bench.size - official_seats, 0)) / F64(official_seats)
 
-  // In a crush, every other rider sits up and the rest hunch down, so that all the faces show.
-  crouch = squeeze * if seat % 2 == 0 { -15.0 } else { 13.0 }
+  // In a crush, every other rider sits up and the rest hunch down, so that all the faces show. The
+  // baby's mother always sits up, since the baby is under her chin.
+  crouch = squeeze * if seat % 2 == 0 or bench[seat] == :baby { -15.0 } else { 13.0 }
   holding(setting.crowd, bench[seat], lap, seated_scale - 0.1 * squeeze)
     + Pose { lean: tilt(sag), crouch, squeeze, gaze: gaze(seat, setting) }
     + making_room(seat, setting.open_gap)

@@ -48,5 +48,5 @@ test "with ten aboard, the baby's hat is well inside her own seat, and stays on 
   crowd.hand([:straw_hat], :baby, :overhead)
   picture = Picture(Setting { frame: :wide, crowd })
   hat = picture.foot(:straw_hat) - picture.pose(:baby).lap
-  expect 0.0 < hat.x < picture.spacing / 3.0 and hat.y.is_near(-92.0, 1.0)
+  expect 0.0 < hat.x < picture.spacing / 3.0 and hat.y.is_near(-102.0, 1.0)
 }

@@ -1,6 +1,10 @@
 // How a passenger stands or sits. Poses add and scale, so one can be blended into the next.
-import ../rules/cast { Parcel, Perch, Person }
+import ../rules/cast { Parcel, Person }
 import ../rules/crowd { Crowd }
+import ../rules/route { official_seats }
+import ./floor_plan { seat_spacing }
+import ./heap { Room, heaped }
+import ./outline { outline }
 
 pub data Point { x: F64 = 0.0, y: F64 = 0.0 }
 pub Point is vector
@@ -33,7 +37,7 @@ pub Pose is vector
 
 // Where her mother holds the baby, measured from the lap. In a crush that's closer in, or she would
 // be behind the next rider.
-pub fn Pose.baby_at(self) -> Point { point(30.0 - 16.0 * @squeeze, -94.0 + 10.0 * @squeeze) }
+pub fn Pose.baby_at(self) -> Point { point(30.0 - 16.0 * @squeeze, -94.0) }
 
 // Where a parcel is drawn.
 pub data Placement { base: Point, scale: F64, tilt: F64 }
@@ -58,28 +62,29 @@ pub fn holding(crowd: Crowd, person: Person, lap: Point, scale: F64 = 1.0) -> Po
   }
 }
 
-// Where a parcel is, given the pose of whoever holds it. A pile leans more the higher it gets.
+// Where a parcel is, given the pose of whoever holds it.
 pub fn placement(crowd: Crowd, parcel: Parcel, pose: Pose) -> Placement {
   spot = crowd.spot(parcel) else panic("somebody holds it")
-  level = F64(crowd.pile(spot.holder, spot.perch).find(parcel) else panic("it's in its own pile"))
-  rest = resting_place(parcel, spot.holder, spot.perch)
-  shift = match spot.perch {
-    :lap => point(0.0, -6.0 * pose.squeeze)
-    :overhead if spot.holder == :baby => pose.baby_at()
-    :overhead => point(0.0, pose.crouch)
+  pile = crowd.pile(spot.holder, spot.perch)
+  level = pile.find(parcel) else panic("it's in its own pile")
+  rest = match spot.perch {
+    :lap if pile.size == 1 => alone_on_a_lap(parcel, spot.holder, pose)
+    :lap => heaped(pile, room_on_a_lap(crowd, spot.holder, pose))[level]
+    :overhead => on_a_head(parcel, spot.holder, F64(level), pose)
   }
 
-  offset = rest.base + shift + point(18.0, -30.0) * level
-
-  // In a crush, what's on the laps is drawn smaller and higher, so that most of each outline stays
-  // in the clear.
-  shrink = if spot.perch == :lap { 1.0 - (1.0 - crushed_scale(parcel)) * pose.squeeze } else { 1.0 }
   Placement {
-    base: pose.lap + offset.turned(pose.lean) * pose.scale,
-    scale: rest.scale * pose.scale * shrink,
-    tilt: rest.tilt + pose.lean + 12.0 * level,
+    base: pose.lap + rest.base.turned(pose.lean) * pose.scale,
+    scale: rest.scale * pose.scale,
+    tilt: rest.tilt + pose.lean,
   }
 }
+
+// In a crush, what's on the laps is drawn smaller and higher, so that most of each outline stays in
+// the clear.
+fn lap_floor(pose: Pose) -> Point { point(0.0, -8.0 - 6.0 * pose.squeeze) }
+
+fn crushed(parcel: Parcel, pose: Pose) -> F64 { 1.0 - (1.0 - crushed_scale(parcel)) * pose.squeeze }
 
 // With ten aboard, these leave every parcel at most a quarter wider than its seat.
 table crushed_scale(parcel: Parcel) -> F64 {
@@ -89,19 +94,35 @@ table crushed_scale(parcel: Parcel) -> F64 {
   else                 => 0.8
 }
 
-// A hat goes on the baby herself, and not on her mother, so it's measured from her.
-fn resting_place(parcel: Parcel, holder: Person, perch: Perch) -> Placement {
-  if perch == :lap {
-    return Placement { base: point(0.0, -8.0), scale: 1.0, tilt: 0.0 }
+// How far a chin is above that floor.
+const babys_chin = 66.0
+const grown_chin = 92.0
+
+fn alone_on_a_lap(parcel: Parcel, holder: Person, pose: Pose) -> Placement {
+  largest = if holder == :baby { babys_chin / outline(parcel).height } else { 1.0 }
+  Placement { base: lap_floor(pose), scale: min(crushed(parcel, pose), largest), tilt: 0.0 }
+}
+
+// A pile keeps to its own seat. The baby is held at the edge of hers, so the next one keeps low
+// too.
+fn room_on_a_lap(crowd: Crowd, holder: Person, pose: Pose) -> Room {
+  is_by_the_baby = holder == :baby or crowd.neighbor(holder, :inward) == :baby
+  Room {
+    floor: lap_floor(pose),
+    width: seat_spacing(max(crowd.bench.size, official_seats)) / pose.scale,
+    height: if is_by_the_baby { babys_chin } else { grown_chin },
+  }
+}
+
+// A hat goes on the baby herself, and not on her mother. A pile leans more the higher it gets.
+fn on_a_head(parcel: Parcel, holder: Person, level: F64, pose: Pose) -> Placement {
+  alone = if holder == :baby {
+    Placement { base: pose.baby_at() + point(4.0, -11.0), scale: 0.64, tilt: 14.0 }
+  } else if parcel.is_hat() {
+    Placement { base: point(0.0, pose.crouch - 162.0), scale: 1.0, tilt: -4.0 }
+  } else {
+    Placement { base: point(0.0, pose.crouch - 181.0), scale: 1.0, tilt: -3.0 }
   }
 
-  if not parcel.is_hat() {
-    return Placement { base: point(0.0, -181.0), scale: 1.0, tilt: -3.0 }
-  }
-
-  if holder == :baby {
-    return Placement { base: point(4.0, -11.0), scale: 0.64, tilt: 14.0 }
-  }
-
-  Placement { base: point(0.0, -162.0), scale: 1.0, tilt: -4.0 }
+  alone + Placement { base: point(18.0, -30.0), scale: 0.0, tilt: 12.0 } * level
 }
