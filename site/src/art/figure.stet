@@ -1,7 +1,8 @@
-// A passenger, facing us, with the middle of the lap at the origin.
+// A passenger, facing us, with the middle of the lap at the origin. For the baby, this is her
+// mother.
 import ../rules/cast { Person }
 import ../stage/pose { Point, Pose, point }
-import ./heads { Baby, Head }
+import ./heads { Head }
 import ./outfits { Legs, Outfit, cloth }
 
 pub view Figure(person: Person, pose: Pose, is_seated: Bool) {
@@ -13,9 +14,6 @@ pub view Figure(person: Person, pose: Pose, is_seated: Bool) {
   <Arm person={person} side={-1.0} hand={pose.left_hand} pose={pose}/>
   <Arm person={person} side={1.0} hand={pose.right_hand} pose={pose}/>
   <g transform="translate(0 {pose.crouch - 146.0})"><Head person={person} gaze={pose.gaze}/></g>
-  if person == :baby {
-    <g transform="translate({pose.baby_at().x} {pose.baby_at().y})"><Baby gaze={pose.gaze}/></g>
-  }
 }
 
 // Roughly what a passenger covers, with the arms at rest. It's much quicker to draw than the

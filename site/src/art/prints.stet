@@ -4,6 +4,7 @@ import ../stage/picture { PlacedParcel }
 import ../stage/pose { Pose }
 import ./cargo { Cargo }
 import ./figure { Figure, Silhouette }
+import ./heads { Baby }
 
 // The pink is left blank under a passenger's own armful, as a printer would leave it. So a parcel
 // is pure blue in its own place, and purple where it juts over a neighbor or slips out of register.
@@ -14,6 +15,13 @@ pub view PinkPrint(person: Person, pose: Pose, parcels: [PlacedParcel], is_seate
       <Figure person={person} pose={pose} is_seated={is_seated}/>
     </g>
     <g class="no-ink"><Armful person={person} pose={pose} parcels={parcels}/></g>
+  </g>
+}
+
+// The baby prints after all the grown-ups, so that no neighbor's arm can hide her.
+pub view BabyPrint(pose: Pose) {
+  <g class="pink-ink" transform={pose.transform()}>
+    <g transform="translate({pose.baby_at().x} {pose.baby_at().y})"><Baby gaze={pose.gaze}/></g>
   </g>
 }
 

@@ -117,6 +117,12 @@ fn on_the_ground(base: Point) -> Placement { Placement { base, scale: 1.0, tilt:
 // Where a parcel's foot is.
 pub fn Picture.foot(self, parcel: Parcel) -> Point { @parcels[Int(parcel)].placement.base }
 
+// A wish's star shrinks with its parcel, so that it hides no more of a small one, or of the baby.
+pub fn Picture.star_on(self, parcel: Parcel) -> Placement {
+  scale = min(@parcels[Int(parcel)].placement.scale / 0.75, 1.0)
+  Placement { base: @foot(parcel) + point(-22.0, -34.0) * scale, scale, tilt: 0.0 }
+}
+
 pub fn Picture.pose(self, person: Person) -> Pose { @people[Int(person)].pose }
 
 fn pose_of(person: Person, setting: Setting, sag: F64) -> Pose {
@@ -147,7 +153,7 @@ fn seated_pose(seat: Int, setting: Setting, sag: F64) -> Pose {
   crouch = squeeze * if seat % 2 == 0 or bench[seat] == :baby { -15.0 } else { 13.0 }
   holding(setting.crowd, bench[seat], lap, seated_scale - 0.1 * squeeze)
     + Pose { lean: tilt(sag), crouch, squeeze, gaze: gaze(seat, setting) }
-    + making_room(seat, setting.open_gap)
+    + making_room(seat, bench.size, squeeze, setting.open_gap)
 }
 
 fn gaze(seat: Int, setting: Setting) -> F64 {
@@ -156,10 +162,12 @@ fn gaze(seat: Int, setting: Setting) -> F64 {
   F64((watched_seat - seat).clamp(-1, 1))
 }
 
-fn making_room(seat: Int, open_gap: Int?) -> Pose {
+fn making_room(seat: Int, riders: Int, squeeze: F64, open_gap: Int?) -> Pose {
   gap = open_gap else return Pose {}
 
-  // This is 1 or -1 beside the gap, and fades along the bench.
-  push = 1.0 / F64(2 * (seat - gap) + 1)
-  Pose { lap: point(12.0 * push, 0.0), lean: 8.0 * push, gaze: -push.sign() }
+  // This is 1 or -1 beside the gap, and fades along the bench. People lean less against a wall or
+  // in a crush, where the post or a neighbor would hide what they hold.
+  is_against_a_wall = seat == if seat < gap { 0 } else { riders - 1 }
+  push = (if is_against_a_wall { 0.3 } else { 1.0 }) / F64(2 * (seat - gap) + 1)
+  Pose { lap: point(12.0 * push, 0.0), lean: (8.0 - 5.0 * squeeze) * push, gaze: -push.sign() }
 }

@@ -1,5 +1,6 @@
 import ../rules/helpers { random_turns, seated }
 import ../rules/ride { Move, Ride }
+import ./floor_plan { slip }
 import ./motion { act_out, between }
 
 // How much of a parcel can show under the roof, which is painted in front of it.
@@ -47,6 +48,6 @@ test "with ten aboard, the baby's hat is well inside her own seat, and stays on 
   var crowd = seated(bench)
   crowd.hand([:straw_hat], :baby, :overhead)
   picture = Picture(Setting { frame: :wide, crowd })
-  hat = picture.foot(:straw_hat) - picture.pose(:baby).lap
-  expect 0.0 < hat.x < picture.spacing / 3.0 and hat.y.is_near(-102.0, 1.0)
+  hat = picture.foot(:straw_hat) + slip(picture.sag) - picture.pose(:baby).lap
+  expect 0.0 < hat.x < picture.spacing / 3.0 and hat.y.is_near(-103.5, 1.0)
 }

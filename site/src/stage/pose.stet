@@ -2,7 +2,8 @@
 import ../rules/cast { Parcel, Person }
 import ../rules/crowd { Crowd }
 import ../rules/route { official_seats }
-import ./floor_plan { seat_spacing }
+import ../rules/springs { freight_aboard, sag }
+import ./floor_plan { seat_spacing, slip }
 import ./heap { Room, heaped }
 import ./outline { outline }
 
@@ -70,7 +71,8 @@ pub fn placement(crowd: Crowd, parcel: Parcel, pose: Pose) -> Placement {
   rest = match spot.perch {
     :lap if pile.size == 1 => alone_on_a_lap(parcel, spot.holder, pose)
     :lap => heaped(pile, room_on_a_lap(crowd, spot.holder, pose))[level]
-    :overhead => on_a_head(parcel, spot.holder, F64(level), pose)
+    :overhead if spot.holder == :baby => on_the_baby(crowd, level, pose)
+    :overhead => on_a_head(parcel, F64(level), pose)
   }
 
   Placement {
@@ -114,15 +116,25 @@ fn room_on_a_lap(crowd: Crowd, holder: Person, pose: Pose) -> Room {
   }
 }
 
-// A hat goes on the baby herself, and not on her mother. A pile leans more the higher it gets.
-fn on_a_head(parcel: Parcel, holder: Person, level: F64, pose: Pose) -> Placement {
-  alone = if holder == :baby {
-    Placement { base: pose.baby_at() + point(4.0, -11.0), scale: 0.64, tilt: 14.0 }
-  } else if parcel.is_hat() {
+// A pile leans more the higher it gets.
+fn on_a_head(parcel: Parcel, level: F64, pose: Pose) -> Placement {
+  alone = if parcel.is_hat() {
     Placement { base: point(0.0, pose.crouch - 162.0), scale: 1.0, tilt: -4.0 }
   } else {
     Placement { base: point(0.0, pose.crouch - 181.0), scale: 1.0, tilt: -3.0 }
   }
 
   alone + Placement { base: point(18.0, -30.0), scale: 0.0, tilt: 12.0 } * level
+}
+
+// A hat goes on the baby herself, and not on her mother, and a second one goes on top. Her head is
+// so small that the blue would slip over her eyes, so this allows for that.
+fn on_the_baby(crowd: Crowd, level: Int, pose: Pose) -> Placement {
+  brow = pose.baby_at() + point(3.0, -12.0) - slip(sag(crowd.bench, freight_aboard(crowd)))
+  is_stacked = crowd.pile(:baby, :overhead).size > 1
+  Placement {
+    base: brow + point(-3.0, -19.0) * F64(level),
+    scale: if is_stacked { 0.48 } else { 0.64 - 0.16 * pose.squeeze },
+    tilt: 12.0,
+  }
 }

@@ -60,6 +60,12 @@ fn lies_over(picture: Picture, parcel: Parcel, spot: Point) -> Bool {
   box.left - 4.0 < own.x < box.right + 4.0 and -box.height - 4.0 < own.y < 4.0
 }
 
+// Any parcel might be wished for.
+fn has_its_star_over(picture: Picture, parcel: Parcel, spot: Point) -> Bool {
+  star = picture.star_on(parcel)
+  (spot.x - star.base.x).hypot(spot.y - star.base.y) < 14.0 * star.scale
+}
+
 // The posts, the roof's fringe and the side panel are painted in front of the bench.
 fn is_behind_the_bodywork(picture: Picture, spot: Point) -> Bool {
   own = (spot - sunk(Point {}, picture.sag)).turned(-tilt(picture.sag))
@@ -80,7 +86,10 @@ fn expect_baby_in_sight(setting: Setting) {
   for (x, y) in features {
     feature = on_the_baby(picture, point(x + 3.0 * picture.pose(:baby).gaze, y))
     expect not is_behind_the_bodywork(picture, feature)
-    for parcel in setting.crowd.parcels_inside() { expect not lies_over(picture, parcel, feature) }
+    for parcel in setting.crowd.parcels_inside() {
+      expect not lies_over(picture, parcel, feature)
+        and not has_its_star_over(picture, parcel, feature)
+    }
   }
 
   // All that's on her lap is lower than her mouth, so none of it can seem to be on her head.

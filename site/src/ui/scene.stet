@@ -1,5 +1,5 @@
 // The scene, from the back to the front.
-import ../art/prints { BluePrint, PinkPrint, PinkStencil }
+import ../art/prints { BabyPrint, BluePrint, PinkPrint, PinkStencil }
 import ../art/scenery { Scenery }
 import ../art/stalls { Label, Stall }
 import ../art/tap_tap { Bodywork, Cabin, Wheels }
@@ -8,7 +8,7 @@ import ../rules/route { Stop }
 import ../rules/wishes { Wish }
 import ../stage/floor_plan { Frame, body_transform, slip, stall_shift, tilt }
 import ../stage/picture { Carrier, Picture, PlacedPerson }
-import ../stage/pose { Point, point }
+import ../stage/pose { Placement }
 
 pub view Scene(shown: Picture, frame: Frame, wish: Wish?) {
   <svg
@@ -63,7 +63,7 @@ pub view Scene(shown: Picture, frame: Frame, wish: Wish?) {
     }
     <Loose shown={shown} carrier={:air}/>
     if wish is some(wanted) {
-      <Star at={shown.foot(wanted.parcel) + point(-22.0, -34.0)}/>
+      <Star at={shown.star_on(wanted.parcel)}/>
     }
   </svg>
 }
@@ -95,6 +95,7 @@ view Inks(shown: Picture, frame: Frame, is_seated: Bool) {
   for placed in @people {
     <PinkPrint person={placed.person} pose={placed.pose} parcels={@parcels} is_seated={is_seated}/>
   }
+  if @people.any(placed => placed.person == :baby) { <BabyPrint pose={shown.pose(:baby)}/> }
   <g class="blue-plate" transform={@slipped}><BluePrint parcels={@parcels}/></g>
   <mask id={if is_seated { "pink-inside" } else { "pink-outside" }}>
     for placed in @people {
@@ -123,10 +124,10 @@ view NamePlate(placed: PlacedPerson, drop: F64, degrees: F64) {
 }
 
 // A wish marks the parcel that it's about.
-view Star(at: Point) {
+view Star(at: Placement) {
   <path
     class="star"
-    transform="translate({at.x} {at.y})"
+    transform={at.transform()}
     d="M0 -17 L5 -6 L17 -5 L8 3 L11 15 L0 9 L-11 15 L-8 3 L-17 -5 L-5 -6 Z"
   />
 }

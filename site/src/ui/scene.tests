@@ -9,6 +9,7 @@ import ../rules/crowd { Crowd }
 import ../rules/helpers { turns_from }
 import ../rules/ride { Ride }
 import ../rules/words { sentence }
+import ../stage/pose { Point }
 
 with test_tabs
 
