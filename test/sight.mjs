@@ -81,3 +81,15 @@ check("with nine aboard, her face shows between the straw hat and the wedding ca
   parcelsAboard: 14,
   babyWears: "straw_hat",
 });
+
+check("the package shows in a pile of three on the nurse's head", {
+  moves: [
+    seat("grocer", "furthest in"),
+    ...nextStop,
+    seatBetween("student", "baby", "trombonist"),
+    seatBetween("postman", "baby", "student"),
+  ],
+  sentences: 5,
+  says: "The trombonist stretches, which tips his trombone case and the package onto the nurse.",
+  parcelsAboard: 10,
+});
