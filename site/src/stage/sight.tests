@@ -132,3 +132,30 @@ test "so it does with any parcel on her lap, any hat and any number aboard" {
     }
   }
 }
+
+// How much of a parcel's box is clear of the bodywork, of the parcels in front of it, and of the
+// star that would hide the most.
+fn share_showing(picture: Picture, parcel: Parcel, inside: [Parcel]) -> F64 {
+  near = inside.filter(other => (picture.foot(other).x - picture.foot(parcel).x).abs() < 200.0)
+  in_front = near[(near.find(parcel) else panic("it's near itself")) + 1..]
+  clear = List
+    .filled_by(
+      49,
+      at => printed(picture, parcel, (F64(at % 7) + 0.5) / 7.0, (F64(at / 7) + 0.5) / 7.0),
+    )
+    .filter(spot => not is_behind_the_bodywork(picture, spot))
+    .filter(spot => not in_front.any(other => lies_over(picture, other, spot)))
+  starred =
+    near.map(other => clear.count(spot => has_its_star_over(picture, other, spot))).max() else 0
+  F64(clear.size - starred) / 49.0
+}
+
+test "whatever is where, at least a third of every parcel shows" {
+  set_time_limit(120s)
+  for setting in samples(each(0..20)) {
+    picture = Picture(setting)
+    inside =
+      picture.parcels.map(placed => placed.parcel).filter(parcel => setting.crowd.is_inside(parcel))
+    for parcel in inside { expect share_showing(picture, parcel, inside) >= 1.0 / 3.0 }
+  }
+}
