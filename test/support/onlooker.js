@@ -53,7 +53,7 @@ async function followWindow() {
 async function step() {
   await press("Step");
   while (button("Pause")) await wait(1);
-  if (!button("Go on")) await wait(3);
+  while (!button("Go on") && awaitingFrames.length > 0) await wait(1);
 }
 
 // Skips through all of the moves but the last, and steps through that many of its sentences.

@@ -4,7 +4,7 @@ import ../rules/crowd { Crowd }
 import ../rules/freight { tag_on }
 import ../rules/route { Stop, official_seats }
 import ../rules/springs
-import ./floor_plan { Frame, ceiling, lap_level, rack, seat_spacing, seat_x, sunk, tilt }
+import ./floor_plan { Frame, ceiling, lap_level, rack, seat_spacing, seat_x, slip, sunk, tilt }
 import ./pose { Placement, Point, Pose, holding, placement, point }
 
 // Riders are drawn a little large, so that five fill the bench.
@@ -41,7 +41,12 @@ pub data PlacedPerson {
   is_watched: Bool,
 }
 
-pub data PlacedParcel { key parcel: Parcel, carrier: Carrier, placement: Placement }
+pub data PlacedParcel {
+  key parcel: Parcel,
+  carrier: Carrier,
+  placement: Placement,
+  is_piled: Bool = false,
+}
 
 // What a parcel is drawn with. At a stall, it's placed as if the tap-tap had stopped there.
 pub type Carrier = person(Person) | stall(Stop) | roof | air
@@ -86,7 +91,7 @@ pub fn Picture.new(setting: Setting) -> Picture {
   picture
 }
 
-// The roof is painted in front of the bench, and would hide a parcel that's piled or tossed high.
+// The roof is painted in front of the bench, and would hide a parcel that's tossed high.
 pub fn Picture.keep_under_roof(edit self) {
   for edit held in @parcels {
     :person(holder) = held.carrier else continue
@@ -99,7 +104,12 @@ pub fn Picture.keep_under_roof(edit self) {
 fn place(parcel: Parcel, setting: Setting, people: [PlacedPerson], sag: F64) -> PlacedParcel {
   if setting.crowd.holder(parcel) is some(holder) {
     held = placement(setting.crowd, parcel, people[Int(holder)].pose)
-    return PlacedParcel { parcel, carrier: :person(holder), placement: held }
+    return PlacedParcel {
+      parcel,
+      carrier: :person(holder),
+      placement: held,
+      is_piled: setting.crowd.is_piled(parcel),
+    }
   }
 
   piece = tag_on(parcel) else panic("a belonging is always held")
@@ -114,13 +124,18 @@ fn place(parcel: Parcel, setting: Setting, people: [PlacedPerson], sag: F64) -> 
 
 fn on_the_ground(base: Point) -> Placement { Placement { base, scale: 1.0, tilt: 0.0 } }
 
+// What's in a pile is small, so it prints over whatever juts in from the next seat.
+pub fn Picture.parcels_back_to_front(self) -> List<PlacedParcel> {
+  @parcels.sorted_by(placed => placed.is_piled)
+}
+
 // Where a parcel's foot is.
 pub fn Picture.foot(self, parcel: Parcel) -> Point { @parcels[Int(parcel)].placement.base }
 
-// A wish's star shrinks with its parcel, so that it hides no more of a small one, or of the baby.
+// A wish's star shrinks and slips with its parcel, so that it hides little of anything else.
 pub fn Picture.star_on(self, parcel: Parcel) -> Placement {
   scale = min(@parcels[Int(parcel)].placement.scale / 0.75, 1.0)
-  Placement { base: @foot(parcel) + point(-22.0, -34.0) * scale, scale, tilt: 0.0 }
+  Placement { base: @foot(parcel) + slip(@sag) + point(-22.0, -34.0) * scale, scale, tilt: 0.0 }
 }
 
 pub fn Picture.pose(self, person: Person) -> Pose { @people[Int(person)].pose }
@@ -165,9 +180,10 @@ fn gaze(seat: Int, setting: Setting) -> F64 {
 fn making_room(seat: Int, riders: Int, squeeze: F64, open_gap: Int?) -> Pose {
   gap = open_gap else return Pose {}
 
-  // This is 1 or -1 beside the gap, and fades along the bench. People lean less against a wall or
-  // in a crush, where the post or a neighbor would hide what they hold.
+  // The push is 1 or -1 beside the gap, and fades along the bench. People give less against a wall
+  // or in a crush, where the post or a neighbor would hide what they hold.
   is_against_a_wall = seat == if seat < gap { 0 } else { riders - 1 }
-  push = (if is_against_a_wall { 0.3 } else { 1.0 }) / F64(2 * (seat - gap) + 1)
-  Pose { lap: point(12.0 * push, 0.0), lean: (8.0 - 5.0 * squeeze) * push, gaze: -push.sign() }
+  give = if is_against_a_wall { 0.3 } else { 1.0 - 0.8 * squeeze }
+  push = give / F64(2 * (seat - gap) + 1)
+  Pose { lap: point(12.0 * push, 0.0), lean: 8.0 * push, gaze: -push.sign() }
 }

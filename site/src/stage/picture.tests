@@ -1,6 +1,5 @@
 import ../rules/helpers { random_turns, seated }
 import ../rules/ride { Move, Ride }
-import ./floor_plan { slip }
 import ./motion { act_out, between }
 
 // How much of a parcel can show under the roof, which is painted in front of it.

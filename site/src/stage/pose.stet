@@ -72,7 +72,8 @@ pub fn placement(crowd: Crowd, parcel: Parcel, pose: Pose) -> Placement {
     :lap if pile.size == 1 => alone_on_a_lap(parcel, spot.holder, pose)
     :lap => heaped(pile, room_on_a_lap(crowd, spot.holder, pose))[level]
     :overhead if spot.holder == :baby => on_the_baby(crowd, level, pose)
-    :overhead => on_a_head(parcel, F64(level), pose)
+    :overhead if pile.size == 1 => alone_on_a_head(parcel, pose)
+    :overhead => heaped(pile, room_on_a_head(crowd, pose))[level]
   }
 
   Placement {
@@ -82,19 +83,24 @@ pub fn placement(crowd: Crowd, parcel: Parcel, pose: Pose) -> Placement {
   }
 }
 
-// In a crush, what's on the laps is drawn smaller and higher, so that most of each outline stays in
-// the clear.
-fn lap_floor(pose: Pose) -> Point { point(0.0, -8.0 - 6.0 * pose.squeeze) }
-
+// In a crush, parcels are drawn smaller, so that most of each outline stays in the clear.
 fn crushed(parcel: Parcel, pose: Pose) -> F64 { 1.0 - (1.0 - crushed_scale(parcel)) * pose.squeeze }
 
 // With ten aboard, these leave every parcel at most a quarter wider than its seat.
 table crushed_scale(parcel: Parcel) -> F64 {
-  :trombone            => 0.55
-  :fish or :sunday_hat => 0.65
-  :straw_hat           => 0.73
-  else                 => 0.8
+  :trombone                          => 0.55
+  :fish or :plantains or :sunday_hat => 0.65
+  :straw_hat                         => 0.73
+  else                               => 0.8
 }
+
+// A pile keeps to its own seat, which an empty bench makes no wider.
+fn seat_width(crowd: Crowd, pose: Pose) -> F64 {
+  seat_spacing(max(crowd.bench.size, official_seats)) / pose.scale
+}
+
+// This rises in a crush, so that the blue doesn't slip behind the side panel.
+fn lap_floor(pose: Pose) -> Point { point(0.0, -8.0 - 6.0 * pose.squeeze) }
 
 // How far a chin is above that floor.
 const babys_chin = 66.0
@@ -105,26 +111,28 @@ fn alone_on_a_lap(parcel: Parcel, holder: Person, pose: Pose) -> Placement {
   Placement { base: lap_floor(pose), scale: min(crushed(parcel, pose), largest), tilt: 0.0 }
 }
 
-// A pile keeps to its own seat. The baby is held at the edge of hers, so the next one keeps low
-// too.
+// The baby is held at the edge of her seat, so a pile on the next lap keeps low too.
 fn room_on_a_lap(crowd: Crowd, holder: Person, pose: Pose) -> Room {
   is_by_the_baby = holder == :baby or crowd.neighbor(holder, :inward) == :baby
   Room {
     floor: lap_floor(pose),
-    width: seat_spacing(max(crowd.bench.size, official_seats)) / pose.scale,
+    width: seat_width(crowd, pose),
     height: if is_by_the_baby { babys_chin } else { grown_chin },
   }
 }
 
-// A pile leans more the higher it gets.
-fn on_a_head(parcel: Parcel, level: F64, pose: Pose) -> Placement {
-  alone = if parcel.is_hat() {
-    Placement { base: point(0.0, pose.crouch - 162.0), scale: 1.0, tilt: -4.0 }
-  } else {
-    Placement { base: point(0.0, pose.crouch - 181.0), scale: 1.0, tilt: -3.0 }
-  }
+fn alone_on_a_head(parcel: Parcel, pose: Pose) -> Placement {
+  (height, tilt) = if parcel.is_hat() { (162.0, -4.0) } else { (181.0, -3.0) }
+  Placement { base: point(0.0, pose.crouch - height), scale: crushed(parcel, pose), tilt }
+}
 
-  alone + Placement { base: point(18.0, -30.0), scale: 0.0, tilt: 12.0 } * level
+// This goes up to the roof. In a crush the riders are drawn smaller, which leaves more.
+fn room_on_a_head(crowd: Crowd, pose: Pose) -> Room {
+  Room {
+    floor: point(0.0, pose.crouch - 175.0),
+    width: seat_width(crowd, pose),
+    height: 72.0 + 12.0 * pose.squeeze,
+  }
 }
 
 // A hat goes on the baby herself, and not on her mother, and a second one goes on top. Her head is

@@ -154,8 +154,9 @@ test "whatever is where, at least a third of every parcel shows" {
   set_time_limit(120s)
   for setting in samples(each(0..20)) {
     picture = Picture(setting)
-    inside =
-      picture.parcels.map(placed => placed.parcel).filter(parcel => setting.crowd.is_inside(parcel))
+    inside = picture.parcels_back_to_front()
+      .map(placed => placed.parcel)
+      .filter(parcel => setting.crowd.is_inside(parcel))
     for parcel in inside { expect share_showing(picture, parcel, inside) >= 1.0 / 3.0 }
   }
 }

@@ -87,8 +87,8 @@ view Inks(shown: Picture, frame: Frame, is_seated: Bool) {
   live people = shown.people
     .filter(placed => placed.is_seated == is_seated and frame.shows(placed.pose.lap))
     .sorted_by(placed => (placed.is_watched, placed.pose.lap.x))
-  live parcels =
-    shown.parcels.filter(held => @people.any(placed => held.carrier == :person(placed.person)))
+  live parcels = shown.parcels_back_to_front()
+    .filter(held => @people.any(placed => held.carrier == :person(placed.person)))
   live offset = slip(shown.sag)
   live slipped = "translate({@offset.x.to_fixed(1)} {@offset.y.to_fixed(1)})"
 
