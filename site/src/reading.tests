@@ -85,11 +85,12 @@ pub fn encloses(outer: BoundingBox, inner: BoundingBox) -> Bool {
     and outer.y <= inner.y <= outer.y + outer.height - inner.height
 }
 
-// Touches the middle of a place in the window, whatever is there by now.
-pub fn tap_at(tab: BrowserTab, place: BoundingBox) {
-  page = tab.bounding_box(css("main"))
+// Touches the middle of a place in the window, whatever is there by now. If a dialog is open, the
+// place has to be within it.
+pub fn tap_at(tab: BrowserTab, place: BoundingBox, within: Str = "main") {
+  page = tab.bounding_box(css(within))
   (x, y) = (place.x + place.width / 2.0, place.y + place.height / 2.0)
-  tab.finger_down(css("main"), x - page.x, y - page.y)
+  tab.finger_down(css(within), x - page.x, y - page.y)
   tab.finger_up()
 }
 

@@ -1,5 +1,5 @@
-import test_tabs { css, wait }
-import ../reading { drawn_bench, open_page, seat_the_grocer, tallies }
+import test_tabs { BrowserTab, css, open_blank_tab, wait }
+import ../reading { drawn_bench, open_page, seat_the_grocer, skip_on, tallies, tap_at }
 
 with test_tabs
 
@@ -35,4 +35,33 @@ test "a ride that's under way is given up only if the player says so" {
   tab.click("Start over")
   wait(5s)
   expect tallies(tab) == ["5 in 5 seats", "0 mèsi", "0 wishes"] and tab.is_disabled("Pause")
+}
+
+const after_the_opening: List<Text> = ["6 in 5 seats", "5 mèsi", "1 wish"]
+const before_any_move: List<Text> = ["5 in 5 seats", "0 mèsi", "0 wishes"]
+
+fn ride_under_way_on_a_touch_screen(width: Int, height: Int) -> BrowserTab {
+  tab = open_blank_tab()
+  tab.add_touch_screen()
+  tab.resize(width, height)
+  tab.visit("/")
+  tab.set_frame_rate(4)
+  wait(2s)
+  skip_on(tab)
+  tab
+}
+
+test "a second tap on New ride doesn't answer the question that appears under it" {
+  set_time_limit(120s)
+  tab = ride_under_way_on_a_touch_screen(390, 844)
+  tab.scroll_by(css(".narrator p"), 0.0, 383.0 + tab.bounding_box(css("main")).y)
+  place = tab.bounding_box("New ride")
+  tap_at(tab, place)
+  expect tab.bounding_box("Start over").overlaps(place)
+  wait(500ms)
+  tap_at(tab, place, within: "dialog")
+  expect tallies(tab) == after_the_opening
+  wait(2s)
+  tab.tap("Start over")
+  expect tallies(tab) == before_any_move
 }
