@@ -65,3 +65,53 @@ test "a second tap on New ride doesn't answer the question that appears under it
   tab.tap("Start over")
   expect tallies(tab) == before_any_move
 }
+
+// Presses the middle of a button, whether or not it's ready for that.
+fn press(tab: BrowserTab, label: Str, is_by_touch: Bool, held_for: Duration) {
+  box = tab.bounding_box(label)
+  if is_by_touch {
+    tab.finger_down(label, box.width / 2.0, box.height / 2.0)
+    wait(held_for)
+    tab.finger_up()
+  } else {
+    tab.point_at(label, box.width / 2.0, box.height / 2.0)
+    tab.pointer_down()
+    wait(held_for)
+    tab.pointer_up()
+  }
+}
+
+// Wherever the window's size and scrolling put the question, the worst is that Start over is hit.
+test "presses up to a second apart never end a ride, even right on Start over, and a later one does" {
+  set_time_limit(5m)
+  (width, height) = each((320, 640), (568, 340), (1280, 800))
+  is_by_touch = each(true, false)
+  tab = ride_under_way_on_a_touch_screen(width, height)
+  for (apart, held_for) in [(0ms, 0ms), (400ms, 50ms), (700ms, 0ms), (1s, 0ms), (1s, 400ms)] {
+    tab.click("New ride")
+    for _ in 0..3 {
+      wait(apart)
+      press(tab, "Start over", is_by_touch, held_for)
+      expect tallies(tab) == after_the_opening
+    }
+
+    tab.press("escape")
+  }
+
+  tab.click("New ride")
+  wait(1500ms)
+  press(tab, "Start over", is_by_touch, 50ms)
+  expect tallies(tab) == before_any_move
+}
+
+test "a second press of a key keeps the ride, and going to Start over by keys takes no waiting" {
+  key = each("enter", "space")
+  tab = open_page()
+  skip_on(tab)
+  tab.press_in("New ride", key)
+  wait(1s)
+  tab.press(key)
+  expect tallies(tab) == after_the_opening and tab.is_focused("New ride")
+  for pressed in [key, "tab", key] { tab.press(pressed) }
+  expect tallies(tab) == before_any_move and not tab.is_visible("Start over")
+}
