@@ -44,7 +44,9 @@ test "a chain carries on when a dialog is closed by Escape" {
 test "a new ride that's begun from a stepped beat plays by itself" {
   tab = open_page()
   seat_the_grocer(tab)
-  for label in ["Step", "New ride", "Start over"] { tab.click(label) }
+  for label in ["Step", "New ride"] { tab.click(label) }
+  wait(2s)
+  tab.click("Start over")
   wait(2s)
   start_next_move(tab)
   expect watch(tab) == story(tab)

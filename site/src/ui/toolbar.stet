@@ -1,12 +1,12 @@
 // The settings under the narrator.
 import icons { Icon }
-import widgets/dialog
 import ../rules/playback { Pace }
 import ../state/dialogs
 import ../state/game
 import ../state/hand
 import ../state/sound
 import ./help { Help }
+import ./question { Question }
 
 pub view Toolbar() {
   <div class="row toolbar">
@@ -23,20 +23,24 @@ pub view Toolbar() {
     <button class="ghost end" on.click={dialogs.open_help()}>
       <Icon name={icons.info}/>"How it works"
     </button>
-    <button class="ghost" on.click={start_over()}><Icon name={icons.shuffle}/>"New ride"</button>
+    <button class="ghost" on.click={new_ride()}><Icon name={icons.shuffle}/>"New ride"</button>
   </div>
   if dialogs.shows_help { <Help on.close={dialogs.close_help()}/> }
-  <dialog.ConfirmDialog/>
+  if dialogs.is_asking {
+    <Question
+      on.answer={
+        dialogs.close_question()
+        if value { start_over() }
+      }
+    />
+  }
 }
 
-action start_over() {
-  skip if running
+fn new_ride() {
+  if game.is_under_way { dialogs.open_question() } else { start_over() }
+}
 
-  if game.is_under_way
-      and not await dialogs.confirm("Leave this ride for a new one?", accept: "Start over") {
-    return
-  }
-
+fn start_over() {
   hand.put_back()
   game.start_another_ride()
 }

@@ -32,6 +32,7 @@ test "a ride that's under way is given up only if the player says so" {
   tab.click("Cancel")
   expect tallies(tab)[0] == "6 in 5 seats"
   tab.click("New ride")
+  wait(2s)
   tab.click("Start over")
   wait(5s)
   expect tallies(tab) == ["5 in 5 seats", "0 mèsi", "0 wishes"] and tab.is_disabled("Pause")
