@@ -1,9 +1,9 @@
 // The baby's head takes only a hat. These all start on the first ride.
-import test_tabs { BrowserTab, css, wait }
+import test_tabs { BoundingBox, BrowserTab, css, wait }
 import ./rules/cast { Parcel, Person }
 import ./reading {
-  drawn_on, expect_opening_chain_over, hand_to, narration, open_page, seat_the_grocer, skip_on,
-  story, tallies, watch,
+  drawn_on, expect_opening_chain_over, hand_to, narration, open_page, open_page_at, seat_the_grocer,
+  skip_on, story, tallies, watch,
 }
 
 with test_tabs
@@ -127,4 +127,40 @@ test "the Sunday hat still settles on the baby's head" {
   skip(tab)
   expect on_the_babys_head(tab) == [:sunday_hat] and drawn_on(tab, :mango) == "baby's lap"
   expect drawn_on(tab, :books) == "baker's head"
+}
+
+// It's about as tall as her eyes and mouth, and twice as wide.
+fn top_of_the_babys_head(tab: BrowserTab) -> BoundingBox {
+  face = tab.bounding_box(css("#scene .eyes-and-mouth"))
+  BoundingBox {
+    x: face.x - face.width / 2.0,
+    y: face.y - 2.0 * face.height,
+    width: 2.0 * face.width,
+    height: face.height,
+  }
+}
+
+test "the mango goes from the trombonist's head to the baby's lap, and never touches her head" {
+  set_time_limit(5m)
+  (width, height) = each((1280, 800), (320, 640), (568, 340))
+  tab = open_page_at(width, height)
+  seat(tab, :grocer, "between the baker and the baby")
+  skip(tab)
+  hand_to(tab, :chair, :baker)
+  for _ in 0..8 {
+    tab.click("Step")
+    while tab.is_visible("Pause") { wait(250ms) }
+  }
+
+  expect drawn_on(tab, :mango) == "trombonist's head"
+  tab.set_frame_rate(25)
+  tab.click("Step")
+  expect narration(tab) == "The trombonist passes the mango to the baby."
+  while narration(tab).contains("mango") and tab.is_visible("Pause") {
+    mango = tab.bounding_box(css("#inside [data-parcel=mango]"))
+    expect not mango.overlaps(top_of_the_babys_head(tab))
+    wait(40ms)
+  }
+
+  expect drawn_on(tab, :mango) == "baby's lap"
 }
