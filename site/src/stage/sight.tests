@@ -2,9 +2,10 @@
 // to try on thousands of benches. The scripts in test/ measure the real shapes, on fewer.
 import random
 import ../rules/cast { Parcel, Perch, Person }
-import ../rules/crowd { Crowd, Spot }
+import ../rules/crowd { Crowd, Spot, babys_head }
 import ../rules/helpers { random_turns, seated }
 import ./floor_plan { slip, sunk, tilt }
+import ./motion { act_out, between }
 import ./outline { outline }
 import ./picture { Picture, PlacedParcel, Setting }
 import ./pose { Point, point }
@@ -158,5 +159,52 @@ test "whatever is where, at least a third of every parcel shows" {
       .map(placed => placed.parcel)
       .filter(parcel => setting.crowd.is_inside(parcel))
     for parcel in inside { expect share_showing(picture, parcel, inside) >= 1.0 / 3.0 }
+  }
+}
+
+fn touches_the_top_of_her_head(picture: Picture, parcel: Parcel) -> Bool {
+  [-60.0, -30.0, 0.0, 30.0, 60.0].any(degrees => {
+    lies_over(picture, parcel, on_the_baby(picture, point(0.0, -21.0).turned(degrees)))
+  })
+}
+
+test "whatever is bound for the baby's lap keeps clear of the top of her head all the way" {
+  set_time_limit(120s)
+  var arrivals = 0
+  for turn in List.filled_by(100, seed => random_turns(seed)).flat_map(turns => turns) {
+    var before = turn.before.crowd
+    for beat in turn.beats {
+      for parcel in beat.crowd.pile(:baby, :lap) {
+        if before.pile(:baby, :lap).has(parcel) { continue }
+        arrivals += 1
+        from = Picture(Setting { frame: :wide, crowd: before })
+        to = Picture(Setting { frame: :wide, crowd: beat.crowd, watched: beat.who })
+
+        // One of her own hats has to come off first.
+        for step in (if before.spot(parcel) == babys_head { 12 } else { 0 })..=40 {
+          var frame = between(from, to, F64(step) / 40.0)
+          act_out(edit frame, beat, F64(step) / 40.0)
+          expect not touches_the_top_of_her_head(frame, parcel)
+        }
+      }
+
+      before = beat.crowd
+    }
+  }
+
+  expect arrivals > 500
+}
+
+test "so does freight that's let go above her, or to either side" {
+  (riders, piece) = (each(6, 10), each(Parcel.all.filter(parcel => parcel.is_freight())))
+  var crowd = seated(Person.all[..riders])
+  var from = Picture(Setting { frame: :wide, crowd })
+  crowd.move_freight(piece, :held(Spot { holder: :baby, perch: :lap }))
+  to = Picture(Setting { frame: :wide, crowd })
+  held_at = on_the_baby(from, point(F64(each(-80, -30, 0, 30, 80)), F64(each(-60, -150))))
+  from.parcels[Int(piece)].carrier = :air
+  from.parcels[Int(piece)].placement.base = held_at
+  for step in 0..=40 {
+    expect not touches_the_top_of_her_head(between(from, to, F64(step) / 40.0), piece)
   }
 }
