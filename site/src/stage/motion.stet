@@ -1,13 +1,26 @@
 // The frames between two pictures. `progress` runs from 0 to 1.
 import math { pi }
 import ../rules/cast { Person }
-import ../rules/crowd { Crowd }
+import ../rules/crowd { Crowd, Spot }
 import ../rules/script { Beat }
 import ./gestures { acting, catching_point, caught, partner, reacting }
-import ./picture { Carrier, Picture }
-import ./pose { Point, Pose, placement, point }
+import ./outline { outline }
+import ./picture { Carrier, Picture, PlacedParcel }
+import ./pose { Placement, Point, Pose, placement, point }
+
+const babys_lap = Spot { holder: :baby, perch: :lap }
+const babys_head_radius = 20.0
+
+// From the middle of her head to a parcel's edge. It allows for her mother's lean, and for the
+// slip.
+const berth = 46.0
 
 fn eased(progress: F64) -> F64 { progress * progress * (3.0 - 2.0 * progress) }
+
+// The same, in just a part of the movement.
+fn eased_between(start: F64, end: F64, progress: F64) -> F64 {
+  eased(((progress - start) / (end - start)).clamp(0.0, 1.0))
+}
 
 // This rises from 0 to 1, and comes back.
 fn swell(progress: F64) -> F64 { 4.0 * eased(progress) * (1.0 - eased(progress)) }
@@ -56,7 +69,32 @@ pub fn between(from: Picture, to: Picture, progress: F64) -> Picture {
     if progress < 0.5 { placed.carrier = start.carrier }
   }
 
+  for at, end in to.parcels {
+    start = from.parcels[at]
+    if end.spot == babys_lap and start.spot != babys_lap {
+      frame.parcels[at].placement = round_the_baby(start.placement, end, to.pose(:baby), progress)
+      if progress < 1.0 { frame.parcels[at].layer = :bound_for_the_baby }
+    }
+  }
+
   frame
+}
+
+// A parcel comes in to the baby's lap low, and already small enough to pass under her chin. If it
+// starts higher than that, it moves out to one side of her before it drops.
+fn round_the_baby(start: Placement, end: PlacedParcel, mother: Pose, progress: F64) -> Placement {
+  journey = end.placement - start
+  var placed = start + journey * eased_between(0.05, 0.7, progress)
+  placed.base.x = start.base.x + journey.base.x * eased(progress)
+  head = mother.lap + mother.baby_at().turned(mother.lean) * mother.scale
+  if start.base.y > head.y + babys_head_radius { return placed }
+
+  box = outline(end.parcel)
+  (side, overhang) = if start.base.x < head.x { (-1.0, box.right) } else { (1.0, -box.left) }
+  shortfall = max(berth + overhang * placed.scale - (placed.base.x - head.x) * side, 0.0)
+  swerve = eased_between(0.0, 0.3, progress) - eased_between(0.6, 1.0, progress)
+  placed.base.x += side * shortfall * swerve
+  placed
 }
 
 // The way to or from the roof is round the back, and not across the riders' faces.
@@ -83,11 +121,12 @@ pub fn act_out(edit frame: Picture, beat: Beat, progress: F64) {
     reaction = reacting(start, beat.deed, -side) - start
     repose(edit frame, beat.crowd, other, start + reaction * swell(progress))
 
-    // Falling straight to the lap, it would seem to land on the baby's head first.
+    // Her mother meets a catch at arm's length, and lowers it before she brings it in.
     for level, parcel in caught(beat.deed) {
       met_at = start.lap + catching_point(beat.deed, -side) + point(0.0, -24.0) * F64(level)
       edit base = frame.parcels[Int(parcel)].placement.base
-      base += (met_at - base) * swell(progress)
+      base.x += (met_at.x - base.x) * swell(progress)
+      base.y += (met_at.y - base.y) * swell(min(progress / 0.85, 1.0))
     }
   }
 

@@ -1,6 +1,6 @@
 // One frame of the scene: where to draw everybody and everything.
 import ../rules/cast { Parcel, Person }
-import ../rules/crowd { Crowd }
+import ../rules/crowd { Crowd, Spot }
 import ../rules/freight { tag_on }
 import ../rules/route { Stop, official_seats }
 import ../rules/springs
@@ -45,8 +45,13 @@ pub data PlacedParcel {
   key parcel: Parcel,
   carrier: Carrier,
   placement: Placement,
-  is_piled: Bool = false,
+  spot: Spot? = none,
+  layer: Layer = :alone,
 }
+
+// From the back to the front. What's in a pile is small, so it prints over whatever juts in from the
+// next seat. What's bound for the baby's lap travels low, where a neighbor's load would hide it.
+pub type Layer = alone | piled | bound_for_the_baby
 
 // What a parcel is drawn with. At a stall, it's placed as if the tap-tap had stopped there.
 pub type Carrier = person(Person) | stall(Stop) | roof | air
@@ -108,7 +113,8 @@ fn place(parcel: Parcel, setting: Setting, people: [PlacedPerson], sag: F64) -> 
       parcel,
       carrier: :person(holder),
       placement: held,
-      is_piled: setting.crowd.is_piled(parcel),
+      spot: setting.crowd.spot(parcel),
+      layer: if setting.crowd.is_piled(parcel) { :piled } else { :alone },
     }
   }
 
@@ -124,9 +130,8 @@ fn place(parcel: Parcel, setting: Setting, people: [PlacedPerson], sag: F64) -> 
 
 fn on_the_ground(base: Point) -> Placement { Placement { base, scale: 1.0, tilt: 0.0 } }
 
-// What's in a pile is small, so it prints over whatever juts in from the next seat.
 pub fn Picture.parcels_back_to_front(self) -> List<PlacedParcel> {
-  @parcels.sorted_by(placed => placed.is_piled)
+  @parcels.sorted_by(placed => Int(placed.layer))
 }
 
 // Where a parcel's foot is.

@@ -185,6 +185,10 @@ test "whatever is bound for the baby's lap keeps clear of the top of her head al
           var frame = between(from, to, F64(step) / 40.0)
           act_out(edit frame, beat, F64(step) / 40.0)
           expect not touches_the_top_of_her_head(frame, parcel)
+
+          // Nor does it vanish behind what a neighbor holds.
+          in_front = frame.parcels_back_to_front().last()?.spot
+          expect step == 40 or in_front == Spot { holder: :baby, perch: :lap }
         }
       }
 

@@ -1,6 +1,7 @@
 import test_tabs { BrowserTab, css, wait }
 import ../reading {
-  drawn_bench, narration, open_page, person_at, play_on, position, seat_the_grocer, skip_on,
+  drawn_bench, drawn_on, narration, open_page, person_at, play_on, position, seat_the_grocer,
+  skip_on,
 }
 
 with test_tabs
@@ -19,9 +20,9 @@ fn steps_during(tab: BrowserTab, words: Str, selector: Str, frame_rate: Int) -> 
 }
 
 // It gets to the next seat in small steps, over most of the beat, and then rests there.
-fn expect_easy_to_follow(steps: [F64]) {
+fn expect_easy_to_follow(steps: [F64], least_journey: F64 = 100.0) {
   journey = steps.sum()
-  expect journey > 100.0 and steps.all(step => step < journey / 10.0)
+  expect journey > least_journey and steps.all(step => step < journey / 10.0)
   expect steps.count(step => step > 0.0) * 3 >= steps.size * 2
   expect steps[steps.size * 5 / 6..].all(step => step == 0.0)
 }
@@ -42,7 +43,11 @@ test "even in the shortest beats, the judge and her books are seen crossing each
   tab.click("Make way")
   (judge, books) = ("#inside [data-person=judge]", "#inside [data-parcel=books]")
   expect_easy_to_follow(steps_during(tab, "The judge squeezes past the baby", judge, 50))
-  expect_easy_to_follow(steps_during(tab, "The trombonist passes", books, 50))
+
+  // The books go from the middle of one pile to the near side of the next, which is less than a
+  // seat.
+  expect_easy_to_follow(steps_during(tab, "The trombonist passes", books, 50), least_journey: 90.0)
+  expect drawn_on(tab, :books) == "nurse's lap"
 }
 
 test "turning the phone in the middle of a scoot leaves the nurse where she is" {
