@@ -1,5 +1,8 @@
 # Reviews
 
+The bugs and questions of both reviews below have since been fixed or settled. README.md says what
+holds today.
+
 ## 2027-01-08, after "Only hats on the baby"
 
 Two bugs, both in what's shown. None was found in the rules.
