@@ -7,7 +7,8 @@ import { createHash } from "node:crypto";
 import { assertAllInSight, openFirstRide, withOnlooker } from "./support/sight.mjs";
 
 const seed = process.argv[2] ?? "1";
-const shares = (move) => [...createHash("sha256").update(`${seed} ${move}`).digest()].map((byte) => byte / 256);
+const randomBytes = (move) => createHash("sha256").update(`${seed} ${move}`).digest();
+const shares = (move) => [...randomBytes(move)].map((byte) => byte / 256);
 
 await withOnlooker(async (tab) => {
   await tab.resize(320, 640);

@@ -49,8 +49,9 @@ pub data PlacedParcel {
   layer: Layer = :alone,
 }
 
-// From the back to the front. What's in a pile is small, so it prints over whatever juts in from the
-// next seat. What's bound for the baby's lap travels low, where a neighbor's load would hide it.
+// From the back to the front. What's in a pile is small, so it prints over whatever juts in from
+// the next seat. What's bound for the baby's lap travels low, where a neighbor's load would hide
+// it.
 pub type Layer = alone | piled | bound_for_the_baby
 
 // What a parcel is drawn with. At a stall, it's placed as if the tap-tap had stopped there.
