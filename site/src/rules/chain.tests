@@ -1,13 +1,11 @@
 import ./cast { Parcel }
-import ./helpers { random_turns, seated }
+import ./helpers { deeds, random_turns, seated }
 
 fn rippled(bench: [Person], newcomer: Person) -> Script {
   var script = Script { crowd: seated(bench) }
   ripple(edit script, newcomer)
   script
 }
-
-fn deeds(script: Script) -> List<(Person, Deed)> { script.beats.map(beat => (beat.who, beat.deed)) }
 
 test "the nurse scoots, the case goes up, the hat lands on the baby and the baker gets a mango" {
   script = rippled([:judge, :baker, :baby, :trombonist, :nurse, :grocer], :grocer)

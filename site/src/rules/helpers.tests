@@ -2,7 +2,7 @@ import random
 import ./cast { Parcel, Perch, Person }
 import ./crowd { Crowd, Spot }
 import ./ride { Move, Ride }
-import ./script { Beat }
+import ./script { Beat, Deed, Script }
 
 // These people on the bench, from the cab outward. Anyone who's named again is skipped.
 pub fn seated(people: [Person]) -> Crowd {
@@ -31,6 +31,8 @@ pub fn has_no_pile(crowd: Crowd) -> Bool {
   spots = Parcel.all.filter_map(parcel => crowd.spot(parcel))
   Set.of(spots).size == spots.size
 }
+
+pub fn deeds(script: Script) -> List<(Person, Deed)> { script.beats.map(beat => (beat.who, beat.deed)) }
 
 pub data Turn { before: Ride, move: Move, beats: List<Beat>, after: Ride }
 

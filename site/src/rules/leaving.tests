@@ -1,12 +1,12 @@
 import ./cast { Perch }
 import ./freight { Freight }
 import ./hauling { deliver }
-import ./helpers { muddled, seated }
+import ./helpers { deeds, muddled, seated }
 
 test "the judge squeezes out past everybody, and her things follow through all their hands" {
   var script = Script { crowd: seated([:judge, :baker, :baby]) }
   let_out_furthest(edit script)
-  expect script.beats.map(beat => (beat.who, beat.deed)) == [
+  expect deeds(script) == [
     (:judge, :entrusts([:books, :sunday_hat], :baker)),
     (:judge, :squeezes_past(:baker)),
     (:judge, :squeezes_past(:baby)),
@@ -21,7 +21,7 @@ test "the nurse gives the mango back before she goes" {
   var script = Script { crowd: seated([:baby, :nurse]) }
   script.crowd.hand([:mango], :nurse, :overhead)
   let_out_everybody(edit script)
-  expect script.beats.map(beat => (beat.who, beat.deed))
+  expect deeds(script)
     == [(:nurse, :entrusts([:mango], :baby)), (:nurse, :steps_down), (:baby, :steps_down)]
 }
 

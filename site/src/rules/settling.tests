@@ -1,7 +1,6 @@
 import random
 import ./freight { Freight }
-import ./script { Deed }
-import ./helpers { has_no_pile, muddled, seated }
+import ./helpers { deeds, has_no_pile, muddled, seated }
 
 fn settled_after(bench: [Person], parcel: Parcel, holder: Person) -> Script {
   var script = Script { crowd: seated(bench) }
@@ -36,8 +35,6 @@ test "any heap settles to one parcel on a perch" (heaps: List<(Parcel, Person, P
   settle(edit script)
   expect has_no_pile(script.crowd)
 }
-
-fn deeds(script: Script) -> List<(Person, Deed)> { script.beats.map(beat => (beat.who, beat.deed)) }
 
 test "a hat settles on the baby's head, but anything else goes further" {
   expect deeds(settled_after([:baby, :judge], :sunday_hat, :baby))

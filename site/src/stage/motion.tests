@@ -1,6 +1,7 @@
 import ../rules/cast { Parcel }
 import ../rules/chain { loaded }
 import ../rules/helpers { random_turns, seated }
+import ./filming { shots }
 import ./picture { Setting }
 
 fn furthest_move(from: Picture, to: Picture) -> F64 {
@@ -14,16 +15,9 @@ fn furthest_move(from: Picture, to: Picture) -> F64 {
 }
 
 test "every beat starts where the last one ended, so no parcel jumps" {
-  for turn in random_turns(each(0..4)) {
-    var from = Picture(Setting { frame: :wide, crowd: turn.before.crowd })
-    for beat in turn.beats {
-      to = Picture(Setting { frame: :wide, crowd: beat.crowd })
-      var first = between(from, to, 0.0), last = between(from, to, 1.0)
-      act_out(edit first, beat, 0.0)
-      act_out(edit last, beat, 1.0)
-      expect furthest_move(from, first) < 0.01 and furthest_move(last, to) < 0.01
-      from = to
-    }
+  for shot in shots(random_turns(each(0..4))) {
+    [first, last] = shot.frames(1) else panic("a step has two ends")
+    expect furthest_move(shot.from(), first) < 0.01 and furthest_move(last, shot.to()) < 0.01
   }
 }
 
@@ -46,21 +40,15 @@ test "freight that there's no room for is lifted from the tailgate to the roof, 
 
 test "what the baby's mother catches comes down beside the baby's head, and not on top of it" {
   var catches = 0
-  for turn in List.filled_by(30, seed => random_turns(seed)).flat_map(turns => turns) {
-    for at, beat in turn.beats {
-      if caught(beat.deed).is_empty() { continue }
-      catches += 1
-      from = Picture(Setting { frame: :wide, crowd: turn.beats[at - 1].crowd })
-      to = Picture(Setting { frame: :wide, crowd: beat.crowd })
-      for step in 0..=20 {
-        var frame = between(from, to, F64(step) / 20.0)
-        act_out(edit frame, beat, F64(step) / 20.0)
-        pose = frame.pose(:baby)
-        crown = pose.lap + (pose.baby_at() + point(0.0, -21.0)).turned(pose.lean) * pose.scale
-        for parcel in caught(beat.deed) {
-          gap = frame.foot(parcel) - crown
-          expect gap.x.hypot(gap.y) > 40.0
-        }
+  for shot in shots(List.filled_by(30, seed => random_turns(seed)).flat_map(turns => turns)) {
+    if caught(shot.beat.deed).is_empty() { continue }
+    catches += 1
+    for frame in shot.frames(20) {
+      pose = frame.pose(:baby)
+      crown = pose.lap + (pose.baby_at() + point(0.0, -21.0)).turned(pose.lean) * pose.scale
+      for parcel in caught(shot.beat.deed) {
+        gap = frame.foot(parcel) - crown
+        expect gap.x.hypot(gap.y) > 40.0
       }
     }
   }

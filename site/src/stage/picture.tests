@@ -1,6 +1,6 @@
 import ../rules/helpers { random_turns, seated }
 import ../rules/ride { Move, Ride }
-import ./motion { act_out, between }
+import ./filming { shots }
 
 // How much of a parcel can show under the roof, which is painted in front of it.
 fn headroom(picture: Picture, parcel: Parcel) -> F64 {
@@ -21,21 +21,13 @@ test "the mango can be seen on top of the package and the medical bag" {
 }
 
 test "all through every beat, each parcel on the bench shows under the roof" {
-  for turn in random_turns(each(0..20)) {
-    var from = Picture(Setting { frame: :wide, crowd: turn.before.crowd })
-    for beat in turn.beats {
-      to = Picture(Setting { frame: :wide, crowd: beat.crowd })
-      for progress in [0.25, 0.5, 0.75, 1.0] {
-        var picture = between(from, to, progress)
-        act_out(edit picture, beat, progress)
-        for held in picture.parcels {
-          if held.carrier is :person(holder) and picture.people[Int(holder)].is_seated {
-            expect headroom(picture, held.parcel) > 40.0
-          }
+  for shot in shots(random_turns(each(0..20))) {
+    for picture in shot.frames(4) {
+      for held in picture.parcels {
+        if held.carrier is :person(holder) and picture.people[Int(holder)].is_seated {
+          expect headroom(picture, held.parcel) > 40.0
         }
       }
-
-      from = to
     }
   }
 }

@@ -4,8 +4,9 @@ import random
 import ../rules/cast { Parcel, Perch, Person }
 import ../rules/crowd { Crowd, Spot, babys_head }
 import ../rules/helpers { random_turns, seated }
+import ./filming { shots }
 import ./floor_plan { slip, sunk, tilt }
-import ./motion { act_out, between }
+import ./motion { between }
 import ./outline { outline }
 import ./picture { Picture, PlacedParcel, Setting }
 import ./pose { Point, point }
@@ -171,28 +172,19 @@ fn touches_the_top_of_her_head(picture: Picture, parcel: Parcel) -> Bool {
 test "whatever is bound for the baby's lap keeps clear of the top of her head all the way" {
   set_time_limit(120s)
   var arrivals = 0
-  for turn in List.filled_by(100, seed => random_turns(seed)).flat_map(turns => turns) {
-    var before = turn.before.crowd
-    for beat in turn.beats {
-      for parcel in beat.crowd.pile(:baby, :lap) {
-        if before.pile(:baby, :lap).has(parcel) { continue }
-        arrivals += 1
-        from = Picture(Setting { frame: :wide, crowd: before })
-        to = Picture(Setting { frame: :wide, crowd: beat.crowd, watched: beat.who })
-
+  for shot in shots(List.filled_by(100, seed => random_turns(seed)).flat_map(turns => turns)) {
+    for parcel in shot.beat.crowd.pile(:baby, :lap) {
+      if shot.before.pile(:baby, :lap).has(parcel) { continue }
+      arrivals += 1
+      for step, frame in shot.frames(40) {
         // One of her own hats has to come off first.
-        for step in (if before.spot(parcel) == babys_head { 12 } else { 0 })..=40 {
-          var frame = between(from, to, F64(step) / 40.0)
-          act_out(edit frame, beat, F64(step) / 40.0)
-          expect not touches_the_top_of_her_head(frame, parcel)
+        if step < 12 and shot.before.spot(parcel) == babys_head { continue }
+        expect not touches_the_top_of_her_head(frame, parcel)
 
-          // Nor does it vanish behind what a neighbor holds.
-          in_front = frame.parcels_back_to_front().last()?.spot
-          expect step == 40 or in_front == Spot { holder: :baby, perch: :lap }
-        }
+        // Nor does it vanish behind what a neighbor holds.
+        in_front = frame.parcels_back_to_front().last()?.spot
+        expect step == 40 or in_front == Spot { holder: :baby, perch: :lap }
       }
-
-      before = beat.crowd
     }
   }
 
