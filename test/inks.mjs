@@ -35,7 +35,7 @@ function coverage(pixel, [left, top, width, height]) {
 // Runs a call that takes photographs, and measures the inks on each person and parcel in them.
 function inksIn(call) {
   // Without -v, the middle of a long answer is left out.
-  const command = ["eval", "-v", "site/src/reading.tests", "--for", "5m", call];
+  const command = ["eval", "-v", "site/src/testing/photographs.tests", "--for", "5m", call];
   const printed = execFileSync("stet", command, { encoding: "utf8", maxBuffer: 1 << 26 });
 
   const photographs = [...printed.matchAll(/<([\w-]+); people: (.*?); parcels: (.*?)>/g)];

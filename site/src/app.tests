@@ -1,9 +1,11 @@
 import test_tabs { BrowserTab, css, role, wait }
 import ./rules/cast { Parcel }
-import ./reading {
-  drawn_bench, drawn_on, drawn_on_the_roof, hand_to, narration, open_page, person_at, play_on,
-  position, seat_the_grocer, skip_on, story, tallies, watch,
+import ./testing/first_move { seat_the_grocer }
+import ./testing/moves { hand_to, play_on, skip_on, watch }
+import ./testing/reading {
+  drawn_bench, drawn_on, drawn_on_the_roof, narration, person_at, position, story, tallies,
 }
+import ./testing/tabs { open_page }
 
 with test_tabs
 

@@ -1,10 +1,10 @@
 // The baby's head takes only a hat. These all start on the first ride.
 import test_tabs { BoundingBox, BrowserTab, css, wait }
 import ./rules/cast { Parcel, Person }
-import ./reading {
-  drawn_on, expect_opening_chain_over, hand_to, narration, open_page, open_page_at, seat_the_grocer,
-  skip_on, story, tallies, watch,
-}
+import ./testing/first_move { expect_opening_chain_over, seat_the_grocer }
+import ./testing/moves { hand_to, skip_on, watch }
+import ./testing/reading { drawn_on, narration, story, tallies }
+import ./testing/tabs { open_page, open_page_at }
 
 with test_tabs
 

@@ -32,7 +32,9 @@ pub fn has_no_pile(crowd: Crowd) -> Bool {
   Set.of(spots).size == spots.size
 }
 
-pub fn deeds(script: Script) -> List<(Person, Deed)> { script.beats.map(beat => (beat.who, beat.deed)) }
+pub fn deeds(script: Script) -> List<(Person, Deed)> {
+  script.beats.map(beat => (beat.who, beat.deed))
+}
 
 pub data Turn { before: Ride, move: Move, beats: List<Beat>, after: Ride }
 

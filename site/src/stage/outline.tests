@@ -1,5 +1,6 @@
 import test_tabs { BrowserTab, css, wait }
-import ../reading { open_page_at, skip_on }
+import ../testing/moves { skip_on }
+import ../testing/tabs { open_page_at }
 
 // The box round a drawing, in the scene's units, is its outline at this scale. One that's on a head
 // is tilted a little, which makes its box larger.

@@ -1,8 +1,8 @@
 import test_tabs { BrowserTab, css, wait }
-import ../reading {
-  drawn_bench, drawn_on, narration, open_page, person_at, play_on, position, seat_the_grocer,
-  skip_on,
-}
+import ../testing/first_move { seat_the_grocer }
+import ../testing/moves { play_on, skip_on }
+import ../testing/reading { drawn_bench, drawn_on, narration, person_at, position }
+import ../testing/tabs { open_page }
 
 with test_tabs
 

@@ -1,8 +1,8 @@
 import test_tabs { wait }
-import ../reading {
-  expect_opening_chain_over, narration, open_page, person_at, seat_the_grocer, start_next_move,
-  story, watch,
-}
+import ../testing/first_move { expect_opening_chain_over, seat_the_grocer }
+import ../testing/moves { start_next_move, watch }
+import ../testing/reading { narration, person_at, story }
+import ../testing/tabs { open_page }
 
 with test_tabs
 

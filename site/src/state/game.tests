@@ -1,9 +1,9 @@
 import test_tabs { BrowserTab, css, wait }
-import ../reading {
-  drawn_bench, drawn_on, expect_opening_chain_over, narration, open_page, person_at, play_on,
-  position, seat_the_grocer, skip_on, story, tallies, watch,
-}
 import ../rules/cast { Person }
+import ../testing/first_move { expect_opening_chain_over, seat_the_grocer }
+import ../testing/moves { play_on, skip_on, watch }
+import ../testing/reading { drawn_bench, drawn_on, narration, person_at, position, story, tallies }
+import ../testing/tabs { open_page }
 
 with test_tabs
 

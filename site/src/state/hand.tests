@@ -1,9 +1,8 @@
 import test_tabs { BrowserTab, css, open_blank_tab, wait }
-import ../reading {
-  drawn_bench, drawn_on, narration, open_page, open_page_at, person_at, position, skip_on, story,
-  watch,
-}
 import ../rules/words { gap_name }
+import ../testing/moves { skip_on, watch }
+import ../testing/reading { drawn_bench, drawn_on, narration, person_at, position, story }
+import ../testing/tabs { open_page, open_page_at }
 
 with test_tabs
 

@@ -1,6 +1,8 @@
 import test_tabs { wait }
-import ../reading { narration, open_page, play_on, skip_on, tallies }
 import ../rules/helpers { random_turns }
+import ../testing/moves { play_on, skip_on }
+import ../testing/reading { narration, tallies }
+import ../testing/tabs { open_page }
 
 test "every beat has a note, however full the bench is" {
   for turn in random_turns(each(0..10)) {

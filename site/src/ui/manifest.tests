@@ -1,5 +1,7 @@
 import test_tabs { css, role, wait }
-import ../reading { open_page, play_on, seat_the_grocer, skip_on, watch }
+import ../testing/first_move { seat_the_grocer }
+import ../testing/moves { play_on, skip_on, watch }
+import ../testing/tabs { open_page }
 
 with test_tabs
 

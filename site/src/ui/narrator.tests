@@ -1,10 +1,10 @@
 import test_tabs { BoundingBox, BrowserTab, css, wait }
-import ../reading {
-  click_through, encloses, expect_opening_chain_over, narration, open_page, open_page_at, play_on,
-  seat_the_grocer, start_next_move, tap_at,
-}
 import ../rules/helpers { Turn, turns_from }
 import ../rules/ride { Ride }
+import ../testing/first_move { expect_opening_chain_over, seat_the_grocer }
+import ../testing/moves { click_through, play_on, start_next_move, tap_at }
+import ../testing/reading { encloses, narration }
+import ../testing/tabs { open_page, open_page_at }
 
 with test_tabs
 

@@ -1,15 +1,16 @@
 import random
 import test_tabs { BoundingBox, BrowserTab, css, wait }
-import ../reading {
-  click_through, drawn_bench, drawn_on_the_roof, drawn_spots, encloses, narration, open_page,
-  open_page_at, position, skip_on, story, watch,
-}
 import ../rules/cast { Parcel, Person }
 import ../rules/crowd { Crowd }
 import ../rules/helpers { turns_from }
 import ../rules/ride { Ride }
 import ../rules/words { sentence }
 import ../stage/pose { Point }
+import ../testing/moves { click_through, skip_on, watch }
+import ../testing/reading {
+  drawn_bench, drawn_on_the_roof, drawn_spots, encloses, narration, position, story,
+}
+import ../testing/tabs { open_page, open_page_at }
 
 with test_tabs
 

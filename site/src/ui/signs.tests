@@ -1,5 +1,7 @@
 import test_tabs { BrowserTab, css, wait }
-import ../reading { encloses, open_page_at, skip_on }
+import ../testing/moves { skip_on }
+import ../testing/reading { encloses }
+import ../testing/tabs { open_page_at }
 
 with test_tabs
 

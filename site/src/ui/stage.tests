@@ -1,11 +1,10 @@
 import test_tabs { BoundingBox, BrowserTab, css, wait }
-import ../reading {
-  click_through, drawn_on_the_roof, encloses, narration, open_page_at, play_on, skip_on, tap_at,
-  watch,
-}
 import ../rules/cast { Parcel }
 import ../rules/helpers { turns_from }
 import ../rules/ride { Ride }
+import ../testing/moves { click_through, play_on, skip_on, tap_at, watch }
+import ../testing/reading { drawn_on_the_roof, encloses, narration }
+import ../testing/tabs { open_page_at }
 
 with test_tabs
 

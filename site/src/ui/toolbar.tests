@@ -1,5 +1,8 @@
 import test_tabs { BrowserTab, css, open_blank_tab, wait }
-import ../reading { drawn_bench, open_page, seat_the_grocer, skip_on, tallies, tap_at }
+import ../testing/first_move { seat_the_grocer }
+import ../testing/moves { skip_on, tap_at }
+import ../testing/reading { drawn_bench, tallies }
+import ../testing/tabs { open_page }
 
 with test_tabs
 
