@@ -1,7 +1,7 @@
 import test_tabs { BrowserTab, css, role, wait }
 import ./rules/cast { Parcel }
 import ./testing/first_move { seat_the_grocer }
-import ./testing/moves { hand_to, play_on, skip_on, watch }
+import ./testing/moves { hand_to, play_on, seat, skip_on, watch }
 import ./testing/reading {
   drawn_bench, drawn_on, drawn_on_the_roof, narration, person_at, position, story, tallies,
 }
@@ -38,8 +38,7 @@ test "one more sets off a chain, which is told in order and drawn as it's told" 
 
 test "a gap's name says where the newcomer will sit" {
   tab = open_page()
-  tab.click("Pick up the grocer")
-  tab.click("Seat between the judge and the baker")
+  seat(tab, :grocer, "between the judge and the baker")
   _ = watch(tab)
   expect drawn_bench(tab)[..3] == [:judge, :grocer, :baker]
 }
@@ -104,8 +103,7 @@ test "nobody can be picked up while a chain is playing" {
   set_time_limit(120s)
   tab = open_page()
   for _ in 0..3 { play_on(tab) }
-  tab.click("Pick up the postman")
-  tab.click("Seat furthest in")
+  seat(tab, :postman, "furthest in")
   expect not tab.is_visible("Pick up the student")
   _ = watch(tab)
   expect tab.is_visible("Pick up the student")

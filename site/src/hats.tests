@@ -2,40 +2,17 @@
 import test_tabs { BoundingBox, BrowserTab, css, wait }
 import ./rules/cast { Parcel, Person }
 import ./testing/first_move { expect_opening_chain_over, seat_the_grocer }
-import ./testing/moves { hand_to, skip_on, watch }
+import ./testing/moves { drive_on_and_make_way, hand_to, seat, skip, step_once, step_to, watch }
 import ./testing/reading { drawn_on, narration, story, tallies }
 import ./testing/tabs { open_page, open_page_at }
 
 with test_tabs
-
-fn seat(tab: BrowserTab, newcomer: Person, gap: Str) {
-  tab.click("Pick up the {newcomer.role}")
-  tab.click("Seat {gap}")
-}
-
-fn skip(tab: BrowserTab) {
-  tab.click("Skip")
-  wait(1s)
-}
-
-fn drive_on_and_make_way(tab: BrowserTab) {
-  for _ in 0..2 { skip_on(tab) }
-}
 
 fn on_the_babys_head(tab: BrowserTab) -> List<Parcel> {
   Parcel.all.filter(parcel => {
     tab.count(css("#inside [data-parcel={parcel.name}]")) == 1
       and drawn_on(tab, parcel) == "baby's head"
   })
-}
-
-// Steps until the narrator has said these words, and leaves the chain paused there.
-fn step_to(tab: BrowserTab, words: Str) {
-  loop {
-    tab.click("Step")
-    wait(5s)
-    if narration(tab).contains(words) { return }
-  }
 }
 
 test "her mother catches the trombone case, which is handed on and comes back to the baby's lap" {
@@ -79,8 +56,7 @@ test "in one beat, the straw hat lands on the baby's head and her mother catches
   step_to(tab, "The student ducks")
   expect drawn_on(tab, :mango) == "trombonist's head"
   expect drawn_on(tab, :straw_hat) == "trombonist's head"
-  tab.click("Step")
-  wait(5s)
+  step_once(tab)
   expect narration(tab)
     .ends_with("which tips his straw hat onto the baby, and her mother catches the mango.")
   expect drawn_on(tab, :straw_hat) == "baby's head" and drawn_on(tab, :mango) == "baby's lap"

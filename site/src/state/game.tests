@@ -1,7 +1,7 @@
 import test_tabs { BrowserTab, css, wait }
 import ../rules/cast { Person }
 import ../testing/first_move { expect_opening_chain_over, seat_the_grocer }
-import ../testing/moves { play_on, skip_on, watch }
+import ../testing/moves { play_on, seat, skip_on, step_once, watch }
 import ../testing/reading { drawn_bench, drawn_on, narration, person_at, position, story, tallies }
 import ../testing/tabs { open_page }
 
@@ -26,8 +26,7 @@ test "the tallies keep step with the chain, and the route with the tap-tap" {
 
 test "a missed wish can be undone, and granted by following the hint" {
   tab = open_page()
-  tab.click("Pick up the grocer")
-  tab.click("Seat furthest in")
+  seat(tab, :grocer, "furthest in")
   _ = watch(tab)
   expect narration(tab).starts_with("The trombonist has the straw hat, but the baby is gracious")
   tab.click("Undo")
@@ -167,8 +166,7 @@ test "a drive and a paused exit can be skipped, and the next chain plays by itse
     == ["The judge", "Has her law books and her Sunday hat."]
   expect drawn_bench(tab) == [:baker, :baby, :trombonist, :nurse, :grocer]
   expect tallies(tab) == ["5 in 5 seats", "16 mèsi", "1 wish"] and story(tab).size == 12
-  tab.click("Pick up the student")
-  tab.click("Seat by the tailgate")
+  seat(tab, :student, "by the tailgate")
   lines = watch(tab)
   expect lines.size > 1 and lines == story(tab)
 }
@@ -221,11 +219,7 @@ test "stepping the last beat ends the move, and the next plays by itself" {
   set_time_limit(120s)
   tab = open_page()
   seat_the_grocer(tab)
-  for _ in 0..7 {
-    tab.click("Step")
-    wait(4s)
-  }
-
+  for _ in 0..7 { step_once(tab) }
   expect_opening_chain_over(tab)
   tab.click("Drive on")
   expect watch(tab).size == 3

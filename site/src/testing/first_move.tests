@@ -1,11 +1,9 @@
 // The first ride's opening move, which many tests begin with.
 import test_tabs { BrowserTab, css }
+import ./moves { seat }
 import ./reading { drawn_bench, drawn_on, story, tallies }
 
-pub fn seat_the_grocer(tab: BrowserTab) {
-  tab.click("Pick up the grocer")
-  tab.click("Seat by the tailgate")
-}
+pub fn seat_the_grocer(tab: BrowserTab) { seat(tab, :grocer, "by the tailgate") }
 
 // How things stand once the grocer has been seated by the tailgate.
 pub fn expect_opening_chain_over(tab: BrowserTab) {

@@ -1,5 +1,5 @@
 import test_tabs { BrowserTab, css, wait }
-import ../testing/moves { skip_on }
+import ../testing/moves { skip_to_the_end }
 import ../testing/reading { encloses }
 import ../testing/tabs { open_page_at }
 
@@ -47,7 +47,7 @@ test "whatever the wish, its sign can be read and hides nothing" {
 test "the result can be read, and hides nobody in the lineup" {
   set_time_limit(10m)
   tab = open_page_at(320, 568)
-  while not tab.is_visible("Ride again") { skip_on(tab) }
+  skip_to_the_end(tab)
   wait(1s)
   expect_clear_in_every_window(tab)
 }

@@ -2,7 +2,7 @@ import test_tabs { BoundingBox, BrowserTab, css, wait }
 import ../rules/cast { Parcel }
 import ../rules/helpers { turns_from }
 import ../rules/ride { Ride }
-import ../testing/moves { click_through, play_on, skip_on, tap_at, watch }
+import ../testing/moves { click_through, play_on, seat, skip_on, tap_at, watch }
 import ../testing/reading { drawn_on_the_roof, encloses, narration }
 import ../testing/tabs { open_page_at }
 
@@ -16,15 +16,12 @@ fn foot(parcel: BoundingBox) -> BoundingBox {
 test "the trombonist's warning doesn't hide the mango that he has tipped" {
   set_time_limit(120s)
   tab = open_page_at(390, 800)
-  tab.click("Pick up the grocer")
-  tab.click("Seat between the baker and the baby")
+  seat(tab, :grocer, "between the baker and the baby")
   _ = watch(tab)
   for _ in 0..2 { play_on(tab) }
-  tab.click("Pick up the student")
-  tab.click("Seat between the trombonist and the nurse")
+  seat(tab, :student, "between the trombonist and the nurse")
   _ = watch(tab)
-  tab.click("Pick up the postman")
-  tab.click("Seat between the student and the nurse")
+  seat(tab, :postman, "between the student and the nurse")
   while not narration(tab).contains("tips the package and the mango") { wait(250ms) }
   wait(1250ms)
   mango = tab.bounding_box(css("#inside [data-parcel=mango]"))
