@@ -116,9 +116,7 @@ fn drawn_kilos(tab: BrowserTab) -> Int {
 
 test "over a whole ride, the springs and inks follow the load, and all end up with their own" {
   set_time_limit(5m)
-  tab = open_page()
-  tab.set_frame_rate(4)
-  tab.click("Brisk")
+  tab = open_page(pace: :brisk, frame_rate: 4)
   while not tab.is_visible("Ride again") {
     before = drawn_kilos(tab)
     (sag, slip) = (position(tab, "#bodywork").y, position(tab, "#inside .blue-plate").x)
@@ -170,8 +168,7 @@ test "clicking at random never breaks the page" {
 
 test "the judge is seen at the roadside with her things, before the newcomers step up" {
   set_time_limit(120s)
-  tab = open_page()
-  tab.click("Brisk")
+  tab = open_page(pace: :brisk)
   for _ in 0..2 { play_on(tab) }
   tab.click("Make way")
   while not narration(tab).contains("steps down") { wait(250ms) }

@@ -119,7 +119,7 @@ fn top_of_the_babys_head(tab: BrowserTab) -> BoundingBox {
 test "the mango goes from the trombonist's head to the baby's lap, and never touches her head" {
   set_time_limit(5m)
   (width, height) = each((1280, 800), (320, 640), (568, 340))
-  tab = open_page_at(width, height)
+  tab = open_page_at(width, height, pace: :brisk)
   seat(tab, :grocer, "between the baker and the baby")
   skip(tab)
   hand_to(tab, :chair, :baker)

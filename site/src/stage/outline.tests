@@ -15,7 +15,7 @@ fn expect_as_drawn(tab: BrowserTab, parcel: Parcel, scale: F64, degrees: F64) {
 
 test "every outline is the size of its drawing" with test_tabs {
   set_time_limit(5m)
-  tab = open_page_at(900, 500)
+  tab = open_page_at(900, 500, pace: :brisk)
   var unseen: List<Parcel> = Parcel.all.filter(parcel => parcel.is_freight())
   while not tab.is_visible("Ride again") {
     if unseen.first_where(piece => tab.is_visible("Pick up the {piece.noun}")) is some(piece) {

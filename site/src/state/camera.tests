@@ -37,8 +37,7 @@ test "at every pace, the mango is seen crossing to the baker" {
 
 test "even in the shortest beats, the judge and her books are seen crossing each lap" {
   set_time_limit(120s)
-  tab = open_page()
-  tab.click("Brisk")
+  tab = open_page(pace: :brisk)
   for _ in 0..2 { play_on(tab) }
   tab.click("Make way")
   (judge, books) = ("#inside [data-person=judge]", "#inside [data-parcel=books]")
@@ -92,8 +91,7 @@ fn places_aboard(tab: BrowserTab) -> List<pose.Point> {
 
 test "someone at the roadside follows a turn of the phone, even once a beat's movement is over" {
   set_time_limit(120s)
-  tab = open_page()
-  tab.click("Brisk")
+  tab = open_page(pace: :brisk)
   for _ in 0..2 { play_on(tab) }
   tab.click("Make way")
   while not narration(tab).contains("steps down") { wait(125ms) }

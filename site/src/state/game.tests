@@ -53,8 +53,7 @@ test "Undo in the middle of a paused chain puts everything back, ready to play a
 
 test "Undo lets go of a newcomer whose stop hasn't come any more" {
   set_time_limit(120s)
-  tab = open_page()
-  tab.click("Brisk")
+  tab = open_page(pace: :brisk)
   for _ in 0..3 { play_on(tab) }
   tab.click("Pick up the student")
   tab.click("Undo")
@@ -63,8 +62,7 @@ test "Undo lets go of a newcomer whose stop hasn't come any more" {
 
 test "Undo doesn't slide under the pointer, where a double click on Drive on would hit it" {
   set_time_limit(120s)
-  tab = open_page()
-  tab.click("Brisk")
+  tab = open_page(pace: :brisk)
   play_on(tab)
   clicked = tab.bounding_box("Drive on")
   tab.click("Drive on")
@@ -126,9 +124,7 @@ test "a reload asks first, but only if there's a move to lose" {
 
 test "Undo goes back through every kind of move, to just what was there before it" {
   set_time_limit(5m)
-  tab = open_page()
-  tab.set_frame_rate(4)
-  tab.click("Brisk")
+  tab = open_page(pace: :brisk, frame_rate: 4)
   standing = css(".tallies li, .route [aria-current], .wish p, .next, .passenger, .piece")
   var before = List<(List<Text>, List<Person>)>()
   for _ in 0..5 {

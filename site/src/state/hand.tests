@@ -1,4 +1,4 @@
-import test_tabs { BrowserTab, css, open_blank_tab, wait }
+import test_tabs { BrowserTab, css, wait }
 import ../rules/words { gap_name }
 import ../testing/moves { skip_on, watch }
 import ../testing/reading { drawn_bench, drawn_on, narration, person_at, position, story }
@@ -55,19 +55,15 @@ test "Escape ends a drag, and letting go afterward does nothing" {
 
 test "on a phone, a touch that's canceled seats nobody, and the next one works" {
   set_time_limit(120s)
-  tab = open_blank_tab()
-  tab.add_touch_screen()
-  tab.resize(390, 800)
-  tab.visit("/")
+  tab = open_page_at(390, 800, frame_rate: 60, has_touch_screen: true)
   for is_canceled in [true, false] {
-    wait(3s)
     expect drawn_bench(tab).size == 5
     tab.finger_down("Pick up the grocer", 28.0, 80.0)
     tab.finger_move(css("#scene"), 300.0, 300.0)
     if is_canceled { tab.cancel_touch() } else { tab.finger_up() }
+    wait(3s)
   }
 
-  wait(3s)
   expect drawn_bench(tab).first() == Person.grocer
   expect not tab.overflows_horizontally(css("html"))
 }
@@ -97,7 +93,7 @@ test "wherever she's held, and however the page scrolls, the gap under the point
   set_time_limit(5m)
   (width, height, scroll) = each((390, 640, 150.0), (667, 540, 150.0), (667, 480, 100.0))
   (across, down) = each((0.2, 0.05), (0.8, 0.5), (0.5, 0.95))
-  tab = open_page_at(width, height)
+  tab = open_page_at(width, height, pace: :brisk)
   tab.scroll_by(css(".narrator"), 0.0, -1000.0)
   grocer = tab.bounding_box("Pick up the grocer")
   tab.point_at("Pick up the grocer", grocer.width * across, grocer.height * down)
@@ -139,7 +135,7 @@ test "she joins the pointer even if the page is scrolled before it first moves" 
 
 test "on a phone held sideways, she's drawn under the pointer as she's dragged" {
   set_time_limit(120s)
-  tab = open_page_at(844, 390)
+  tab = open_page_at(844, 390, pace: :brisk)
   tab.hover("Pick up the grocer")
   tab.pointer_down()
   move_to(tab, 590.0, 300.0)
@@ -180,12 +176,7 @@ test "dropped on the cab, the roof or the road, the chair goes back to the stall
 test "on a phone, either way up, the chair can be dragged or tapped onto a rider" {
   set_time_limit(5m)
   (width, height) = each((320, 640), (568, 340))
-  tab = open_blank_tab()
-  tab.add_touch_screen()
-  tab.resize(width, height)
-  tab.visit("/")
-  tab.set_frame_rate(4)
-  wait(2s)
+  tab = open_page_at(width, height, has_touch_screen: true)
   skip_on(tab)
   handle = tab.bounding_box("Pick up the rocking chair")
   expect handle.width >= 44.0 and handle.height >= 44.0

@@ -6,8 +6,7 @@ import ./tabs { open_page }
 
 // Takes a screenshot after each run of moves, and says where things are in it.
 pub fn photograph(name: Str, runs: [Int]) -> Text {
-  tab = open_page()
-  tab.set_frame_rate(4)
+  tab = open_page(frame_rate: 4)
   var photographs = ""
   for at, moves in runs {
     // A small window is quicker to paint on the way.
@@ -24,8 +23,7 @@ pub fn photograph(name: Str, runs: [Int]) -> Text {
 
 // The same for the starts of new rides, until the whole cast has been in one.
 pub fn photograph_everybody(name: Str) -> Text {
-  tab = open_page()
-  tab.set_frame_rate(2)
+  tab = open_page(frame_rate: 2)
   var unseen: List<Person> = Person.all, photographs = ""
   while not unseen.is_empty() {
     tab.click("New ride")

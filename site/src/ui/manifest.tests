@@ -33,8 +33,7 @@ test "the baby's card says that her head takes only a hat, and so does the help"
 }
 
 test "whoever gets off is listed as arrived, with their own things" {
-  tab = open_page()
-  tab.click("Brisk")
+  tab = open_page(pace: :brisk)
   for _ in 0..3 { play_on(tab) }
   expect tab.texts(css("#arrived h3")) == ["The judge"]
   expect tab.texts(css("#arrived .load")) == ["Has her law books and her Sunday hat."]

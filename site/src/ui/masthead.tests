@@ -16,14 +16,14 @@ test "the keyboard can find out what the tallies count" {
 
 test "on a small phone, there's a space between Raymond and Cayes-Jacmel" {
   set_time_limit(120s)
-  tab = open_page_at(320, 640)
+  tab = open_page_at(320, 640, pace: :brisk)
   names = tab.bounding_boxes(css(".route span"))
   expect names[3].x - (names[2].x + names[2].width) >= 8.0
 }
 
 test "at every stop and any width, each name on the route has clear space around it" {
   set_time_limit(5m)
-  tab = open_page_at(320, 640)
+  tab = open_page_at(320, 640, pace: :brisk)
   for stop in Stop.all {
     while tab.texts(css(".route [aria-current]")) != [stop.title] { skip_on(tab) }
     for width in [1280, 1081, 1080, 568, 430, 390, 375, 374, 360, 320] {

@@ -10,7 +10,7 @@ with test_tabs
 
 test "on a small phone, three taps where Undo is go back from Cyvadier's queue to Jacmel's" {
   set_time_limit(120s)
-  tab = open_page_at(320, 640)
+  tab = open_page_at(320, 640, pace: :brisk)
   for _ in 0..3 { play_on(tab) }
   undo = tab.bounding_box("Undo")
   for _ in 0..3 {
@@ -42,7 +42,7 @@ fn control_places(tab: BrowserTab) -> List<BoundingBox> {
 test "through a whole ride, at any width, each control keeps one place and is thumb-sized" {
   set_time_limit(10m)
   (width, height) = windows[each(0..windows.size)]
-  tab = open_page_at(width, height)
+  tab = open_page_at(width, height, pace: :brisk)
   first = control_places(tab)
   expect first.all(box => box.width >= 44.0 and box.height >= 44.0)
   while not tab.is_visible("Ride again") {
@@ -57,7 +57,7 @@ test "through a whole ride, at any width, each control keeps one place and is th
 test "a second tap where Skip is doesn't drive on" {
   set_time_limit(5m)
   (width, height) = each((320, 640), (568, 340), (1280, 800))
-  tab = open_page_at(width, height)
+  tab = open_page_at(width, height, pace: :brisk)
   for delay in [100ms, 500ms, 1s] {
     seat_the_grocer(tab)
     tab.hover("Skip")
@@ -92,7 +92,7 @@ test "the longest sentence in three hundred rides fits the strip, and moves no c
   turns = rides.max_by(ride => longest_sentence(ride).size) else panic("there are rides")
   longest = longest_sentence(turns)
   expect longest.size > 100
-  tab = open_page_at(320, 640)
+  tab = open_page_at(320, 640, pace: :brisk)
   for turn in turns {
     click_through(tab, turn)
     if longest_sentence([turn]) == longest { break }
@@ -112,7 +112,7 @@ test "the longest sentence in three hundred rides fits the strip, and moves no c
 test "nor does a long wish move a control" {
   set_time_limit(5m)
   (width, height) = each((320, 640), (568, 521))
-  tab = open_page_at(width, height)
+  tab = open_page_at(width, height, pace: :brisk)
   first = control_places(tab)
   var longest = 0
   for _ in 0..25 {

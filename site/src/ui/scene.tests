@@ -27,9 +27,7 @@ fn draws_all_aboard(tab: BrowserTab, crowd: Crowd) -> Bool {
 
 test "over a whole ride, every beat is told, and everybody and everything aboard is drawn" {
   set_time_limit(20m)
-  tab = open_page()
-  tab.set_frame_rate(4)
-  tab.click("Brisk")
+  tab = open_page(pace: :brisk, frame_rate: 4)
   for turn in turns_from(Ride.first(), 1) {
     click_through(tab, turn)
     for at, beat in turn.beats {
@@ -64,9 +62,7 @@ fn outcome(tab: BrowserTab, crowd: Crowd) -> (List<Text>, List<Point>) {
 
 test "every move of a ride ends as it does when watched, however it's stepped, skipped or held" {
   set_time_limit(10m)
-  tab = open_page()
-  tab.set_frame_rate(4)
-  tab.click("Brisk")
+  tab = open_page(pace: :brisk, frame_rate: 4)
   var rng = random.new(1)
   for turn in turns_from(Ride.first(), 3) {
     click_through(tab, turn)
@@ -95,7 +91,7 @@ test "every move of a ride ends as it does when watched, however it's stepped, s
 
 test "each stop has a stall of its own, with its name, and nothing hides the name" {
   set_time_limit(5m)
-  tab = open_page_at(320, 640)
+  tab = open_page_at(320, 640, pace: :brisk)
   for stop in Stop.all {
     while tab.texts(css(".route [aria-current]")) != [stop.title] { skip_on(tab) }
     if tab.is_visible("Make way") { skip_on(tab) }
@@ -149,7 +145,7 @@ fn inset(box: BoundingBox) -> BoundingBox {
 test "from 320 wide up, either way up, each habit is at least 10 px, and no plate covers another" {
   set_time_limit(10m)
   (moves, riders) = each((0, 5), (15, 8), (17, 10))
-  tab = open_page_at(320, 640)
+  tab = open_page_at(320, 640, pace: :brisk)
   for _ in 0..moves { skip_on(tab) }
   expect drawn_bench(tab).size == riders
   windows = [
@@ -175,7 +171,7 @@ test "from 320 wide up, either way up, each habit is at least 10 px, and no plat
 
 test "with nine or ten aboard, most of each parcel on a lap is clear of its neighbors" {
   set_time_limit(5m)
-  tab = open_page_at(900, 500)
+  tab = open_page_at(900, 500, pace: :brisk)
   for turn in turns_from(Ride.first(), each(0..3)) {
     click_through(tab, turn)
     tab.click("Skip")

@@ -7,7 +7,7 @@ with test_tabs
 
 test "on a small phone held sideways, the wish and the grocer's question can both be read" {
   set_time_limit(120s)
-  tab = open_page_at(568, 340)
+  tab = open_page_at(568, 340, pace: :brisk)
   expect not tab.bounding_box("Hint").overlaps(tab.bounding_box(css(".wish p")))
   expect not tab.bounding_box(css(".wish")).overlaps(tab.bounding_box(css(".speech")))
 }
@@ -37,7 +37,7 @@ fn expect_clear_in_every_window(tab: BrowserTab) {
 
 test "whatever the wish, its sign can be read and hides nothing" {
   set_time_limit(5m)
-  tab = open_page_at(320, 568)
+  tab = open_page_at(320, 568, pace: :brisk)
   for _ in 0..6 {
     expect_clear_in_every_window(tab)
     tab.click("New ride")
@@ -46,7 +46,7 @@ test "whatever the wish, its sign can be read and hides nothing" {
 
 test "the result can be read, and hides nobody in the lineup" {
   set_time_limit(10m)
-  tab = open_page_at(320, 568)
+  tab = open_page_at(320, 568, pace: :brisk)
   skip_to_the_end(tab)
   wait(1s)
   expect_clear_in_every_window(tab)

@@ -15,7 +15,7 @@ fn foot(parcel: BoundingBox) -> BoundingBox {
 
 test "the trombonist's warning doesn't hide the mango that he has tipped" {
   set_time_limit(120s)
-  tab = open_page_at(390, 800)
+  tab = open_page_at(390, 800, pace: :brisk)
   seat(tab, :grocer, "between the baker and the baby")
   _ = watch(tab)
   for _ in 0..2 { play_on(tab) }
@@ -30,7 +30,7 @@ test "the trombonist's warning doesn't hide the mango that he has tipped" {
 
 test "on a small phone, the judge's knock and her words are both in the scene" {
   set_time_limit(120s)
-  tab = open_page_at(320, 568)
+  tab = open_page_at(320, 568, pace: :brisk)
   for _ in 0..2 { play_on(tab) }
   scene = tab.bounding_box(css("#scene"))
   expect encloses(scene, tab.bounding_box(css(".speech", text: "Mèsi, chofè!")))
@@ -41,7 +41,7 @@ test "on a small phone, the judge's knock and her words are both in the scene" {
 test "through three stops, all that's said is in the scene, and hides no parcel on the bench" {
   set_time_limit(10m)
   (width, height) = each((320, 568), (568, 340))
-  tab = open_page_at(width, height)
+  tab = open_page_at(width, height, pace: :brisk)
   for turn in turns_from(Ride.first(), 2) {
     if turn.before.stop == :raymond and turn.move == :drive { break }
     click_through(tab, turn)
@@ -65,7 +65,7 @@ test "through three stops, all that's said is in the scene, and hides no parcel 
 
 test "a swipe that starts on the judge scrolls the page, and doesn't let her out" {
   set_time_limit(120s)
-  tab = open_page_at(390, 640)
+  tab = open_page_at(390, 640, pace: :brisk)
   for _ in 0..2 { play_on(tab) }
   tab.finger_down(css(".tapper"), 40.0, 150.0)
   tab.finger_move(css("#scene"), 330.0, 20.0)
@@ -77,7 +77,7 @@ test "a swipe that starts on the judge scrolls the page, and doesn't let her out
 
 test "at each point of a stop, no control acts on a touch that's canceled" {
   set_time_limit(5m)
-  tab = open_page_at(390, 900)
+  tab = open_page_at(390, 900, pace: :brisk)
   for _ in 0..3 {
     prompt = narration(tab)
     for control in tab.bounding_boxes(css("button, .pin > *")) {
@@ -110,7 +110,7 @@ fn expect_whole_game_in_view(tab: BrowserTab, width: Int, height: Int) {
 test "on a phone held sideways, one scroll is enough to play on into Cyvadier" {
   set_time_limit(10m)
   (width, height) = each((844, 390), (667, 375), (568, 340))
-  tab = open_page_at(width, height)
+  tab = open_page_at(width, height, pace: :brisk)
   scroll_to_the_stage(tab)
   stage = tab.bounding_box(css(".stage"))
   labels = [
@@ -139,7 +139,7 @@ test "on a phone held sideways, one scroll is enough to play on into Cyvadier" {
 
 test "any sideways window shows the whole game, with the bench at its emptiest and its fullest" {
   set_time_limit(5m)
-  tab = open_page_at(568, 340)
+  tab = open_page_at(568, 340, pace: :brisk)
   for _ in 0..each(0, 16) { skip_on(tab) }
   windows = [
     (568, 340), (660, 340), (661, 340), (844, 340), (1920, 340), (932, 430), (1024, 520),
@@ -157,7 +157,7 @@ test "any sideways window shows the whole game, with the bench at its emptiest a
 
 test "on common phones, the scene is cropped to fit, and still fills the width" {
   set_time_limit(120s)
-  tab = open_page_at(568, 340)
+  tab = open_page_at(568, 340, pace: :brisk)
   for (width, height) in [(568, 340), (667, 375), (740, 360), (800, 360), (844, 390)] {
     tab.resize(width, height)
     expect tab.bounding_box(css("#scene")).width > F64(width) * 0.96
@@ -182,7 +182,7 @@ fn expect_freight_in_view(tab: BrowserTab, selector: Str) {
 test "on the smallest phones, both pieces on the roof can be seen, whoever is speaking" {
   set_time_limit(10m)
   (width, height) = each((320, 640), (568, 340))
-  tab = open_page_at(width, height)
+  tab = open_page_at(width, height, pace: :brisk)
   for (moves, pieces) in [(5, [Parcel.kola, Parcel.chair]), (7, [Parcel.rice, Parcel.tire])] {
     for _ in 0..moves { skip_on(tab) }
     tab.click("Drive on")
@@ -206,7 +206,7 @@ test "on the smallest phones, both pieces on the roof can be seen, whoever is sp
 test "nor does speech hide a piece that's on its way up to the roof" {
   set_time_limit(5m)
   (width, height) = each((320, 640), (568, 340))
-  tab = open_page_at(width, height)
+  tab = open_page_at(width, height, pace: :brisk)
   for _ in 0..each(1, 5) { skip_on(tab) }
   tab.set_frame_rate(25)
   tab.click("Drive on")

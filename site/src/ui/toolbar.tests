@@ -1,8 +1,8 @@
-import test_tabs { BrowserTab, css, open_blank_tab, wait }
+import test_tabs { BrowserTab, css, wait }
 import ../testing/first_move { seat_the_grocer }
 import ../testing/moves { skip_on, tap_at }
 import ../testing/reading { drawn_bench, tallies }
-import ../testing/tabs { open_page }
+import ../testing/tabs { open_page, open_page_at }
 
 with test_tabs
 
@@ -45,12 +45,7 @@ const after_the_opening: List<Text> = ["6 in 5 seats", "5 mèsi", "1 wish"]
 const before_any_move: List<Text> = ["5 in 5 seats", "0 mèsi", "0 wishes"]
 
 fn ride_under_way_on_a_touch_screen(width: Int, height: Int) -> BrowserTab {
-  tab = open_blank_tab()
-  tab.add_touch_screen()
-  tab.resize(width, height)
-  tab.visit("/")
-  tab.set_frame_rate(4)
-  wait(2s)
+  tab = open_page_at(width, height, has_touch_screen: true)
   skip_on(tab)
   tab
 }
