@@ -121,3 +121,28 @@ test "the tap-tap stays at the stall until the chair has been lifted, step by st
   for at in 1..heights.size { expect (heights[at] - heights[at - 1]).abs() < 50.0 }
   expect tab.texts(css(".route [aria-current]")) == ["Jacmel"]
 }
+
+test "the scenery slides by on a drive, unless the browser asks for reduced motion" {
+  set_time_limit(120s)
+  is_reduced = each(true, false)
+  tab = open_page()
+  tab.set_reduced_motion(is_reduced)
+  skip_on(tab)
+  tab.click("Drive on")
+  drive = "The grocer calls to the driver, and off they go to Cyvadier."
+  while narration(tab) != drive { wait(125ms) }
+  if is_reduced {
+    // The picture follows the sentence by two frames.
+    wait(250ms)
+    expect narration(tab) == drive
+    while narration(tab) == drive {
+      expect tab.count(css("[data-stall=jacmel]")) == 0
+      expect position(tab, ".stall:has([data-stall=cyvadier])").x == 0.0
+      wait(125ms)
+    }
+  } else {
+    wait(1s)
+    expect narration(tab) == drive and tab.count(css("[data-stall=jacmel]")) == 1
+    expect position(tab, ".stall:has([data-stall=jacmel])").x > 0.0
+  }
+}

@@ -1,8 +1,10 @@
 import test_tabs { BrowserTab, css, wait }
 import ../rules/cast { Person }
 import ../testing/first_move { expect_opening_chain_over, seat_the_grocer }
-import ../testing/moves { play_on, seat, skip_on, step_once, watch }
-import ../testing/reading { drawn_bench, drawn_on, narration, person_at, position, story, tallies }
+import ../testing/moves { play_on, seat, skip_on, skip_to_the_end, step_once, watch }
+import ../testing/reading {
+  drawn_bench, drawn_on, drawn_on_the_roof, narration, person_at, position, story, tallies,
+}
 import ../testing/tabs { open_page }
 
 with test_tabs
@@ -219,4 +221,22 @@ test "stepping the last beat ends the move, and the next plays by itself" {
   expect_opening_chain_over(tab)
   tab.click("Drive on")
   expect watch(tab).size == 3
+}
+
+test "Undo reopens a finished ride, and New ride asks first only until it's finished again" {
+  set_time_limit(5m)
+  tab = open_page(frame_rate: 4)
+  skip_to_the_end(tab)
+  expect narration(tab) == "Everybody got there, and so did everything."
+  expect tab.count(css(".result")) == 1
+  tab.click("Undo")
+  wait(2s)
+  expect tab.count(css(".result")) == 0 and drawn_on_the_roof(tab) == [:rice]
+  expect tallies(tab) == ["10 in 5 seats", "103 mèsi", "2 wishes"]
+  expect narration(tab) == "Marigot, and the end of the line. Now, whose is whose?"
+  tab.click("New ride")
+  expect tab.is_visible("Start over")
+  for label in ["Cancel", "Everybody out", "Skip", "New ride"] { tab.click(label) }
+  expect not tab.is_visible("Start over")
+  expect tallies(tab) == ["5 in 5 seats", "0 mèsi", "0 wishes"]
 }

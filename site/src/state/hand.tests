@@ -201,3 +201,24 @@ test "Escape puts freight back, and Drive on takes it out of the player's hand" 
   for label in ["Pick up the rocking chair", "Drive on", "Skip"] { tab.click(label) }
   expect tab.count(css(".lap")) == 0 and narration(tab).starts_with("This is the judge's stop")
 }
+
+test "picking up the other newcomer takes the hint away" {
+  tab = open_page()
+  for _ in 0..3 { skip_on(tab) }
+  tab.click("Hint")
+  expect narration(tab) == "The driver would put the postman between the trombonist and the nurse."
+  expect tab.count(css(".gap.hinted")) == 1
+  tab.click("Pick up the student")
+  expect tab.count(css(".gap")) == 6 and tab.count(css(".gap.hinted")) == 0
+  expect narration(tab) == "Choose a gap for the student. Each neighbor will get a nudge."
+}
+
+test "Undo takes the chair out of the player's hand" {
+  tab = open_page()
+  skip_on(tab)
+  tab.click("Pick up the rocking chair")
+  expect narration(tab) == "Choose a rider for the rocking chair. Each neighbor will get a nudge."
+  tab.click("Undo")
+  expect tab.count(css(".lap, .gap")) == 0 and not tab.is_visible("Pick up the rocking chair")
+  expect narration(tab) == "It's full. Drag one more aboard anyway."
+}

@@ -1,6 +1,6 @@
 import test_tabs { css, role, wait }
 import ../testing/first_move { seat_the_grocer }
-import ../testing/moves { play_on, skip_on, watch }
+import ../testing/moves { drive_on_and_make_way, hand_to, play_on, seat, skip, skip_on, watch }
 import ../testing/tabs { open_page }
 
 with test_tabs
@@ -66,4 +66,21 @@ test "each piece of freight has a card, which says where it is and where it's go
   for _ in 0..7 { skip_on(tab) }
   expect tab.texts(css("#freight .load"))
     == ["Delivered at Raymond.", "On the roof.", "Waiting at Raymond.", "Waiting at Cayes-Jacmel."]
+}
+
+test "the cards keep track of a rider with nothing in hand, and of freight on a head" {
+  tab = open_page()
+  skip_on(tab)
+  hand_to(tab, :chair, :nurse)
+  skip(tab)
+  expect tab.texts(css("#aboard h3"))[3] == "The trombonist"
+  expect tab.texts(css("#aboard .load"))[3]
+    == "Hands free. Will want the trombone case back from the baby. Will want the straw hat back from the baby."
+  tab.click("Undo")
+  hand_to(tab, :chair, :baby)
+  skip(tab)
+  drive_on_and_make_way(tab)
+  seat(tab, :student, "between the baker and the baby")
+  skip(tab)
+  expect tab.texts(css("#freight .load"))[0] == "On the trombonist's head."
 }

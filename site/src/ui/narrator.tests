@@ -123,3 +123,32 @@ test "nor does a long wish move a control" {
 
   expect longest > 52
 }
+
+test "a player who follows every hint is prompted at each stop, and grants every wish" {
+  set_time_limit(5m)
+  tab = open_page(frame_rate: 4)
+  var prompts = List<Text>()
+  while not tab.is_visible("Ride again") {
+    prompts.push(narration(tab))
+    if tab.is_visible("Hint") {
+      tab.click("Hint")
+      tab.click(css(".hinted"))
+    } else {
+      tab.click(css(".narrator .next"))
+    }
+
+    tab.click("Skip")
+  }
+
+  expect prompts[0] == "It's full. Drag one more aboard anyway."
+  expect prompts[4..6]
+    == ["Two are waiting at Cyvadier. Drag either one aboard.", "There's always room for one more."]
+  expect prompts.filter(said => said.starts_with("Everything") and not said.contains("Hand")) == [
+    "Everything has settled. Everybody is perfectly comfortable.",
+    "Everything has settled. It's agreed that this is rather cozy.",
+    "Everything has settled. Several elbows have been introduced.",
+    "Everything has settled. They've arranged to breathe in turns.",
+    "Everything has settled. The springs would like a word.",
+  ]
+  expect tab.is_visible("You granted 13 of 13 wishes, and they said mèsi 251 times.")
+}

@@ -2,9 +2,10 @@ import test_tabs { BoundingBox, BrowserTab, css, wait }
 import ../rules/cast { Parcel }
 import ../rules/helpers { turns_from }
 import ../rules/ride { Ride }
+import ../testing/first_move { seat_the_grocer }
 import ../testing/moves { click_through, play_on, seat, skip_on, tap_at, watch }
-import ../testing/reading { drawn_on_the_roof, encloses, narration }
-import ../testing/tabs { open_page_at }
+import ../testing/reading { drawn_on_the_roof, encloses, narration, story }
+import ../testing/tabs { open_page, open_page_at }
 
 with test_tabs
 
@@ -218,4 +219,26 @@ test "nor does speech hide a piece that's on its way up to the roof" {
     expect pieces.all(piece => scene.y <= piece.y)
     wait(40ms)
   }
+}
+
+// Waits for the move to play out, and returns what's said in each beat.
+fn speech_in_each_beat(tab: BrowserTab) -> List<Text> {
+  var said = List<Text>()
+  while tab.is_enabled("Pause") {
+    if said.size < story(tab).size { said.push(tab.texts(css(".speech")).join(" ")) }
+    wait(400ms)
+  }
+
+  said
+}
+
+test "the grocer asks for room, and somebody speaks in each beat of her chain and of the drive" {
+  set_time_limit(120s)
+  tab = open_page()
+  expect tab.texts(css(".speech")) == ["Gen plas?"]
+  seat_the_grocer(tab)
+  expect speech_in_each_beat(tab)
+    == ["Bonjou!", "Padon!", "Atansyon!", "Men li!", "Dousman…", "Gen plas!", "Mèsi anpil!"]
+  tab.click("Drive on")
+  expect speech_in_each_beat(tab) == ["Monte l!", "Ann ale!", "Mèsi, chofè!"]
 }

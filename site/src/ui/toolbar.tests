@@ -1,7 +1,7 @@
 import test_tabs { BrowserTab, css, wait }
 import ../testing/first_move { seat_the_grocer }
 import ../testing/moves { skip_on, tap_at }
-import ../testing/reading { drawn_bench, tallies }
+import ../testing/reading { drawn_bench, story, tallies }
 import ../testing/tabs { open_page, open_page_at }
 
 with test_tabs
@@ -113,4 +113,16 @@ test "a second press of a key keeps the ride, and going to Start over by keys ta
   expect tallies(tab) == after_the_opening and tab.is_focused("New ride")
   for pressed in [key, "tab", key] { tab.press(pressed) }
   expect tallies(tab) == before_any_move and not tab.is_visible("Start over")
+}
+
+test "a new ride keeps the pace and the sound, and forgets the last ride's moves" {
+  set_time_limit(120s)
+  tab = open_page()
+  seat_the_grocer(tab)
+  for label in ["Gentle", "Sound", "New ride"] { tab.click(label) }
+  wait(2s)
+  tab.click("Start over")
+  for label in ["Gentle", "Sound"] { expect tab.attribute(label, "aria-pressed") == "true" }
+  expect tab.is_disabled("Undo") and story(tab).is_empty()
+  expect tab.texts(css(".story p"))[0].starts_with("Nothing yet.")
 }
