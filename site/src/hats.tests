@@ -15,7 +15,7 @@ fn on_the_babys_head(tab: BrowserTab) -> List<Parcel> {
   })
 }
 
-test "her mother catches the trombone case, which is handed on and comes back to the baby's lap" {
+test "the baby's mother catches the trombone case, which is handed on and comes back to her lap" {
   set_time_limit(120s)
   tab = open_page()
   seat_the_grocer(tab)
@@ -73,7 +73,7 @@ test "handed to the baby, the chair stays on her lap, and the mango goes to the 
   expect on_the_babys_head(tab).is_empty()
 }
 
-test "her mother catches the package that sails over the student, and it settles on the baby's lap" {
+test "the baby's mother catches the package that sails over the student, and it settles on her lap" {
   set_time_limit(120s)
   tab = open_page()
   seat(tab, :grocer, "furthest in")

@@ -21,9 +21,9 @@ fn freight_in(crowd: Crowd, place: Place) -> List<Parcel> {
   Freight.all.map(piece => piece.parcel).filter(parcel => crowd.place(parcel) == place)
 }
 
-// The bench after each move but a drive, as the game had it before there was any freight, except
-// that the trombone case is no longer left on the baby's head.
-const benches_without_freight: List<Text> = [
+// The plain ride seats each newcomer by the tailgate, and never picks up freight. This pins who
+// sits where, and what each has on lap/head, after every boarding and exit.
+const benches_on_the_plain_ride: List<Text> = [
   "judge books/sunday_hat, baker cake/mango, baby -/straw_hat, trombonist -/trombone, nurse bag/-, grocer hen/plantains",
   "baker cake/mango, baby -/straw_hat, trombonist -/trombone, nurse bag/-, grocer hen/plantains",
   "baker cake/mango, baby trombone/straw_hat, trombonist -/-, nurse hen/-, grocer bag/plantains, student globe/-",
@@ -40,7 +40,7 @@ const benches_without_freight: List<Text> = [
   "",
 ]
 
-test "freight that's never picked up rides on the roof, and the ride inside is as it always was" {
+test "on the plain ride, freight goes by the roof, and each move leaves the bench as recorded" {
   var ride = Ride.first(), benches = List<Text>(), roofs = List<List<Parcel>>()
   while ride.phase != :finished {
     before = ride.crowd
@@ -62,7 +62,7 @@ test "freight that's never picked up rides on the roof, and the ride inside is a
     }
   }
 
-  expect benches == benches_without_freight and ride.thanks == 111 and ride.wishes_granted == 2
+  expect benches == benches_on_the_plain_ride and ride.thanks == 111 and ride.wishes_granted == 2
   expect roofs == [[:chair], [:chair, :kola], [:kola, :tire], [:tire, :rice], [:rice]]
 }
 

@@ -41,7 +41,7 @@ test "in thirty sample rides at the steady pace, each boarding or loading is at 
 }
 
 // The spec sets no limit on a chain's length, and the beats of a long one aren't hurried.
-test "in a thousand more rides with no freight inside, just two boardings run a little over the minute" {
+test "in a thousand rides with no freight inside, just two boardings run a little over a minute" {
   set_time_limit(5m)
   var long_ones = List<(Int, Int)>()
   for seed in 1000..2000 {

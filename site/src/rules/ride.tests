@@ -97,8 +97,9 @@ fn holdings(crowd: Crowd) -> Text {
     .join(", ")
 }
 
-// The digest was taken before there was any rule about the baby's head.
-test "while the baby isn't aboard, every move plays as it always has" {
+// The digest pins every sentence, and who holds what after it, in each boarding, loading and exit.
+// With the baby away, no rule about her may change any of that.
+test "two hundred rides without the baby have just the beats that are recorded" {
   set_time_limit(120s)
   rides = List.filled_by(200, seed => ride_without_the_baby(seed)).join("\n")
   expect rides.contains("onto the roof") and rides.contains("ducks") and rides.contains("tips")

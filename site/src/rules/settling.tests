@@ -62,7 +62,7 @@ test "when only the baby's head is free, the nearest hat goes there and makes ro
   ]
 }
 
-test "of two hats that are as near, it's the one toward the tailgate" {
+test "of two hats that are as near, the one toward the tailgate goes to the baby's head" {
   script = settled_with_the_chair([:judge, :baby, :trombonist], :baby)
   expect script.crowd.spot(:straw_hat) == babys_head
   expect script.crowd.pile(:trombonist, :overhead) == [:mango]
@@ -155,7 +155,9 @@ test "the README is enough to predict where a heap settles" (heaps: List<(Parcel
 // These riders have two belongings each, so beside them only the baby's head is ever to spare.
 const laden: List<Person> = [:judge, :trombonist, :grocer, :granny, :dancer, :engineer, :florist]
 
-test "and where the baby rides on a bench that's as full as can be" (seed: Int) {
+test "the README is enough to predict how the fullest benches settle with the baby aboard" (
+  seed: Int,
+) {
   var rng = random.new(seed), bench = laden.filter(_ => rng.chance(0.5)) + [Person.baby]
   rng.shuffle(edit bench)
   freight = Freight.all[..rng.between(0, 2)].map(piece => piece.parcel)

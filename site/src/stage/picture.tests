@@ -8,7 +8,7 @@ fn headroom(picture: Picture, parcel: Parcel) -> F64 {
   base.y - sunk(point(base.x, ceiling), picture.sag).y
 }
 
-test "the mango can be seen on top of the package and the medical bag" {
+test "in a pile of three on the nurse's head, the mango has headroom under the roof" {
   var ride = Ride.first()
   moves: List<Move> = [
     :board(:grocer, 2), :load(:chair, :nurse), :drive, :let_out, :board(:student, 3),
@@ -20,7 +20,7 @@ test "the mango can be seen on top of the package and the medical bag" {
   expect headroom(Picture(Setting { frame: :wide, crowd }), :mango) > 40.0
 }
 
-test "all through every beat, each parcel on the bench shows under the roof" {
+test "all through every beat, each parcel on the bench has headroom under the roof" {
   for shot in shots(random_turns(each(0..20))) {
     for picture in shot.frames(4) {
       for held in picture.parcels {

@@ -114,7 +114,7 @@ test "whatever is where, the baby's face shows, with her hat above it and her la
   }
 }
 
-test "so it does with any parcel on her lap, any hat and any number aboard" {
+test "the baby's face shows with any parcel on her lap, any hat and any number aboard" {
   set_time_limit(120s)
   (parcel, hat) = (each(Parcel.all), each(Parcel.all.filter(hat => hat.is_hat())))
   if parcel == hat { return }
@@ -191,7 +191,7 @@ test "whatever is bound for the baby's lap keeps clear of the top of her head al
   expect arrivals > 500
 }
 
-test "so does freight that's let go above her, or to either side" {
+test "freight that's let go above the baby, or to either side, keeps clear of the top of her head" {
   (riders, piece) = (each(6, 10), each(Parcel.all.filter(parcel => parcel.is_freight())))
   var crowd = seated(Person.all[..riders])
   var from = Picture(Setting { frame: :wide, crowd })

@@ -100,7 +100,7 @@ test "a minute in another tab takes at most a quarter of a second from the beat 
   expect whole > 2s and whole - 250ms <= interrupted <= whole
 }
 
-test "a minute's pause takes nothing from it" {
+test "a minute's pause takes nothing from the beat that's showing" {
   set_time_limit(120s)
   whole = opening_beat_time(_ => {})
   interrupted = opening_beat_time(tab => {

@@ -35,7 +35,7 @@ test "a newcomer follows the pointer, is made room for, and sits where she's dro
   expect drawn_bench(tab) == [:judge, :baker, :grocer, :baby, :trombonist, :nurse]
 }
 
-test "dropped anywhere else, she goes back to the roadside" {
+test "dropped away from the bench, a newcomer goes back to the roadside" {
   set_time_limit(120s)
   tab = carry_the_grocer_to(100.0, 100.0)
   tab.pointer_up()
@@ -68,7 +68,7 @@ test "on a phone, a touch that's canceled seats nobody, and the next one works" 
   expect not tab.overflows_horizontally(css("html"))
 }
 
-test "held by her name plate and dropped on an arrow, she sits in that gap" {
+test "held by her name plate and dropped on an arrow, a newcomer sits in that gap" {
   set_time_limit(120s)
   tab = open_page()
   grocer = tab.bounding_box("Pick up the grocer")
@@ -80,7 +80,7 @@ test "held by her name plate and dropped on an arrow, she sits in that gap" {
   expect drawn_bench(tab)[..3] == [:judge, :baker, :grocer]
 }
 
-test "she stays with the pointer if the page is scrolled during a drag" {
+test "a newcomer stays with the pointer if the page is scrolled during a drag" {
   set_time_limit(120s)
   tab = carry_the_grocer_to(590.0, 400.0)
   held_at = person_at(tab, :grocer)
@@ -89,7 +89,7 @@ test "she stays with the pointer if the page is scrolled during a drag" {
   expect person_at(tab, :grocer) == held_at
 }
 
-test "wherever she's held, and however the page scrolls, the gap under the pointer takes her" {
+test "wherever a newcomer is held, and however the page scrolls, the gap under the pointer takes her" {
   set_time_limit(5m)
   (width, height, scroll) = each((390, 640, 150.0), (667, 540, 150.0), (667, 480, 100.0))
   (across, down) = each((0.2, 0.05), (0.8, 0.5), (0.5, 0.95))
@@ -121,7 +121,7 @@ test "wherever she's held, and however the page scrolls, the gap under the point
   expect drawn_bench(tab).first() == Person.grocer
 }
 
-test "she joins the pointer even if the page is scrolled before it first moves" {
+test "a newcomer joins the pointer even if the page is scrolled before it first moves" {
   set_time_limit(120s)
   tab = open_page()
   tab.hover("Pick up the grocer")
@@ -133,7 +133,7 @@ test "she joins the pointer even if the page is scrolled before it first moves" 
   expect person_at(tab, :grocer).y.is_near(467.0, 2.0)
 }
 
-test "on a phone held sideways, she's drawn under the pointer as she's dragged" {
+test "on a phone held sideways, a newcomer is drawn under the pointer as she's dragged" {
   set_time_limit(120s)
   tab = open_page_at(844, 390, pace: :brisk)
   tab.hover("Pick up the grocer")

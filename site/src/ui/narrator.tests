@@ -72,7 +72,7 @@ test "a second tap where Skip is doesn't drive on" {
   }
 }
 
-test "nor does a second press of a key" {
+test "a second press of the key that pressed Skip doesn't drive on" {
   key = each("enter", "space")
   tab = open_page()
   seat_the_grocer(tab)
@@ -109,7 +109,7 @@ test "the longest sentence in three hundred rides fits the strip, and moves no c
   }
 }
 
-test "nor does a long wish move a control" {
+test "a long wish moves no control" {
   set_time_limit(5m)
   (width, height) = each((320, 640), (568, 521))
   tab = open_page_at(width, height, pace: :brisk)

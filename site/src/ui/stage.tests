@@ -204,7 +204,7 @@ test "on the smallest phones, both pieces on the roof can be seen, whoever is sp
   }
 }
 
-test "nor does speech hide a piece that's on its way up to the roof" {
+test "speech doesn't hide a piece of freight that's on its way up to the roof" {
   set_time_limit(5m)
   (width, height) = each((320, 640), (568, 340))
   tab = open_page_at(width, height, pace: :brisk)
