@@ -37,21 +37,3 @@ test "freight that there's no room for is lifted from the tailgate to the roof, 
   expect frames[40].parcels[Int(Parcel.chair)].carrier == :roof
     and frames[40].foot(:chair).y < 136.0
 }
-
-test "what the baby's mother catches comes down beside the baby's head, and not on top of it" {
-  var catches = 0
-  for shot in shots(List.filled_by(30, seed => random_turns(seed)).flat_map(turns => turns)) {
-    if caught(shot.beat.deed).is_empty() { continue }
-    catches += 1
-    for frame in shot.frames(20) {
-      pose = frame.pose(:baby)
-      crown = pose.lap + (pose.baby_at() + point(0.0, -21.0)).turned(pose.lean) * pose.scale
-      for parcel in caught(shot.beat.deed) {
-        gap = frame.foot(parcel) - crown
-        expect gap.x.hypot(gap.y) > 40.0
-      }
-    }
-  }
-
-  expect catches > 10
-}

@@ -6,6 +6,7 @@ import ../rules/crowd { Crowd, Spot, babys_head }
 import ../rules/helpers { random_turns, seated }
 import ./filming { shots }
 import ./floor_plan { slip, sunk, tilt }
+import ./gestures { caught }
 import ./motion { between }
 import ./outline { outline }
 import ./picture { Picture, PlacedParcel, Setting }
@@ -171,8 +172,9 @@ fn touches_the_top_of_her_head(picture: Picture, parcel: Parcel) -> Bool {
 
 test "whatever is bound for the baby's lap keeps clear of the top of her head all the way" {
   set_time_limit(120s)
-  var arrivals = 0
+  var arrivals = 0, catches = 0
   for shot in shots(List.filled_by(100, seed => random_turns(seed)).flat_map(turns => turns)) {
+    if not caught(shot.beat.deed).is_empty() { catches += 1 }
     for parcel in shot.beat.crowd.pile(:baby, :lap) {
       if shot.before.pile(:baby, :lap).has(parcel) { continue }
       arrivals += 1
@@ -181,14 +183,20 @@ test "whatever is bound for the baby's lap keeps clear of the top of her head al
         if step < 12 and shot.before.spot(parcel) == babys_head { continue }
         expect not touches_the_top_of_her_head(frame, parcel)
 
-        // Nor does it vanish behind what a neighbor holds.
+        // What her mother catches doesn't even hover over her.
+        if caught(shot.beat.deed).has(parcel) {
+          gap = frame.foot(parcel) - on_the_baby(frame, point(0.0, -21.0))
+          expect gap.x.hypot(gap.y) > 40.0
+        }
+
+        // It never vanishes behind what a neighbor holds.
         in_front = frame.parcels_back_to_front().last()?.spot
         expect step == 40 or in_front == Spot { holder: :baby, perch: :lap }
       }
     }
   }
 
-  expect arrivals > 500
+  expect arrivals > 500 and catches > 35
 }
 
 test "freight that's let go above the baby, or to either side, keeps clear of the top of her head" {
