@@ -1,7 +1,8 @@
 // A passenger, facing us, with the middle of the lap at the origin. For the baby, this is her
 // mother.
 import ../rules/cast { Person }
-import ../stage/pose { Point, Pose, point }
+import ../stage/geometry { Point, point }
+import ../stage/pose { Pose }
 import ./heads { Head }
 import ./outfits { Legs, Outfit, cloth }
 

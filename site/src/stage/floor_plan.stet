@@ -1,7 +1,7 @@
 // Where the seats, the gaps and the roadside are, in the scene's units.
 import ../rules/freight { Freight }
 import ../rules/route { Stop }
-import ./pose { Point, point }
+import ./geometry { Point, point }
 
 // The part of the scene that shows. An upright phone leaves out the cab, and has people wait in
 // front. One that's sideways leaves out the sky and the wheels, and raises the roadside into view.

@@ -2,7 +2,8 @@
 // is toward the cab, and 1 if they're toward the tailgate.
 import ../rules/cast { Parcel, Person }
 import ../rules/script { Deed }
-import ./pose { Point, Pose, point }
+import ./geometry { Point, point }
+import ./pose { Pose }
 
 pub fn partner(deed: Deed) -> Person? {
   match deed {

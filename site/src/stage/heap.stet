@@ -1,7 +1,7 @@
 // Fits a pile of parcels into the room that there is for it.
 import ../rules/cast { Parcel }
+import ./geometry { Placement, Point, point }
 import ./outline { outline }
-import ./pose { Placement, Point, point }
 
 // `floor` is the middle of its lower edge.
 pub data Room { floor: Point, width: F64, height: F64 }

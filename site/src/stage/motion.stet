@@ -3,10 +3,12 @@ import math { pi }
 import ../rules/cast { Person }
 import ../rules/crowd { Crowd, Spot }
 import ../rules/script { Beat }
+import ./geometry { Placement, Point, point }
 import ./gestures { acting, catching_point, caught, partner, reacting }
 import ./outline { outline }
 import ./picture { Carrier, Picture, PlacedParcel }
-import ./pose { Placement, Point, Pose, placement, point }
+import ./pose { Pose }
+import ./resting { placement }
 
 const babys_lap = Spot { holder: :baby, perch: :lap }
 const babys_head_radius = 20.0

@@ -5,7 +5,9 @@ import ../rules/freight { tag_on }
 import ../rules/route { Stop, official_seats }
 import ../rules/springs
 import ./floor_plan { Frame, ceiling, lap_level, rack, seat_spacing, seat_x, slip, sunk, tilt }
-import ./pose { Placement, Point, Pose, holding, placement, point }
+import ./geometry { Placement, Point, point }
+import ./pose { Pose, holding }
+import ./resting { placement }
 
 // Riders are drawn a little large, so that five fill the bench.
 const seated_scale = 1.08

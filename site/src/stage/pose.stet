@@ -1,22 +1,7 @@
 // How a passenger stands or sits. Poses add and scale, so one can be blended into the next.
-import ../rules/cast { Parcel, Person }
+import ../rules/cast { Person }
 import ../rules/crowd { Crowd }
-import ../rules/route { official_seats }
-import ../rules/springs { freight_aboard, sag }
-import ./floor_plan { seat_spacing, slip }
-import ./heap { Room, heaped }
-import ./outline { outline }
-
-pub data Point { x: F64 = 0.0, y: F64 = 0.0 }
-pub Point is vector
-
-pub fn point(x: F64, y: F64) -> Point { Point { x, y } }
-
-// The point turned clockwise about the origin.
-pub fn Point.turned(self, degrees: F64) -> Point {
-  (sin, cos) = (degrees.to_radians().sin(), degrees.to_radians().cos())
-  point(@x * cos - @y * sin, @x * sin + @y * cos)
-}
+import ./geometry { Point, point, svg_transform }
 
 pub data Pose {
   // The middle of the lap, in the scene. The hands are measured from there.
@@ -40,16 +25,10 @@ pub Pose is vector
 // be behind the next rider.
 pub fn Pose.baby_at(self) -> Point { point(30.0 - 16.0 * @squeeze, -94.0) }
 
-// Where a parcel is drawn.
-pub data Placement { base: Point, scale: F64, tilt: F64 }
-pub Placement is vector
+pub fn Pose.transform(self) -> Text { svg_transform(@lap, @lean, @scale) }
 
-fn transform(at: Point, degrees: F64, scale: F64) -> Text {
-  "translate({at.x.to_fixed(1)} {at.y.to_fixed(1)}) rotate({degrees.to_fixed(2)}) scale({scale.to_fixed(3)})"
-}
-
-pub fn Pose.transform(self) -> Text { transform(@lap, @lean, @scale) }
-pub fn Placement.transform(self) -> Text { transform(@base, @tilt, @scale) }
+// Where a point of the figure's own drawing is in the scene.
+pub fn Pose.in_the_scene(self, own: Point) -> Point { @lap + own.turned(@lean) * @scale }
 
 // A hat stays on by itself. Anything else overhead takes one hand, or both if the lap is empty.
 pub fn holding(crowd: Crowd, person: Person, lap: Point, scale: F64 = 1.0) -> Pose {
@@ -60,89 +39,5 @@ pub fn holding(crowd: Crowd, person: Person, lap: Point, scale: F64 = 1.0) -> Po
     scale,
     left_hand: if uses_both { point(-34.0, -188.0) } else { point(-44.0, -16.0) },
     right_hand: if is_balancing { point(34.0, -188.0) } else { point(44.0, -16.0) },
-  }
-}
-
-// Where a parcel is, given the pose of whoever holds it.
-pub fn placement(crowd: Crowd, parcel: Parcel, pose: Pose) -> Placement {
-  spot = crowd.spot(parcel) else panic("somebody holds it")
-  pile = crowd.pile(spot.holder, spot.perch)
-  level = pile.find(parcel) else panic("it's in its own pile")
-  rest = match spot.perch {
-    :lap if pile.size == 1 => alone_on_a_lap(parcel, spot.holder, pose)
-    :lap => heaped(pile, room_on_a_lap(crowd, spot.holder, pose))[level]
-    :overhead if spot.holder == :baby => on_the_baby(crowd, level, pose)
-    :overhead if pile.size == 1 => alone_on_a_head(parcel, pose)
-    :overhead => heaped(pile, room_on_a_head(crowd, pose))[level]
-  }
-
-  Placement {
-    base: pose.lap + rest.base.turned(pose.lean) * pose.scale,
-    scale: rest.scale * pose.scale,
-    tilt: rest.tilt + pose.lean,
-  }
-}
-
-// In a crush, parcels are drawn smaller, so that most of each outline stays in the clear.
-fn crushed(parcel: Parcel, pose: Pose) -> F64 { 1.0 - (1.0 - crushed_scale(parcel)) * pose.squeeze }
-
-// With ten aboard, these leave every parcel at most a quarter wider than its seat.
-table crushed_scale(parcel: Parcel) -> F64 {
-  :trombone                          => 0.55
-  :fish or :plantains or :sunday_hat => 0.65
-  :straw_hat                         => 0.73
-  else                               => 0.8
-}
-
-// A pile keeps to its own seat, which an empty bench makes no wider.
-fn seat_width(crowd: Crowd, pose: Pose) -> F64 {
-  seat_spacing(max(crowd.bench.size, official_seats)) / pose.scale
-}
-
-// This rises in a crush, so that the blue doesn't slip behind the side panel.
-fn lap_floor(pose: Pose) -> Point { point(0.0, -8.0 - 6.0 * pose.squeeze) }
-
-// How far a chin is above that floor.
-const babys_chin = 66.0
-const grown_chin = 92.0
-
-fn alone_on_a_lap(parcel: Parcel, holder: Person, pose: Pose) -> Placement {
-  largest = if holder == :baby { babys_chin / outline(parcel).height } else { 1.0 }
-  Placement { base: lap_floor(pose), scale: min(crushed(parcel, pose), largest), tilt: 0.0 }
-}
-
-// The baby is held at the edge of her seat, so a pile on the next lap keeps low too.
-fn room_on_a_lap(crowd: Crowd, holder: Person, pose: Pose) -> Room {
-  is_by_the_baby = holder == :baby or crowd.neighbor(holder, :inward) == :baby
-  Room {
-    floor: lap_floor(pose),
-    width: seat_width(crowd, pose),
-    height: if is_by_the_baby { babys_chin } else { grown_chin },
-  }
-}
-
-fn alone_on_a_head(parcel: Parcel, pose: Pose) -> Placement {
-  (height, tilt) = if parcel.is_hat() { (162.0, -4.0) } else { (181.0, -3.0) }
-  Placement { base: point(0.0, pose.crouch - height), scale: crushed(parcel, pose), tilt }
-}
-
-// This goes up to the roof. In a crush the riders are drawn smaller, which leaves more.
-fn room_on_a_head(crowd: Crowd, pose: Pose) -> Room {
-  Room {
-    floor: point(0.0, pose.crouch - 175.0),
-    width: seat_width(crowd, pose),
-    height: 72.0 + 12.0 * pose.squeeze,
-  }
-}
-
-// A hat goes on the baby herself, and not on her mother, and a second one goes on top. Her head is
-// so small that the blue would slip over her eyes, so this allows for that.
-fn on_the_baby(crowd: Crowd, level: Int, pose: Pose) -> Placement {
-  brow = pose.baby_at() + point(3.0, -12.0) - slip(sag(crowd.bench, freight_aboard(crowd)))
-  is_stacked = crowd.pile(:baby, :overhead).size > 1
-  Placement {
-    base: brow + point(-3.0, -19.0) * F64(level),
-    scale: if is_stacked { 0.48 } else { 0.64 - 0.16 * pose.squeeze },
-    tilt: 12.0,
   }
 }

@@ -6,11 +6,11 @@ import ../rules/crowd { Crowd, Spot, babys_head }
 import ../rules/helpers { random_turns, seated }
 import ./filming { shots }
 import ./floor_plan { slip, sunk, tilt }
+import ./geometry { Point, point }
 import ./gestures { caught }
 import ./motion { between }
 import ./outline { outline }
 import ./picture { Picture, PlacedParcel, Setting }
-import ./pose { Point, point }
 
 // The end of every beat of a ride.
 fn ridden(seed: Int) -> List<Setting> {

@@ -1,4 +1,5 @@
 import test_tabs { BrowserTab, css, wait }
+import ../stage/geometry { Point }
 import ../testing/first_move { seat_the_grocer }
 import ../testing/moves { play_on, skip_on }
 import ../testing/reading { drawn_bench, drawn_on, narration, person_at, position }
@@ -82,7 +83,7 @@ test "wherever a chain is paused, nothing short of Undo or a new ride moves the 
   }
 }
 
-fn places_aboard(tab: BrowserTab) -> List<pose.Point> {
+fn places_aboard(tab: BrowserTab) -> List<Point> {
   riders = drawn_bench(tab)
   parcels = riders.flat_map(rider => rider.belongings())
   riders.map(rider => person_at(tab, rider))

@@ -4,7 +4,7 @@ import ../rules/cast { Parcel, Person }
 import ../rules/ride { Move }
 import ../rules/wishes { Wish }
 import ../stage/floor_plan { Frame, gap_aimed_at, seat_aimed_at }
-import ../stage/pose { Point, point }
+import ../stage/geometry { Point, point }
 import ./game
 
 // A press that moves fewer pixels than this is a click.

@@ -2,7 +2,7 @@
 import test_tabs { BoundingBox, BrowserTab, css }
 import ../rules/cast { Parcel, Person }
 import ../rules/crowd { Spot }
-import ../stage/pose { Point, point }
+import ../stage/geometry { Point, point }
 
 // The element's transform begins "translate(X Y)".
 pub fn position(tab: BrowserTab, selector: Str) -> Point {

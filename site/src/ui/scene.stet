@@ -7,8 +7,8 @@ import ../rules/freight { sent_from }
 import ../rules/route { Stop }
 import ../rules/wishes { Wish }
 import ../stage/floor_plan { Frame, body_transform, slip, stall_shift, tilt }
+import ../stage/geometry { Placement }
 import ../stage/picture { Carrier, Picture, PlacedPerson }
-import ../stage/pose { Placement }
 
 pub view Scene(shown: Picture, frame: Frame, wish: Wish?) {
   <svg

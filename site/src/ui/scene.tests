@@ -5,7 +5,7 @@ import ../rules/crowd { Crowd }
 import ../rules/helpers { turns_from }
 import ../rules/ride { Ride }
 import ../rules/words { sentence }
-import ../stage/pose { Point }
+import ../stage/geometry { Point }
 import ../testing/moves { click_through, skip_on, watch }
 import ../testing/reading {
   drawn_bench, drawn_on_the_roof, drawn_spots, encloses, narration, position, story,

@@ -3,7 +3,7 @@ import ../rules/cast { Parcel, Person }
 import ../rules/ride { Move }
 import ../rules/words { Phrase, gap_name, phrase }
 import ../stage/floor_plan { ceiling, gap_x, room_for_speech, seat_x, sunk }
-import ../stage/pose { Point, point }
+import ../stage/geometry { Point, point }
 import ../state/camera
 import ../state/game
 import ../state/hand { Pick }
