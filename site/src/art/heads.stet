@@ -1,6 +1,7 @@
 // Faces and hair, with the middle of the head at the origin. Hats are belongings, so they're in
 // cargo.stet.
 import ../rules/cast { Person }
+import ../stage/baby { babys_head_radius }
 
 // The face that goes with a passenger's name, which for the baby isn't her mother's.
 pub view Face(person: Person) {
@@ -106,7 +107,7 @@ pub view Baby(gaze: F64) {
   <path class="blank" d="M-12 14 H12 L22 54 q-5 8 -11 0 q-5 8 -11 0 q-5 8 -11 0 q-5 8 -11 0 Z"/>
   <circle class="deep" cx="-14" cy="-15" r="6"/>
   <circle class="deep" cx="14" cy="-15" r="6"/>
-  <circle class="solid" r="19"/>
+  <circle class="solid" r={babys_head_radius}/>
   <path transform="translate({gaze * 3.0} 0)" d="M-2 -18 q6 4 0 8"/>
   <g class="eyes-and-mouth" transform="translate({gaze * 3.0} 0)">
     <path d="M-7 0 v1 M7 0 v1" stroke-width="4.5"/>

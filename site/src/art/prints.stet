@@ -1,5 +1,6 @@
 // The two inks, which make purple where they overlap.
 import ../rules/cast { Person }
+import ../stage/baby { baby_at }
 import ../stage/picture { PlacedParcel }
 import ../stage/pose { Pose }
 import ./cargo { Cargo }
@@ -21,7 +22,7 @@ pub view PinkPrint(person: Person, pose: Pose, parcels: [PlacedParcel], is_seate
 // The baby prints after all the grown-ups, so that no neighbor's arm can hide her.
 pub view BabyPrint(pose: Pose) {
   <g class="pink-ink" transform={pose.transform()}>
-    <g transform="translate({pose.baby_at().x} {pose.baby_at().y})"><Baby gaze={pose.gaze}/></g>
+    <g transform="translate({baby_at(pose).x} {baby_at(pose).y})"><Baby gaze={pose.gaze}/></g>
   </g>
 }
 

@@ -2,7 +2,7 @@
 // is toward the cab, and 1 if they're toward the tailgate.
 import ../rules/cast { Parcel, Person }
 import ../rules/script { Deed }
-import ./geometry { Point, point }
+import ./geometry { point }
 import ./pose { Pose }
 
 pub fn partner(deed: Deed) -> Person? {
@@ -21,12 +21,6 @@ pub fn caught(deed: Deed) -> List<Parcel> {
     :ducks(parcel, next) => next.sorts_out([parcel]).1
     else => []
   }
-}
-
-// Where she meets it, measured from her lap. That's well to one side of the baby, and high enough
-// to clear someone who ducks.
-pub fn catching_point(deed: Deed, side: F64) -> Point {
-  point(112.0 * side, if deed is :ducks(_, _) { -126.0 } else { -52.0 })
 }
 
 pub fn acting(start: Pose, deed: Deed, side: F64) -> Pose {

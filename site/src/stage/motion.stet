@@ -3,29 +3,15 @@ import math { pi }
 import ../rules/cast { Person }
 import ../rules/crowd { Crowd, Spot }
 import ../rules/script { Beat }
-import ./geometry { Placement, Point, point }
-import ./gestures { acting, catching_point, caught, partner, reacting }
-import ./outline { outline }
-import ./picture { Carrier, Picture, PlacedParcel }
+import ./baby { catching_point, met_at, round_the_baby }
+import ./easing { eased, swell }
+import ./geometry { Point, point }
+import ./gestures { acting, caught, partner, reacting }
+import ./picture { Carrier, Picture }
 import ./pose { Pose }
 import ./resting { placement }
 
 const babys_lap = Spot { holder: :baby, perch: :lap }
-const babys_head_radius = 20.0
-
-// From the middle of her head to a parcel's edge. It allows for her mother's lean, and for the
-// slip.
-const berth = 46.0
-
-fn eased(progress: F64) -> F64 { progress * progress * (3.0 - 2.0 * progress) }
-
-// The same, in just a part of the movement.
-fn eased_between(start: F64, end: F64, progress: F64) -> F64 {
-  eased(((progress - start) / (end - start)).clamp(0.0, 1.0))
-}
-
-// This rises from 0 to 1, and comes back.
-fn swell(progress: F64) -> F64 { 4.0 * eased(progress) * (1.0 - eased(progress)) }
 
 // People slide, and a parcel that changes hands goes in an arc.
 pub fn between(from: Picture, to: Picture, progress: F64) -> Picture {
@@ -74,29 +60,13 @@ pub fn between(from: Picture, to: Picture, progress: F64) -> Picture {
   for at, end in to.parcels {
     start = from.parcels[at]
     if end.spot == babys_lap and start.spot != babys_lap {
-      frame.parcels[at].placement = round_the_baby(start.placement, end, to.pose(:baby), progress)
+      frame.parcels[at].placement =
+        round_the_baby(end.parcel, start.placement, end.placement, to.pose(:baby), progress)
       if progress < 1.0 { frame.parcels[at].layer = :bound_for_the_baby }
     }
   }
 
   frame
-}
-
-// A parcel comes in to the baby's lap low, and already small enough to pass under her chin. If it
-// starts higher than that, it moves out to one side of her before it drops.
-fn round_the_baby(start: Placement, end: PlacedParcel, mother: Pose, progress: F64) -> Placement {
-  journey = end.placement - start
-  var placed = start + journey * eased_between(0.05, 0.7, progress)
-  placed.base.x = start.base.x + journey.base.x * eased(progress)
-  head = mother.lap + mother.baby_at().turned(mother.lean) * mother.scale
-  if start.base.y > head.y + babys_head_radius { return placed }
-
-  box = outline(end.parcel)
-  (side, overhang) = if start.base.x < head.x { (-1.0, box.right) } else { (1.0, -box.left) }
-  shortfall = max(berth + overhang * placed.scale - (placed.base.x - head.x) * side, 0.0)
-  swerve = eased_between(0.0, 0.3, progress) - eased_between(0.6, 1.0, progress)
-  placed.base.x += side * shortfall * swerve
-  placed
 }
 
 // The way to or from the roof is round the back, and not across the riders' faces.
@@ -125,10 +95,8 @@ pub fn act_out(edit frame: Picture, beat: Beat, progress: F64) {
 
     // Her mother meets a catch at arm's length, and lowers it before she brings it in.
     for level, parcel in caught(beat.deed) {
-      met_at = start.lap + catching_point(beat.deed, -side) + point(0.0, -24.0) * F64(level)
-      edit base = frame.parcels[Int(parcel)].placement.base
-      base.x += (met_at.x - base.x) * swell(progress)
-      base.y += (met_at.y - base.y) * swell(min(progress / 0.85, 1.0))
+      edit placed = frame.parcels[Int(parcel)].placement
+      placed = met_at(catching_point(start, beat.deed, -side, level), placed, progress)
     }
   }
 

@@ -21,10 +21,6 @@ pub data Pose {
 
 pub Pose is vector
 
-// Where her mother holds the baby, measured from the lap. In a crush that's closer in, or she would
-// be behind the next rider.
-pub fn Pose.baby_at(self) -> Point { point(30.0 - 16.0 * @squeeze, -94.0) }
-
 pub fn Pose.transform(self) -> Text { svg_transform(@lap, @lean, @scale) }
 
 // Where a point of the figure's own drawing is in the scene.

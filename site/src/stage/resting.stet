@@ -2,8 +2,8 @@
 import ../rules/cast { Parcel, Person }
 import ../rules/crowd { Crowd }
 import ../rules/route { official_seats }
-import ../rules/springs { freight_aboard, sag }
-import ./floor_plan { seat_spacing, slip }
+import ./baby { babys_chin, hat_on_the_baby }
+import ./floor_plan { seat_spacing }
 import ./geometry { Placement, Point, point }
 import ./heap { Room, heaped }
 import ./outline { outline }
@@ -17,7 +17,7 @@ pub fn placement(crowd: Crowd, parcel: Parcel, pose: Pose) -> Placement {
   rest = match spot.perch {
     :lap if pile.size == 1 => alone_on_a_lap(parcel, spot.holder, pose)
     :lap => heaped(pile, room_on_a_lap(crowd, spot.holder, pose))[level]
-    :overhead if spot.holder == :baby => on_the_baby(crowd, level, pose)
+    :overhead if spot.holder == :baby => hat_on_the_baby(crowd, level, pose)
     :overhead if pile.size == 1 => alone_on_a_head(parcel, pose)
     :overhead => heaped(pile, room_on_a_head(crowd, pose))[level]
   }
@@ -48,8 +48,7 @@ fn seat_width(crowd: Crowd, pose: Pose) -> F64 {
 // This rises in a crush, so that the blue doesn't slip behind the side panel.
 fn lap_floor(pose: Pose) -> Point { point(0.0, -8.0 - 6.0 * pose.squeeze) }
 
-// How far a chin is above that floor.
-const babys_chin = 66.0
+// How far a grown-up's chin is above that floor.
 const grown_chin = 92.0
 
 fn alone_on_a_lap(parcel: Parcel, holder: Person, pose: Pose) -> Placement {
@@ -78,17 +77,5 @@ fn room_on_a_head(crowd: Crowd, pose: Pose) -> Room {
     floor: point(0.0, pose.crouch - 175.0),
     width: seat_width(crowd, pose),
     height: 72.0 + 12.0 * pose.squeeze,
-  }
-}
-
-// A hat goes on the baby herself, and not on her mother, and a second one goes on top. Her head is
-// so small that the blue would slip over her eyes, so this allows for that.
-fn on_the_baby(crowd: Crowd, level: Int, pose: Pose) -> Placement {
-  brow = pose.baby_at() + point(3.0, -12.0) - slip(sag(crowd.bench, freight_aboard(crowd)))
-  is_stacked = crowd.pile(:baby, :overhead).size > 1
-  Placement {
-    base: brow + point(-3.0, -19.0) * F64(level),
-    scale: if is_stacked { 0.48 } else { 0.64 - 0.16 * pose.squeeze },
-    tilt: 12.0,
   }
 }

@@ -4,6 +4,7 @@ import random
 import ../rules/cast { Parcel, Perch, Person }
 import ../rules/crowd { Crowd, Spot, babys_head }
 import ../rules/helpers { random_turns, seated }
+import ./baby { baby_at }
 import ./filming { shots }
 import ./floor_plan { slip, sunk, tilt }
 import ./geometry { Point, point }
@@ -78,7 +79,7 @@ fn is_behind_the_bodywork(picture: Picture, spot: Point) -> Bool {
 // Where a point of the baby's drawing is in the scene. Her head is a circle of radius 19.
 fn on_the_baby(picture: Picture, own: Point) -> Point {
   pose = picture.pose(:baby)
-  pose.lap + (pose.baby_at() + own).turned(pose.lean) * pose.scale
+  pose.lap + (baby_at(pose) + own).turned(pose.lean) * pose.scale
 }
 
 // The corners of her eyes and mouth.
