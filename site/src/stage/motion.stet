@@ -1,7 +1,7 @@
 // The frames between two pictures. `progress` runs from 0 to 1.
 import math { pi }
 import ../rules/cast { Person }
-import ../rules/crowd { Crowd, Spot }
+import ../rules/crowd { Crowd }
 import ../rules/script { Beat }
 import ./baby { catching_point, met_at, round_the_baby }
 import ./easing { eased, swell }
@@ -9,9 +9,7 @@ import ./geometry { Point, point }
 import ./gestures { acting, caught, partner, reacting }
 import ./picture { Carrier, Picture }
 import ./pose { Pose }
-import ./resting { placement }
-
-const babys_lap = Spot { holder: :baby, perch: :lap }
+import ./resting { sway }
 
 // People slide, and a parcel that changes hands goes in an arc.
 pub fn between(from: Picture, to: Picture, progress: F64) -> Picture {
@@ -59,7 +57,7 @@ pub fn between(from: Picture, to: Picture, progress: F64) -> Picture {
 
   for at, end in to.parcels {
     start = from.parcels[at]
-    if end.spot == babys_lap and start.spot != babys_lap {
+    if to.babys_lap.has(end.parcel) and not from.babys_lap.has(end.parcel) {
       frame.parcels[at].placement =
         round_the_baby(end.parcel, start.placement, end.placement, to.pose(:baby), progress)
       if progress < 1.0 { frame.parcels[at].layer = :bound_for_the_baby }
@@ -95,7 +93,7 @@ pub fn act_out(edit frame: Picture, beat: Beat, progress: F64) {
 
     // Her mother meets a catch at arm's length, and lowers it before she brings it in.
     for level, parcel in caught(beat.deed) {
-      edit placed = frame.parcels[Int(parcel)].placement
+      edit placed = frame.parcel(parcel).placement
       placed = met_at(catching_point(start, beat.deed, -side, level), placed, progress)
     }
   }
@@ -113,10 +111,9 @@ pub fn act_out(edit frame: Picture, beat: Beat, progress: F64) {
 }
 
 // Changes someone's pose, and takes along whatever they hold.
-pub fn repose(edit frame: Picture, crowd: Crowd, person: Person, to: Pose) {
-  from = replace(edit frame.people[Int(person)].pose, to)
+fn repose(edit frame: Picture, crowd: Crowd, person: Person, to: Pose) {
+  from = replace(edit frame.person(person).pose, to)
   for parcel in crowd.held_by(person) {
-    frame.parcels[Int(parcel)].placement += placement(crowd, parcel, to)
-      - placement(crowd, parcel, from)
+    frame.parcel(parcel).placement += sway(crowd, parcel, from, to)
   }
 }

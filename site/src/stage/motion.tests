@@ -1,4 +1,3 @@
-import ../rules/cast { Parcel }
 import ../rules/chain { loaded }
 import ../rules/helpers { random_turns, seated }
 import ./filming { shots }
@@ -33,7 +32,6 @@ test "freight that there's no room for is lifted from the tailgate to the roof, 
   frames = List.filled_by(41, step => between(from, to, F64(step) / 40.0))
   for step in 1..frames.size { expect furthest_move(frames[step - 1], frames[step]) < 30.0 }
   expect frames[0].foot(:chair).x > 950.0 and frames[0].foot(:chair).y > 350.0
-  expect frames[20].parcels[Int(Parcel.chair)].carrier == :air
-  expect frames[40].parcels[Int(Parcel.chair)].carrier == :roof
-    and frames[40].foot(:chair).y < 136.0
+  expect frames[20].parcel(:chair).carrier == :air
+  expect frames[40].parcel(:chair).carrier == :roof and frames[40].foot(:chair).y < 136.0
 }

@@ -1,13 +1,13 @@
 // One frame of the scene: where to draw everybody and everything.
 import ../rules/cast { Parcel, Person }
-import ../rules/crowd { Crowd, Spot }
+import ../rules/crowd { Crowd }
 import ../rules/freight { tag_on }
 import ../rules/route { Stop, official_seats }
 import ../rules/springs
 import ./floor_plan { Frame, ceiling, lap_level, rack, seat_spacing, seat_x, slip, sunk, tilt }
 import ./geometry { Placement, Point, point }
 import ./pose { Pose, holding }
-import ./resting { placement }
+import ./resting { placement, sway }
 
 // Riders are drawn a little large, so that five fill the bench.
 const seated_scale = 1.08
@@ -43,26 +43,28 @@ pub data PlacedPerson {
   is_watched: Bool,
 }
 
+// The carrier says which part of the scene a parcel is drawn in, and the layer orders it there.
 pub data PlacedParcel {
   key parcel: Parcel,
-  carrier: Carrier,
   placement: Placement,
-  spot: Spot? = none,
+  carrier: Carrier,
   layer: Layer = :alone,
 }
+
+// At a stall, a parcel is placed as if the tap-tap had stopped there.
+pub type Carrier = person(Person) | stall(Stop) | roof | air
 
 // From the back to the front. What's in a pile is small, so it prints over whatever juts in from
 // the next seat. What's bound for the baby's lap travels low, where a neighbor's load would hide
 // it.
 pub type Layer = alone | piled | bound_for_the_baby
 
-// What a parcel is drawn with. At a stall, it's placed as if the tap-tap had stopped there.
-pub type Carrier = person(Person) | stall(Stop) | roof | air
-
-// The lists have the whole cast and the whole cargo, in the order of their tables.
 pub data Picture {
+  // These have the whole cast and the whole cargo. `person` and `parcel` look one up.
   people: List<PlacedPerson>,
   parcels: List<PlacedParcel>,
+  // What's on the baby's lap, or will be once the movement is over.
+  babys_lap: List<Parcel>,
   sag: F64,
   // From one seat to the next.
   spacing: F64,
@@ -91,12 +93,43 @@ pub fn Picture.new(setting: Setting) -> Picture {
     }
   })
 
-  parcels = Parcel.all.map(parcel => place(parcel, setting, people, sag))
-  shift = point(if setting.is_curtain_call { -1150.0 } else { 0.0 }, 0.0)
-  spacing = seat_spacing(bench.size)
-  var picture = Picture { people, parcels, sag, spacing, distance: F64(Int(setting.stop)), shift }
+  var picture = Picture {
+    parcels: Parcel.all.map(parcel => place(parcel, setting, people, sag)),
+    people,
+    babys_lap: setting.crowd.pile(:baby, :lap),
+    sag,
+    spacing: seat_spacing(bench.size),
+    distance: F64(Int(setting.stop)),
+    shift: point(if setting.is_curtain_call { -1150.0 } else { 0.0 }, 0.0),
+  }
+
   picture.keep_under_roof()
   picture
+}
+
+pub fn Picture.person(self, person: Person) -> edit PlacedPerson { @people[Int(person)] }
+
+pub fn Picture.parcel(self, parcel: Parcel) -> edit PlacedParcel { @parcels[Int(parcel)] }
+
+pub fn Picture.pose(self, person: Person) -> Pose { @person(person).pose }
+
+// Where a parcel's foot is.
+pub fn Picture.foot(self, parcel: Parcel) -> Point { @parcel(parcel).placement.base }
+
+// Puts a newcomer where the player holds them, along with their name plate and their belongings.
+pub fn Picture.drag_person(edit self, crowd: Crowd, person: Person, lap: Point) {
+  before = @pose(person)
+  after = Pose { ..before, lap }
+  @person(person).pose = after
+  @person(person).plate.at = lap
+  for parcel in crowd.held_by(person) {
+    @parcel(parcel).placement += sway(crowd, parcel, before, after)
+  }
+}
+
+pub fn Picture.drag_freight(edit self, parcel: Parcel, foot: Point) {
+  @parcel(parcel).carrier = :air
+  @parcel(parcel).placement.base = foot
 }
 
 // The roof is painted in front of the bench, and would hide a parcel that's tossed high.
@@ -116,7 +149,6 @@ fn place(parcel: Parcel, setting: Setting, people: [PlacedPerson], sag: F64) -> 
       parcel,
       carrier: :person(holder),
       placement: held,
-      spot: setting.crowd.spot(parcel),
       layer: if setting.crowd.is_piled(parcel) { :piled } else { :alone },
     }
   }
@@ -137,16 +169,11 @@ pub fn Picture.parcels_back_to_front(self) -> List<PlacedParcel> {
   @parcels.sorted_by(placed => Int(placed.layer))
 }
 
-// Where a parcel's foot is.
-pub fn Picture.foot(self, parcel: Parcel) -> Point { @parcels[Int(parcel)].placement.base }
-
 // A wish's star shrinks and slips with its parcel, so that it hides little of anything else.
 pub fn Picture.star_on(self, parcel: Parcel) -> Placement {
-  scale = min(@parcels[Int(parcel)].placement.scale / 0.75, 1.0)
+  scale = min(@parcel(parcel).placement.scale / 0.75, 1.0)
   Placement { base: @foot(parcel) + slip(@sag) + point(-22.0, -34.0) * scale, scale, tilt: 0.0 }
 }
-
-pub fn Picture.pose(self, person: Person) -> Pose { @people[Int(person)].pose }
 
 fn pose_of(person: Person, setting: Setting, sag: F64) -> Pose {
   if setting.crowd.bench.find(person) is some(seat) { return seated_pose(seat, setting, sag) }

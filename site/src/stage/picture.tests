@@ -4,7 +4,7 @@ import ./filming { shots }
 
 // How much of a parcel can show under the roof, which is painted in front of it.
 fn headroom(picture: Picture, parcel: Parcel) -> F64 {
-  base = picture.parcels[Int(parcel)].placement.base
+  base = picture.foot(parcel)
   base.y - sunk(point(base.x, ceiling), picture.sag).y
 }
 
@@ -24,7 +24,7 @@ test "all through every beat, each parcel on the bench has headroom under the ro
   for shot in shots(random_turns(each(0..20))) {
     for picture in shot.frames(4) {
       for held in picture.parcels {
-        if held.carrier is :person(holder) and picture.people[Int(holder)].is_seated {
+        if held.carrier is :person(holder) and picture.person(holder).is_seated {
           expect headroom(picture, held.parcel) > 40.0
         }
       }

@@ -29,6 +29,11 @@ pub fn placement(crowd: Crowd, parcel: Parcel, pose: Pose) -> Placement {
   }
 }
 
+// How far a parcel is taken along when whoever holds it changes pose.
+pub fn sway(crowd: Crowd, parcel: Parcel, before: Pose, after: Pose) -> Placement {
+  placement(crowd, parcel, after) - placement(crowd, parcel, before)
+}
+
 // In a crush, parcels are drawn smaller, so that most of each outline stays in the clear.
 fn crushed(parcel: Parcel, pose: Pose) -> F64 { 1.0 - (1.0 - crushed_scale(parcel)) * pose.squeeze }
 

@@ -52,14 +52,14 @@ fn samples(seed: Int) -> List<Setting> {
 
 // Where the blue ink puts a point of a parcel's box. Both shares run from 0 to 1.
 fn printed(picture: Picture, parcel: Parcel, across: F64, up: F64) -> Point {
-  (box, at) = (outline(parcel), picture.parcels[Int(parcel)].placement)
+  (box, at) = (outline(parcel), picture.parcel(parcel).placement)
   own = point(box.left + box.width() * across, -box.height * up)
   at.base + slip(picture.sag) + own.turned(at.tilt) * at.scale
 }
 
 // This counts the margin of bare paper round it.
 fn lies_over(picture: Picture, parcel: Parcel, spot: Point) -> Bool {
-  (box, at) = (outline(parcel), picture.parcels[Int(parcel)].placement)
+  (box, at) = (outline(parcel), picture.parcel(parcel).placement)
   own = (spot - at.base - slip(picture.sag)).turned(-at.tilt) / at.scale
   box.left - 4.0 < own.x < box.right + 4.0 and -box.height - 4.0 < own.y < 4.0
 }
@@ -191,8 +191,8 @@ test "whatever is bound for the baby's lap keeps clear of the top of her head al
         }
 
         // It never vanishes behind what a neighbor holds.
-        in_front = frame.parcels_back_to_front().last()?.spot
-        expect step == 40 or in_front == Spot { holder: :baby, perch: :lap }
+        in_front = frame.parcels_back_to_front().last() else panic("there are parcels")
+        expect step == 40 or shot.beat.crowd.pile(:baby, :lap).has(in_front.parcel)
       }
     }
   }
@@ -207,8 +207,7 @@ test "freight that's let go above the baby, or to either side, keeps clear of th
   crowd.move_freight(piece, :held(Spot { holder: :baby, perch: :lap }))
   to = Picture(Setting { frame: :wide, crowd })
   held_at = on_the_baby(from, point(F64(each(-80, -30, 0, 30, 80)), F64(each(-60, -150))))
-  from.parcels[Int(piece)].carrier = :air
-  from.parcels[Int(piece)].placement.base = held_at
+  from.drag_freight(piece, held_at)
   for step in 0..=40 {
     expect not touches_the_top_of_her_head(between(from, to, F64(step) / 40.0), piece)
   }

@@ -1,9 +1,8 @@
 // The picture on the screen, which follows the game and the player's hand.
 import ../rules/cast { Person }
 import ../stage/floor_plan { Frame }
-import ../stage/motion { act_out, between, repose }
+import ../stage/motion { act_out, between }
 import ../stage/picture { Picture, Setting }
-import ../stage/pose { Pose }
 import ./game
 import ./hand
 
@@ -82,16 +81,8 @@ task animate {
 fn follow_pointer(edit next: Picture) {
   (some(pick), some(anchor)) = (hand.chosen, hand.carried_to) else return
   match pick {
-    :newcomer(person) => {
-      carried = Pose { ..next.pose(person), lap: anchor }
-      repose(edit next, game.crowd, person, carried)
-      next.people[Int(person)].plate.at = anchor
-    }
-    :freight(parcel) => {
-      edit carried = next.parcels[Int(parcel)]
-      carried.carrier = :air
-      carried.placement.base = anchor
-    }
+    :newcomer(person) => next.drag_person(game.crowd, person, anchor)
+    :freight(parcel) => next.drag_freight(parcel, anchor)
   }
 }
 

@@ -71,7 +71,7 @@ pub view Scene(shown: Picture, frame: Frame, wish: Wish?) {
 view Market(stop: Stop, shown: Picture, frame: Frame) {
   <g transform="translate({frame.stall().x} {frame.stall().y})">
     <Stall stop={stop} height={frame.stall_height()}/>
-    if sent_from(stop) is some(piece) and shown.parcels[Int(piece.parcel)].carrier == :stall(stop) {
+    if sent_from(stop) is some(piece) and shown.parcel(piece.parcel).carrier == :stall(stop) {
       <Label piece={piece}/>
     }
   </g>
