@@ -68,6 +68,7 @@ pub fn catching_point(mother: Pose, deed: Deed, side: F64, level: Int) -> Point 
 }
 
 // A catch is all the way down by this point of the movement, while it's still being brought in.
+// This needn't agree with `inside_by` in path.stet.
 const lowered_by = 0.85
 
 // Draws a parcel out to where her mother meets it, and lets it back.

@@ -2,7 +2,7 @@
 import ../rules/crowd { Crowd }
 import ../rules/helpers { Turn }
 import ../rules/script { Beat }
-import ./motion { act_out, between }
+import ./motion { between }
 import ./picture { Picture, Setting }
 
 // A beat, and how things stood just before it.
@@ -24,9 +24,5 @@ pub fn Shot.to(self) -> Picture {
 // The movement in even steps. There's a frame at each end, so one more than there are steps.
 pub fn Shot.frames(self, steps: Int) -> List<Picture> {
   (from, to) = (@from(), @to())
-  List.filled_by(steps + 1, step => {
-    var frame = between(from, to, F64(step) / F64(steps))
-    act_out(edit frame, @beat, F64(step) / F64(steps))
-    frame
-  })
+  List.filled_by(steps + 1, step => between(from, to, F64(step) / F64(steps), beat: @beat))
 }

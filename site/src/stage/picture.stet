@@ -136,7 +136,7 @@ pub fn Picture.drag_freight(edit self, parcel: Parcel, foot: Point) {
 pub fn Picture.keep_under_roof(edit self) {
   for edit held in @parcels {
     :person(holder) = held.carrier else continue
-    if not @people[Int(holder)].is_seated { continue }
+    if not @person(holder).is_seated { continue }
     edit base = held.placement.base
     base.y = max(base.y, sunk(point(base.x, ceiling), @sag).y + least_headroom)
   }

@@ -1,7 +1,7 @@
 // The picture on the screen, which follows the game and the player's hand.
 import ../rules/cast { Person }
 import ../stage/floor_plan { Frame }
-import ../stage/motion { act_out, between }
+import ../stage/motion { between }
 import ../stage/picture { Picture, Setting }
 import ./game
 import ./hand
@@ -66,8 +66,7 @@ task animate {
   loop {
     now = await Window.next_frame()
     progress = min(if game.is_playing { beat_progress() } else { (now - start) / glide_ms }, 1.0)
-    var next = between(from, @target, progress)
-    if game.beat is some(beat) { act_out(edit next, beat, progress) }
+    var next = between(from, @target, progress, beat: game.beat)
     if is_calm {
       next = Picture { ..next, distance: @target.distance, shift: @target.shift }
     }
