@@ -71,6 +71,12 @@ pub fn Frame.roadside(self, place: Int) -> Point {
   }
 }
 
+// An upright phone has its roadside and its stall in the foreground, which is lower than anything
+// that the other frames show.
+const foreground = 700.0
+
+pub fn is_in_the_foreground(at: Point) -> Bool { at.y > foreground }
+
 // Where a stall stands once the tap-tap has stopped. Upright, it's in front, and has to be lower.
 pub fn Frame.stall(self) -> Point {
   if self == :tall { point(942.0, 924.0) } else { point(1226.0, 612.0 - @rise) }
@@ -90,6 +96,12 @@ pub fn Frame.incoming(self) -> Point { @stall() + point(-66.0, 22.0) }
 const racks = [point(1004.0, 112.0), point(298.0, 112.0)]
 
 pub fn rack(piece: Freight) -> Point { racks[Int(piece) % 2] }
+
+// What freight aims for on its way round the back, to or from the roof. From the foreground, it has
+// to aim higher to clear the speech.
+pub fn over_the_tailgate(start: Point, end: Point) -> Point {
+  point(1120.0, if is_in_the_foreground(start) or is_in_the_foreground(end) { 10.0 } else { 100.0 })
+}
 
 // How far speech can spread from a point toward one side, -1 or 1, before it covers a rack.
 pub fn room_for_speech(x: F64, side: F64) -> F64? {

@@ -11,3 +11,12 @@ test "each gap is between its two seats, and is the one that's found there" {
 test "the roadside isn't a gap" (frame: Frame) {
   expect gap_at(frame.roadside(0), 5) is none and gap_at(frame.roadside(1), 5) is none
 }
+
+test "only an upright phone has its roadside and its stall in the foreground" {
+  frame = each(Frame.all)
+  for place in [frame.roadside(0), frame.roadside(1), frame.outgoing(), frame.incoming()] {
+    expect is_in_the_foreground(place) == (frame == :tall)
+  }
+
+  expect is_in_the_foreground(point(0.0, frame.top + frame.height)) == (frame == :tall)
+}

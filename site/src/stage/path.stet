@@ -1,7 +1,8 @@
 // The path that a parcel takes from one picture to the next. `progress` runs from 0 to 1.
 import ./baby { met_at, round_the_baby }
 import ./easing { eased, swell }
-import ./geometry { Placement, Point, point }
+import ./floor_plan { over_the_tailgate }
+import ./geometry { Placement, Point }
 import ./picture { Carrier, Picture, PlacedParcel }
 
 // A newcomer, or freight that's handed to a rider, goes in behind the bodywork at this point.
@@ -85,8 +86,7 @@ fn hand_to_hand(start: Placement, end: Placement, progress: F64) -> Placement {
 
 // The way to or from the roof is round the back, and not across the riders' faces.
 fn by_the_tailgate(start: Placement, end: Placement, progress: F64) -> Placement {
-  // An upright phone's stall is far below, so the piece has to aim higher to clear the speech.
-  corner = point(1120.0, if max(start.base.y, end.base.y) > 700.0 { 10.0 } else { 100.0 })
+  corner = over_the_tailgate(start.base, end.base)
   share = eased(progress)
   rest = 1.0 - share
   base = start.base * (rest * rest * rest)

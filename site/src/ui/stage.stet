@@ -2,8 +2,9 @@
 import ../rules/cast { Parcel, Person }
 import ../rules/ride { Move }
 import ../rules/words { Phrase, gap_name, phrase }
-import ../stage/floor_plan { ceiling, gap_x, room_for_speech, seat_x, sunk }
+import ../stage/floor_plan { ceiling, gap_x, seat_x, sunk }
 import ../stage/geometry { Point, point }
+import ../stage/speech { Bubble }
 import ../state/camera
 import ../state/game
 import ../state/hand { Pick }
@@ -119,33 +120,16 @@ view Tapper(person: Person) {
   <Speech speaker={person} words={:stop}/>
 }
 
-// A rider speaks up by the roof, since anywhere lower would hide the parcels on people's heads.
-// The words keep clear of the freight up there.
 view Speech(speaker: Person, words: Phrase) {
   live lap = camera.shown.pose(speaker).lap
-  live is_high = game.crowd.bench.has(speaker) or not game.crowd.pile(speaker, :overhead).is_empty()
+  live bubble = Bubble(camera.frame, game.crowd, speaker, @lap)
 
-  // On an upright phone the roadside is just under the name plates, so the words go beside the
-  // head.
-  live is_beside = camera.frame == :tall and not game.crowd.bench.has(speaker) and @lap.y > 700.0
-  live offset = if @is_beside {
-    point(56.0, 176.0)
-  } else {
-    point(0.0, if @is_high { 272.0 } else { 226.0 })
-  }
-
-  live room_right = if @is_beside {
-    0.0
-  } else {
-    room_for_speech(@lap.x, 1.0) else camera.frame.width
-  }
-
-  <Pinned at={@lap - @offset}>
+  <Pinned at={@bubble.at}>
     <p
       class="speech"
       lang="ht"
-      style.--clear-left={room_for_speech(@lap.x, -1.0) else camera.frame.width}
-      style.--clear-right={@room_right}
+      style.--clear-left={@bubble.clear_left}
+      style.--clear-right={@bubble.clear_right}
     >
       {words.kreyol}
     </p>
