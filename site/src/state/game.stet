@@ -1,4 +1,5 @@
-// The ride, and how much of its latest move has been shown.
+// The ride, and how much of its latest move has been shown. Only `play` and `show_at_rest` change
+// the ride, and both empty the player's hand, so nothing stays picked up from an earlier turn.
 import router
 import extra/undo { History }
 import ../rules/playback { Pace }
@@ -7,6 +8,7 @@ import ../rules/route { Stop }
 import ../rules/showing { Showing }
 import ../rules/wishes { Wish }
 import ./dialogs
+import ./hand
 
 var showing = Showing(Ride.first())
 pub var last_move: Move? = none
@@ -48,6 +50,7 @@ pub fn missed_wish() -> Wish? {
 }
 
 pub fn play(move: Move) {
+  hand.put_back()
   if not @showing.allows(move) { return }
   @history.record(@ride)
   @last_wish = if move == :drive { none } else { @ride.wish }
@@ -67,6 +70,7 @@ pub fn start_another_ride() {
 }
 
 fn show_at_rest(take resting: Ride) {
+  hand.put_back()
   @showing = Showing(resting)
   @last_move = none
   @last_wish = none

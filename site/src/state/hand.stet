@@ -1,11 +1,12 @@
-// The newcomer or the freight that the player has picked up, by a drag or by a click.
+// The newcomer or the freight that the player has picked up, by a drag or by a click. game.stet
+// empties the hand whenever the ride changes.
 import page
 import ../rules/cast { Parcel, Person }
 import ../rules/ride { Move }
 import ../rules/wishes { Wish }
 import ../stage/floor_plan { Frame, gap_aimed_at, seat_aimed_at }
 import ../stage/geometry { Point, point }
-import ./game
+import ./clicks { is_by_keyboard }
 
 // A press that moves fewer pixels than this is a click.
 const drag_threshold = 6.0
@@ -42,8 +43,7 @@ var press: Press? = none
 var has_dragged = false
 
 pub fn toggle(pick: Pick, event: PointerEvent) {
-  is_by_keyboard = event.click_count == 0
-  if replace(edit @has_dragged, false) and not is_by_keyboard { return }
+  if replace(edit @has_dragged, false) and not is_by_keyboard(event) { return }
   was_chosen = @chosen == pick
   put_back()
   if not was_chosen { @chosen = pick }
@@ -62,7 +62,7 @@ pub fn grab(pick: Pick, anchor: Point, event: PointerEvent) {
   @has_dragged = false
 }
 
-pub fn drag(event: PointerEvent, frame: Frame) {
+pub fn drag(event: PointerEvent, frame: Frame, bench: [Person]) {
   edit start = @press else return
   moved = point(event.client_x, event.client_y) - start.on_screen
   if event.id != start.pointer { return }
@@ -81,22 +81,24 @@ pub fn drag(event: PointerEvent, frame: Frame) {
   if @chosen != start.pick { @hint = none }
   @chosen = start.pick
   @carried_to = anchor
-  @aim = aimed_at(start.pick, anchor, pointer)
+  @aim = aimed_at(start.pick, anchor, pointer, bench)
 }
 
-fn aimed_at(pick: Pick, anchor: Point, pointer: Point) -> Move? {
-  bench = game.crowd.bench
+fn aimed_at(pick: Pick, anchor: Point, pointer: Point, bench: [Person]) -> Move? {
   match pick {
     :newcomer(person) => :board(person, try gap_aimed_at(anchor, pointer, bench.size))
     :freight(parcel) => :load(parcel, bench[try seat_aimed_at(anchor, pointer, bench.size)])
   }
 }
 
-pub fn release(event: PointerEvent) {
-  if @press?.pointer != event.id { return }
+// Returns the move to make, if this ends a drag over the bench.
+pub fn release(event: PointerEvent) -> Move? {
+  if @press?.pointer != event.id { return none }
   @press = none
-  if @carried_to is none { return }
-  if @aim is some(move) { play(move) } else { put_back() }
+  if @carried_to is none { return none }
+  move = @aim
+  put_back()
+  move
 }
 
 pub fn cancel(event: PointerEvent) {
@@ -124,10 +126,4 @@ pub fn put_back() {
   @aim = none
   @hint = none
   @press = none
-}
-
-// Any move empties the player's hand.
-pub fn play(move: Move) {
-  game.play(move)
-  put_back()
 }

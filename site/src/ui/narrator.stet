@@ -29,7 +29,12 @@ pub view Narrator() {
     </div>
     <p role="status"><span>{line()}</span></p>
     <NextStep/>
-    <Control label="Undo" icon={icons.undo_2} disabled={not game.can_undo} on.click={take_back()}/>
+    <Control
+      label="Undo"
+      icon={icons.undo_2}
+      disabled={not game.can_undo}
+      on.click={game.take_back()}
+    />
   </div>
 }
 
@@ -40,11 +45,6 @@ view Control(label: Str, icon: icons.Drawing, ...button) {
 fn skip() {
   game.skip()
   camera.cut()
-}
-
-fn take_back() {
-  hand.put_back()
-  game.take_back()
 }
 
 fn line() -> Text {
@@ -95,7 +95,7 @@ view NextStep() {
 
   match phase {
     :boarding => {}
-    :ready => <button class="next" on.click={hand.play(:drive)}>"Drive on"</button>
+    :ready => <button class="next" on.click={game.play(:drive)}>"Drive on"</button>
     :tapped => <button class="next" on.click={game.play(:let_out)}>"Make way"</button>
     :terminus => <button class="next" on.click={game.play(:let_out)}>"Everybody out"</button>
     :finished => <button class="next" on.click={game.start_another_ride()}>"Ride again"</button>

@@ -1,5 +1,6 @@
 // The question that's asked before a ride is thrown away.
 import widgets/dialog { AlertDialog }
+import ../state/clicks { is_by_keyboard }
 
 const question = "Leave this ride for a new one?"
 
@@ -32,10 +33,7 @@ pub view Question(on.answer: Bool) {
         aria-disabled={not @is_ready}
         on.pointerdown={keep_waiting()}
         on.pointerup={keep_waiting()}
-        on.click={
-          is_by_keyboard = event.click_count == 0
-          if @is_ready or is_by_keyboard { on.answer(true) }
-        }
+        on.click={if @is_ready or is_by_keyboard(event) { on.answer(true) }}
       >
         "Start over"
       </button>

@@ -72,8 +72,8 @@ view Handle(pick: Pick, name: Str, anchor: Point) {
       aria-pressed={hand.chosen == pick}
       on.click={hand.toggle(pick, event)}
       on.pointerdown={hand.grab(pick, anchor, event)}
-      on.pointermove={hand.drag(event, camera.frame)}
-      on.pointerup={hand.release(event)}
+      on.pointermove={hand.drag(event, camera.frame, game.crowd.bench)}
+      on.pointerup={if hand.release(event) is some(move) { game.play(move) }}
       on.pointercancel={hand.cancel(event)}
     ></button>
   </Pinned>
@@ -107,7 +107,7 @@ view Target(move: Move, x: F64, label: Str) {
       on.pointerenter={hand.hold_over(move)}
       on.pointerleave={hand.hold_over(none)}
       on.focus={hand.hold_over(move)}
-      on.click={hand.play(move)}
+      on.click={game.play(move)}
     ></button>
   </Pinned>
 }

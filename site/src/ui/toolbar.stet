@@ -3,7 +3,6 @@ import icons { Icon }
 import ../rules/playback { Pace }
 import ../state/dialogs
 import ../state/game
-import ../state/hand
 import ../state/sound
 import ./help { Help }
 import ./question { Question }
@@ -30,17 +29,12 @@ pub view Toolbar() {
     <Question
       on.answer={
         dialogs.close_question()
-        if value { start_over() }
+        if value { game.start_another_ride() }
       }
     />
   }
 }
 
 fn new_ride() {
-  if game.is_under_way { dialogs.open_question() } else { start_over() }
-}
-
-fn start_over() {
-  hand.put_back()
-  game.start_another_ride()
+  if game.is_under_way { dialogs.open_question() } else { game.start_another_ride() }
 }
