@@ -11,8 +11,8 @@ import ./picture { Picture }
 import ./pose { Pose }
 import ./resting { sway }
 
-// People slide to their places, and act out the beat if there is one. Then each parcel is placed,
-// once, by path.stet.
+// People slide to their places, and each parcel takes its path. If there's a beat, `to` has to be a
+// picture of its crowd, and they act it out on the way.
 pub fn between(from: Picture, to: Picture, progress: F64, beat: Beat? = none) -> Picture {
   var frame = to
   move_the_tap_tap(edit frame, from, progress)

@@ -5,7 +5,7 @@ import ./floor_plan { over_the_tailgate }
 import ./geometry { Placement, Point }
 import ./picture { Carrier, Picture, PlacedParcel }
 
-// A newcomer, or freight that's handed to a rider, goes in behind the bodywork at this point.
+// Whoever or whatever comes aboard goes in behind the bodywork at this point of the movement.
 pub const inside_by = 0.85
 
 const high_arc = 52.0
